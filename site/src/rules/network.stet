@@ -1,0 +1,94 @@
+// Who knows whom.
+import ./friends { Friend, Reach, closest_friend, reach_between }
+import ./islanders { Homes, Islander, IslanderId, Place, gap, population }
+
+// Each islander has an address book. `edition` goes up at every change to them.
+pub type Network {
+  pub readonly homes: Homes,
+  pub readonly books: List<List<Friend>>,
+  pub readonly edition: Int = 0,
+}
+  claim @books.size == population
+  // No book has a wrong address in it, so a friend who seems closer really is.
+  claim every id: IslanderId {
+    every friend in @books[id] { friend.who.home == @homes[friend.who.id] }
+  }
+
+// One friendship, seen from outside.
+pub data Friendship { from: Islander, to: Islander, reach: Reach, since: Int }
+
+// A round patch of the map.
+pub data Patch { center: Place, radius: u16 }
+
+pub const everywhere = Patch { center: Place { x: 0, y: 0 }, radius: u16.max_value() }
+
+pub fn Patch.covers(self, place: Place) -> Bool { gap(@center, place) <= Int(@radius) * @radius }
+
+// A network of strangers.
+pub fn Network.new(take homes: Homes) -> Network {
+  Network { homes, books: List.filled(population, List<Friend>()) }
+}
+
+pub fn Network.islander(self, id: IslanderId) -> Islander { Islander { id, home: @homes[id] } }
+
+pub fn Network.knows(self, a: IslanderId, b: IslanderId) -> Bool {
+  @books[a].any(friend => friend.who.id == b)
+}
+
+// Whom the holder of a coconut gives it to, if anyone.
+pub fn Network.next_holder(self, holder: Islander, address: Place) -> Friend? {
+  closest_friend(holder.home, @books[holder.id], address)
+}
+
+// Whatever happens to everyone else's ties, the holder makes the same choice.
+pub proof fn choice_is_local(one: Network, other: Network, holder: Islander, address: Place) {
+  require identical(one.books[holder.id], other.books[holder.id])
+  claim one.next_holder(holder, address) == other.next_holder(holder, address)
+}
+
+pub fn Network.make_neighbors(edit self, a: IslanderId, b: IslanderId) {
+  _ = @introduce(a, b, :neighbor)
+}
+
+// Returns false if they're one person, or know each other already.
+pub fn Network.befriend(edit self, a: IslanderId, b: IslanderId) -> Bool {
+  @introduce(a, b, reach_between(@homes[a], @homes[b]))
+}
+
+fn Network.introduce(edit self, a: IslanderId, b: IslanderId, reach: Reach) -> Bool {
+  if a == b or @knows(a, b) { return false }
+
+  @edition += 1
+  @books[a].push(Friend { who: @islander(b), reach, since: @edition })
+  @books[b].push(Friend { who: @islander(a), reach, since: @edition })
+  true
+}
+
+// Ends each friendship that has either end in the patch. Neighbors stay neighbors.
+pub fn Network.end_friendships(edit self, patch: Patch) {
+  for id in 0..population {
+    (is_covered, known) = (patch.covers(@homes[id]), @books[id].size)
+    @books[id].retain(
+      friend => friend.reach == :neighbor or not (is_covered or patch.covers(friend.who.home))
+    )
+    if @books[id].size < known { @edition += 1 }
+  }
+}
+
+// Every friendship, once each.
+pub fn Network.friendships(self) -> List<Friendship> {
+  var found = List<Friendship>()
+  for id in 0..population {
+    for friend in @books[id] {
+      if friend.reach == :neighbor or friend.who.id < id { continue }
+      found.push(Friendship {
+        from: @islander(id),
+        to: friend.who,
+        reach: friend.reach,
+        since: friend.since,
+      })
+    }
+  }
+
+  found
+}
