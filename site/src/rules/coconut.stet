@@ -1,0 +1,68 @@
+// A painted coconut, and the hands that it has passed through.
+import ./friends { Friend }
+import ./islanders { Islander, gap }
+import ./network { Network }
+
+// `edition` is the network's when the coconut set out. Each handover names who received it.
+pub type Coconut {
+  pub readonly number: Int,
+  pub readonly sender: Islander,
+  pub readonly addressee: Islander,
+  pub readonly edition: Int,
+  pub readonly handovers: List<Friend> = [],
+}
+  // Every handover has brought it strictly closer to its address.
+  claim every k in 0..@handovers.size {
+    gap(@holder_after(k + 1).home, @addressee.home) < gap(@holder_after(k).home, @addressee.home)
+  }
+
+pub fn Coconut.new(number: Int, sender: Islander, addressee: Islander, edition: Int) -> Coconut {
+  Coconut { number, sender, addressee, edition }
+}
+
+// Who had it after this many handovers.
+pub fn Coconut.holder_after(self, count: Int) -> Islander {
+  if count == 0 { @sender } else { @handovers[count - 1].who }
+}
+
+pub fn Coconut.holder(self) -> Islander { @holder_after(@handovers.size) }
+
+pub fn Coconut.has_arrived(self) -> Bool { @holder() == @addressee }
+
+// Whether nobody in the holder's address book lives closer to the address than the holder does.
+pub spec fn Coconut.has_no_way_on(self, network: Network) -> Bool {
+  every friend in network.books[@holder().id] {
+    gap(friend.who.home, @addressee.home) >= gap(@holder().home, @addressee.home)
+  }
+}
+
+// Hands it to the holder's closest friend. Returns false if it has to stay where it is.
+pub fn Coconut.pass_on(edit self, network: Network) -> Bool {
+  claim result == not (old self).has_no_way_on(network)
+  claim if not result { identical(self, old self) }
+  claim if network.next_holder(old @holder(), @addressee.home) is some(friend) {
+    @handovers == old @handovers + [friend]
+  }
+
+  claim @number == old @number and @sender == old @sender and @addressee == old @addressee
+
+  friend = network.next_holder(@holder(), @addressee.home) else return false
+  @handovers.push(friend)
+  true
+}
+
+// A coconut can't go round in circles, since it never comes back to a porch that it has left.
+pub proof fn never_comes_back(coconut: Coconut, earlier: Int, later: Int) {
+  require 0 <= earlier < later <= coconut.handovers.size
+  claim coconut.holder_after(earlier).home != coconut.holder_after(later).home
+
+  keeps_getting_closer(coconut, earlier, later)
+}
+
+proof fn keeps_getting_closer(coconut: Coconut, earlier: Int, later: Int) {
+  require 0 <= earlier < later <= coconut.handovers.size
+  claim gap(coconut.holder_after(later).home, coconut.addressee.home)
+    < gap(coconut.holder_after(earlier).home, coconut.addressee.home)
+
+  if earlier < later - 1 { keeps_getting_closer(coconut, earlier, later - 1) }
+}
