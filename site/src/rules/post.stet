@@ -1,0 +1,120 @@
+// All the coconuts that are out, and the count of them. Time passes in ticks, 60 to a second.
+import ./coconut { Coconut }
+import ./friends { Reach }
+import ./islanders { IslanderId }
+import ./network { Network }
+
+// A coconut on its way. It's in the air from `thrown_at`, and its holder looks at it when it's
+// `due`. One that's waiting its turn on a porch has no `thrown_at`.
+pub data Parcel { coconut: Coconut, thrown_at: Int? = none, due: Int }
+
+// The network is kept here so that it can't change without the stranded coconuts being looked at.
+pub type Post {
+  pub readonly network: Network,
+  pub readonly now: Int = 0,
+  pub readonly painted: Int = 0,
+  pub readonly traveling: List<Parcel> = [],
+  pub readonly stranded: List<Coconut> = [],
+  pub readonly delivered: Int = 0,
+}
+  // The count of coconuts always balances.
+  claim @painted == @traveling.size + @stranded.size + @delivered
+  // A coconut is never left on a porch while its holder has a closer friend, or if it's theirs.
+  claim every coconut in @stranded { is_stuck(coconut, @network) }
+
+spec fn is_stuck(coconut: Coconut, network: Network) -> Bool {
+  coconut.has_no_way_on(network) and not coconut.has_arrived()
+}
+
+// A long throw takes longer, so that the eye can follow it. It still counts as one handover.
+pub table flight_ticks(reach: Reach) -> Int {
+  :neighbor => 14
+  :short    => 30
+  :middling => 55
+  :enormous => 95
+}
+
+// Coconuts that are freed together leave over this many ticks, in a stream.
+const unloading_ticks = 120
+
+pub fn Post.new(take network: Network) -> Post { Post { network } }
+
+// Paints a coconut and puts it on the sender's porch. Returns its number.
+pub fn Post.send(edit self, from: IslanderId, to: IslanderId) -> Int {
+  claim @painted == old @painted + 1 and @traveling.size == old @traveling.size + 1
+
+  number = @painted + 1
+  coconut = Coconut(number, @network.islander(from), @network.islander(to), @network.edition)
+  @traveling.push(Parcel { coconut, due: @now + flight_ticks(:neighbor) })
+  @painted = number
+  number
+}
+
+// Moves on each coconut that's due, and returns those that were delivered.
+pub fn Post.tick(edit self) -> List<Coconut> {
+  claim @painted == old @painted
+
+  // Only a coconut that has reached its addressee is counted as delivered.
+  claim @delivered == old @delivered + result.size
+  claim every coconut in result { coconut.holder() == coconut.addressee }
+
+  // Time alone never takes a stranded coconut off its porch.
+  claim @stranded.starts_with(old @stranded)
+
+  @now += 1
+  var arrivals = List<Coconut>()
+  parcels = replace(edit @traveling, [])
+  for done, parcel in take parcels {
+    invariant @traveling.size + @stranded.size + arrivals.size == old @stranded.size + done
+    invariant every coconut in arrivals { coconut.has_arrived() }
+    invariant every coconut in @stranded { is_stuck(coconut, @network) }
+    invariant @stranded.starts_with(old @stranded)
+
+    if parcel.due > @now {
+      @traveling.push(parcel)
+      continue
+    }
+
+    var coconut = take parcel.coconut
+    if coconut.has_arrived() {
+      arrivals.push(coconut)
+    } else if coconut.pass_on(@network) {
+      due = @now + flight_ticks(coconut.handovers[coconut.handovers.size - 1].reach)
+      @traveling.push(Parcel { coconut, thrown_at: @now, due })
+    } else {
+      @stranded.push(coconut)
+    }
+  }
+
+  @delivered += arrivals.size
+  arrivals
+}
+
+// Changes the ties, and sends on each stranded coconut that then has somewhere to go.
+pub fn Post.rewire(edit self, change: fn(edit Network)) {
+  claim @painted == old @painted and @delivered == old @delivered
+  claim @stranded == (old @stranded).filter(coconut => coconut.has_no_way_on(@network))
+
+  change(edit @network)
+  waiting = replace(edit @stranded, [])
+  for done, coconut in take waiting {
+    invariant @traveling.size + @stranded.size == old @traveling.size + done
+    invariant @stranded == (old @stranded)[..done].filter(kept => kept.has_no_way_on(@network))
+
+    if @network.next_holder(coconut.holder(), coconut.addressee.home) is none {
+      @stranded.push(coconut)
+    } else {
+      due = @now + coconut.number % unloading_ticks
+      @traveling.push(Parcel { coconut, due })
+    }
+  }
+}
+
+// The coconut with this number, unless it has been delivered.
+pub fn Post.find(self, number: Int) -> Coconut? {
+  if @traveling.first_where(parcel => parcel.coconut.number == number) is some(parcel) {
+    return parcel.coconut
+  }
+
+  @stranded.first_where(coconut => coconut.number == number)
+}
