@@ -1,0 +1,72 @@
+// The shortest chain between two islanders. Finding it takes a map of everyone's ties, which no
+// islander has, so it's only ever shown to the students.
+import ./islanders { IslanderId, population }
+import ./network { Network }
+import ./search { Mark, has_known, is_explored, is_within }
+
+spec fn is_chain(
+  network: Network,
+  edition: Int,
+  chain: [IslanderId],
+  from: IslanderId,
+  to: IslanderId,
+) -> Bool {
+  chain.size > 0
+    and chain[0] == from
+    and chain[chain.size - 1] == to
+    and every k in 1..chain.size { has_known(network, edition, chain[k - 1], chain[k]) }
+}
+
+// Everyone on a shortest chain, with both its ends. Ties made after `edition` don't count.
+pub fn shortest_chain(
+  network: Network,
+  edition: Int,
+  from: IslanderId,
+  to: IslanderId,
+) -> List<IslanderId>? {
+  claim if result is some(found) { is_chain(network, edition, found, from, to) }
+  claim every other: List<IslanderId> {
+    if is_chain(network, edition, other, from, to) {
+      result is some(found) and found.size <= other.size
+    }
+  }
+
+  marks = search.marks_from(network, edition, from)
+  prove every other: List<IslanderId> {
+    if is_chain(network, edition, other, from, to) { is_within(marks[to], other.size - 1) }
+  } by {
+    no_chain_beats(network, edition, marks, other, other.size - 1)
+  }
+
+  if marks[to] is none { return none }
+  var backward: List<IslanderId> = [to], at = to
+  while at != from {
+    invariant backward.size > 0 and backward[0] == to and backward[backward.size - 1] == at
+    invariant every k in 1..backward.size {
+      has_known(network, edition, backward[k], backward[k - 1])
+    }
+
+    invariant marks[to] is some(end) and is_within(marks[at], end.steps + 1 - backward.size)
+
+    at = marks[at]?.previous else panic("each mark leads back to another")
+    backward.push(at)
+  }
+
+  backward.reversed()
+}
+
+// Once everyone has been explored, the islander at a chain's kth step has a mark of at most k.
+proof fn no_chain_beats(
+  network: Network,
+  edition: Int,
+  marks: [Mark?],
+  chain: [IslanderId],
+  k: Int,
+) {
+  require marks.size == population and 0 <= k < chain.size and is_within(marks[chain[0]], 0)
+  require every id: IslanderId { is_explored(network, edition, marks, id) }
+  require every j in 1..chain.size { has_known(network, edition, chain[j - 1], chain[j]) }
+  claim is_within(marks[chain[k]], k)
+
+  if k > 0 { no_chain_beats(network, edition, marks, chain, k - 1) }
+}
