@@ -1,6 +1,6 @@
 // The shape of the archipelago. The huts are placed by the same function that draws the coast.
 import random { Rng }
-import shading { Vec2, noise, vec2 }
+import shading { Vec2, noise, smoothstep, vec2 }
 import ../rules/islanders { Place }
 
 pub const map_width = 22_000
@@ -8,7 +8,7 @@ pub const map_height = 16_000
 pub const map_size = vec2(map_width, map_height)
 
 const island_count = 44
-const narrowest_strait: F32 = 260
+const narrowest_strait: F32 = 300
 
 // An island is a disk until `inland` bends it. An atoll has a lagoon in its middle.
 pub data Island { center: Vec2, radius: F32, is_atoll: Bool }
@@ -27,7 +27,7 @@ pub fn place_at(point: Vec2) -> Place {
 pub fn Land.new(edit rng: Rng) -> Land {
   var islands = List<Island>()
   for k in 0..island_count {
-    radius = 1_930 / (1 + F32(k) / 4).pow(0.6)
+    radius = 2_080 / (1 + F32(k) / 5).pow(0.7)
     center = find_room(islands, radius, edit rng) else continue
     islands.push(Island { center, radius, is_atoll: k == 2 or k == 7 })
   }
@@ -57,7 +57,7 @@ fn find_room(islands: [Island], radius: F32, edit rng: Rng) -> Vec2? {
 
 // Roughly how many meters inland a point is. It's negative at sea.
 pub fn inland(islands: [Island], drift: Vec2, point: Vec2) -> F32 {
-  bent = point + swirl(point / 2_300 + drift) * 1_500 + swirl(point / 760 + drift) * 520
+  bent = point + swirl(point / 2_500 + drift) * 1_900 + swirl(point / 800 + drift) * 640
   var most: F32 = -9_000
   for island in islands {
     from_center = (bent - island.center).length()
@@ -65,7 +65,8 @@ pub fn inland(islands: [Island], drift: Vec2, point: Vec2) -> F32 {
     most = max(most, min(island.radius - from_center, from_lagoon))
   }
 
-  most + (noise(point / 270 + drift) - 0.5) * 110
+  bays = smoothstep(0.5, 0.95, noise(bent / 1_050 - drift)) * 520
+  most - bays + (noise(bent / 430 + drift) - 0.5) * 170 + (noise(point / 190) - 0.5) * 70
 }
 
 fn swirl(at: Vec2) -> Vec2 { vec2(noise(at), noise(at + 37.3)) - 0.5 }

@@ -1,0 +1,65 @@
+// The canvas. It moves the world on 60 times a second, and draws it on each frame.
+import browser
+import gpu
+import graphics
+import shading { vec2 }
+import extra/gestures
+import ./picture/picture { Picture }
+import ./session
+
+const tick_ms = 1000.0 / 60.0
+
+var screen: HTMLCanvasElement? = none
+var has_gpu: Bool? = none
+var pointers = gestures.Pointers()
+
+// A browser may take its GPU away, as after a long sleep. The world isn't kept there, so it lasts.
+task find_gpu {
+  loop {
+    @has_gpu = await gpu.start()
+    if @has_gpu == true {
+      await gpu.lost()
+      @has_gpu = none
+    }
+
+    await sleep(2s)
+  }
+}
+
+task play {
+  run while @has_gpu == true and @screen is some(canvas)
+
+  var picture = Picture(session.world)
+  var last_frame = await Window.next_frame(), unspent = tick_ms / 4.0
+  loop {
+    now = await Window.next_frame()
+
+    // A hidden tab gets no frames, so the gap is limited.
+    unspent += min(now - last_frame, 250.0)
+    last_frame = now
+    while unspent >= tick_ms {
+      session.tick()
+      unspent -= tick_ms
+    }
+
+    graphics.resize_to_display(canvas)
+    session.resize(vec2(F32(canvas.client_width), F32(canvas.client_height)))
+    picture.draw(canvas, session.world, session.viewport)
+  }
+}
+
+pub view Stage() {
+  <canvas
+    role="img"
+    aria-label="An archipelago of ten thousand huts"
+    on.mount={@screen = element}
+    on.pointerdown={@pointers.press(event)}
+    on.pointermove={if @pointers.move(event) is some(motion) { session.move_view(motion) }}
+    on.pointerup={@pointers.lift(event)}
+    on.pointercancel={@pointers.cancel(event)}
+    on.wheel.prevent={session.move_view(gestures.wheel(event, always_zooms: true))}
+  ></canvas>
+  if @has_gpu == false {
+    <p class="no-gpu" role="alert">"These islands need a browser that has WebGPU."</p>
+  }
+}
