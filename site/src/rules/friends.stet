@@ -7,7 +7,7 @@ pub type Reach = neighbor | short | middling | enormous
 // An entry in an islander's address book. `since` is the network's edition when the tie was made.
 pub data Friend { who: Islander, reach: Reach, since: Int }
 
-pub const longest_short = 1_200
+pub const longest_short = 1_500
 pub const longest_middling = 5_000
 
 pub fn reach_between(a: Place, b: Place) -> Reach {

@@ -21,8 +21,8 @@ test "of two friends who are equally close, the one known longer is chosen" {
 }
 
 test "a friendship's reach goes by its length" {
-  expect reach_between(here, Place { x: 1_700, y: 500 }) == :short
-  expect reach_between(here, Place { x: 1_701, y: 500 }) == :middling
+  expect reach_between(here, Place { x: 2_000, y: 500 }) == :short
+  expect reach_between(here, Place { x: 2_001, y: 500 }) == :middling
   expect reach_between(here, Place { x: 500, y: 5_500 }) == :middling
   expect reach_between(here, Place { x: 500, y: 5_501 }) == :enormous
 }

@@ -13,7 +13,7 @@ const untidiness = 19
 const beach_width: F32 = 75
 
 // People on two shores count as neighbors if they're within a canoe trip of this many meters.
-pub const longest_paddle = 900
+pub const longest_paddle = 1_050
 
 // `shoreline` is the value of `inland` at the water's edge.
 pub data Settlement { network: Network, huts: HutIndex, shoreline: F32 }

@@ -9,7 +9,7 @@ test "everyone has a hut of their own on dry land, and knows only neighbors" {
   expect network.friendships().is_empty()
   for id, book in network.books {
     expect not book.is_empty()
-    expect book.all(friend => meters_between(network.homes[id], friend.who.home) <= 900.0)
+    expect book.all(friend => meters_between(network.homes[id], friend.who.home) <= 1_050.0)
   }
 }
 

@@ -1,0 +1,84 @@
+// Mixtures of friendships, and how islanders find a friend at a given reach.
+import math { tau }
+import random { Rng }
+import shading { direction }
+import ../rules/friends { Reach, longest_middling, longest_short, reach_between }
+import ../rules/islanders { Islander, population }
+import ../rules/network { Friendship, Network, Patch }
+import ./hut_index { HutIndex }
+import ./land { place_at, point_of }
+
+pub const friendship_reaches: List<Reach> = [:short, :middling, :enormous]
+
+// How many friendships there are of each reach.
+pub data Mixture { short: Int = 0, middling: Int = 0, enormous: Int = 0 }
+
+pub fn Mixture.of(friendships: [Friendship]) -> Mixture {
+  Mixture {
+    short: friendships.count(tie => tie.reach == :short),
+    middling: friendships.count(tie => tie.reach == :middling),
+    enormous: friendships.count(tie => tie.reach == :enormous),
+  }
+}
+
+pub fn Mixture.count(self, reach: Reach) -> Int {
+  match reach {
+    :neighbor => 0
+    :short => @short
+    :middling => @middling
+    :enormous => @enormous
+  }
+}
+
+// Ready-made mixtures. The last four have as many friendships as each other, for a fair race.
+pub table Recipe | title: Str       | mixture: Mixture {
+  neighbors_only | "Neighbors only" | Mixture {}
+  a_few          | "A few of each"  | Mixture { short: 50, middling: 50, enormous: 50 }
+  all_short      | "All short"      | Mixture { short: 3_000 }
+  all_middling   | "All middling"   | Mixture { middling: 3_000 }
+  all_enormous   | "All enormous"   | Mixture { enormous: 3_000 }
+  even_blend     | "Even blend"     | Mixture { short: 1_000, middling: 1_000, enormous: 1_000 }
+}
+
+// Adds the mixture's friendships, among islanders who are picked at random.
+pub fn sprinkle(edit network: Network, huts: HutIndex, mixture: Mixture, edit rng: Rng) {
+  for reach in friendship_reaches {
+    var missing = mixture.count(reach)
+    while missing > 0 {
+      islander = network.islander(rng.below(population))
+      if make_friend(edit network, huts, islander, reach, edit rng) { missing -= 1 }
+    }
+  }
+}
+
+// Gives an islander one new friend. Returns false if every place that it tried was open sea or the
+// home of someone they know.
+pub fn make_friend(
+  edit network: Network,
+  huts: HutIndex,
+  islander: Islander,
+  reach: Reach,
+  edit rng: Rng,
+) -> Bool {
+  (nearest, farthest) = span(reach)
+  for _ in 0..30 {
+    // Each doubling of the distance is as likely as the next, as in Kleinberg's model.
+    (turn, stretch) = rng.float32_pair()
+    spot =
+      point_of(islander.home) + direction(turn * tau) * nearest * (farthest / nearest).pow(stretch)
+    other = huts.nearest(Patch { center: place_at(spot), radius: 120 }) else continue
+    if reach_between(islander.home, other.home) == reach
+        and network.befriend(islander.id, other.id) {
+      return true
+    }
+  }
+
+  false
+}
+
+// How many meters away a friend of this reach is looked for.
+table span(reach: Reach) -> (F32, F32) {
+  :neighbor or :short => (300, longest_short)
+  :middling           => (longest_short, longest_middling)
+  :enormous           => (longest_middling, 18_000)
+}
