@@ -1,9 +1,26 @@
 @import "stet/look";
 @palette { color: #2aa9a8 }
 
+/* picture/palette.stet has the same colors, for the canvas. */
+:root {
+  --stranded: #ff5a47;
+}
+
 html, body { margin: 0; height: 100%; background: #071c2c; }
 main { display: grid; height: 100dvh; }
 
 .stage { position: relative; min-width: 0; overflow: hidden; }
 canvas { position: absolute; inset: 0; width: 100%; height: 100%; touch-action: none; }
 .no-gpu { position: absolute; inset: 45% 1rem auto; text-align: center; }
+
+/* A plate floats over the sea. */
+.plate { margin: 0; border: 1px solid #ffffff1f; border-radius: 14px; background: #071c2cd9; }
+
+.ledger { position: absolute; top: 12px; left: 12px; display: flex; gap: 8px; padding: 7px 12px; pointer-events: none; }
+.ledger span { display: grid; min-width: 4.2rem; text-align: center; line-height: 1.2; }
+.ledger b { font-size: 1.15rem; font-variant-numeric: tabular-nums; }
+.ledger i { font-style: normal; color: var(--muted-foreground); }
+.ledger .stranded b { color: var(--stranded); }
+
+.plate button[aria-pressed="true"] { background: #ffffff26; }
+.pace { position: absolute; top: 12px; right: 12px; display: flex; gap: 2px; padding: 5px; }

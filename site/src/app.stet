@@ -1,6 +1,24 @@
 // The page.
+import extra/zoomable/buttons
+import widgets/tooltips { Tooltips }
+import ./session
+import ./viewport { closest_zoom }
+import ./panels/ledger { Ledger }
+import ./panels/pace_buttons { PaceButtons }
 import ./stage { Stage }
 
 view Page() {
-  <main class="dark"><div class="stage"><Stage/></div></main>
+  <main class="dark">
+    <div class="stage">
+      <Stage/>
+      <Ledger/>
+      <PaceButtons/>
+      <buttons.Buttons
+        can_zoom_in={session.viewport.zoom < closest_zoom}
+        can_zoom_out={session.viewport.zoom > 1}
+        on.zoom={session.zoom_by(value)}
+      />
+    </div>
+    <Tooltips/>
+  </main>
 }

@@ -7,11 +7,24 @@ import ./world/world { World }
 // Everyone in a class starts on the same islands.
 pub const first_seed = 1
 
+pub table Pace | label: Str     | speed: F64 {
+  paused       | "Pause"        | 0.0
+  normal       | "Play"         | 1.0
+  fast         | "Fast forward" | 4.0
+}
+
+pub var pace = Pace.normal
 pub var world = World(first_seed)
 pub var viewport = Viewport.around(@world.post.network.homes)
 
 pub fn tick() { @world.tick() }
 
+pub fn set_pace(chosen: Pace) { @pace = chosen }
+
 pub fn resize(size: Vec2) { @viewport.resize(size) }
 
 pub fn move_view(motion: Motion) { @viewport.follow(motion) }
+
+pub fn zoom_by(scale: F64) {
+  move_view(Motion { x: F64(@viewport.size.x / 2), y: F64(@viewport.size.y / 2), scale })
+}

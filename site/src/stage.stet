@@ -35,7 +35,7 @@ task play {
     now = await Window.next_frame()
 
     // A hidden tab gets no frames, so the gap is limited.
-    unspent += min(now - last_frame, 250.0)
+    unspent += min(now - last_frame, 250.0) * session.pace.speed
     last_frame = now
     while unspent >= tick_ms {
       session.tick()

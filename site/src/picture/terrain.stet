@@ -75,7 +75,8 @@ fn ripples(scene: Scene, at: Vec2) -> F32 {
 
 fn land_color(scene: Scene, at: Vec2, ground: Rgba) -> Rgb {
   (meters_inland, slope, growth) = (ground.r, ground.g, ground.b)
-  tufts = (noise(at / 9) - 0.5) * scene.closeness()
+  tufts = (noise(at.rotate(vec2(0.8, 0.6)) / 13) - noise(at.rotate(vec2(0.96, -0.28)) / 6)) * 0.6
+    * scene.closeness()
   thickness = smoothstep(-100, 620, meters_inland + (growth - 0.5) * 900)
   green = meadow.mix(forest, thickness) * max(1 + slope * 4 + tufts * 0.22, 0.3)
   beach = sand * (0.72 + smoothstep(0, 22, meters_inland) * 0.28 + tufts * 0.06)
