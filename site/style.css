@@ -4,6 +4,7 @@
 /* picture/palette.stet has the same colors, for the canvas. */
 :root {
   --stranded: #ff5a47;
+  --delivered: #d4ff8a;
 }
 
 html, body { margin: 0; height: 100%; background: #071c2c; }
@@ -21,6 +22,7 @@ canvas { position: absolute; inset: 0; width: 100%; height: 100%; touch-action: 
 .ledger b { font-size: 1.15rem; font-variant-numeric: tabular-nums; }
 .ledger i { font-style: normal; color: var(--muted-foreground); }
 .ledger .stranded b { color: var(--stranded); }
+.ledger .delivered b { color: var(--delivered); }
 
 .plate button[aria-pressed="true"] { background: #ffffff26; }
 .pace { position: absolute; top: 12px; right: 12px; display: flex; gap: 2px; padding: 5px; }

@@ -2,6 +2,7 @@
 import shading { Vec2, vec2 }
 import test_tabs { BrowserTab, TestColor, css, open_blank_tab, open_tab, wait }
 import extra/gestures { Motion }
+import ./rules/friends { Reach }
 import ./session { first_seed }
 import ./viewport { Viewport }
 import ./world/flights
@@ -122,6 +123,43 @@ test "traveling coconuts show where they are, and stranded ones have a red rim" 
   page.look()
   across = List.filled_by(30, meters => page.color_at(heap - vec2(F32(meters), 0)))
   expect is_husk_or_paint(across[0]) and not is_red(across[0]) and across.any(is_red)
+}
+
+// Whether a pixel is tinted as the legend says: cream, mint, amber or orchid.
+fn is_tinted(color: TestColor, reach: Reach) -> Bool {
+  TestColor { r, g, b, .. } = color
+  match reach {
+    :neighbor => r > 90 and b > 90
+    :short => g > 150 and g > b > r
+    :middling => r > 150 and r > g > b
+    :enormous => b > 150 and b > r > g
+  }
+}
+
+test "trails have the color of their reach, and friendships and deliveries show" {
+  set_time_limit(5m)
+  world = World(first_seed)
+  (page, now) = (visit(world), world.post.now)
+  page.look()
+
+  // Trails cross each other, so a few of these spots belong to another.
+  for reach in Reach.all {
+    fresh = world.traces.flights.filter(
+      flight => flight.reach == reach and 0 < flight.progress(now - 40) < 1
+    )
+    spots = fresh.map(flight => flight.arc.point(flight.progress(now - 40)))
+    expect spots.count(spot => is_tinted(page.color_at(spot), reach)) * 2 > spots.size
+  }
+
+  // Open water has hardly any red in it, until a friendship crosses it.
+  crossings = world.post.network.friendships()
+    .filter(tie => tie.reach == :enormous)
+    .map(tie => flights.Arc.between(tie.from, tie.to).point(0.5))
+    .filter(spot => world.land.height_at(land.place_at(spot)) < world.shoreline - 150)
+  expect crossings.count(spot => page.color_at(spot).r > 50) * 2 > crossings.size
+
+  cheer = world.traces.cheers.last() else panic("nothing was delivered")
+  expect page.color_at(cheer.at).g > 170
 }
 
 test "the ledger adds up as the post runs, and stands still while it's paused" {

@@ -5,6 +5,7 @@ import ./hut_index { HutIndex }
 import ./land { Land }
 import ./mixtures { Recipe, sprinkle }
 import ./settlement { Settlement, settle }
+import ./traces { Traces }
 import ./trial { Errand }
 
 // Islanders paint new coconuts until this many are on the way.
@@ -19,6 +20,7 @@ pub type World {
   pub readonly shoreline: F32,
   pub readonly huts: HutIndex,
   pub readonly post: Post,
+  pub readonly traces: Traces = Traces(),
   porch_limit: Int,
   rng: Rng,
 }
@@ -43,5 +45,6 @@ pub fn World.tick(edit self) {
     _ = @post.send(errand.from, errand.to)
   }
 
-  _ = @post.tick()
+  arrivals = @post.tick()
+  @traces.record(@post, arrivals)
 }

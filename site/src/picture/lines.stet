@@ -1,0 +1,44 @@
+// Lines that follow an arc between two huts.
+import gpu
+import graphics { RenderPass }
+import shading { Rgb, abs, mix, saturate, vec2 }
+import ../world/flights { Arc }
+import ./scene { Scene }
+
+// `width` is in pixels. Only the first `drawn` of the arc shows, and its strength goes from `tail`
+// to `head` along that.
+pub data Line {
+  arc: Arc,
+  color: Rgb,
+  width: F32,
+  opacity: F32 = 1,
+  drawn: F32 = 1,
+  tail: F32 = 1,
+  head: F32 = 1,
+}
+
+// Each line is a ribbon with this many straight `pieces`.
+pub fn draw(edit pass: RenderPass, scene: Scene, lines: gpu.Buffer<Line>, pieces: u8 = 20) {
+  pass.draw(
+    :triangle_strip,
+    2 * (Int(pieces) + 1),
+    lines.size,
+    :alpha,
+    (corner, index) => {
+      line = try lines.items().get(index)
+      along = F32(corner / 2) / F32(pieces)
+      across = (F32(corner % 2) * 2 - 1) * (line.width / 2 + 1)
+      progress = along * line.drawn
+      heading =
+        (line.arc.point(progress + 0.01) - line.arc.point(progress - 0.01)).normalize_or_zero()
+      point = line.arc.point(progress) + heading.perpendicular() * (across * scene.pixel)
+      (scene.camera.project(point), vec2(along, across))
+    },
+    (_, on_ribbon, index) => {
+      line = try lines.items().get(index)
+      strength = mix(line.tail, line.head, on_ribbon.x)
+      edge = saturate(line.width / 2 + 0.5 - abs(on_ribbon.y))
+      line.color.with_alpha(saturate(strength).powi(2) * line.opacity * edge)
+    },
+  )
+}
