@@ -1,6 +1,7 @@
 // The page.
 import extra/zoomable/buttons
 import widgets/tooltips { Tooltips }
+import ./panels/toolbar { Toolbar }
 import ./session
 import ./viewport { closest_zoom }
 import ./panels/ledger { Ledger }
@@ -13,6 +14,7 @@ view Page() {
       <Stage/>
       <Ledger/>
       <PaceButtons/>
+      <Toolbar/>
       <buttons.Buttons
         can_zoom_in={session.viewport.zoom < closest_zoom}
         can_zoom_out={session.viewport.zoom > 1}

@@ -1,6 +1,8 @@
 // The page's state, and every way in which it can change.
 import shading { Vec2 }
 import extra/gestures { Motion }
+import ./rules/friends { Reach }
+import ./rules/network { Patch }
 import ./viewport { Viewport }
 import ./world/world { World }
 
@@ -18,6 +20,10 @@ pub var world = World(first_seed)
 pub var viewport = Viewport.around(@world.post.network.homes)
 
 pub fn tick() { @world.tick() }
+
+pub fn befriend(patch: Patch, reach: Reach) { @world.befriend(patch, reach) }
+
+pub fn erase(patch: Patch) { @world.erase(patch) }
 
 pub fn set_pace(chosen: Pace) { @pace = chosen }
 

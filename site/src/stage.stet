@@ -6,12 +6,13 @@ import shading { vec2 }
 import extra/gestures
 import ./picture/picture { Picture }
 import ./session
+import ./hand
+import ./picture/overlay { Overlay }
 
 const tick_ms = 1000.0 / 60.0
 
 var screen: HTMLCanvasElement? = none
 var has_gpu: Bool? = none
-var pointers = gestures.Pointers()
 
 // A browser may take its GPU away, as after a long sleep. The world isn't kept there, so it lasts.
 task find_gpu {
@@ -35,7 +36,8 @@ task play {
     now = await Window.next_frame()
 
     // A hidden tab gets no frames, so the gap is limited.
-    unspent += min(now - last_frame, 250.0) * session.pace.speed
+    elapsed = min(now - last_frame, 250.0)
+    unspent += elapsed * session.pace.speed
     last_frame = now
     while unspent >= tick_ms {
       session.tick()
@@ -44,7 +46,9 @@ task play {
 
     graphics.resize_to_display(canvas)
     session.resize(vec2(F32(canvas.client_width), F32(canvas.client_height)))
-    picture.draw(canvas, session.world, session.viewport)
+    picture.catch_up(session.world.post, F32(elapsed / 1000.0))
+    overlay = Overlay { brush: hand.brush, brush_reach: hand.tool.reach }
+    picture.draw(canvas, session.world, session.viewport, overlay)
   }
 }
 
@@ -53,10 +57,13 @@ pub view Stage() {
     role="img"
     aria-label="An archipelago of ten thousand huts"
     on.mount={@screen = element}
-    on.pointerdown={@pointers.press(event)}
-    on.pointermove={if @pointers.move(event) is some(motion) { session.move_view(motion) }}
-    on.pointerup={@pointers.lift(event)}
-    on.pointercancel={@pointers.cancel(event)}
+    class.brushing={hand.tool.is_brush}
+    on.pointerdown={hand.press(event)}
+    on.pointermove={hand.move(event)}
+    on.pointerup={hand.lift(event)}
+    on.pointercancel={hand.cancel(event)}
+    on.pointerleave={hand.leave()}
+    on.contextmenu={event.prevent_default()}
     on.wheel.prevent={session.move_view(gestures.wheel(event, always_zooms: true))}
   ></canvas>
   if @has_gpu == false {

@@ -7,8 +7,11 @@ import ./world/land { point_of }
 
 pub const closest_zoom: F32 = 24
 
-// The whole archipelago is shown with this many meters of sea round it, to clear the controls.
-const margin = vec2(500, 1_500)
+// This many pixels of the canvas's width and height are left for the controls and a strip of sea.
+const margin = vec2(40, 130)
+
+// The toolbar is the tallest control, so this many meters more are shown to the south.
+const southern_sea = vec2(0, 1_100)
 
 // The huts lie between `northwest` and `southeast`, and all of them show at a zoom of 1.
 pub type Viewport {
@@ -25,13 +28,15 @@ pub fn Viewport.around(homes: Homes) -> Viewport {
     (northwest, southeast) = (northwest.min(point_of(home)), southeast.max(point_of(home)))
   }
 
+  southeast += southern_sea
   Viewport { northwest, southeast, center: northwest.mix(southeast, 0.5) }
 }
 
 pub fn Viewport.resize(edit self, size: Vec2) { @size = size.max(vec2(1, 1)) }
 
 pub fn Viewport.meters_per_pixel(self) -> F32 {
-  ((@southeast - @northwest + margin * 2) / @size).max_abs_component() / @zoom
+  room = (@size - margin).max(@size / 2)
+  ((@southeast - @northwest) / room).max_abs_component() / @zoom
 }
 
 pub fn Viewport.on_map(self, pixel: Vec2) -> Vec2 {

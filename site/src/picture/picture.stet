@@ -14,14 +14,16 @@ import ./rings
 import ./scene { Scene }
 import ./terrain
 import ./trails
+import ./web { Web }
+import ./overlay { Overlay }
 
 // What's kept on the GPU between frames. It can all be made again from the world. `edition` and
-// `stranded_count` are the world's when the web and the heaps were last made.
+// `stranded_count` are the world's when the heaps were last made.
 pub type Picture {
   chart: Texture,
   huts: gpu.Buffer<Hut>,
   heaps: gpu.Buffer<Nut>,
-  web: gpu.Buffer<Line>,
+  web: Web,
   edition: Int = 0,
   stranded_count: Int = 0,
 }
@@ -31,31 +33,36 @@ pub fn Picture.new(world: World) -> Picture {
     chart: terrain.survey(world.land, world.shoreline),
     huts: huts.build(world.post.network.homes),
     heaps: gpu.Buffer.of(List<Nut>()),
-    web: gpu.Buffer.of(List<Line>()),
+    web: Web(world.post.network),
   }
 }
 
-// A coconut only leaves a porch when the ties change, so until then the heaps can only grow.
-fn Picture.catch_up(edit self, post: Post) {
-  is_rewired = @edition != post.network.edition
-  if is_rewired { @web = gpu.Buffer.of(trails.web(post.network.friendships())) }
-  if is_rewired or @stranded_count != post.stranded.size {
-    @heaps = gpu.Buffer.of(coconuts.heaps(post.stranded))
-  }
+// Call this before each frame, with the real time since the last one.
+pub fn Picture.catch_up(edit self, post: Post, seconds: F32) {
+  @web.catch_up(post.network, seconds)
 
+  // A coconut only leaves a porch when the ties change, so until then the heaps can only grow.
+  if @edition == post.network.edition and @stranded_count == post.stranded.size { return }
+  @heaps = gpu.Buffer.of(coconuts.heaps(post.stranded))
   (@edition, @stranded_count) = (post.network.edition, post.stranded.size)
 }
 
-pub fn Picture.draw(edit self, canvas: HTMLCanvasElement, world: World, viewport: Viewport) {
-  @catch_up(world.post)
+pub fn Picture.draw(
+  self,
+  canvas: HTMLCanvasElement,
+  world: World,
+  viewport: Viewport,
+  overlay: Overlay,
+) {
   scene = Scene(viewport, world.post.now)
   Frame(canvas).render_to_screen(black, (edit pass) => {
     pass.camera = scene.camera
     terrain.draw(edit pass, scene, @chart)
     huts.draw(edit pass, scene, @huts)
-    lines.draw(edit pass, scene, @web)
+    @web.draw(edit pass, scene)
     draw_traces(edit pass, scene, world.traces, world.post.now)
     @draw_coconuts(edit pass, scene, world.post)
+    overlay.draw(edit pass, scene)
   })
 }
 

@@ -1,34 +1,23 @@
-// The faint web of friendships, and the bright trails that coconuts leave along it.
+// The trails that coconuts leave, and the ripples where they arrive.
 import shading { sqrt }
 import ../rules/friends { Reach }
-import ../rules/network { Friendship }
 import ../rules/post { flight_ticks }
-import ../world/flights { Arc, Flight }
-import ../world/mixtures { Mixture }
+import ../world/flights { Flight }
 import ../world/traces { Cheer, cheer_ticks, trail_ticks }
 import ./lines { Line }
 import ./palette
 import ./rings { Ring }
 import ./scene { Scene }
 
-// Long lines cover far more of the map, so they're crowded sooner and their trails fade faster.
+// Long trails cover far more of the map, so they fade faster.
 table style(reach: Reach) -> Style {
-  :neighbor => Style { crowd: 1, fading: 1.5, width: 1.2, opacity: 0.45 }
-  :short    => Style { crowd: 1_500, fading: 1, width: 1.8, opacity: 1 }
-  :middling => Style { crowd: 110, fading: 1.7, width: 1.8, opacity: 1 }
-  :enormous => Style { crowd: 32, fading: 2, width: 1.8, opacity: 1 }
+  :neighbor => Style { fading: 1.5, width: 1.2, opacity: 0.45 }
+  :short    => Style { fading: 1, width: 1.8, opacity: 1 }
+  :middling => Style { fading: 1.7, width: 1.8, opacity: 1 }
+  :enormous => Style { fading: 2, width: 1.8, opacity: 1 }
 }
 
-data Style { crowd: F32, fading: F32, width: F32, opacity: F32 }
-
-// The more friendships there are of a reach, the fainter each is, so the islands always show.
-pub fn web(friendships: [Friendship]) -> List<Line> {
-  mixture = Mixture.of(friendships)
-  friendships.map(tie => {
-    opacity = 0.3 / (1 + F32(mixture.count(tie.reach)) / style(tie.reach).crowd).pow(0.8)
-    Line { arc: Arc.between(tie.from, tie.to), color: palette.of(tie.reach), width: 0.8, opacity }
-  })
-}
+data Style { fading: F32, width: F32, opacity: F32 }
 
 pub fn trail(flight: Flight, now: Int, scene: Scene) -> Line {
   Style { fading, width, opacity, .. } = style(flight.reach)

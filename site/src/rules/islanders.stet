@@ -3,7 +3,11 @@
 pub const population = 10_000
 
 pub type IslanderId = Int where 0 <= it < population
-pub type Meters = Int where 0 <= it <= 30_000
+
+// The sea goes on well past the map, since a student can point at any of it.
+pub const horizon = 100_000
+
+pub type Meters = Int where -horizon <= it <= horizon
 
 // x runs east and y runs south.
 pub data Place { x: Meters, y: Meters }

@@ -1,6 +1,6 @@
 // Who knows whom.
 import ./friends { Friend, Reach, closest_friend, reach_between }
-import ./islanders { Homes, Islander, IslanderId, Place, gap, population }
+import ./islanders { Homes, Islander, IslanderId, Place, gap, horizon, population }
 
 // Each islander has an address book. `edition` goes up at every change to them.
 pub type Network {
@@ -18,11 +18,12 @@ pub type Network {
 pub data Friendship { from: Islander, to: Islander, reach: Reach, since: Int }
 
 // A round patch of the map.
-pub data Patch { center: Place, radius: u16 }
+pub data Patch { center: Place, radius: Radius }
+pub type Radius = Int where 0 <= it <= 2 * horizon
 
-pub const everywhere = Patch { center: Place { x: 0, y: 0 }, radius: u16.max_value() }
+pub const everywhere = Patch { center: Place { x: 0, y: 0 }, radius: 2 * horizon }
 
-pub fn Patch.covers(self, place: Place) -> Bool { gap(@center, place) <= Int(@radius) * @radius }
+pub fn Patch.covers(self, place: Place) -> Bool { gap(@center, place) <= @radius * @radius }
 
 // A network of strangers.
 pub fn Network.new(take homes: Homes) -> Network {

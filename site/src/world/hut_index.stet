@@ -21,7 +21,7 @@ pub fn HutIndex.new(homes: Homes) -> HutIndex {
 }
 
 pub fn HutIndex.within(self, patch: Patch) -> List<Islander> {
-  (center, radius) = (patch.center, Int(patch.radius))
+  Patch { center, radius } = patch
   var found = List<Islander>()
   for row in cell_of(center.y - radius)..=cell_of(center.y + radius) {
     for column in cell_of(center.x - radius)..=cell_of(center.x + radius) {

@@ -1,7 +1,7 @@
 // The shape of the archipelago. The huts are placed by the same function that draws the coast.
 import random { Rng }
 import shading { Vec2, noise, smoothstep, vec2 }
-import ../rules/islanders { Place }
+import ../rules/islanders { Place, horizon }
 
 pub const map_width = 22_000
 pub const map_height = 16_000
@@ -18,9 +18,11 @@ pub data Land { islands: List<Island>, drift: Vec2 }
 
 pub fn point_of(place: Place) -> Vec2 { vec2(F32(place.x), F32(place.y)) }
 
-// The nearest place on the map.
 pub fn place_at(point: Vec2) -> Place {
-  Place { x: point.x.to_int_clamped(0, map_width), y: point.y.to_int_clamped(0, map_height) }
+  Place {
+    x: point.x.to_int_clamped(-horizon, horizon),
+    y: point.y.to_int_clamped(-horizon, horizon),
+  }
 }
 
 // The largest islands go first, and smaller ones fill the gaps between them.

@@ -21,6 +21,8 @@ pub fn Mixture.of(friendships: [Friendship]) -> Mixture {
   }
 }
 
+pub fn Mixture.total(self) -> Int { @short + @middling + @enormous }
+
 pub fn Mixture.count(self, reach: Reach) -> Int {
   match reach {
     :neighbor => 0

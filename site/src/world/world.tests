@@ -1,3 +1,5 @@
+import ../rules/islanders
+
 fn run(edit world: World, seconds: Int) {
   for _ in 0..seconds * 60 { world.tick() }
 }
@@ -13,4 +15,30 @@ test "painting stops while the porches are full" {
   var world = World(1, porch_limit: 20)
   run(edit world, 60)
   expect world.are_porches_full() and world.post.traveling.is_empty()
+}
+
+test "a brush makes friendships of its own reach, each with an end under it" {
+  var world = World(1)
+  (reach, before) = (each(Reach.short, Reach.middling, Reach.enormous), world.post.network.edition)
+  patch = Patch { center: world.post.network.homes[0], radius: 400 }
+  world.befriend(patch, reach)
+  made = world.post.network.friendships().filter(tie => tie.since > before)
+  expect made.size == 5 and world.mixture.count(reach) == 55 and world.mixture.total() == 155
+  expect made.all(tie => patch.covers(tie.from.home) or patch.covers(tie.to.home))
+}
+
+test "a brush does nothing at sea" {
+  var world = World(1)
+  world.befriend(Patch { center: islanders.Place { x: 0, y: 0 }, radius: 400 }, :enormous)
+  expect world.mixture == Recipe.a_few.mixture
+}
+
+test "brushing a heap sets its coconuts moving" {
+  var world = World(1)
+  coconut = copy world.post.stranded[0]
+  for _ in 0..20 {
+    world.befriend(Patch { center: coconut.holder().home, radius: 500 }, :middling)
+  }
+
+  expect world.post.traveling.any(parcel => parcel.coconut == coconut)
 }

@@ -1,0 +1,78 @@
+// What the pointer does on the canvas, with each tool.
+import shading { Vec2, vec2 }
+import extra/gestures
+import ./rules/islanders { horizon }
+import ./rules/network { Patch }
+import ./session
+import ./tools { Tool }
+import ./world/land { place_at }
+
+const brush_pixels: F32 = 34
+
+pub var tool = Tool.follow
+var pointers = gestures.Pointers()
+
+// These two are on the canvas. `last_dab` is none unless a brush is held down.
+var pointer: Vec2? = none
+var last_dab: Vec2? = none
+
+// The patch of the map that's under the brush.
+pub live brush: Patch? = if @tool.is_brush {
+  @pointer.map(pixel => patch_at(pixel, brush_pixels))
+} else {
+  none
+}
+
+pub fn choose(chosen: Tool) { (@tool, @last_dab) = (chosen, none) }
+
+fn pixel_of(event: PointerEvent) -> Vec2 { vec2(F32(event.x), F32(event.y)) }
+
+fn patch_at(pixel: Vec2, radius: F32) -> Patch {
+  meters = (radius * session.viewport.meters_per_pixel()).to_int_clamped(0, horizon)
+  Patch { center: place_at(session.viewport.on_map(pixel)), radius: meters }
+}
+
+// A second finger, or any button but the main one, moves the view whatever the tool.
+pub fn press(event: PointerEvent) {
+  @pointers.press(event)
+  @pointer = pixel_of(event)
+  is_brushing = @tool.is_brush and event.button == 0 and @pointers.count() == 1
+  @last_dab = if is_brushing { @pointer } else { none }
+}
+
+pub fn move(event: PointerEvent) {
+  @pointer = pixel_of(event)
+  motion = @pointers.move(event) else return
+  match @last_dab {
+    none => session.move_view(motion)
+    some(dabbed) => if (pixel_of(event) - dabbed).length() > brush_pixels / 2 { dab() }
+  }
+}
+
+pub fn lift(event: PointerEvent) {
+  if @pointers.lift(event) and event.button == 0 { dab() }
+  @last_dab = none
+}
+
+pub fn cancel(event: PointerEvent) {
+  @pointers.cancel(event)
+  @last_dab = none
+}
+
+pub fn leave() { @pointer = none }
+
+// A brush that's held still goes on working, like a spray can.
+task spray {
+  run while @last_dab is not none
+
+  loop {
+    await sleep(80ms)
+    dab()
+  }
+}
+
+fn dab() {
+  patch = @brush else return
+  @last_dab = @pointer
+  if @tool.reach is some(reach) { session.befriend(patch, reach) } else { session.erase(patch) }
+}

@@ -1,0 +1,92 @@
+// Helpers for tests that open the page on a GPU.
+import shading { Vec2, vec2 }
+import test_tabs { BrowserTab, TestColor, css, open_blank_tab, wait }
+import extra/gestures { Motion }
+import ./rules/friends { Reach }
+import ./viewport { Viewport }
+import ./world/flights
+import ./world/land { point_of }
+import ./world/world { World }
+
+// A tab, and the part of the map that its canvas shows.
+pub data Visit { tab: BrowserTab, viewport: Viewport }
+
+// The page is paused before its first tick, so that it matches a new world. The GPU is a slow one,
+// so it draws only when a test calls `look`.
+pub fn visit(world: World) -> Visit {
+  tab = open_blank_tab()
+  tab.add_gpu()
+  tab.resize(1_100, 700)
+  tab.visit("/")
+  tab.click("Pause")
+  wait(20ms)
+  tab.set_gpu_drawing(false)
+  box = tab.bounding_box(css("canvas"))
+  var viewport = Viewport.around(world.post.network.homes)
+  viewport.resize(vec2(F32(box.width), F32(box.height)))
+  Visit { tab, viewport }
+}
+
+pub fn Visit.look(self) {
+  @tab.set_gpu_drawing(true)
+  wait(35ms)
+  @tab.set_gpu_drawing(false)
+}
+
+pub fn Visit.pixel_of(self, point: Vec2) -> (F64, F64) {
+  pixel = (point - @viewport.on_map(Vec2.zero())) / @viewport.meters_per_pixel()
+  (F64(pixel.x), F64(pixel.y))
+}
+
+pub fn Visit.color_at(self, point: Vec2) -> TestColor {
+  (x, y) = @pixel_of(point)
+  @tab.color_at(css("canvas"), x, y)
+}
+
+pub fn Visit.point_at(self, point: Vec2) {
+  (x, y) = @pixel_of(point)
+  @tab.point_at(css("canvas"), x.round(), y.round())
+}
+
+// Zooms in 16 times, dragging a point toward the middle on the way.
+pub fn Visit.zoom_in(edit self, point: Vec2) {
+  (x, y) = (F64(@viewport.size.x / 2), F64(@viewport.size.y / 2))
+  for _ in 0..4 {
+    @tab.click("Zoom in")
+    @viewport.follow(Motion { x, y, scale: 2.0 })
+
+    (now_x, now_y) = @pixel_of(point)
+    (dx, dy) = ((x - now_x).round().clamp(-340.0, 340.0), (y - now_y).round().clamp(-340.0, 340.0))
+    if dx.abs() + dy.abs() < 50.0 { continue }
+    @tab.point_at(css("canvas"), x, y)
+    @tab.pointer_down()
+    @tab.point_at(css("canvas"), x + dx, y + dy)
+    @tab.pointer_up()
+    @viewport.follow(Motion { x: x + dx, y: y + dy, dx, dy })
+  }
+}
+
+pub fn brightness(color: TestColor) -> Int { color.r + color.g + color.b }
+
+// A porch that's well inland, and that no coconut is near.
+pub fn quiet_porch(world: World) -> Vec2 {
+  coconuts = world.post.traveling.map(parcel => flights.position_of(parcel, world.post.now))
+  porches = world.post.network.homes.map(point_of)
+  porches.first_where(porch => coconuts.all(at => (at - porch).length() > 450))
+    else panic("it's busy everywhere")
+}
+
+pub fn number_in(tab: BrowserTab, selector: Str) -> Int {
+  tab.texts(css(selector))[0].replace(",", "").to_int() else panic("{selector} isn't a number")
+}
+
+// Whether a pixel is tinted as the legend says: cream, mint, amber or orchid.
+pub fn is_tinted(color: TestColor, reach: Reach) -> Bool {
+  TestColor { r, g, b, .. } = color
+  match reach {
+    :neighbor => r > 90 and b > 90
+    :short => g > 150 and g > b > r
+    :middling => r > 150 and r > g > b
+    :enormous => b > 150 and b > r > g
+  }
+}
