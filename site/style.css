@@ -17,7 +17,7 @@
 .enormous { --reach: var(--enormous); }
 
 html, body { margin: 0; height: 100%; background: #071c2c; }
-main { display: grid; height: 100dvh; }
+main { display: grid; grid-template: 100% / 1fr 360px; height: 100dvh; }
 
 .stage { position: relative; min-width: 0; overflow: hidden; }
 canvas { position: absolute; inset: 0; width: 100%; height: 100%; touch-action: none; }
@@ -44,3 +44,26 @@ canvas.brushing { cursor: crosshair; }
 .arc { fill: currentColor; }
 .arc path { fill: none; stroke: currentColor; stroke-width: 1.8; }
 .hint { margin: 0; text-align: center; text-shadow: 0 1px 4px #000, 0 0 8px #000; }
+
+aside { display: flex; flex-direction: column; gap: 10px; padding: 16px; overflow-y: auto; border-left: 1px solid #ffffff1f; background: #071c2c; }
+aside p { margin: 0; }
+h1 { margin: 0 0 4px; font: italic 700 1.65rem/1.15 Georgia, "Times New Roman", serif; color: var(--neighbor); }
+.panel { display: grid; grid-template-columns: 100%; gap: 10px; }
+
+.recipes { display: grid; grid-template-columns: repeat(3, 1fr); gap: 5px; }
+.recipes button { padding-inline: 0; background: #ffffff14; }
+.recipes button:hover { background: #ffffff26; }
+.recipes button[aria-pressed="true"] { background: var(--neighbor); color: #071c2c; }
+
+.ranking table { width: 100%; min-width: 0; table-layout: auto; }
+.ranking :is(th, td) { padding: 6px; background: none; }
+.ranking :is(th, td):first-child { width: 100%; }
+.ranking tr:has(.current) td { background: #ffffff14; }
+.entry { display: flex; flex-wrap: wrap; align-items: baseline; gap: 2px 8px; }
+.entry b { font-weight: 600; }
+.bar { display: flex; width: 100%; height: 6px; }
+.bar span { background: var(--reach); transition: width 0.3s; }
+
+.legend { display: flex; flex-wrap: wrap; gap: 0 0.6em; font-size: 0.78rem; }
+.legend span { color: var(--reach); }
+p.legend span::before { content: "●"; margin-right: 0.3em; }

@@ -2,6 +2,7 @@
 import extra/zoomable/buttons
 import widgets/tooltips { Tooltips }
 import ./panels/toolbar { Toolbar }
+import ./panels/sidebar { Sidebar }
 import ./session
 import ./viewport { closest_zoom }
 import ./panels/ledger { Ledger }
@@ -21,6 +22,7 @@ view Page() {
         on.zoom={session.zoom_by(value)}
       />
     </div>
+    <Sidebar/>
     <Tooltips/>
   </main>
 }

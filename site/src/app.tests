@@ -1,9 +1,9 @@
 // These open the page on a GPU. To know where to look, they keep a twin of its world.
 import shading { vec2 }
-import test_tabs { TestColor, css, open_tab, wait }
+import test_tabs { TestColor, css, open_tab, role, wait }
 import ./rules/friends { Reach }
 import ./session { first_seed }
-import ./visits { brightness, is_tinted, number_in, quiet_porch, visit }
+import ./visits { brightness, is_clear_of_coconuts, is_tinted, number_in, quiet_porch, visit }
 import ./world/flights
 import ./world/land
 import ./world/world { World }
@@ -60,10 +60,13 @@ test "trails have the color of their reach, and friendships and deliveries show"
 
   // Trails cross each other, so a few of these spots belong to another.
   for reach in Reach.all {
-    fresh = world.traces.flights.filter(
-      flight => flight.reach == reach and 0 < flight.progress(now - 40) < 1
-    )
-    spots = fresh.map(flight => flight.arc.point(flight.progress(now - 40)))
+    spots = [20, 30]
+      .flat_map(
+        age => world.traces.flights
+          .filter(flight => flight.reach == reach and 0 < flight.progress(now - age) < 1)
+          .map(flight => flight.arc.point(flight.progress(now - age)))
+      )
+      .filter(spot => is_clear_of_coconuts(world, spot, 170))
     expect spots.count(spot => is_tinted(page.color_at(spot), reach)) * 2 > spots.size
   }
 
@@ -117,4 +120,35 @@ test "brushing a heap shows the brush and frees its coconuts" {
   page.look()
   expect is_tinted(page.tab.color_at(css("canvas"), 26.0, 130.0), :middling)
   expect not is_tinted(page.tab.color_at(css("canvas"), 40.0, 130.0), :middling)
+}
+
+test "the notebook ranks the recipes that were tried" {
+  set_time_limit(5m)
+  tab = open_tab("/")
+  tab.click(role(:button, "All short"))
+  tab.click(role(:button, "All middling"))
+  expect tab.texts(css("tbody tr")) == [
+    "All middling 3,000 20.7 96%",
+    "All short 3,000 29.5 88%",
+    "A few of each 50 50 50 43.4 87%",
+    "Neighbors only 47.7 86%",
+  ]
+  expect tab.texts(css(".current b")) == ["All middling"]
+}
+
+test "brushing and erasing are measured as the student's own mix" {
+  set_time_limit(5m)
+  world = World(first_seed)
+  page = visit(world)
+  page.tab.click(role(:button, "Neighbors only"))
+  page.tab.click("Enormous")
+  page.click(quiet_porch(world))
+  wait(400ms)
+  expect page.tab.texts(css(".current b")) == ["Your mix 1"]
+  expect page.tab.texts(css(".current .legend .enormous")) == ["5"]
+
+  page.tab.click("Erase")
+  page.click(quiet_porch(world))
+  wait(400ms)
+  expect page.tab.texts(css(".current")) == ["Your mix 1"]
 }

@@ -4,6 +4,7 @@ import extra/gestures { Motion }
 import ./rules/friends { Reach }
 import ./rules/network { Patch }
 import ./viewport { Viewport }
+import ./world/mixtures { Recipe }
 import ./world/world { World }
 
 // Everyone in a class starts on the same islands.
@@ -20,6 +21,18 @@ pub var world = World(first_seed)
 pub var viewport = Viewport.around(@world.post.network.homes)
 
 pub fn tick() { @world.tick() }
+
+// A trial is too much work for every dab of the brush.
+task measure {
+  run while @world.has_unmeasured_brushwork()
+
+  loop {
+    await sleep(300ms)
+    @world.measure_brushwork()
+  }
+}
+
+pub fn try_recipe(recipe: Recipe) { @world.try_recipe(recipe) }
 
 pub fn befriend(patch: Patch, reach: Reach) { @world.befriend(patch, reach) }
 

@@ -48,6 +48,12 @@ pub fn Visit.point_at(self, point: Vec2) {
   @tab.point_at(css("canvas"), x.round(), y.round())
 }
 
+pub fn Visit.click(self, point: Vec2) {
+  @point_at(point)
+  @tab.pointer_down()
+  @tab.pointer_up()
+}
+
 // Zooms in 16 times, dragging a point toward the middle on the way.
 pub fn Visit.zoom_in(edit self, point: Vec2) {
   (x, y) = (F64(@viewport.size.x / 2), F64(@viewport.size.y / 2))
@@ -68,12 +74,16 @@ pub fn Visit.zoom_in(edit self, point: Vec2) {
 
 pub fn brightness(color: TestColor) -> Int { color.r + color.g + color.b }
 
+pub fn is_clear_of_coconuts(world: World, point: Vec2, meters: F32) -> Bool {
+  world.post.traveling.all(
+    parcel => (flights.position_of(parcel, world.post.now) - point).length() > meters
+  )
+}
+
 // A porch that's well inland, and that no coconut is near.
 pub fn quiet_porch(world: World) -> Vec2 {
-  coconuts = world.post.traveling.map(parcel => flights.position_of(parcel, world.post.now))
   porches = world.post.network.homes.map(point_of)
-  porches.first_where(porch => coconuts.all(at => (at - porch).length() > 450))
-    else panic("it's busy everywhere")
+  porches.first_where(porch => is_clear_of_coconuts(world, porch, 450)) else panic("none is quiet")
 }
 
 pub fn number_in(tab: BrowserTab, selector: Str) -> Int {

@@ -98,7 +98,8 @@ fn bearing(at: Vec2) -> F32 { at.y.atan2(at.x + 0.0001) }
 
 // The lanterns are lit one by one as night falls, and some never are.
 fn lantern_light(scene: Scene, at: Vec2, quirk: F32) -> Rgb {
-  is_lit = smoothstep(0, 0.05, scene.night * 0.6 - shading.fract(quirk * 31))
-  radius = max(11, scene.pixel * 0.8)
-  lantern * (is_lit * exp(-at.length_squared() / (radius * radius)) * 0.3)
+  is_lit =
+    smoothstep(0, 0.02, scene.night * mix(0.1, 0.7, scene.closeness()) - shading.fract(quirk * 31))
+  radius = max(11, scene.pixel * 0.7)
+  lantern * (is_lit * exp(-at.length_squared() / (radius * radius)) * 0.55)
 }

@@ -6,7 +6,7 @@ import ../world/flights { Arc }
 import ./scene { Scene }
 
 // `width` is in pixels. Only the first `drawn` of the arc shows, and its strength goes from `tail`
-// to `head` along that.
+// to `head` along that. Away from its two ends, it has only `waist` of its opacity.
 pub data Line {
   arc: Arc,
   color: Rgb,
@@ -15,10 +15,25 @@ pub data Line {
   drawn: F32 = 1,
   tail: F32 = 1,
   head: F32 = 1,
+  waist: F32 = 1,
+}
+
+const end_meters: F32 = 150
+
+fn Line.opacity_at(self, along: F32) -> F32 {
+  from_end = min(along, 1 - along) * (@arc.to - @arc.from).length()
+  strength = saturate(mix(@tail, @head, along))
+  @opacity * strength * strength * mix(@waist, 1, saturate(1 - from_end / end_meters).powi(2))
 }
 
 // Each line is a ribbon with this many straight `pieces`.
-pub fn draw(edit pass: RenderPass, scene: Scene, lines: gpu.Buffer<Line>, pieces: u8 = 20) {
+pub fn draw(
+  edit pass: RenderPass,
+  scene: Scene,
+  lines: gpu.Buffer<Line>,
+  pieces: u8 = 20,
+  opacity: F32 = 1,
+) {
   pass.draw(
     :triangle_strip,
     2 * (Int(pieces) + 1),
@@ -36,9 +51,8 @@ pub fn draw(edit pass: RenderPass, scene: Scene, lines: gpu.Buffer<Line>, pieces
     },
     (_, on_ribbon, index) => {
       line = try lines.items().get(index)
-      strength = mix(line.tail, line.head, on_ribbon.x)
       edge = saturate(line.width / 2 + 0.5 - abs(on_ribbon.y))
-      line.color.with_alpha(saturate(strength).powi(2) * line.opacity * edge)
+      line.color.with_alpha(line.opacity_at(on_ribbon.x) * edge * opacity)
     },
   )
 }

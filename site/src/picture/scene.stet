@@ -13,7 +13,7 @@ pub fn Scene.new(viewport: Viewport, ticks: Int) -> Scene {
   seconds = F32(ticks) / 60
   sun_height = cos(seconds / day_seconds * tau + 0.5)
   night = smoothstep(0.15, -0.6, sun_height)
-  (noon, sunset, moonlight) = (rgb(1, 1, 0.95), rgb(1.05, 0.62, 0.58), rgb(0.17, 0.27, 0.52))
+  (noon, sunset, moonlight) = (rgb(1, 1, 0.95), rgb(1.05, 0.62, 0.58), rgb(0.11, 0.27, 0.55))
   light = sunset.mix(noon, smoothstep(0.05, 0.8, sun_height)).mix(moonlight, night)
   Scene { camera: viewport.camera(), pixel: viewport.meters_per_pixel(), seconds, light, night }
 }

@@ -13,8 +13,8 @@ import ./scene { Scene }
 table style(reach: Reach) -> Style {
   :neighbor => Style { fading: 1.5, width: 1.2, opacity: 0.45 }
   :short    => Style { fading: 1, width: 1.8, opacity: 1 }
-  :middling => Style { fading: 1.7, width: 1.8, opacity: 1 }
-  :enormous => Style { fading: 2, width: 1.8, opacity: 1 }
+  :middling => Style { fading: 2.1, width: 1.6, opacity: 1 }
+  :enormous => Style { fading: 2.5, width: 1.6, opacity: 1 }
 }
 
 data Style { fading: F32, width: F32, opacity: F32 }

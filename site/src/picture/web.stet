@@ -2,13 +2,15 @@
 import gpu
 import graphics { RenderPass }
 import shading { saturate }
-import ../rules/friends { Reach }
+import ../rules/islanders { meters_between }
 import ../rules/network { Friendship, Network }
 import ../world/flights { Arc }
-import ../world/mixtures { Mixture }
 import ./lines { Line }
 import ./palette
 import ./scene { Scene }
+
+// The map looks crowded once the friendships' lengths add up to this.
+const crowded_meters = 700_000.0
 
 const flash_seconds: F32 = 1.2
 
@@ -37,20 +39,12 @@ pub fn Web.catch_up(edit self, network: Network, seconds: F32) {
   (@lines, @edition) = (weave(friendships), network.edition)
 }
 
-// How many friendships of a reach make the map look crowded.
-table crowd(reach: Reach) -> F32 {
-  :neighbor or :short => 700
-  :middling           => 110
-  :enormous           => 32
-}
-
-// The more friendships there are of a reach, the fainter each is, so the islands always show.
+// When there are many friendships, only their ends show, or they'd hide the islands in a haze.
 fn weave(friendships: [Friendship]) -> gpu.Buffer<Line> {
-  mixture = Mixture.of(friendships)
-  gpu.Buffer.of(friendships.map(tie => {
-    crowding = F32(mixture.count(tie.reach)) / crowd(tie.reach)
-    Line { ..line_of(tie), width: 0.8, opacity: 0.3 / (1 + crowding).pow(0.8) }
-  }))
+  var meters = 0.0
+  for tie in friendships { meters += meters_between(tie.from.home, tie.to.home) }
+  waist = 0.8 / (1 + F32(meters / crowded_meters).pow(1.5))
+  gpu.Buffer.of(friendships.map(tie => Line { ..line_of(tie), width: 0.8, opacity: 0.35, waist }))
 }
 
 fn line_of(tie: Friendship) -> Line {
@@ -63,6 +57,6 @@ fn Flash.line(self) -> Line {
 }
 
 pub fn Web.draw(self, edit pass: RenderPass, scene: Scene) {
-  lines.draw(edit pass, scene, @lines)
+  lines.draw(edit pass, scene, @lines, opacity: 1 - scene.night * 0.65)
   lines.draw(edit pass, scene, gpu.Buffer.of(@flashes.map(flash => flash.line())))
 }

@@ -1,14 +1,15 @@
 // An archipelago, its people and their post. Nothing here needs a page or a GPU.
 import random { Rng }
 import ../rules/friends { Reach }
-import ../rules/network { Patch }
+import ../rules/network { Patch, everywhere }
 import ../rules/post { Post }
 import ./hut_index { HutIndex }
 import ./land { Land }
 import ./mixtures { Mixture, Recipe, make_friend, sprinkle }
 import ./settlement { Settlement, settle }
 import ./traces { Traces }
-import ./trial { Errand }
+import ./trial { Errand, Trial, trial_size }
+import ./notebook { Notebook }
 
 // Islanders paint new coconuts until this many are on the way.
 const traffic = 300
@@ -21,6 +22,7 @@ const friendships_per_dab = 5
 // Many more than this would be slow to draw.
 const most_friendships = 12_000
 
+// Every mixture is tried on the same `errands`. The last trial was of `measured_edition`.
 pub type World {
   pub readonly seed: Int,
   pub readonly land: Land,
@@ -28,7 +30,10 @@ pub type World {
   pub readonly huts: HutIndex,
   pub readonly post: Post,
   pub readonly traces: Traces = Traces(),
-  pub readonly mixture: Mixture = Recipe.a_few.mixture,
+  pub readonly mixture: Mixture = Mixture {},
+  pub readonly notebook: Notebook = Notebook(),
+  errands: List<Errand>,
+  measured_edition: Int = 0,
   porch_limit: Int,
   rng: Rng,
 }
@@ -37,9 +42,10 @@ pub fn World.new(seed: Int, porch_limit: Int = 20_000) -> World {
   var rng = random.new(seed)
   land = Land(edit rng)
   Settlement { network, huts, shoreline } = settle(land, edit rng)
-  var post = Post(network)
-  post.rewire((edit ties) => sprinkle(edit ties, huts, Recipe.a_few.mixture, edit rng))
-  var world = World { seed, land, shoreline, huts, post, porch_limit, rng }
+  errands = List.filled_by(trial_size, _ => Errand.random(edit rng))
+  var world = World { seed, land, shoreline, huts, post: Post(network), errands, porch_limit, rng }
+  world.try_recipe(:neighbors_only)
+  world.try_recipe(:a_few)
   for _ in 0..head_start_ticks { world.tick() }
   world
 }
@@ -82,3 +88,23 @@ pub fn World.erase(edit self, patch: Patch) {
 }
 
 fn World.recount(edit self) { @mixture = Mixture.of(@post.network.friendships()) }
+
+// Replaces every friendship. A recipe always makes the same ones on the same islands.
+pub fn World.try_recipe(edit self, recipe: Recipe) {
+  var rng = random.stream(@seed, Int(recipe))
+  @post.rewire((edit network) => {
+    network.end_friendships(everywhere)
+    sprinkle(edit network, @huts, recipe.mixture, edit rng)
+  })
+
+  @recount()
+  @notebook.note_recipe(recipe, Trial.run(@post.network, @errands))
+  @measured_edition = @post.network.edition
+}
+
+pub fn World.has_unmeasured_brushwork(self) -> Bool { @measured_edition != @post.network.edition }
+
+pub fn World.measure_brushwork(edit self) {
+  @notebook.note_brushwork(@mixture, Trial.run(@post.network, @errands))
+  @measured_edition = @post.network.edition
+}

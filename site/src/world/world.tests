@@ -42,3 +42,22 @@ test "brushing a heap sets its coconuts moving" {
 
   expect world.post.traveling.any(parcel => parcel.coconut == coconut)
 }
+
+// This is the lesson that the page is for, so it has to hold on other islands too.
+test "middling friendships beat as many short or enormous ones, and any beat none" {
+  var world = World(each(1, 2, 3))
+  for recipe in [Recipe.all_short, Recipe.all_middling, Recipe.all_enormous] {
+    world.try_recipe(recipe)
+  }
+
+  expect world.notebook.entries.map(entry => entry.source.title())
+    == ["All middling", "All enormous", "All short", "A few of each", "Neighbors only"]
+}
+
+test "a recipe scores the same each time" {
+  var world = World(1)
+  first = copy world.notebook.entries
+  run(edit world, 1)
+  world.try_recipe(:a_few)
+  expect world.notebook.entries == first
+}

@@ -1,0 +1,44 @@
+// The class's record of how each mixture did.
+import ./mixtures { Mixture, Recipe }
+import ./trial { Trial }
+
+const most_brushworks = 3
+
+// Where a mixture came from. All the brushing between two recipes is one brushwork.
+pub type Source = recipe(Recipe) | brushwork(Int)
+
+pub fn Source.title(self) -> Text {
+  match self {
+    :recipe(recipe) => recipe.title
+    :brushwork(number) => "Your mix {number}"
+  }
+}
+
+pub data Entry { source: Source, mixture: Mixture, trial: Trial }
+
+// The entries are in order, with the fewest handovers first. `current` is what's on the map.
+pub type Notebook {
+  pub readonly entries: List<Entry> = [],
+  pub readonly current: Source? = none,
+  brushworks: Int = 0,
+}
+
+pub fn Notebook.new() -> Notebook { Notebook {} }
+
+pub fn Notebook.note_recipe(edit self, recipe: Recipe, trial: Trial) {
+  @write(Entry { source: :recipe(recipe), mixture: recipe.mixture, trial })
+}
+
+pub fn Notebook.note_brushwork(edit self, mixture: Mixture, trial: Trial) {
+  if @current is not some(:brushwork(_)) { @brushworks += 1 }
+  forgotten = Source.brushwork(@brushworks - most_brushworks)
+  @entries.retain(entry => entry.source != forgotten)
+  @write(Entry { source: :brushwork(@brushworks), mixture, trial })
+}
+
+fn Notebook.write(edit self, entry: Entry) {
+  @current = entry.source
+  @entries.retain(other => other.source != entry.source)
+  @entries.push(entry)
+  @entries.sort_with((a, b) => a.trial.average() < b.trial.average())
+}
