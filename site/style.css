@@ -7,6 +7,7 @@
   --short: #5cf2c0;
   --middling: #ffc03d;
   --enormous: #f27dff;
+  --shortest: #62b8ff;
   --stranded: #ff5a47;
   --delivered: #d4ff8a;
 }
@@ -15,6 +16,7 @@
 .short { --reach: var(--short); }
 .middling { --reach: var(--middling); }
 .enormous { --reach: var(--enormous); }
+.shortest { --reach: var(--shortest); }
 
 html, body { margin: 0; height: 100%; background: #071c2c; }
 main { display: grid; grid-template: 100% / 1fr 360px; height: 100dvh; }
@@ -48,7 +50,8 @@ canvas.brushing { cursor: crosshair; }
 aside { display: flex; flex-direction: column; gap: 10px; padding: 16px; overflow-y: auto; border-left: 1px solid #ffffff1f; background: #071c2c; }
 aside p { margin: 0; }
 h1 { margin: 0 0 4px; font: italic 700 1.65rem/1.15 Georgia, "Times New Roman", serif; color: var(--neighbor); }
-.panel { display: grid; grid-template-columns: 100%; gap: 10px; }
+.panel { display: grid; grid-template-columns: 100%; gap: 10px; margin: 0; padding: 0; }
+aside [role="tablist"] { flex: none; }
 
 .recipes { display: grid; grid-template-columns: repeat(3, 1fr); gap: 5px; }
 .recipes button { padding-inline: 0; background: #ffffff14; }
@@ -67,3 +70,14 @@ h1 { margin: 0 0 4px; font: italic 700 1.65rem/1.15 Georgia, "Times New Roman", 
 .legend { display: flex; flex-wrap: wrap; gap: 0 0.6em; font-size: 0.78rem; }
 .legend span { color: var(--reach); }
 p.legend span::before { content: "●"; margin-right: 0.3em; }
+
+h2 { margin: 0; font-size: 1rem; }
+.standing { min-height: 2lh; }
+.standing.stranded { color: var(--stranded); }
+.standing.delivered { color: var(--delivered); }
+.comparison { display: grid; grid-template-columns: 1fr 1fr; gap: 8px; }
+.comparison p { padding: 8px 12px; border-radius: 10px; background: #ffffff0f; color: var(--reach, var(--neighbor)); }
+.comparison b { display: block; font-size: 2rem; line-height: 1.1; font-variant-numeric: tabular-nums; }
+.descent line { stroke: var(--reach); stroke-width: 2.5; stroke-linecap: round; }
+.descent .axes { fill: none; stroke: #ffffff38; }
+.descent text { fill: var(--muted-foreground); font-size: 11px; }

@@ -1,9 +1,13 @@
 // These open the page on a GPU. To know where to look, they keep a twin of its world.
 import shading { vec2 }
-import test_tabs { TestColor, css, open_tab, role, wait }
+import test_tabs { TestColor, becomes_true, css, open_tab, role, wait }
 import ./rules/friends { Reach }
+import ./rules/chains { shortest_chain }
+import ./world/names { name_of }
 import ./session { first_seed }
-import ./visits { brightness, is_clear_of_coconuts, is_tinted, number_in, quiet_porch, visit }
+import ./visits {
+  brightness, is_clear_of_coconuts, is_tinted, lone_stranded_coconut, number_in, quiet_porch, visit,
+}
 import ./world/flights
 import ./world/land
 import ./world/world { World }
@@ -151,4 +155,37 @@ test "brushing and erasing are measured as the student's own mix" {
   page.click(quiet_porch(world))
   wait(400ms)
   expect page.tab.texts(css(".current")) == ["Your mix 1"]
+}
+
+test "clicking a stranded coconut tells its story, and clicking the sea lets it go" {
+  set_time_limit(5m)
+  world = World(first_seed)
+  page = visit(world)
+  coconut = lone_stranded_coconut(world)
+  page.click(flights.porch_of(coconut))
+  (from, to) = (coconut.sender.id, coconut.addressee.id)
+  chain =
+    shortest_chain(world.post.network, coconut.edition, from, to) else panic("there's no chain")
+  expect page.tab.texts(css("h2"))
+    == ["Coconut {coconut.number}, from {name_of(from)} to {name_of(to)}"]
+  expect page.tab.has_text(css(".standing"), "Stuck on {name_of(coconut.holder().id)}'s porch")
+  expect page.tab.texts(css(".comparison p"))
+    == ["{coconut.handovers.size} handovers so far", "{chain.size - 1} in the shortest chain"]
+  expect page.tab.count(css(".descent line")) == coconut.handovers.size + chain.size - 1
+
+  page.click(page.viewport.on_map(vec2(10, 100)))
+  expect page.tab.count(css("h2")) == 0
+}
+
+test "a new coconut is followed all the way to its address" {
+  set_time_limit(5m)
+  tab = visit(World(first_seed)).tab
+  tab.click("One coconut")
+  tab.click("Follow a new coconut")
+  expect number_in(tab, ".actual b") == 0
+
+  tab.click("Fast forward")
+  tab.set_frame_rate(4)
+  expect becomes_true(20s, () => tab.has_text(css(".standing"), "Delivered to"))
+  expect number_in(tab, ".actual b") >= number_in(tab, ".shortest b") > 0
 }

@@ -5,9 +5,13 @@ import ./rules/islanders { horizon }
 import ./rules/network { Patch }
 import ./session
 import ./tools { Tool }
+import ./world/journey { coconut_near }
 import ./world/land { place_at }
 
 const brush_pixels: F32 = 34
+
+// A tap picks whatever is nearest within this many pixels.
+const finger_pixels: F32 = 26
 
 pub var tool = Tool.follow
 var pointers = gestures.Pointers()
@@ -50,7 +54,7 @@ pub fn move(event: PointerEvent) {
 }
 
 pub fn lift(event: PointerEvent) {
-  if @pointers.lift(event) and event.button == 0 { dab() }
+  if @pointers.lift(event) and event.button == 0 { tap(pixel_of(event)) }
   @last_dab = none
 }
 
@@ -60,6 +64,12 @@ pub fn cancel(event: PointerEvent) {
 }
 
 pub fn leave() { @pointer = none }
+
+fn tap(pixel: Vec2) {
+  if @tool.is_brush { return dab() }
+  reach = finger_pixels * session.viewport.meters_per_pixel()
+  session.follow(coconut_near(session.world.post, session.viewport.on_map(pixel), reach))
+}
 
 // A brush that's held still goes on working, like a spray can.
 task spray {

@@ -16,11 +16,36 @@ pub table Pace | label: Str     | speed: F64 {
   fast         | "Fast forward" | 4.0
 }
 
+// What the sidebar is showing.
+pub table Topic | label: Str {
+  mixtures      | "Mixtures"
+  journey       | "One coconut"
+}
+
+pub var topic = Topic.mixtures
 pub var pace = Pace.normal
 pub var world = World(first_seed)
 pub var viewport = Viewport.around(@world.post.network.homes)
 
-pub fn tick() { @world.tick() }
+// The view drifts after a coconut from when it's chosen until the student drags it elsewhere.
+var is_tracking = false
+
+pub fn tick() {
+  @world.tick()
+  if @is_tracking and @world.followed is some(journey) and journey.standing == :traveling {
+    @viewport.drift_toward(journey.position(@world.post.now))
+  }
+}
+
+pub fn open(chosen: Topic) { @topic = chosen }
+
+pub fn follow(number: Int?) {
+  @world.follow(number)
+  @is_tracking = @world.followed is not none
+  @topic = if @is_tracking { :journey } else { :mixtures }
+}
+
+pub fn follow_new_coconut() { follow(@world.send_at_random()) }
 
 // A trial is too much work for every dab of the brush.
 task measure {
@@ -42,7 +67,10 @@ pub fn set_pace(chosen: Pace) { @pace = chosen }
 
 pub fn resize(size: Vec2) { @viewport.resize(size) }
 
-pub fn move_view(motion: Motion) { @viewport.follow(motion) }
+pub fn move_view(motion: Motion) {
+  @viewport.follow(motion)
+  if motion.scale == 1.0 { @is_tracking = false }
+}
 
 pub fn zoom_by(scale: F64) {
   move_view(Motion { x: F64(@viewport.size.x / 2), y: F64(@viewport.size.y / 2), scale })

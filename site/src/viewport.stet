@@ -56,8 +56,12 @@ pub fn Viewport.follow(edit self, motion: Motion) {
 }
 
 // The farther out the zoom, the nearer the view is kept to the middle of the archipelago.
-pub fn Viewport.look_at(edit self, point: Vec2) {
+fn Viewport.look_at(edit self, point: Vec2) {
   middle = @northwest.mix(@southeast, 0.5)
   slack = (@southeast - middle) * (1 - 1 / (@zoom * @zoom))
   @center = point.max(middle - slack).min(middle + slack)
+}
+
+pub fn Viewport.drift_toward(edit self, point: Vec2) {
+  @look_at(@center.mix(point, 0.04 + @zoom * 0.008))
 }

@@ -2,6 +2,7 @@
 import shading { Vec2, vec2 }
 import test_tabs { BrowserTab, TestColor, css, open_blank_tab, wait }
 import extra/gestures { Motion }
+import ./rules/coconut { Coconut }
 import ./rules/friends { Reach }
 import ./viewport { Viewport }
 import ./world/flights
@@ -84,6 +85,19 @@ pub fn is_clear_of_coconuts(world: World, point: Vec2, meters: F32) -> Bool {
 pub fn quiet_porch(world: World) -> Vec2 {
   porches = world.post.network.homes.map(point_of)
   porches.first_where(porch => is_clear_of_coconuts(world, porch, 450)) else panic("none is quiet")
+}
+
+// A stranded coconut that has come some way, and that a click can't mistake for another.
+pub fn lone_stranded_coconut(world: World) -> Coconut {
+  porches = world.post.stranded.map(flights.porch_of)
+  found = world.post.stranded.first_where(coconut => {
+    porch = flights.porch_of(coconut)
+    coconut.handovers.size > 10
+      and is_clear_of_coconuts(world, porch, 200)
+      and porches.count(other => (other - porch).length() < 200) == 1
+  })
+
+  found else panic("none is alone")
 }
 
 pub fn number_in(tab: BrowserTab, selector: Str) -> Int {

@@ -6,6 +6,7 @@ import ../session
 import ../world/mixtures { Mixture, Recipe, friendship_reaches }
 import ../world/notebook { Entry }
 import ../world/trial { Trial, trial_size }
+import ./legend { Legend }
 
 // `rank` is the entry's position in the notebook.
 data Row { rank: Int, title: Text, handovers: Text, arrived: Text }
@@ -34,9 +35,7 @@ pub view MixturesPanel() {
     }
   </div>
   <Ranking entries={session.world.notebook.entries}/>
-  <p class="legend">
-    for reach in Reach.all { <span class={reach.name}>"{reach.name} "</span> }
-  </p>
+  <Legend/>
   <small class="muted">
     "Each mixture is tried on the same {trial_size.with_commas()} addresses. "
     "A bar is the average trail of the coconuts that arrived, colored by the ties that carried them."

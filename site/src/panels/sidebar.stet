@@ -1,4 +1,7 @@
 // The title, and the panels beside the map.
+import widgets/tabs
+import ../session { Topic }
+import ./journey_panel { JourneyPanel }
 import ./mixtures_panel { MixturesPanel }
 
 pub view Sidebar() {
@@ -10,6 +13,20 @@ pub view Sidebar() {
         "Each hands a coconut to whichever friend lives nearest its address."
       </p>
     </header>
-    <div class="panel"><MixturesPanel/></div>
+    <tabs.Tabs
+      id="topics"
+      aria-label="Topics"
+      items={Topic.all}
+      selected={session.topic}
+      on.select={session.open(value)}
+    >
+      view label(topic) { {topic.label} }
+    </tabs.Tabs>
+    <tabs.Panel id="topics" class="panel">
+      match session.topic {
+        :mixtures => <MixturesPanel/>
+        :journey => <JourneyPanel/>
+      }
+    </tabs.Panel>
   </aside>
 }

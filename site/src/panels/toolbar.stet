@@ -32,7 +32,7 @@ fn hint() -> Str {
   }
 
   match hand.tool {
-    :follow => "Drag to pan, and scroll or pinch to zoom."
+    :follow => "Click a coconut to follow it. Drag to pan, and scroll or pinch to zoom."
     :short => "Brush over huts to find them friends within 1.5 km."
     :middling => "Brush over huts to find them friends 1.5 to 5 km away. Try it on a red heap."
     :enormous => "Brush over huts to find them friends more than 5 km away."

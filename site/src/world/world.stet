@@ -4,6 +4,7 @@ import ../rules/friends { Reach }
 import ../rules/network { Patch, everywhere }
 import ../rules/post { Post }
 import ./hut_index { HutIndex }
+import ./journey { Journey }
 import ./land { Land }
 import ./mixtures { Mixture, Recipe, make_friend, sprinkle }
 import ./settlement { Settlement, settle }
@@ -32,6 +33,7 @@ pub type World {
   pub readonly traces: Traces = Traces(),
   pub readonly mixture: Mixture = Mixture {},
   pub readonly notebook: Notebook = Notebook(),
+  pub readonly followed: Journey? = none,
   errands: List<Errand>,
   measured_edition: Int = 0,
   porch_limit: Int,
@@ -53,14 +55,24 @@ pub fn World.new(seed: Int, porch_limit: Int = 20_000) -> World {
 // Stranded coconuts are never cleared away, so a page that's left open has to stop painting them.
 pub fn World.are_porches_full(self) -> Bool { @post.stranded.size >= @porch_limit }
 
-pub fn World.tick(edit self) {
-  if @post.traveling.size < traffic and not @are_porches_full() {
-    errand = Errand.random(edit @rng)
-    _ = @post.send(errand.from, errand.to)
-  }
+// Paints a coconut, and returns its number.
+pub fn World.send(edit self, errand: Errand) -> Int { @post.send(errand.from, errand.to) }
 
+pub fn World.send_at_random(edit self) -> Int {
+  errand = Errand.random(edit @rng)
+  @send(errand)
+}
+
+pub fn World.tick(edit self) {
+  if @post.traveling.size < traffic and not @are_porches_full() { _ = @send_at_random() }
   arrivals = @post.tick()
   @traces.record(@post, arrivals)
+  if edit @followed is some(journey) { journey.catch_up(@post, arrivals) }
+}
+
+// Follows the coconut that has this number, or none.
+pub fn World.follow(edit self, number: Int?) {
+  @followed = if number is some(chosen) { Journey.of(@post, chosen) } else { none }
 }
 
 pub fn World.is_web_full(self) -> Bool { @mixture.total() >= most_friendships }
@@ -79,15 +91,19 @@ pub fn World.befriend(edit self, patch: Patch, reach: Reach) {
     }
   })
 
-  @recount()
+  @take_stock()
 }
 
 pub fn World.erase(edit self, patch: Patch) {
   @post.rewire((edit network) => network.end_friendships(patch))
-  @recount()
+  @take_stock()
 }
 
-fn World.recount(edit self) { @mixture = Mixture.of(@post.network.friendships()) }
+// Call this after each change to the ties.
+fn World.take_stock(edit self) {
+  @mixture = Mixture.of(@post.network.friendships())
+  if edit @followed is some(journey) { journey.catch_up(@post, []) }
+}
 
 // Replaces every friendship. A recipe always makes the same ones on the same islands.
 pub fn World.try_recipe(edit self, recipe: Recipe) {
@@ -97,7 +113,7 @@ pub fn World.try_recipe(edit self, recipe: Recipe) {
     sprinkle(edit network, @huts, recipe.mixture, edit rng)
   })
 
-  @recount()
+  @take_stock()
   @notebook.note_recipe(recipe, Trial.run(@post.network, @errands))
   @measured_edition = @post.network.edition
 }
