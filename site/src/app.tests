@@ -157,7 +157,7 @@ test "brushing and erasing are measured as the student's own mix" {
   expect page.tab.texts(css(".current")) == ["Your mix 1"]
 }
 
-test "clicking a stranded coconut tells its story, and clicking the sea lets it go" {
+test "clicking a stranded coconut shows its story, and clicking the sea lets it go" {
   set_time_limit(5m)
   world = World(first_seed)
   page = visit(world)
@@ -172,6 +172,19 @@ test "clicking a stranded coconut tells its story, and clicking the sea lets it 
   expect page.tab.texts(css(".comparison p"))
     == ["{coconut.handovers.size} handovers so far", "{chain.size - 1} in the shortest chain"]
   expect page.tab.count(css(".descent line")) == coconut.handovers.size + chain.size - 1
+
+  page.look()
+  for k, handover in coconut.handovers[..5] {
+    halfway = flights.Arc.between(coconut.holder_after(k), handover.who).point(0.5)
+    expect brightness(page.color_at(halfway)) > 480
+      and is_tinted(page.color_at(halfway), handover.reach)
+  }
+
+  // The journey covers the chain where the two go the same way.
+  stops = chain.map(id => page.color_at(land.point_of(world.post.network.homes[id])))
+  expect stops.count(color => color.b > 240 and color.r < 120) * 2 > stops.size
+  beacon = land.point_of(coconut.addressee.home) + vec2(0, 11) * page.viewport.meters_per_pixel()
+  expect page.color_at(beacon).g > 240
 
   page.click(page.viewport.on_map(vec2(10, 100)))
   expect page.tab.count(css("h2")) == 0

@@ -37,7 +37,11 @@ pub fn tick() {
   }
 }
 
-pub fn open(chosen: Topic) { @topic = chosen }
+// Following a coconut hides the other trails, so it ends when the student turns to the mixtures.
+pub fn open(chosen: Topic) {
+  if chosen == :mixtures { follow(none) }
+  @topic = chosen
+}
 
 pub fn follow(number: Int?) {
   @world.follow(number)

@@ -29,7 +29,7 @@ pub data Nut {
   paint: Rgb,
 }
 
-fn Nut.resting(coconut: Coconut) -> Nut {
+pub fn Nut.resting(coconut: Coconut) -> Nut {
   hue = F32(coconut.number % 1_000) * golden_angle
   paint = rgb(0, 2.1, 4.2).map(phase => (0.55 + 0.45 * cos(hue + phase)).powi(2))
   Nut { at: porch_of(coconut), turn: random(coconut.number) * 6, paint }

@@ -3,6 +3,7 @@ import shading { Rgb, srgb }
 import ../rules/friends { Reach }
 
 pub const stranded = srgb(0xff5a47)
+pub const shortest = srgb(0x62b8ff)
 pub const delivered = srgb(0xd4ff8a)
 
 const cream = srgb(0xf2e6cf)

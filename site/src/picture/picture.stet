@@ -12,6 +12,7 @@ import ./huts { Hut }
 import ./lines { Line }
 import ./rings
 import ./scene { Scene }
+import ./spotlight
 import ./terrain
 import ./trails
 import ./web { Web }
@@ -60,8 +61,9 @@ pub fn Picture.draw(
     terrain.draw(edit pass, scene, @chart)
     huts.draw(edit pass, scene, @huts)
     @web.draw(edit pass, scene)
-    draw_traces(edit pass, scene, world.traces, world.post.now)
+    if world.followed is none { draw_traces(edit pass, scene, world.traces, world.post.now) }
     @draw_coconuts(edit pass, scene, world.post)
+    if world.followed is some(journey) { spotlight.draw(edit pass, scene, world.post, journey) }
     overlay.draw(edit pass, scene)
   })
 }
