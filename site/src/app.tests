@@ -202,3 +202,28 @@ test "a new coconut is followed all the way to its address" {
   expect becomes_true(20s, () => tab.has_text(css(".standing"), "Delivered to"))
   expect number_in(tab, ".actual b") >= number_in(tab, ".shortest b") > 0
 }
+
+test "pointing at a hut shows whom it knows, and a coconut sent to one of them takes one handover" {
+  set_time_limit(5m)
+  world = World(first_seed)
+  var page = visit(world)
+  tab = page.tab
+  tie = world.post.network.friendships().first_where(tie => tie.reach == :enormous)
+    else panic("there's none")
+  (name, arc) = (name_of(tie.from.id), flights.Arc.between(tie.from, tie.to))
+  page.point_at(arc.from)
+  expect tab.has_text(css(".hint"), "{name} knows 6 neighbors and 1 faraway friend.")
+
+  tab.click("Send")
+  page.click(arc.from)
+  page.look()
+  expect tab.has_text(css(".hint"), "{name} has painted a coconut.")
+  expect brightness(page.color_at(arc.from)) > 600 and page.color_at(arc.point(0.95)).b > 190
+
+  page.click(arc.to)
+  tab.click("Fast forward")
+  wait(600ms)
+  expect tab.texts(css(".standing")) == ["Delivered to {name_of(tie.to.id)}."]
+  expect tab.texts(css(".comparison p")) == ["1 handover in all", "1 in the shortest chain"]
+  expect tab.texts(css(".moral")) == ["Nobody with a map could have done better."]
+}

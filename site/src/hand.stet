@@ -1,12 +1,13 @@
 // What the pointer does on the canvas, with each tool.
 import shading { Vec2, vec2 }
 import extra/gestures
-import ./rules/islanders { horizon }
+import ./rules/islanders { Islander, horizon }
 import ./rules/network { Patch }
 import ./session
 import ./tools { Tool }
 import ./world/journey { coconut_near }
 import ./world/land { place_at }
+import ./world/trial { Errand }
 
 const brush_pixels: F32 = 34
 
@@ -14,6 +15,10 @@ const brush_pixels: F32 = 34
 const finger_pixels: F32 = 26
 
 pub var tool = Tool.follow
+
+// The first of the two huts that the send tool asks for.
+pub var sender: Islander? = none
+
 var pointers = gestures.Pointers()
 
 // These two are on the canvas. `last_dab` is none unless a brush is held down.
@@ -27,13 +32,24 @@ pub live brush: Patch? = if @tool.is_brush {
   none
 }
 
-pub fn choose(chosen: Tool) { (@tool, @last_dab) = (chosen, none) }
+// Whoever lives under the pointer, unless it holds a brush.
+pub live host: Islander? = if not @tool.is_brush and @pointer is some(pixel) {
+  islander_at(pixel)
+} else {
+  none
+}
+
+pub fn choose(chosen: Tool) { (@tool, @last_dab, @sender) = (chosen, none, none) }
 
 fn pixel_of(event: PointerEvent) -> Vec2 { vec2(F32(event.x), F32(event.y)) }
 
 fn patch_at(pixel: Vec2, radius: F32) -> Patch {
   meters = (radius * session.viewport.meters_per_pixel()).to_int_clamped(0, horizon)
   Patch { center: place_at(session.viewport.on_map(pixel)), radius: meters }
+}
+
+fn islander_at(pixel: Vec2) -> Islander? {
+  session.world.huts.nearest(patch_at(pixel, finger_pixels))
 }
 
 // A second finger, or any button but the main one, moves the view whatever the tool.
@@ -66,9 +82,25 @@ pub fn cancel(event: PointerEvent) {
 pub fn leave() { @pointer = none }
 
 fn tap(pixel: Vec2) {
-  if @tool.is_brush { return dab() }
-  reach = finger_pixels * session.viewport.meters_per_pixel()
-  session.follow(coconut_near(session.world.post, session.viewport.on_map(pixel), reach))
+  match @tool {
+    :follow => pick_coconut(pixel)
+    :send => pick_hut(pixel)
+    :short | :middling | :enormous | :erase => dab()
+  }
+}
+
+fn pick_coconut(pixel: Vec2) {
+  meters = finger_pixels * session.viewport.meters_per_pixel()
+  session.follow(coconut_near(session.world.post, session.viewport.on_map(pixel), meters))
+}
+
+// Picking the sender's hut again calls the coconut off.
+fn pick_hut(pixel: Vec2) {
+  picked = islander_at(pixel) else return
+  match @sender.take() {
+    none => @sender = picked
+    some(from) => if from != picked { session.send(Errand { from: from.id, to: picked.id }) }
+  }
 }
 
 // A brush that's held still goes on working, like a spray can.

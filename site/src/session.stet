@@ -5,6 +5,7 @@ import ./rules/friends { Reach }
 import ./rules/network { Patch }
 import ./viewport { Viewport }
 import ./world/mixtures { Recipe }
+import ./world/trial { Errand }
 import ./world/world { World }
 
 // Everyone in a class starts on the same islands.
@@ -48,6 +49,8 @@ pub fn follow(number: Int?) {
   @is_tracking = @world.followed is not none
   @topic = if @is_tracking { :journey } else { :mixtures }
 }
+
+pub fn send(errand: Errand) { follow(@world.send(errand)) }
 
 pub fn follow_new_coconut() { follow(@world.send_at_random()) }
 

@@ -47,7 +47,13 @@ task play {
     graphics.resize_to_display(canvas)
     session.resize(vec2(F32(canvas.client_width), F32(canvas.client_height)))
     picture.catch_up(session.world.post, F32(elapsed / 1000.0))
-    overlay = Overlay { brush: hand.brush, brush_reach: hand.tool.reach }
+    overlay = Overlay {
+      brush: hand.brush,
+      brush_reach: hand.tool.reach,
+      host: hand.host,
+      sender: hand.sender,
+    }
+
     picture.draw(canvas, session.world, session.viewport, overlay)
   }
 }

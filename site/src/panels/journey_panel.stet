@@ -31,7 +31,8 @@ view Story(journey: Journey) {
   <div class="comparison">
     <p class="actual">
       <b>"{coconut.handovers.size} "</b>
-      if journey.standing == :delivered { "handovers in all" } else { "handovers so far" }
+      if coconut.handovers.size == 1 { "handover " } else { "handovers " }
+      if journey.standing == :delivered { "in all" } else { "so far" }
     </p>
     <p class="shortest">
       match journey.shortest {

@@ -1,6 +1,8 @@
 // The tools, with a line about the one that's in hand.
 import icons { Icon }
 import ../hand
+import ../rules/islanders { Islander }
+import ../world/names { name_of }
 import ../session
 import ../tools { Tool }
 
@@ -22,7 +24,7 @@ pub view Toolbar() {
   </div>
 }
 
-fn hint() -> Str {
+fn hint() -> Text {
   if hand.tool.reach is not none and session.world.is_web_full() {
     return "There's no room for more friendships. Erase some first."
   }
@@ -32,7 +34,12 @@ fn hint() -> Str {
   }
 
   match hand.tool {
+    :follow if hand.host is some(host) => "{introduction(host)} Click a coconut to follow it."
     :follow => "Click a coconut to follow it. Drag to pan, and scroll or pinch to zoom."
+    :send => match hand.sender {
+      none => "Click a hut to send a coconut from it."
+      some(sender) => "{name_of(sender.id)} has painted a coconut. Click the hut that it's for."
+    }
     :short => "Brush over huts to find them friends within 1.5 km."
     :middling => "Brush over huts to find them friends 1.5 to 5 km away. Try it on a red heap."
     :enormous => "Brush over huts to find them friends more than 5 km away."
@@ -40,9 +47,22 @@ fn hint() -> Str {
   }
 }
 
+fn introduction(islander: Islander) -> Text {
+  book = session.world.post.network.books[islander.id]
+  neighbors = book.count(friend => friend.reach == :neighbor)
+  friends = if book.size == neighbors {
+    "nobody else"
+  } else {
+    (book.size - neighbors).with_noun("faraway friend", "faraway friends")
+  }
+
+  "{name_of(islander.id)} knows {neighbors.with_noun("neighbor", "neighbors")} and {friends}."
+}
+
 view ToolIcon(tool: Tool) {
   match tool {
     :follow => <Icon name={icons.mouse_pointer_2}/>
+    :send => <Icon name={icons.send}/>
     :short => <ArcIcon span={4}/>
     :middling => <ArcIcon span={9}/>
     :enormous => <ArcIcon span={16}/>

@@ -64,7 +64,7 @@ pub fn Picture.draw(
     if world.followed is none { draw_traces(edit pass, scene, world.traces, world.post.now) }
     @draw_coconuts(edit pass, scene, world.post)
     if world.followed is some(journey) { spotlight.draw(edit pass, scene, world.post, journey) }
-    overlay.draw(edit pass, scene)
+    overlay.draw(edit pass, scene, world.post.network)
   })
 }
 
