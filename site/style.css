@@ -48,6 +48,7 @@ canvas.brushing { cursor: crosshair; }
 .hint { margin: 0; text-align: center; text-shadow: 0 1px 4px #000, 0 0 8px #000; }
 
 aside { display: flex; flex-direction: column; gap: 10px; padding: 16px; overflow-y: auto; border-left: 1px solid #ffffff1f; background: #071c2c; }
+aside > footer { margin-top: auto; justify-content: space-between; }
 aside p { margin: 0; }
 h1 { margin: 0 0 4px; font: italic 700 1.65rem/1.15 Georgia, "Times New Roman", serif; color: var(--neighbor); }
 .panel { display: grid; grid-template-columns: 100%; gap: 10px; margin: 0; padding: 0; }

@@ -5,12 +5,13 @@ import ./panels/toolbar { Toolbar }
 import ./panels/sidebar { Sidebar }
 import ./session
 import ./viewport { closest_zoom }
+import ./keys
 import ./panels/ledger { Ledger }
 import ./panels/pace_buttons { PaceButtons }
 import ./stage { Stage }
 
 view Page() {
-  <main class="dark">
+  <main class="dark" on.keydown={keys.press(event)}>
     <div class="stage">
       <Stage/>
       <Ledger/>

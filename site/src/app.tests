@@ -227,3 +227,17 @@ test "pointing at a hut shows whom it knows, and a coconut sent to one of them t
   expect tab.texts(css(".comparison p")) == ["1 handover in all", "1 in the shortest chain"]
   expect tab.texts(css(".moral")) == ["Nobody with a map could have done better."]
 }
+
+test "the keys that the help lists all work" {
+  set_time_limit(5m)
+  tab = open_tab("/")
+  tab.click("How it works")
+  expect tab.has_text(role(:dialog), "Pause or play")
+  tab.click("Close")
+
+  for key in ["4", "p", "n"] { tab.press(key) }
+  expect tab.texts(css(".toolbar [aria-pressed=true]")) == ["Middling"]
+  expect tab.attribute("Pause", "aria-pressed") == "true" and tab.count(css(".standing")) == 1
+  tab.press("escape")
+  expect tab.count(css(".standing")) == 0
+}

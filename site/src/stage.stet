@@ -58,12 +58,19 @@ task play {
   }
 }
 
+fn steer(event: KeyEvent) {
+  size = session.viewport.size
+  if gestures.key(event, F64(size.x), F64(size.y)) is some(motion) { session.move_view(motion) }
+}
+
 pub view Stage() {
   <canvas
     role="img"
-    aria-label="An archipelago of ten thousand huts"
+    aria-label="An archipelago of ten thousand huts, with coconuts flying between them. The arrow keys move the view, and plus and minus zoom."
     on.mount={@screen = element}
     class.brushing={hand.tool.is_brush}
+    tabindex="0"
+    on.keydown={steer(event)}
     on.pointerdown={hand.press(event)}
     on.pointermove={hand.move(event)}
     on.pointerup={hand.lift(event)}

@@ -1,6 +1,7 @@
 // The title, and the panels beside the map.
 import widgets/tabs
 import ../session { Topic }
+import ./about { About }
 import ./journey_panel { JourneyPanel }
 import ./mixtures_panel { MixturesPanel }
 
@@ -28,5 +29,6 @@ pub view Sidebar() {
         :journey => <JourneyPanel/>
       }
     </tabs.Panel>
+    <footer class="row"><About/></footer>
   </aside>
 }
