@@ -6,7 +6,8 @@ import ./rules/chains { shortest_chain }
 import ./world/names { name_of }
 import ./session { first_seed }
 import ./visits {
-  brightness, is_clear_of_coconuts, is_tinted, lone_stranded_coconut, number_in, quiet_porch, visit,
+  Visit, brightness, is_clear_of_coconuts, is_tinted, lone_stranded_coconut, number_in, quiet_porch,
+  visit,
 }
 import ./world/flights
 import ./world/land
@@ -240,4 +241,45 @@ test "the keys that the help lists all work" {
   expect tab.attribute("Pause", "aria-pressed") == "true" and tab.count(css(".standing")) == 1
   tab.press("escape")
   expect tab.count(css(".standing")) == 0
+}
+
+// Whether the picture has sea at each spot of a grid that's well offshore, and land well inland.
+fn shows_coasts(page: Visit, world: World) -> Bool {
+  spots = List.filled_by(
+    120,
+    k => page.viewport.on_map(vec2(F32(k % 12) * 55 + 60, F32(k / 12) * 45 + 130)),
+  )
+
+  var seen = 0
+  for spot in spots {
+    (height, color) =
+      (world.land.height_at(land.place_at(spot)) - world.shoreline, page.color_at(spot))
+
+    // Neither sea nor forest has much red, so a spot that does is under a line or a coconut.
+    if height.abs() < 250 or color.r > 60 { continue }
+    if (color.b > color.g + 12) != (height < 0) { return false }
+    seen += 1
+  }
+
+  seen > 50
+}
+
+test "new islands are drawn, and come back with their coconuts after the GPU is lost" {
+  set_time_limit(5m)
+  tab = visit(World(first_seed)).tab
+  world = World(first_seed + 1)
+  page = Visit.of(tab, world)
+  tab.click("New islands")
+  tab.set_gpu_drawing(true)
+  tab.click("Sail")
+  page.look()
+  expect shows_coasts(page, world) and number_in(tab, ".painted b") == world.post.painted
+
+  tab.press("n")
+  tab.press("escape")
+  tab.set_gpu_drawing(true)
+  tab.lose_gpu(missing_for: 1s)
+  wait(2s)
+  page.look()
+  expect shows_coasts(page, world) and number_in(tab, ".painted b") == world.post.painted + 1
 }

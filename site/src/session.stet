@@ -64,6 +64,12 @@ task measure {
   }
 }
 
+pub fn sail_on() {
+  @world = World(@world.seed + 1)
+  @viewport = Viewport.around(@world.post.network.homes)
+  follow(none)
+}
+
 pub fn try_recipe(recipe: Recipe) { @world.try_recipe(recipe) }
 
 pub fn befriend(patch: Patch, reach: Reach) { @world.befriend(patch, reach) }

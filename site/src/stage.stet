@@ -29,6 +29,7 @@ task find_gpu {
 
 task play {
   run while @has_gpu == true and @screen is some(canvas)
+  restart on session.world.seed
 
   var picture = Picture(session.world)
   var last_frame = await Window.next_frame(), unspent = tick_ms / 4.0

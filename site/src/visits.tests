@@ -22,6 +22,10 @@ pub fn visit(world: World) -> Visit {
   tab.click("Pause")
   wait(20ms)
   tab.set_gpu_drawing(false)
+  Visit.of(tab, world)
+}
+
+pub fn Visit.of(tab: BrowserTab, world: World) -> Visit {
   box = tab.bounding_box(css("canvas"))
   var viewport = Viewport.around(world.post.network.homes)
   viewport.resize(vec2(F32(box.width), F32(box.height)))

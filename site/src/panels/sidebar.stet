@@ -1,9 +1,18 @@
 // The title, and the panels beside the map.
+import widgets/dialog
 import widgets/tabs
+import ../hand
 import ../session { Topic }
 import ./about { About }
 import ./journey_panel { JourneyPanel }
 import ./mixtures_panel { MixturesPanel }
+
+fn ask_to_sail_on() {
+  detail = "These coconuts, friendships and results will be left behind."
+  if not await dialog.confirm("Sail to new islands?", detail: detail, accept: "Sail") { return }
+  hand.choose(:follow)
+  session.sail_on()
+}
 
 pub view Sidebar() {
   <aside>
@@ -29,6 +38,10 @@ pub view Sidebar() {
         :journey => <JourneyPanel/>
       }
     </tabs.Panel>
-    <footer class="row"><About/></footer>
+    <footer class="row">
+      <About/>
+      <button class="small ghost" on.click={await ask_to_sail_on()}>"New islands"</button>
+    </footer>
+    <dialog.ConfirmDialog/>
   </aside>
 }
