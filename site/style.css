@@ -1,5 +1,5 @@
 @import "stet/look";
-@palette { color: #2aa9a8 }
+@palette { color: #2aa9a8; gray: cool }
 
 /* picture/palette.stet has the same colors, for the canvas. */
 :root {
@@ -19,9 +19,9 @@
 .shortest { --reach: var(--shortest); }
 
 html, body { margin: 0; height: 100%; background: #071c2c; }
-main { display: grid; grid-template: 100% / 1fr 360px; height: 100dvh; }
+main { --secondary: #1b3040; display: grid; grid-template: 100% / 1fr 360px; height: 100dvh; }
 
-.stage { position: relative; min-width: 0; overflow: hidden; }
+.stage { container-type: inline-size; position: relative; min-width: 0; overflow: hidden; }
 canvas { position: absolute; inset: 0; width: 100%; height: 100%; touch-action: none; }
 canvas.brushing { cursor: crosshair; }
 .no-gpu { position: absolute; inset: 45% 1rem auto; text-align: center; }
@@ -82,3 +82,22 @@ h2 { margin: 0; font-size: 1rem; }
 .descent line { stroke: var(--reach); stroke-width: 2.5; stroke-linecap: round; }
 .descent .axes { fill: none; stroke: #ffffff38; }
 .descent text { fill: var(--muted-foreground); font-size: 11px; }
+
+/* On a narrow stage, the zoom buttons would run into the toolbar. */
+.zoom { position: absolute; right: 4px; bottom: 4px; width: 0; height: 0; }
+@container (width < 740px) {
+  .zoom { right: 0; bottom: auto; top: 112px; }
+}
+@container (width < 540px) {
+  .ledger { inset: 8px 8px auto; justify-content: space-around; gap: 2px; padding: 5px; }
+  .pace { top: 66px; right: auto; left: 8px; padding: 2px; }
+  .toolbar .plate { justify-self: stretch; }
+  .toolbar button { flex: 1; width: auto; font-size: 0.68rem; }
+  .hint { font-size: 0.78rem; }
+}
+
+@media (max-aspect-ratio: 1), (width < 700px) {
+  main { grid-template: max(68dvh, 320px) auto / 100%; height: auto; min-height: 100dvh; }
+  aside { border-left: none; }
+  .descent { max-width: 30rem; }
+}

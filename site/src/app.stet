@@ -17,11 +17,13 @@ view Page() {
       <Ledger/>
       <PaceButtons/>
       <Toolbar/>
-      <buttons.Buttons
-        can_zoom_in={session.viewport.zoom < closest_zoom}
-        can_zoom_out={session.viewport.zoom > 1}
-        on.zoom={session.zoom_by(value)}
-      />
+      <div class="zoom">
+        <buttons.Buttons
+          can_zoom_in={session.viewport.zoom < closest_zoom}
+          can_zoom_out={session.viewport.zoom > 1}
+          on.zoom={session.zoom_by(value)}
+        />
+      </div>
     </div>
     <Sidebar/>
     <Tooltips/>

@@ -283,3 +283,21 @@ test "new islands are drawn, and come back with their coconuts after the GPU is 
   page.look()
   expect shows_coasts(page, world) and number_in(tab, ".painted b") == world.post.painted + 1
 }
+
+test "the controls fit on a phone and a tablet, without covering each other" {
+  set_time_limit(5m)
+  tab = open_tab("/")
+  for (width, height) in [(360, 740), (844, 390), (1_024, 768)] {
+    tab.resize(width, height)
+    stage = tab.bounding_box(css(".stage"))
+    boxes = [css(".ledger"), css(".pace"), css(".toolbar .plate"), "Zoom in"].map(
+      target => tab.bounding_box(target)
+    )
+    expect not tab.overflows_horizontally(css("html"))
+      and not tab.overflows_horizontally(css("aside"))
+    for k, box in boxes {
+      expect box.x >= 0.0 and box.x + box.width <= stage.width
+      expect not boxes[..k].any(other => other.overlaps(box))
+    }
+  }
+}
