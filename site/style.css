@@ -54,6 +54,8 @@ h1 { margin: 0 0 4px; font: italic 700 1.65rem/1.15 Georgia, "Times New Roman", 
 .panel { display: grid; grid-template-columns: 100%; gap: 10px; margin: 0; padding: 0; }
 aside [role="tablist"] { flex: none; }
 
+dialog { background: #0d2638; }
+
 .recipes { display: grid; grid-template-columns: repeat(3, 1fr); gap: 5px; }
 .recipes button { padding-inline: 0; background: #ffffff14; }
 .recipes button:hover { background: #ffffff26; }

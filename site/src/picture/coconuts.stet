@@ -13,7 +13,7 @@ import ../world/flights { Flight, porch_of, position_of }
 import ./palette
 import ./scene { Scene, coverage }
 
-const husk = srgb(0xa2663a)
+const husk = srgb(0xb5723e)
 const whitewash = srgb(0xfff4dc)
 const golden_angle: F32 = 2.39996
 
@@ -39,7 +39,7 @@ pub fn Nut.traveling(parcel: Parcel, now: Int) -> Nut {
   nut = Nut.resting(parcel.coconut)
   flight = Flight.of(parcel) else return nut
   progress = flight.progress(now)
-  height = 4 * progress * (1 - progress) * sqrt((flight.arc.to - flight.arc.from).length() / 12_000)
+  height = 4 * progress * (1 - progress) * sqrt(flight.arc.span() / 12_000)
   Nut {
     ..nut,
     at: position_of(parcel, now),
@@ -63,8 +63,9 @@ pub fn heaps(stranded: [Coconut]) -> List<Nut> {
   nuts.reversed()
 }
 
-// From far off a coconut would be invisible, so it's never less than a few pixels across.
-fn Nut.radius(self, scene: Scene) -> F32 { (scene.pixel * 3 + 8) * @size }
+// From far off a coconut would be invisible, so it's kept a few pixels across. On a small screen
+// that would bury the islands, so there's a limit.
+fn Nut.radius(self, scene: Scene) -> F32 { min(scene.pixel * 3.1 + 10, 105) * @size }
 
 fn Nut.center(self, scene: Scene) -> Vec2 { @at + @offset * @radius(scene) }
 
@@ -109,8 +110,11 @@ fn shell(nut: Nut, at: Vec2, blur: F32) -> Rgb {
   bare = husk * (1 + sin(turned.x * 26) * 0.14 * smoothstep(0.2, 0.05, blur))
     * (1 - coverage(from_eye - 0.11, blur) * 0.85)
   painted = bare
-    .mix(whitewash, coverage(from_band - 0.36, blur))
-    .mix(nut.paint, coverage(from_band - 0.24, blur))
+    .mix(whitewash, coverage(from_band - 0.25, blur))
+    .mix(nut.paint, coverage(from_band - 0.17, blur))
   from_sun = (at + 0.35).length_squared()
-  painted * (1.25 - from_sun * 0.38) + exp(-from_sun * 9) * 0.14
+
+  // The dark edge tells each coconut in a heap from the next.
+  edge = 1 - smoothstep(0.7, 1, at.length()) * 0.7
+  painted * (1.3 - from_sun * 0.35) * edge + exp(-from_sun * 9) * 0.14
 }

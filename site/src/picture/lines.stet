@@ -21,7 +21,7 @@ pub data Line {
 const end_meters: F32 = 150
 
 fn Line.opacity_at(self, along: F32) -> F32 {
-  from_end = min(along, 1 - along) * (@arc.to - @arc.from).length()
+  from_end = min(along, 1 - along) * @arc.span()
   strength = saturate(mix(@tail, @head, along))
   @opacity * strength * strength * mix(@waist, 1, saturate(1 - from_end / end_meters).powi(2))
 }

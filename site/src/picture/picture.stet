@@ -73,7 +73,7 @@ fn draw_traces(edit pass: RenderPass, scene: Scene, traces: Traces, now: Int) {
   var steps = List<Line>(), leaps = List<Line>()
   for flight in traces.flights {
     line = trails.trail(flight, now, scene)
-    if flight.reach == :neighbor { steps.push(line) } else { leaps.push(line) }
+    if flight.arc.span() < 250 { steps.push(line) } else { leaps.push(line) }
   }
 
   lines.draw(edit pass, scene, gpu.Buffer.of(steps), pieces: 6)

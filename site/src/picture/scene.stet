@@ -8,10 +8,10 @@ const day_seconds: F32 = 240
 // `pixel` is the width of a CSS pixel in meters, and `night` runs from 0 to 1.
 pub data Scene { camera: Camera2d, pixel: F32, seconds: F32, light: Rgb, night: F32 }
 
-// The day begins in the afternoon. It's never very bright, so that trails always stand out.
+// The day begins in the morning. It's never very bright, so that trails always stand out.
 pub fn Scene.new(viewport: Viewport, ticks: Int) -> Scene {
   seconds = F32(ticks) / 60
-  sun_height = cos(seconds / day_seconds * tau + 0.5)
+  sun_height = cos(seconds / day_seconds * tau - 0.5)
   night = smoothstep(0.15, -0.6, sun_height)
   (noon, sunset, moonlight) = (rgb(1, 1, 0.95), rgb(1.05, 0.62, 0.58), rgb(0.11, 0.27, 0.55))
   light = sunset.mix(noon, smoothstep(0.05, 0.8, sun_height)).mix(moonlight, night)

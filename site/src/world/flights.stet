@@ -14,6 +14,8 @@ pub fn Arc.between(from: Islander, to: Islander) -> Arc {
   Arc { from: point_of(from.home), to: point_of(to.home) }
 }
 
+pub fn Arc.span(self) -> F32 { (@to - @from).length() }
+
 // `progress` runs from 0 to 1. Arcs bow to the north, which looks like a throw.
 pub fn Arc.point(self, progress: F32) -> Vec2 {
   chord = @to - @from
