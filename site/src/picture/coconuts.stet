@@ -7,7 +7,6 @@ import shading {
   sqrt, srgb, vec2,
 }
 import ../rules/coconut { Coconut }
-import ../rules/islanders { IslanderId }
 import ../rules/post { Parcel }
 import ../world/flights { Flight, porch_of, position_of }
 import ./palette
@@ -15,7 +14,7 @@ import ./scene { Scene, coverage }
 
 const husk = srgb(0xb5723e)
 const whitewash = srgb(0xfff4dc)
-const golden_angle: F32 = 2.39996
+pub const golden_angle: F32 = 2.39996
 
 // A coconut is drawn `offset` of its own radii from `at`, so that a heap holds together at any
 // zoom. `height` is 0 on the ground and 1 at the top of the longest throw.
@@ -47,20 +46,6 @@ pub fn Nut.traveling(parcel: Parcel, now: Int) -> Nut {
     height,
     turn: nut.turn + progress * math.tau,
   }
-}
-
-// Every stranded coconut. Those on one porch spiral outward ever more tightly, and the outer ones
-// come first so that the middle of the heap is on top. A shadow would muddy the heap's red rim.
-pub fn heaps(stranded: [Coconut]) -> List<Nut> {
-  var counts = Map<IslanderId, Int>(), nuts = List<Nut>()
-  for coconut in stranded {
-    edit count = counts.get_or_insert(coconut.holder().id, 0)
-    offset = direction(F32(count) * golden_angle) * sqrt(sqrt(F32(count))) * 1.25
-    nuts.push(Nut { ..Nut.resting(coconut), offset, size: 0.85, shadow: 0 })
-    count += 1
-  }
-
-  nuts.reversed()
 }
 
 // From far off a coconut would be invisible, so it's kept a few pixels across. On a small screen

@@ -8,6 +8,7 @@ import ../world/traces { Traces }
 import ../viewport { Viewport }
 import ../world/world { World }
 import ./coconuts { Nut }
+import ./heaps { Heaps }
 import ./huts { Hut }
 import ./lines { Line }
 import ./rings
@@ -18,22 +19,14 @@ import ./trails
 import ./web { Web }
 import ./overlay { Overlay }
 
-// What's kept on the GPU between frames. It can all be made again from the world. `edition` and
-// `stranded_count` are the world's when the heaps were last made.
-pub type Picture {
-  chart: Texture,
-  huts: gpu.Buffer<Hut>,
-  heaps: gpu.Buffer<Nut>,
-  web: Web,
-  edition: Int = 0,
-  stranded_count: Int = 0,
-}
+// What's kept on the GPU between frames. It can all be made again from the world.
+pub type Picture { chart: Texture, huts: gpu.Buffer<Hut>, heaps: Heaps, web: Web }
 
 pub fn Picture.new(world: World) -> Picture {
   Picture {
     chart: terrain.survey(world.land, world.shoreline),
     huts: huts.build(world.post.network.homes),
-    heaps: gpu.Buffer.of(List<Nut>()),
+    heaps: Heaps(),
     web: Web(world.post.network),
   }
 }
@@ -41,11 +34,7 @@ pub fn Picture.new(world: World) -> Picture {
 // Call this before each frame, with the real time since the last one.
 pub fn Picture.catch_up(edit self, post: Post, seconds: F32) {
   @web.catch_up(post.network, seconds)
-
-  // A coconut only leaves a porch when the ties change, so until then the heaps can only grow.
-  if @edition == post.network.edition and @stranded_count == post.stranded.size { return }
-  @heaps = gpu.Buffer.of(coconuts.heaps(post.stranded))
-  (@edition, @stranded_count) = (post.network.edition, post.stranded.size)
+  @heaps.catch_up(post)
 }
 
 pub fn Picture.draw(
@@ -83,7 +72,6 @@ fn draw_traces(edit pass: RenderPass, scene: Scene, traces: Traces, now: Int) {
 
 fn Picture.draw_coconuts(self, edit pass: RenderPass, scene: Scene, post: Post) {
   traveling = post.traveling.map(parcel => Nut.traveling(parcel, post.now))
-  coconuts.draw_alarms(edit pass, scene, @heaps)
-  coconuts.draw(edit pass, scene, @heaps)
+  @heaps.draw(edit pass, scene)
   coconuts.draw(edit pass, scene, gpu.Buffer.of(traveling))
 }
