@@ -44,6 +44,16 @@ pub fn Coconut.pass_on(edit self, network: Network) -> Bool {
     @handovers == old @handovers + [friend]
   }
 
+  // It goes to someone whom the holder knows, and the holder knows nobody who lives closer.
+  spec book = network.books[old @holder().id]
+  claim if result {
+    any friend in book { friend.who == @holder() }
+  }
+
+  claim every friend in book {
+    gap(@holder().home, @addressee.home) <= gap(friend.who.home, @addressee.home)
+  }
+
   claim @number == old @number and @sender == old @sender and @addressee == old @addressee
 
   friend = network.next_holder(@holder(), @addressee.home) else return false

@@ -26,6 +26,12 @@ spec fn is_stuck(coconut: Coconut, network: Network) -> Bool {
   coconut.has_no_way_on(network) and not coconut.has_arrived()
 }
 
+spec fn landing_stuck(parcels: [Parcel], now: Int, network: Network) -> [Coconut] {
+  parcels
+    .filter(parcel => parcel.due <= now and is_stuck(parcel.coconut, network))
+    .map(parcel => parcel.coconut)
+}
+
 // A long throw takes longer, so that the eye can follow it. It still counts as one handover.
 pub table flight_ticks(reach: Reach) -> Int {
   :neighbor => 14
@@ -58,8 +64,9 @@ pub fn Post.tick(edit self) -> List<Coconut> {
   claim @delivered == old @delivered + result.size
   claim every coconut in result { coconut.holder() == coconut.addressee }
 
-  // Time alone never takes a stranded coconut off its porch.
-  claim @stranded.starts_with(old @stranded)
+  // Time alone never takes a stranded coconut off its porch, and each one that lands with nowhere
+  // to go joins them.
+  claim @stranded == old @stranded + landing_stuck(old @traveling, @now, @network)
 
   @now += 1
   var arrivals = List<Coconut>()
@@ -68,7 +75,7 @@ pub fn Post.tick(edit self) -> List<Coconut> {
     invariant @traveling.size + @stranded.size + arrivals.size == old @stranded.size + done
     invariant every coconut in arrivals { coconut.has_arrived() }
     invariant every coconut in @stranded { is_stuck(coconut, @network) }
-    invariant @stranded.starts_with(old @stranded)
+    invariant @stranded == old @stranded + landing_stuck((old @traveling)[..done], @now, @network)
 
     if parcel.due > @now {
       @traveling.push(parcel)
