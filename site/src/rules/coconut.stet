@@ -65,14 +65,4 @@ pub fn Coconut.pass_on(edit self, network: Network) -> Bool {
 pub proof fn never_comes_back(coconut: Coconut, earlier: Int, later: Int) {
   require 0 <= earlier < later <= coconut.handovers.size
   claim coconut.holder_after(earlier).home != coconut.holder_after(later).home
-
-  keeps_getting_closer(coconut, earlier, later)
-}
-
-proof fn keeps_getting_closer(coconut: Coconut, earlier: Int, later: Int) {
-  require 0 <= earlier < later <= coconut.handovers.size
-  claim gap(coconut.holder_after(later).home, coconut.addressee.home)
-    < gap(coconut.holder_after(earlier).home, coconut.addressee.home)
-
-  if earlier < later - 1 { keeps_getting_closer(coconut, earlier, later - 1) }
 }

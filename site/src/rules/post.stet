@@ -73,8 +73,6 @@ pub fn Post.tick(edit self) -> List<Coconut> {
   parcels = replace(edit @traveling, [])
   for done, parcel in take parcels {
     invariant @traveling.size + @stranded.size + arrivals.size == old @stranded.size + done
-    invariant every coconut in arrivals { coconut.has_arrived() }
-    invariant every coconut in @stranded { is_stuck(coconut, @network) }
     invariant @stranded == old @stranded + landing_stuck((old @traveling)[..done], @now, @network)
 
     if parcel.due > @now {

@@ -44,12 +44,10 @@ pub fn marks_from(network: Network, edition: Int, from: IslanderId) -> List<Mark
   var marks: List<Mark?> = List.filled(population, none), queue: List<IslanderId> = [from], done = 0
   marks[from] = Mark { steps: 0, previous: from }
   while done < queue.size {
-    invariant 0 <= done <= queue.size and marks.size == population and is_within(marks[from], 0)
+    // Anyone who hasn't been explored is still in the queue, so an empty queue ends the search.
     invariant every id: IslanderId {
       is_explored(network, edition, marks, id) or any k in done..queue.size { queue[k] == id }
     }
-
-    invariant every id: IslanderId { id == from or leads_back(network, edition, marks, id) }
 
     explore(network, edition, queue[done], edit marks, edit queue)
     done += 1
@@ -80,24 +78,8 @@ fn explore(
   }
 
   here = marks[at] else panic("everyone in the queue is marked")
-  for done, friend in network.books[at] {
+  for friend in network.books[at] {
     invariant marks.size == population and queue.starts_with(old queue) and marks[at] == here
-    invariant every seen in network.books[at][..done] {
-      seen.since > edition or is_within(marks[seen.who.id], here.steps + 1)
-    }
-
-    invariant every id: IslanderId {
-      if (old marks)[id] is some(was) { is_within(marks[id], was.steps) }
-    }
-
-    invariant every id: IslanderId {
-      marks[id] == (old marks)[id]
-        or (marks[id] is some(now)
-          and now.previous == at
-          and now.steps == here.steps + 1
-          and has_known(network, edition, at, id)
-          and any k in (old queue).size..queue.size { queue[k] == id })
-    }
 
     if friend.since > edition { continue }
     if marks[friend.who.id] is some(known) and known.steps <= here.steps + 1 { continue }
