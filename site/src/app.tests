@@ -301,3 +301,28 @@ test "the controls fit on a phone and a tablet, without covering each other" {
     }
   }
 }
+
+test "with a brush in hand, the wheel and a pinch zoom, and one finger brushes" {
+  set_time_limit(5m)
+  (tab, canvas) = (visit(World(first_seed)).tab, css("canvas"))
+  tab.click("Short")
+  tab.scroll_by(canvas, 0.0, -200.0)
+  expect tab.is_enabled("Zoom out")
+  tab.click("Show all")
+  expect tab.is_disabled("Zoom out")
+
+  tab.finger_down(canvas, 340.0, 340.0)
+  tab.finger_down(canvas, 400.0, 340.0, finger: 2)
+  tab.finger_move(canvas, 460.0, 340.0, finger: 2)
+  tab.finger_up(finger: 2)
+  tab.finger_up()
+  wait(400ms)
+  expect tab.is_enabled("Zoom out") and tab.texts(css(".current b")) == ["A few of each"]
+
+  tab.finger_down(canvas, 340.0, 340.0)
+  tab.finger_move(canvas, 460.0, 340.0)
+  tab.finger_up()
+  wait(400ms)
+  expect tab.texts(css(".current b")) == ["Your mix 1"]
+  expect number_in(tab, ".current .legend .short") > 60
+}
