@@ -1,14 +1,14 @@
 // The page.
 import extra/zoomable/buttons
 import widgets/tooltips { Tooltips }
-import ./panels/toolbar { Toolbar }
-import ./panels/sidebar { Sidebar }
-import ./session
-import ./viewport { closest_zoom }
 import ./keys
 import ./panels/ledger { Ledger }
 import ./panels/pace_buttons { PaceButtons }
+import ./panels/sidebar { Sidebar }
+import ./panels/toolbar { Toolbar }
+import ./session
 import ./stage { Stage }
+import ./viewport { closest_zoom }
 
 view Page() {
   <main class="dark" on.keydown={keys.press(event)}>

@@ -1,9 +1,8 @@
 // These open the page on a GPU. To know where to look, they keep a twin of its world.
 import shading { vec2 }
 import test_tabs { TestColor, becomes_true, css, open_tab, role, wait }
-import ./rules/friends { Reach }
 import ./rules/chains { shortest_chain }
-import ./world/names { name_of }
+import ./rules/friends { Reach }
 import ./session { first_seed }
 import ./visits {
   Visit, brightness, is_clear_of_coconuts, is_tinted, lone_stranded_coconut, number_in, quiet_porch,
@@ -11,6 +10,7 @@ import ./visits {
 }
 import ./world/flights
 import ./world/land
+import ./world/names { name_of }
 import ./world/world { World }
 
 with test_tabs

@@ -4,10 +4,10 @@ import gpu
 import graphics
 import shading { vec2 }
 import extra/gestures
-import ./picture/picture { Picture }
-import ./session
 import ./hand
 import ./picture/overlay { Overlay }
+import ./picture/picture { Picture }
+import ./session
 
 const tick_ms = 1000.0 / 60.0
 

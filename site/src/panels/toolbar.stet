@@ -2,9 +2,9 @@
 import icons { Icon }
 import ../hand
 import ../rules/islanders { Islander }
-import ../world/names { name_of }
 import ../session
 import ../tools { Tool }
+import ../world/names { name_of }
 
 pub view Toolbar() {
   <div class="toolbar">

@@ -4,20 +4,20 @@ import gpu
 import graphics { Frame, RenderPass, Texture }
 import shading { black }
 import ../rules/post { Post }
-import ../world/traces { Traces }
 import ../viewport { Viewport }
+import ../world/traces { Traces }
 import ../world/world { World }
 import ./coconuts { Nut }
 import ./heaps { Heaps }
 import ./huts { Hut }
 import ./lines { Line }
+import ./overlay { Overlay }
 import ./rings
 import ./scene { Scene }
 import ./spotlight
 import ./terrain
 import ./trails
 import ./web { Web }
-import ./overlay { Overlay }
 
 // What's kept on the GPU between frames. It can all be made again from the world.
 pub type Picture { chart: Texture, huts: gpu.Buffer<Hut>, heaps: Heaps, web: Web }

@@ -7,10 +7,10 @@ import ./hut_index { HutIndex }
 import ./journey { Journey }
 import ./land { Land }
 import ./mixtures { Mixture, Recipe, make_friend, sprinkle }
+import ./notebook { Notebook }
 import ./settlement { Settlement, settle }
 import ./traces { Traces }
 import ./trial { Errand, Trial, trial_size }
-import ./notebook { Notebook }
 
 // Islanders paint new coconuts until this many are on the way.
 const traffic = 300
