@@ -82,8 +82,13 @@ test "trails have the color of their reach, and friendships and deliveries show"
     .filter(spot => world.land.height_at(land.place_at(spot)) < world.shoreline - 150)
   expect crossings.count(spot => page.color_at(spot).r > 50) * 2 > crossings.size
 
-  cheer = world.traces.cheers.last() else panic("nothing was delivered")
-  expect page.color_at(cheer.at).g > 170
+  // A delivery is lime green, which sand and cream trails aren't.
+  cheers = world.traces.cheers.filter(
+    cheer => now - cheer.since < 12 and is_clear_of_coconuts(world, cheer.at, 170)
+  )
+  colors = cheers.map(cheer => page.color_at(cheer.at))
+  expect not colors.is_empty()
+    and colors.all(color => color.g > 130 and color.g > color.r > color.b)
 }
 
 test "the ledger adds up as the post runs, and stands still while it's paused" {
@@ -186,6 +191,10 @@ test "clicking a stranded coconut shows its story, and clicking the sea lets it 
   expect stops.count(color => color.b > 240 and color.r < 120) * 2 > stops.size
   beacon = land.point_of(coconut.addressee.home) + vec2(0, 11) * page.viewport.meters_per_pixel()
   expect page.color_at(beacon).g > 240
+
+  // The other heaps are dimmed, so only the followed coconut's rim is bright red.
+  porch = flights.porch_of(coconut)
+  expect List.filled_by(15, k => page.color_at(porch + vec2(F32(k) * 25, 0))).any(is_red)
 
   page.click(page.viewport.on_map(vec2(10, 100)))
   expect page.tab.count(css("h2")) == 0
