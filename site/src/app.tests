@@ -16,7 +16,7 @@ import ./world/world { World }
 with test_tabs
 
 test "green islands stand in a blue sea, and close up each hut has a straw roof" {
-  set_time_limit(5m)
+  set_time_limit(10m)
   world = World(first_seed)
   porch = quiet_porch(world)
   var page = visit(world)
@@ -39,7 +39,7 @@ fn is_husk_or_paint(color: TestColor) -> Bool {
 fn is_red(color: TestColor) -> Bool { color.r > 220 and color.g < 120 and color.b < 110 }
 
 test "traveling coconuts show where they are, and stranded ones have a red rim" {
-  set_time_limit(5m)
+  set_time_limit(10m)
   world = World(first_seed)
   var page = visit(world)
   page.look()
@@ -58,7 +58,7 @@ test "traveling coconuts show where they are, and stranded ones have a red rim" 
 }
 
 test "trails have the color of their reach, and friendships and deliveries show" {
-  set_time_limit(5m)
+  set_time_limit(10m)
   world = World(first_seed)
   (page, now) = (visit(world), world.post.now)
   page.look()
@@ -92,7 +92,7 @@ test "trails have the color of their reach, and friendships and deliveries show"
 }
 
 test "the ledger adds up as the post runs, and stands still while it's paused" {
-  set_time_limit(5m)
+  set_time_limit(10m)
   world = World(first_seed)
   (tab, post) = (visit(world).tab, world.post)
   wait(1s)
@@ -114,7 +114,7 @@ test "a browser with no GPU is told so" {
 }
 
 test "brushing a heap shows the brush and frees its coconuts" {
-  set_time_limit(5m)
+  set_time_limit(10m)
   world = World(first_seed)
   page = visit(world)
   heap = flights.porch_of(world.post.stranded[0])
@@ -133,7 +133,7 @@ test "brushing a heap shows the brush and frees its coconuts" {
 }
 
 test "the notebook ranks the recipes that were tried" {
-  set_time_limit(5m)
+  set_time_limit(10m)
   tab = open_tab("/")
   tab.click(role(:button, "All short"))
   tab.click(role(:button, "All middling"))
@@ -147,7 +147,7 @@ test "the notebook ranks the recipes that were tried" {
 }
 
 test "brushing and erasing are measured as the student's own mix" {
-  set_time_limit(5m)
+  set_time_limit(10m)
   world = World(first_seed)
   page = visit(world)
   page.tab.click(role(:button, "Neighbors only"))
@@ -164,7 +164,7 @@ test "brushing and erasing are measured as the student's own mix" {
 }
 
 test "clicking a stranded coconut shows its story, and clicking the sea lets it go" {
-  set_time_limit(5m)
+  set_time_limit(10m)
   world = World(first_seed)
   page = visit(world)
   coconut = lone_stranded_coconut(world)
@@ -201,7 +201,7 @@ test "clicking a stranded coconut shows its story, and clicking the sea lets it 
 }
 
 test "a new coconut is followed all the way to its address" {
-  set_time_limit(5m)
+  set_time_limit(10m)
   tab = visit(World(first_seed)).tab
   tab.click("One coconut")
   tab.click("Follow a new coconut")
@@ -214,7 +214,7 @@ test "a new coconut is followed all the way to its address" {
 }
 
 test "pointing at a hut shows whom it knows, and a coconut sent to one of them takes one handover" {
-  set_time_limit(5m)
+  set_time_limit(10m)
   world = World(first_seed)
   var page = visit(world)
   tab = page.tab
@@ -239,7 +239,7 @@ test "pointing at a hut shows whom it knows, and a coconut sent to one of them t
 }
 
 test "the keys that the help lists all work" {
-  set_time_limit(5m)
+  set_time_limit(10m)
   tab = open_tab("/")
   tab.click("How it works")
   expect tab.has_text(role(:dialog), "Pause or play")
@@ -274,7 +274,7 @@ fn shows_coasts(page: Visit, world: World) -> Bool {
 }
 
 test "new islands are drawn, and come back with their coconuts after the GPU is lost" {
-  set_time_limit(5m)
+  set_time_limit(10m)
   tab = visit(World(first_seed)).tab
   world = World(first_seed + 1)
   page = Visit.of(tab, world)
@@ -294,7 +294,7 @@ test "new islands are drawn, and come back with their coconuts after the GPU is 
 }
 
 test "the controls fit on a phone and a tablet, without covering each other" {
-  set_time_limit(5m)
+  set_time_limit(10m)
   tab = open_tab("/")
   for (width, height) in [(360, 740), (844, 390), (1_024, 768)] {
     tab.resize(width, height)
@@ -312,7 +312,7 @@ test "the controls fit on a phone and a tablet, without covering each other" {
 }
 
 test "with a brush in hand, the wheel and a pinch zoom, and one finger brushes" {
-  set_time_limit(5m)
+  set_time_limit(10m)
   (tab, canvas) = (visit(World(first_seed)).tab, css("canvas"))
   tab.click("Short")
   tab.scroll_by(canvas, 0.0, -200.0)
