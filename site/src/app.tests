@@ -1,6 +1,6 @@
 // These open the page on a GPU. To know where to look, they keep a twin of its world.
-import shading { vec2 }
-import test_tabs { TestColor, becomes_true, css, open_tab, role, wait }
+import shading { Vec2, direction, vec2 }
+import test_tabs { BrowserTab, TestColor, becomes_true, css, open_tab, role, wait }
 import ./rules/chains { shortest_chain }
 import ./rules/friends { Reach }
 import ./session { first_seed }
@@ -200,6 +200,65 @@ test "clicking a stranded coconut shows its story, and clicking the sea lets it 
   expect page.tab.count(css("h2")) == 0
 }
 
+const kinimu = 9_807
+
+// The number in the story's heading, if a coconut is being followed.
+fn followed(tab: BrowserTab) -> Int? {
+  (heading, _) = (try tab.texts(css("h2")).first()).cut_text(", from")
+  heading.replace("Coconut ", "").replace(",", "").to_int()
+}
+
+// The middle of the kth coconut to land on a porch, in its own radii from the porch.
+fn place_in_heap(k: Int) -> Vec2 { direction(F32(k) * 2.39996) * F32(k).sqrt().sqrt() * 1.25 }
+
+fn heaped_radius(page: Visit) -> F32 { (page.viewport.meters_per_pixel() * 3.1 + 10) * 0.85 }
+
+test "each of the five coconuts on Kinimu's porch opens its own story" {
+  set_time_limit(10m)
+  world = World(first_seed)
+  porch = land.point_of(world.post.network.homes[kinimu])
+  var page = visit(world), opened = List<Int?>()
+  page.zoom_in(porch)
+  for k in 0..5 {
+    page.click(porch + place_in_heap(k) * heaped_radius(page))
+    opened.push(followed(page.tab))
+    page.tab.click("Let it go")
+  }
+
+  expect opened == [13, 226, 196, 301, 261]
+
+  // A finger does the same. The followed coconut is then drawn large, over coconut 13.
+  (x, y) = page.pixel_of(porch + place_in_heap(1) * heaped_radius(page))
+  page.tab.finger_down(css("canvas"), x, y)
+  page.tab.finger_up()
+  expect followed(page.tab) == 226
+  page.click(porch)
+  expect followed(page.tab) == 226
+}
+
+test "after ten minutes, a click near the rim of Kinimu's heap follows the coconut on top" {
+  set_time_limit(10m)
+  var world = World(first_seed)
+  var page = visit(world)
+  page.tab.set_frame_rate(4)
+  page.tab.click("Fast forward")
+  wait(150s)
+  page.tab.click("Pause")
+  for _ in 0..10 * 60 * 60 { world.tick() }
+  heap = world.post.stranded.filter(coconut => coconut.holder().id == kinimu)
+  expect heap.size == 231 and number_in(page.tab, ".stranded b") == 2_446
+
+  porch = flights.porch_of(heap[0])
+  page.zoom_in(porch)
+  north = vec2(0, -30) * page.viewport.meters_per_pixel()
+  on_top = List.filled_by(heap.size, place_in_heap)
+      .find_where(place => (place - north / heaped_radius(page)).length() < 1)
+    else panic("none is drawn there")
+  page.click(porch + north)
+  expect followed(page.tab) == heap[on_top].number and followed(page.tab) != 13
+  expect page.tab.has_text(css(".standing"), "Stuck on Kinimu's porch")
+}
+
 test "a new coconut is followed all the way to its address" {
   set_time_limit(10m)
   tab = visit(World(first_seed)).tab
@@ -236,6 +295,11 @@ test "pointing at a hut shows whom it knows, and a coconut sent to one of them t
   expect tab.texts(css(".standing")) == ["Delivered to {name_of(tie.to.id)}."]
   expect tab.texts(css(".comparison p")) == ["1 handover in all", "1 in the shortest chain"]
   expect tab.texts(css(".moral")) == ["Nobody with a map could have done better."]
+
+  // It's still drawn on its addressee's porch, so a click on it keeps its story open.
+  tab.click("Follow")
+  page.click(arc.to)
+  expect tab.texts(css(".standing")) == ["Delivered to {name_of(tie.to.id)}."]
 }
 
 test "the keys that the help lists all work" {
