@@ -1,11 +1,11 @@
 // What the pointer does on the canvas, with each tool.
 import shading { Vec2, vec2 }
 import extra/gestures
+import ./picture/picking { coconut_near }
 import ./rules/islanders { Islander, horizon }
 import ./rules/network { Patch }
 import ./session
 import ./tools { Tool }
-import ./world/journey { coconut_near }
 import ./world/land { place_at }
 import ./world/trial { Errand }
 

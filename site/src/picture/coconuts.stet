@@ -19,6 +19,7 @@ pub const golden_angle: F32 = 2.39996
 // A coconut is drawn `offset` of its own radii from `at`, so that a heap holds together at any
 // zoom. `height` is 0 on the ground and 1 at the top of the longest throw.
 pub data Nut {
+  number: Int,
   at: Vec2,
   offset: Vec2 = Vec2.zero(),
   size: F32 = 1,
@@ -31,7 +32,7 @@ pub data Nut {
 pub fn Nut.resting(coconut: Coconut) -> Nut {
   hue = F32(coconut.number % 1_000) * golden_angle
   paint = rgb(0, 2.1, 4.2).map(phase => (0.55 + 0.45 * cos(hue + phase)).powi(2))
-  Nut { at: porch_of(coconut), turn: random(coconut.number) * 6, paint }
+  Nut { number: coconut.number, at: porch_of(coconut), turn: random(coconut.number) * 6, paint }
 }
 
 pub fn Nut.traveling(parcel: Parcel, now: Int) -> Nut {
@@ -50,9 +51,9 @@ pub fn Nut.traveling(parcel: Parcel, now: Int) -> Nut {
 
 // From far off a coconut would be invisible, so it's kept a few pixels across. On a small screen
 // that would bury the islands, so there's a limit.
-fn Nut.radius(self, scene: Scene) -> F32 { min(scene.pixel * 3.1 + 10, 105) * @size }
+pub fn Nut.radius(self, scene: Scene) -> F32 { min(scene.pixel * 3.1 + 10, 105) * @size }
 
-fn Nut.center(self, scene: Scene) -> Vec2 { @at + @offset * @radius(scene) }
+pub fn Nut.center(self, scene: Scene) -> Vec2 { @at + @offset * @radius(scene) }
 
 pub fn draw(edit pass: RenderPass, scene: Scene, nuts: gpu.Buffer<Nut>) {
   pass.draw_quads(

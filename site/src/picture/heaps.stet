@@ -13,7 +13,7 @@ pub type Heaps {
   nuts: List<Nut> = [],
   counts: Map<IslanderId, Int> = Map(),
   edition: Int = 0,
-  buffer: gpu.Buffer<Nut>,
+  pub readonly buffer: gpu.Buffer<Nut>,
 }
 
 pub fn Heaps.new() -> Heaps { Heaps { buffer: gpu.Buffer.of(List<Nut>()) } }

@@ -32,16 +32,19 @@ pub fn draw(edit pass: RenderPass, scene: Scene, post: Post, journey: Journey) {
   stops.push(dot(scene, journey.coconut.sender, 5, white))
   rings.draw(edit pass, scene, stops)
 
-  nut = gpu.Buffer.of([
-    Nut {
-      ..Nut.resting(journey.coconut),
-      at: journey.position(post.now),
-      size: 2.5 - scene.closeness(),
-      shadow: 0,
-    },
-  ])
+  nut = gpu.Buffer.of([nut_of(journey, scene, post.now)])
   if journey.standing == :stranded { coconuts.draw_alarms(edit pass, scene, nut) }
   coconuts.draw(edit pass, scene, nut)
+}
+
+// The followed coconut is drawn large, at the end of its trail.
+pub fn nut_of(journey: Journey, scene: Scene, now: Int) -> Nut {
+  Nut {
+    ..Nut.resting(journey.coconut),
+    at: journey.position(now),
+    size: 2.5 - scene.closeness(),
+    shadow: 0,
+  }
 }
 
 fn dot(scene: Scene, islander: Islander, pixels: F32, color: Rgb) -> Ring {

@@ -5,7 +5,7 @@ import ../rules/coconut { Coconut }
 import ../rules/islanders { Islander }
 import ../rules/network { Network }
 import ../rules/post { Post }
-import ./flights { Flight, porch_of, position_of }
+import ./flights { Flight, porch_of }
 
 pub type Standing = traveling | stranded | delivered
 
@@ -62,16 +62,4 @@ pub fn Journey.holders(self) -> List<Islander> {
 pub fn Journey.position(self, now: Int) -> Vec2 {
   flight = @flight else return porch_of(@coconut)
   flight.arc.point(flight.progress(now))
-}
-
-// The number of the coconut that's nearest a point, if there's one within `meters` of it.
-pub fn coconut_near(post: Post, point: Vec2, meters: F32) -> Int? {
-  spots = post.traveling.map(parcel => (parcel.coconut.number, position_of(parcel, post.now)))
-    + post.stranded.map(coconut => (coconut.number, porch_of(coconut)))
-  var nearest: Int? = none, least = meters
-  for (number, spot) in spots {
-    if (spot - point).length() < least { (nearest, least) = (number, (spot - point).length()) }
-  }
-
-  nearest
 }

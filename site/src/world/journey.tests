@@ -48,10 +48,3 @@ test "a rescued coconut arrives though there was no chain when it set out" {
   run(edit post, edit journey)
   expect journey.standing == :delivered and journey.shortest is none
 }
-
-test "the nearest coconut is picked, unless it's too far away" {
-  var post = Post(street(9))
-  (_, second) = (post.send(1, 9), post.send(2, 9))
-  expect coconut_near(post, vec2(160, 0), 100) == second
-  expect coconut_near(post, vec2(160, 0), 30) is none
-}
