@@ -25,6 +25,7 @@ The proofs say nothing of a call that panics or never ends. These are only teste
 
 - That distance is measured in a straight line, that ties are mutual and are marked with the right age, and that a followed coconut is given the right chain.
 - That coconuts move on when they're due, and that none is swapped for a copy of another.
+- That a click picks the right coconut. It's compared with what the shaders are given to draw, in generated scenes at any zoom.
 - The islands, the neighbors, the brushes and the ranking. On three archipelagos, 3,000 middling friendships beat as many short or enormous ones.
 - All that you see, including that stranded coconuts show. Page tests on a software GPU look for the sea, land, huts, coconuts, heaps, trails, friendships, deliveries, the brush and both routes, and read the page's figures. Nightfall has only been checked by eye, and nothing has been run on a real GPU.
 
@@ -34,6 +35,7 @@ The proofs say nothing of a call that panics or never ends. These are only teste
 - Short is up to 1.5 km, middling up to 5 km, and enormous anything longer.
 - "Fastest" means fewest handovers among the coconuts that arrive, and the share that arrive is shown beside it. A long throw is only drawn for longer. The ranking's practice coconuts aren't in the count.
 - "All along" means from when the coconut set out until now, or until its delivery. So one that's helped by a later friendship can beat its chain.
+- A click follows the coconut that's drawn on top at that spot, or else the one whose middle is drawn nearest, within 26 pixels. In a heap, earlier arrivals lie on top, and traveling coconuts pass over them. The followed coconut is drawn large, over all the rest, at the end of its trail, and a click on it keeps it, even once it's delivered.
 - Half of a brush's friendships go to people with stranded coconuts, if it covers any.
 - There's room for 12,000 friendships. Stranded coconuts are never cleared away, so islanders stop painting while 20,000 are waiting.
 - Nothing is saved, and every visit starts on the same islands.

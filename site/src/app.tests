@@ -1,6 +1,10 @@
 // These open the page on a GPU. To know where to look, they keep a twin of its world.
 import shading { Vec2, direction, vec2 }
 import test_tabs { BrowserTab, TestColor, becomes_true, css, open_tab, role, wait }
+import ./picture/coconuts { Nut }
+import ./picture/heaps
+import ./picture/scene { Scene }
+import ./picture/spotlight
 import ./rules/chains { shortest_chain }
 import ./rules/friends { Reach }
 import ./session { first_seed }
@@ -234,6 +238,45 @@ test "each of the five coconuts on Kinimu's porch opens its own story" {
   expect followed(page.tab) == 226
   page.click(porch)
   expect followed(page.tab) == 226
+}
+
+// Two spots on the middle line of a nut's band of paint.
+fn band_of(nut: Nut, scene: Scene) -> List<Vec2> {
+  [vec2(-0.25, 0.32), vec2(0.25, 0.32)].map(
+    spot => nut.center(scene) + spot.rotate(direction(-nut.turn)) * nut.radius(scene)
+  )
+}
+
+// A color's direction on the color wheel.
+fn hue_of(color: TestColor) -> Vec2 {
+  vec2(F32(2 * color.r - color.g - color.b), F32(color.g - color.b) * 1.73).normalize_or_zero()
+}
+
+test "a click on a band of paint in a heap follows a coconut in that paint" {
+  set_time_limit(10m)
+  var world = World(first_seed)
+  porch = land.point_of(world.post.network.homes[kinimu])
+  var page = visit(world)
+  page.zoom_in(porch)
+  page.look()
+  scene = Scene(page.viewport, world.post.now)
+
+  // The end of a band that's farther from the porch is clear of the other coconuts.
+  heap = heaps.nuts_of(world.post).filter(nut => nut.at == porch)
+  spots = heap.filter_map(
+    nut => band_of(nut, scene).max_by(spot => (spot - porch).length().to_int_clamped())
+  )
+  paints = spots.map(spot => page.color_at(spot))
+  expect spots.size == 5
+  for k, spot in spots {
+    page.click(spot)
+    page.look()
+    world.follow(followed(page.tab))
+    journey = world.followed else panic("none is followed")
+    band = band_of(spotlight.nut_of(journey, scene, world.post.now), scene)
+    expect hue_of(page.color_at(band[0])).dot(hue_of(paints[k])) > 0.97
+    page.tab.click("Let it go")
+  }
 }
 
 test "after ten minutes, a click near the rim of Kinimu's heap follows the coconut on top" {

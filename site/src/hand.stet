@@ -1,7 +1,8 @@
 // What the pointer does on the canvas, with each tool.
 import shading { Vec2, vec2 }
 import extra/gestures
-import ./picture/picking { coconut_near }
+import ./picture/picking { coconut_at }
+import ./picture/scene { Scene }
 import ./rules/islanders { Islander, horizon }
 import ./rules/network { Patch }
 import ./session
@@ -90,8 +91,9 @@ fn tap(pixel: Vec2) {
 }
 
 fn pick_coconut(pixel: Vec2) {
-  meters = finger_pixels * session.viewport.meters_per_pixel()
-  session.follow(coconut_near(session.world.post, session.viewport.on_map(pixel), meters))
+  (scene, point) = (Scene(session.viewport, session.world.post.now), session.viewport.on_map(pixel))
+  picked = coconut_at(session.world.post, session.world.followed, scene, point, finger_pixels)
+  session.follow(picked)
 }
 
 // Picking the sender's hut again calls the coconut off.

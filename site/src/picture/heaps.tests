@@ -16,7 +16,7 @@ test "a heap grows as coconuts are stranded, and goes when they're freed" {
   expect porches_drawn(edit heaps, post) == [300]
   strand(edit post, 1, 50)
   expect porches_drawn(edit heaps, post) == [300, 300]
-  expect heaps.nuts[0].offset != heaps.nuts[1].offset
+  expect heaps.layout.nuts[0].offset != heaps.layout.nuts[1].offset
 
   // As many are stranded afterward as before, but they're elsewhere.
   post.rewire((edit network) => { _ = network.befriend(3, 50) })

@@ -1,16 +1,28 @@
 // Which coconut a click is meant for.
 import shading { Vec2 }
 import ../rules/post { Post }
-import ../world/flights { porch_of, position_of }
+import ../world/journey { Journey }
+import ./coconuts { Nut }
+import ./heaps
+import ./scene { Scene }
+import ./spotlight
 
-// The number of the coconut that's nearest a point, if there's one within `meters` of it.
-pub fn coconut_near(post: Post, point: Vec2, meters: F32) -> Int? {
-  spots = post.traveling.map(parcel => (parcel.coconut.number, position_of(parcel, post.now)))
-    + post.stranded.map(coconut => (coconut.number, porch_of(coconut)))
-  var nearest: Int? = none, least = meters
-  for (number, spot) in spots {
-    if (spot - point).length() < least { (nearest, least) = (number, (spot - point).length()) }
+// The number of the coconut that's on top at a point. Failing that, it's the one whose middle is
+// nearest, if that's within `pixels`.
+pub fn coconut_at(post: Post, followed: Journey?, scene: Scene, point: Vec2, pixels: F32) -> Int? {
+  var nearest: Int? = none, least = pixels * scene.pixel
+  for nut in reverse nuts_drawn(post, followed, scene) {
+    distance = (nut.center(scene) - point).length()
+    if distance <= nut.radius(scene) { return nut.number }
+    if distance < least { (nearest, least) = (nut.number, distance) }
   }
 
   nearest
+}
+
+// These are in the order in which Picture.draw draws them, so later ones cover earlier ones.
+fn nuts_drawn(post: Post, followed: Journey?, scene: Scene) -> List<Nut> {
+  var nuts = heaps.nuts_of(post) + post.traveling.map(parcel => Nut.traveling(parcel, post.now))
+  if followed is some(journey) { nuts.push(spotlight.nut_of(journey, scene, post.now)) }
+  nuts
 }

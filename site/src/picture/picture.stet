@@ -70,6 +70,7 @@ fn draw_traces(edit pass: RenderPass, scene: Scene, traces: Traces, now: Int) {
   rings.draw(edit pass, scene, traces.cheers.map(cheer => trails.ripple(cheer, now, scene)))
 }
 
+// picking.stet goes by this order, with the followed coconut on top of all.
 fn Picture.draw_coconuts(self, edit pass: RenderPass, scene: Scene, post: Post) {
   traveling = post.traveling.map(parcel => Nut.traveling(parcel, post.now))
   @heaps.draw(edit pass, scene)

@@ -72,6 +72,8 @@ pub fn World.tick(edit self) {
 
 // Follows the coconut that has this number, or none.
 pub fn World.follow(edit self, number: Int?) {
+  // A delivered coconut has left the post, so its journey couldn't be found again.
+  if number == @followed?.coconut.number { return }
   @followed = if number is some(chosen) { Journey.of(@post, chosen) } else { none }
 }
 
