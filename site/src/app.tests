@@ -302,6 +302,40 @@ test "after ten minutes, a click near the rim of Kinimu's heap follows the cocon
   expect page.tab.has_text(css(".standing"), "Stuck on Kinimu's porch")
 }
 
+// Clicks Fanohi's porch, reads the story that opens, and clicks the sea to let the coconut go.
+fn story_at_fanohis(page: Visit, world: World) -> List<Text> {
+  page.tab.click("Follow")
+  page.click(land.point_of(world.post.network.homes[9_588]))
+  story = page.tab.texts(css("h2, .standing, .comparison p, .moral"))
+  page.click(page.viewport.on_map(vec2(10, 100)))
+  expect followed(page.tab) is none
+  story
+}
+
+test "a recipe keeps in the shortest chain the friendships that never left the map" {
+  set_time_limit(10m)
+  world = World(first_seed)
+  page = visit(world)
+  first = story_at_fanohis(page, world)
+  expect first[0] == "Coconut 29, from Noluvi to Lanami"
+  expect first[2..4] == ["2 handovers so far", "21 in the shortest chain"]
+  expect not first[4].contains("changed")
+
+  page.tab.click(role(:button, "A few of each"))
+  expect story_at_fanohis(page, world) == first
+
+  page.tab.click("Short")
+  page.click(land.point_of(world.post.network.homes[0]))
+  page.tab.click(role(:button, "A few of each"))
+  brushed = story_at_fanohis(page, world)
+  expect brushed[..4] == first[..4]
+  expect brushed[4].starts_with("Friendships changed after it set out.")
+
+  page.tab.click(role(:button, "Neighbors only"))
+  page.tab.click(role(:button, "A few of each"))
+  expect story_at_fanohis(page, world) == first[..3] + ["50 in the shortest chain", brushed[4]]
+}
+
 test "a new coconut is followed all the way to its address" {
   set_time_limit(10m)
   tab = visit(World(first_seed)).tab
