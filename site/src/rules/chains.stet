@@ -1,8 +1,8 @@
 // The shortest chain between two islanders. Finding it takes a map of everyone's ties, which no
 // islander has, so it's only ever shown to the students.
 import ./islanders { IslanderId, population }
-import ./network { Network }
-import ./search { Mark, has_known, is_explored, is_within }
+import ./network { Network, has_known }
+import ./search { Mark, is_explored, is_within }
 
 spec fn is_chain(
   network: Network,

@@ -13,6 +13,10 @@ pub type Network {
   claim every id: IslanderId {
     every friend in @books[id] { friend.who.home == @homes[friend.who.id] }
   }
+  // Every tie on the map counts for a coconut that sets out now.
+  claim every id: IslanderId {
+    every friend in @books[id] { friend.since <= @edition }
+  }
 
 // One friendship, seen from outside.
 pub data Friendship { from: Islander, to: Islander, reach: Reach, since: Int }
@@ -34,6 +38,22 @@ pub fn Network.islander(self, id: IslanderId) -> Islander { Islander { id, home:
 
 pub fn Network.knows(self, a: IslanderId, b: IslanderId) -> Bool {
   @books[a].any(friend => friend.who.id == b)
+}
+
+// Whether `a` knows `b`, and has done ever since this edition of the network.
+pub spec fn has_known(network: Network, edition: Int, a: IslanderId, b: IslanderId) -> Bool {
+  any friend in network.books[a] { friend.who.id == b and friend.since <= edition }
+}
+
+// Whether the ties' ages are still right after a change. However long ago a coconut set out, a tie
+// has been there all along just if it had been before the change, and is still there after it.
+pub spec fn keeps_ages(before: Network, after: Network) -> Bool {
+  before.edition <= after.edition
+    and every edition: Int, a: IslanderId, b: IslanderId {
+      if edition <= before.edition {
+        has_known(after, edition, a, b) == (has_known(before, edition, a, b) and after.knows(a, b))
+      }
+    }
 }
 
 // Whom the holder of a coconut gives it to, if anyone.

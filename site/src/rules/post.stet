@@ -2,7 +2,7 @@
 import ./coconut { Coconut }
 import ./friends { Reach }
 import ./islanders { IslanderId }
-import ./network { Network }
+import ./network { Network, keeps_ages }
 
 // A coconut on its way. It's in the air from `thrown_at`, and its holder looks at it when it's
 // `due`. One that's waiting its turn on a porch has no `thrown_at`.
@@ -99,6 +99,7 @@ pub fn Post.tick(edit self) -> List<Coconut> {
 pub fn Post.rewire(edit self, change: fn(edit Network)) {
   claim @painted == old @painted and @delivered == old @delivered
   claim @stranded == (old @stranded).filter(coconut => coconut.has_no_way_on(@network))
+  claim keeps_ages(old @network, @network)
 
   change(edit @network)
   waiting = replace(edit @stranded, [])

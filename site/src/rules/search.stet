@@ -1,11 +1,6 @@
 // A breadth-first search of the network, as it has stood since some edition.
 import ./islanders { IslanderId, population }
-import ./network { Network }
-
-// Whether `a` knows `b`, and has done ever since this edition of the network.
-pub spec fn has_known(network: Network, edition: Int, a: IslanderId, b: IslanderId) -> Bool {
-  any friend in network.books[a] { friend.who.id == b and friend.since <= edition }
-}
+import ./network { Network, has_known }
 
 // How the search reached an islander.
 pub data Mark { steps: Size, previous: IslanderId }

@@ -1,4 +1,4 @@
-import ../rules/islanders
+import ../rules/islanders { IslanderId, population }
 
 fn run(edit world: World, seconds: Int) {
   for _ in 0..seconds * 60 { world.tick() }
@@ -60,4 +60,63 @@ test "a recipe scores the same each time" {
   run(edit world, 1)
   world.try_recipe(:a_few)
   expect world.notebook.entries == first
+}
+
+// Whom each islander knows. This is all that the map shows, so it has no ages.
+fn ties_of(world: World) -> List<List<IslanderId>> {
+  world.post.network.books.map(book => book.map(friend => friend.who.id).sorted())
+}
+
+fn fewest_steps(ties: [List<IslanderId>], from: IslanderId, to: IslanderId) -> Int? {
+  var steps: List<Int?> = List.filled(population, none), queue = Deque<(IslanderId, Int)>()
+  queue.push_back((from, 0))
+  while queue.pop_front() is some((id, count)) {
+    if steps[id] is not none { continue }
+    steps[id] = count
+    for other in ties[id] { queue.push_back((other, count + 1)) }
+  }
+
+  steps[to]
+}
+
+// A brush or the eraser is used at some stop on the coconut's first shortest chain.
+type Change = press(Recipe) | press_again | brush(u8) | erase(u8)
+type Changes = List<Change> where 1 <= it.size <= 5
+
+test "a story's chain is the shortest over the ties that have never left the map" (
+  changes: Changes,
+  which: u8,
+) {
+  set_time_limit(10m)
+  var world = World(1), lit = Recipe.a_few
+  coconut = copy world.post.traveling[which].coconut
+  world.follow(coconut.number)
+  stops = copy (world.followed?.shortest else [coconut.sender])
+  var lasting = ties_of(world), has_changed = false
+  for change in changes {
+    before = ties_of(world)
+    match change {
+      :press(recipe) => {
+        lit = recipe
+        world.try_recipe(recipe)
+      }
+      :press_again => world.try_recipe(lit)
+      :brush(k) =>
+        world.befriend(Patch { center: stops[k % stops.size].home, radius: 300 }, :middling)
+      :erase(k) => world.erase(Patch { center: stops[k % stops.size].home, radius: 300 })
+    }
+
+    after = ties_of(world)
+    has_changed = has_changed or after != before
+    for id in 0..population { lasting[id].retain(other => after[id].has(other)) }
+
+    // The story is the same whether it was open all along or is opened now.
+    journey = world.followed else panic("it's still followed")
+    expect Journey.of(world.post, coconut.number) == journey
+    expect journey.have_ties_changed() == has_changed
+    expect journey.shortest.map(chain => chain.size - 1)
+      == fewest_steps(lasting, coconut.sender.id, coconut.addressee.id)
+    chain = journey.shortest else []
+    for k in 1..chain.size { expect lasting[chain[k - 1].id].has(chain[k].id) }
+  }
 }
