@@ -20,13 +20,14 @@ These are proved, for any ties and any order of events, in site/src/rules:
 - **A coconut with no closer friend to go to stays on that porch.** It's stranded when it lands there, time never moves it, and it's freed exactly when a change of ties gives its holder a closer friend.
 - **The count balances:** painted = on the way + on porches + delivered. Only a coconut that has reached its addressee counts as delivered.
 - **The shortest chain is a real chain, and none is shorter,** among the ties that are marked as old enough. If none is found, there is none.
+- **Those marks are right.** Every tie on the map counts for a coconut that sets out now. After a brush, the eraser or a recipe, a tie counts for a coconut just if it did before and is still on the map, so one that left and came back is new. Ties are always mutual.
 
 The proofs say nothing of a call that panics or never ends. These are only tested:
 
-- That distance is measured in a straight line, that ties are mutual and are marked with the right age, and that a followed coconut is given the right chain.
+- That distance is measured in a straight line, that a coconut remembers when it set out, and that its story has the right chain and says rightly whether friendships changed.
 - That coconuts move on when they're due, and that none is swapped for a copy of another.
 - That a click picks the right coconut. It's compared with what the shaders are given to draw, in generated scenes at any zoom.
-- The islands, the neighbors, the brushes and the ranking. On three archipelagos, 3,000 middling friendships beat as many short or enormous ones.
+- The islands, the neighbors, the brushes, the recipes and the ranking. On three archipelagos, 3,000 middling friendships beat as many short or enormous ones.
 - All that you see, including that stranded coconuts show. Page tests on a software GPU look for the sea, land, huts, coconuts, heaps, trails, friendships, deliveries, the brush and both routes, and read the page's figures. Nightfall has only been checked by eye, and nothing has been run on a real GPU.
 
 ## Where the brief was silent
@@ -35,6 +36,7 @@ The proofs say nothing of a call that panics or never ends. These are only teste
 - Short is up to 1.5 km, middling up to 5 km, and enormous anything longer.
 - "Fastest" means fewest handovers among the coconuts that arrive, and the share that arrive is shown beside it. A long throw is only drawn for longer. The ranking's practice coconuts aren't in the count.
 - "All along" means from when the coconut set out until now, or until its delivery. So one that's helped by a later friendship can beat its chain.
+- A recipe is one change, so a friendship that's on the map just before and just after it has never ended, and doesn't flash as a new one does. A press that changes no friendship leaves every coconut's story as it was.
 - A click follows the coconut that's drawn on top at that spot, or else the one whose middle is drawn nearest, within 26 pixels. In a heap, earlier arrivals lie on top, and traveling coconuts pass over them. The followed coconut is drawn large, over all the rest, at the end of its trail, and a click on it keeps it, even once it's delivered.
 - Half of a brush's friendships go to people with stranded coconuts, if it covers any.
 - There's room for 12,000 friendships. Stranded coconuts are never cleared away, so islanders stop painting while 20,000 are waiting.

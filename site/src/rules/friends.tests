@@ -15,7 +15,7 @@ test "a friend who is only as close as the holder isn't chosen" {
   expect closest_friend(here, [], address) is none
 }
 
-test "of two friends who are equally close, the one known longer is chosen" {
+test "of two friends who are equally close, the first in the book is chosen" {
   friends = [friend_at(900, 400), friend_at(900, 600)]
   expect closest_friend(here, friends, address) == friends[0]
 }

@@ -17,6 +17,18 @@ pub type Network {
   claim every id: IslanderId {
     every friend in @books[id] { friend.since <= @edition }
   }
+  // Ties are mutual.
+  claim every id: IslanderId {
+    every friend in @books[id] {
+      any back in @books[friend.who.id] { back.who.id == id and back.reach == friend.reach }
+    }
+  }
+  // A tie has just one age.
+  claim every id: IslanderId {
+    every one in @books[id] {
+      every other in @books[id] { one.who.id != other.who.id or one.since == other.since }
+    }
+  }
 
 // One friendship, seen from outside.
 pub data Friendship { from: Islander, to: Islander, reach: Reach, since: Int }
@@ -48,12 +60,18 @@ pub spec fn has_known(network: Network, edition: Int, a: IslanderId, b: Islander
 // Whether the ties' ages are still right after a change. However long ago a coconut set out, a tie
 // has been there all along just if it had been before the change, and is still there after it.
 pub spec fn keeps_ages(before: Network, after: Network) -> Bool {
-  before.edition <= after.edition
-    and every edition: Int, a: IslanderId, b: IslanderId {
-      if edition <= before.edition {
-        has_known(after, edition, a, b) == (has_known(before, edition, a, b) and after.knows(a, b))
-      }
+  before.edition <= after.edition and every edition: Int, a: IslanderId, b: IslanderId {
+    if edition <= before.edition {
+      has_known(after, edition, a, b) == (has_known(before, edition, a, b) and after.knows(a, b))
     }
+  }
+}
+
+// No tie has ended, and any others are new.
+pub spec fn only_adds(before: Network, after: Network) -> Bool {
+  keeps_ages(before, after) and every a: IslanderId, b: IslanderId {
+    if before.knows(a, b) { after.knows(a, b) }
+  }
 }
 
 // Whom the holder of a coconut gives it to, if anyone.
@@ -77,16 +95,21 @@ pub fn Network.befriend(edit self, a: IslanderId, b: IslanderId) -> Bool {
 }
 
 fn Network.introduce(edit self, a: IslanderId, b: IslanderId, reach: Reach) -> Bool {
+  claim only_adds(old self, self)
+
   if a == b or @knows(a, b) { return false }
 
+  (first, second) = (@islander(a), @islander(b))
   @edition += 1
-  @books[a].push(Friend { who: @islander(b), reach, since: @edition })
-  @books[b].push(Friend { who: @islander(a), reach, since: @edition })
+  @books[a].push(Friend { who: second, reach, since: @edition })
+  @books[b].push(Friend { who: first, reach, since: @edition })
   true
 }
 
 // Ends each friendship that has either end in the patch. Neighbors stay neighbors.
 pub fn Network.end_friendships(edit self, patch: Patch) {
+  claim keeps_ages(old self, self)
+
   for id in 0..population {
     (is_covered, known) = (patch.covers(@homes[id]), @books[id].size)
     @books[id].retain(
@@ -94,6 +117,49 @@ pub fn Network.end_friendships(edit self, patch: Patch) {
     )
     if @books[id].size < known { @edition += 1 }
   }
+}
+
+// Takes on another network's ties in one step, so a tie that's in both never ends. Each book takes
+// the plan's order, which decides between friends who are equally close to an address.
+pub fn Network.adopt_ties(edit self, plan: Network) {
+  claim every a: IslanderId, b: IslanderId { @knows(a, b) == plan.knows(a, b) }
+  claim keeps_ages(old self, self)
+
+  // It only counts as a change if some tie is made or ended.
+  spec is_same = every a: IslanderId, b: IslanderId { (old self).knows(a, b) == plan.knows(a, b) }
+  claim if is_same { identical(self, old self) } else { @edition > old @edition }
+
+  if @has_ties_of(plan) and plan.has_ties_of(self) { return }
+
+  edition = @edition + 1
+  books = List.filled_by(population, id => plan.books[id].map(friend => Friend {
+    who: @islander(friend.who.id),
+    reach: friend.reach,
+    since: @known_since(id, friend.who.id) else edition,
+  }))
+
+  (@books, @edition) = (books, edition)
+}
+
+fn Network.known_since(self, a: IslanderId, b: IslanderId) -> Int? {
+  claim (result is none) == not @knows(a, b)
+  claim every edition: Int {
+    has_known(self, edition, a, b) == (result is some(since) and since <= edition)
+  }
+
+  @books[a].first_where(friend => friend.who.id == b)?.since
+}
+
+fn Network.has_ties_of(self, other: Network) -> Bool {
+  claim result == every a: IslanderId, b: IslanderId {
+    if other.knows(a, b) { @knows(a, b) }
+  }
+
+  for id in 0..population {
+    if not other.books[id].all(friend => @knows(id, friend.who.id)) { return false }
+  }
+
+  true
 }
 
 // Every friendship, once each.

@@ -29,3 +29,21 @@ test "ties are mutual" (ties: List<(Villager, Villager)>, erased: Villager) {
     expect network.knows(b.id(), a.id()) == is_kept
   }
 }
+
+// Islander 0 knows these people, in this order.
+fn friends_of_first(others: [IslanderId]) -> Network {
+  var network = strangers()
+  for other in others { expect network.befriend(0, other) }
+  network
+}
+
+test "adopted ties come in the plan's order, and only those that were missing are new" {
+  var network = friends_of_first([10, 20, 30])
+  network.adopt_ties(friends_of_first([40, 30, 10]))
+  expect network.books[0].map(friend => (friend.who.id, friend.since))
+    == [(40, 4), (30, 3), (10, 1)]
+
+  before = network
+  network.adopt_ties(friends_of_first([10, 30, 40]))
+  expect network == before
+}

@@ -4,7 +4,7 @@ import random { Rng }
 import shading { direction }
 import ../rules/friends { Reach, longest_middling, longest_short, reach_between }
 import ../rules/islanders { Islander, population }
-import ../rules/network { Friendship, Network, Patch }
+import ../rules/network { Friendship, Network, Patch, only_adds }
 import ./hut_index { HutIndex }
 import ./land { place_at, point_of }
 
@@ -62,6 +62,8 @@ pub fn make_friend(
   reach: Reach,
   edit rng: Rng,
 ) -> Bool {
+  claim only_adds(old network, network)
+
   (nearest, farthest) = span(reach)
   for _ in 0..30 {
     // Each doubling of the distance is as likely as the next, as in Kleinberg's model.

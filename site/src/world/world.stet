@@ -1,7 +1,7 @@
 // An archipelago, its people and their post. Nothing here needs a page or a GPU.
 import random { Rng }
 import ../rules/friends { Reach }
-import ../rules/network { Patch, everywhere }
+import ../rules/network { Patch, everywhere, only_adds }
 import ../rules/post { Post }
 import ./hut_index { HutIndex }
 import ./journey { Journey }
@@ -86,7 +86,10 @@ pub fn World.befriend(edit self, patch: Patch, reach: Reach) {
   stuck =
     @post.stranded.map(coconut => coconut.holder()).filter(holder => patch.covers(holder.home))
   @post.rewire((edit network) => {
+    spec before = network
     for _ in 0..min(friendships_per_dab, most_friendships - @mixture.total()) {
+      invariant only_adds(before, network)
+
       is_for_stuck = not stuck.is_empty() and @rng.chance(0.5)
       islander = @rng.choice(if is_for_stuck { stuck } else { residents }) else return
       _ = make_friend(edit network, @huts, islander, reach, edit @rng)
@@ -107,16 +110,16 @@ fn World.take_stock(edit self) {
   if edit @followed is some(journey) { journey.catch_up(@post, []) }
 }
 
-// Replaces every friendship. A recipe always makes the same ones on the same islands.
+// Leaves just the recipe's friendships, which are always the same on the same islands. They're
+// worked out on a copy, so that those which are on the map already never leave it.
 pub fn World.try_recipe(edit self, recipe: Recipe) {
-  var rng = random.stream(@seed, Int(recipe))
-  @post.rewire((edit network) => {
-    network.end_friendships(everywhere)
-    sprinkle(edit network, @huts, recipe.mixture, edit rng)
-  })
+  var plan = copy @post.network, rng = random.stream(@seed, Int(recipe))
+  plan.end_friendships(everywhere)
+  sprinkle(edit plan, @huts, recipe.mixture, edit rng)
+  @post.rewire((edit network) => network.adopt_ties(plan))
 
   @take_stock()
-  @notebook.note_recipe(recipe, Trial.run(@post.network, @errands))
+  @notebook.note_recipe(recipe, Trial.run(plan, @errands))
   @measured_edition = @post.network.edition
 }
 
