@@ -36,6 +36,14 @@ pub spec fn Coconut.has_no_way_on(self, network: Network) -> Bool {
   }
 }
 
+// Whether these are one coconut, perhaps at different points of its journey.
+pub spec fn Coconut.has_label_of(self, other: Coconut) -> Bool {
+  @number == other.number
+    and @sender == other.sender
+    and @addressee == other.addressee
+    and @edition == other.edition
+}
+
 // Hands it to the holder's closest friend. Returns false if it has to stay where it is.
 pub fn Coconut.pass_on(edit self, network: Network) -> Bool {
   claim result == not (old self).has_no_way_on(network)
@@ -54,7 +62,7 @@ pub fn Coconut.pass_on(edit self, network: Network) -> Bool {
     gap(@holder().home, @addressee.home) <= gap(friend.who.home, @addressee.home)
   }
 
-  claim @number == old @number and @sender == old @sender and @addressee == old @addressee
+  claim @has_label_of(old self)
 
   friend = network.next_holder(@holder(), @addressee.home) else return false
   @handovers.push(friend)

@@ -1,7 +1,7 @@
 // All the coconuts that are out, and the count of them. Time passes in ticks, 60 to a second.
 import ./coconut { Coconut }
 import ./friends { Reach }
-import ./islanders { IslanderId }
+import ./islanders { Islander, IslanderId }
 import ./network { Network, keeps_ages }
 
 // A coconut on its way. It's in the air from `thrown_at`, and its holder looks at it when it's
@@ -48,6 +48,20 @@ pub fn Post.new(take network: Network) -> Post { Post { network } }
 // Paints a coconut and puts it on the sender's porch. Returns its number.
 pub fn Post.send(edit self, from: IslanderId, to: IslanderId) -> Int {
   claim @painted == old @painted + 1 and @traveling.size == old @traveling.size + 1
+
+  // The new coconut is the one that was asked for. It sets out now, from the sender's own porch.
+  claim result == @painted
+  claim @traveling.last() is some(parcel)
+    and parcel.coconut.number == result
+    and parcel.coconut.sender == Islander { id: from, home: @network.homes[from] }
+    and parcel.coconut.addressee == Islander { id: to, home: @network.homes[to] }
+    and parcel.coconut.edition == @network.edition
+    and parcel.coconut.handovers.is_empty()
+    and parcel.thrown_at is none
+
+  // Nothing else changes.
+  claim @traveling.starts_with(old @traveling) and @stranded == old @stranded
+  claim identical(@network, old @network) and @now == old @now
 
   number = @painted + 1
   coconut = Coconut(number, @network.islander(from), @network.islander(to), @network.edition)
