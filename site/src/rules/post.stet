@@ -32,6 +32,38 @@ spec fn landing_stuck(parcels: [Parcel], now: Int, network: Network) -> [Coconut
     .map(parcel => parcel.coconut)
 }
 
+spec fn landing_home(parcels: [Parcel], now: Int) -> [Coconut] {
+  parcels
+    .filter(parcel => parcel.due <= now and parcel.coconut.holder() == parcel.coconut.addressee)
+    .map(parcel => parcel.coconut)
+}
+
+// The parcels that are neither delivered nor stranded stay on the way, in the same order.
+spec fn the_rest_go_on(before: [Parcel], after: [Parcel], now: Int, network: Network) -> Bool {
+  rest = before.filter(parcel => parcel.due > now or not parcel.coconut.has_no_way_on(network))
+  after.size == rest.size
+    and every k in 0..rest.size { moves_when_due(rest[k], after[k], now, network) }
+}
+
+// A parcel is left alone until it's due. Then the same coconut, with its journey so far, is thrown
+// to the one friend whom its holder chooses.
+spec fn moves_when_due(before: Parcel, after: Parcel, now: Int, network: Network) -> Bool {
+  if before.due > now { return after == before }
+
+  network.next_holder(before.coconut.holder(), before.coconut.addressee.home) is some(friend)
+    and after.coconut.has_label_of(before.coconut)
+    and after.coconut.handovers == before.coconut.handovers + [friend]
+    and after.thrown_at == now
+    and after.due == now + flight_ticks(friend.reach)
+}
+
+// Whether the parcels hold just those of the coconuts that have a way on, still on their porches.
+spec fn are_freed(coconuts: [Coconut], parcels: [Parcel], network: Network) -> Bool {
+  parcels.map(parcel => parcel.coconut)
+      == coconuts.filter(coconut => not coconut.has_no_way_on(network))
+    and every parcel in parcels { parcel.thrown_at is none }
+}
+
 // A long throw takes longer, so that the eye can follow it. It still counts as one handover.
 pub table flight_ticks(reach: Reach) -> Int {
   :neighbor => 14
@@ -73,14 +105,19 @@ pub fn Post.send(edit self, from: IslanderId, to: IslanderId) -> Int {
 // Moves on each coconut that's due, and returns those that were delivered.
 pub fn Post.tick(edit self) -> List<Coconut> {
   claim @painted == old @painted
+  claim @now == old @now + 1 and identical(@network, old @network)
 
-  // Only a coconut that has reached its addressee is counted as delivered.
+  // A coconut is counted as delivered just when it lands on its addressee's porch.
   claim @delivered == old @delivered + result.size
   claim every coconut in result { coconut.holder() == coconut.addressee }
+  claim result == landing_home(old @traveling, @now)
 
   // Time alone never takes a stranded coconut off its porch, and each one that lands with nowhere
   // to go joins them.
   claim @stranded == old @stranded + landing_stuck(old @traveling, @now, @network)
+
+  // Each of the rest is the same coconut as before, and is handed on just if it's due.
+  claim the_rest_go_on(old @traveling, @traveling, @now, @network)
 
   @now += 1
   var arrivals = List<Coconut>()
@@ -88,6 +125,8 @@ pub fn Post.tick(edit self) -> List<Coconut> {
   for done, parcel in take parcels {
     invariant @traveling.size + @stranded.size + arrivals.size == old @stranded.size + done
     invariant @stranded == old @stranded + landing_stuck((old @traveling)[..done], @now, @network)
+    invariant arrivals == landing_home((old @traveling)[..done], @now)
+    invariant the_rest_go_on((old @traveling)[..done], @traveling, @now, @network)
 
     if parcel.due > @now {
       @traveling.push(parcel)
@@ -115,11 +154,17 @@ pub fn Post.rewire(edit self, change: fn(edit Network)) {
   claim @stranded == (old @stranded).filter(coconut => coconut.has_no_way_on(@network))
   claim keeps_ages(old @network, @network)
 
+  // Those on the way are left alone, and those that are freed wait their turn just as they were.
+  claim @now == old @now and @traveling.starts_with(old @traveling)
+  claim are_freed(old @stranded, @traveling[old @traveling.size..], @network)
+
   change(edit @network)
   waiting = replace(edit @stranded, [])
   for done, coconut in take waiting {
     invariant @traveling.size + @stranded.size == old @traveling.size + done
     invariant @stranded == (old @stranded)[..done].filter(kept => kept.has_no_way_on(@network))
+    invariant @traveling.starts_with(old @traveling)
+    invariant are_freed((old @stranded)[..done], @traveling[old @traveling.size..], @network)
 
     if @network.next_holder(coconut.holder(), coconut.addressee.home) is none {
       @stranded.push(coconut)
