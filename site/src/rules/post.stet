@@ -19,8 +19,20 @@ pub type Post {
 }
   // The count of coconuts always balances.
   claim @painted == @traveling.size + @stranded.size + @delivered
+  claim @delivered >= 0
   // A coconut is never left on a porch while its holder has a closer friend, or if it's theirs.
   claim every coconut in @stranded { is_stuck(coconut, @network) }
+  // A story finds its coconut by number, so no two share one, and none has one that's yet to come.
+  claim every number: Int {
+    copies(number, @traveling, @stranded) <= if 1 <= number <= @painted { 1 } else { 0 }
+  }
+  // None is counted as on the way while it sits forgotten. Each is due within two seconds.
+  claim every parcel in @traveling { parcel.due < @now + 120 }
+
+spec fn copies(number: Int, parcels: [Parcel], coconuts: [Coconut]) -> Int {
+  parcels.count(parcel => parcel.coconut.number == number)
+    + coconuts.count(coconut => coconut.number == number)
+}
 
 spec fn is_stuck(coconut: Coconut, network: Network) -> Bool {
   coconut.has_no_way_on(network) and not coconut.has_arrived()
@@ -125,6 +137,11 @@ pub fn Post.tick(edit self) -> List<Coconut> {
   for done, parcel in take parcels {
     invariant @traveling.size + @stranded.size + arrivals.size == old @stranded.size + done
     invariant @stranded == old @stranded + landing_stuck((old @traveling)[..done], @now, @network)
+    invariant every number: Int {
+      copies(number, @traveling, @stranded)
+        <= copies(number, (old @traveling)[..done], old @stranded)
+    }
+
     invariant arrivals == landing_home((old @traveling)[..done], @now)
     invariant the_rest_go_on((old @traveling)[..done], @traveling, @now, @network)
 
@@ -163,6 +180,11 @@ pub fn Post.rewire(edit self, change: fn(edit Network)) {
   for done, coconut in take waiting {
     invariant @traveling.size + @stranded.size == old @traveling.size + done
     invariant @stranded == (old @stranded)[..done].filter(kept => kept.has_no_way_on(@network))
+    invariant every number: Int {
+      copies(number, @traveling, @stranded)
+        == copies(number, old @traveling, (old @stranded)[..done])
+    }
+
     invariant @traveling.starts_with(old @traveling)
     invariant are_freed((old @stranded)[..done], @traveling[old @traveling.size..], @network)
 
