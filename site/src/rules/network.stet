@@ -29,6 +29,12 @@ pub type Network {
       every other in @books[id] { one.who.id != other.who.id or one.since == other.since }
     }
   }
+  // And it has just one reach.
+  claim every id: IslanderId {
+    every one in @books[id] {
+      every other in @books[id] { one.who.id != other.who.id or one.reach == other.reach }
+    }
+  }
 
 // One friendship, seen from outside.
 pub data Friendship { from: Islander, to: Islander, reach: Reach, since: Int }
@@ -67,6 +73,12 @@ pub spec fn keeps_ages(before: Network, after: Network) -> Bool {
   }
 }
 
+// The edition moves whenever a tie is made or ended, and otherwise nothing changes at all.
+pub spec fn marks_change(before: Network, after: Network) -> Bool {
+  is_same = every a: IslanderId, b: IslanderId { before.knows(a, b) == after.knows(a, b) }
+  if is_same { identical(after, before) } else { after.edition > before.edition }
+}
+
 // No tie has ended, and any others are new.
 pub spec fn only_adds(before: Network, after: Network) -> Bool {
   keeps_ages(before, after) and every a: IslanderId, b: IslanderId {
@@ -96,6 +108,7 @@ pub fn Network.befriend(edit self, a: IslanderId, b: IslanderId) -> Bool {
 
 fn Network.introduce(edit self, a: IslanderId, b: IslanderId, reach: Reach) -> Bool {
   claim only_adds(old self, self)
+  claim marks_change(old self, self) and @homes == old @homes
 
   if a == b or @knows(a, b) { return false }
 
@@ -106,16 +119,53 @@ fn Network.introduce(edit self, a: IslanderId, b: IslanderId, reach: Reach) -> B
   true
 }
 
+// What's left of an islander's book once a patch has been erased.
+spec fn spared(network: Network, id: IslanderId, patch: Patch) -> [Friend] {
+  network.books[id].filter(
+    friend => friend.reach == :neighbor
+      or (not patch.covers(network.homes[id]) and not patch.covers(friend.who.home))
+  )
+}
+
 // Ends each friendship that has either end in the patch. Neighbors stay neighbors.
 pub fn Network.end_friendships(edit self, patch: Patch) {
   claim keeps_ages(old self, self)
+  claim marks_change(old self, self) and @homes == old @homes
+  claim every id: IslanderId { @books[id] == spared(old self, id, patch) }
 
   for id in 0..population {
+    invariant every other: IslanderId {
+      @books[other] == if other < id { spared(old self, other, patch) } else { (old @books)[other] }
+    }
+
+    invariant if @edition == old @edition {
+      @books == old @books
+    } else {
+      @edition > old @edition
+        and any other: IslanderId { @books[other].size < (old @books)[other].size }
+    }
+
     (is_covered, known) = (patch.covers(@homes[id]), @books[id].size)
     @books[id].retain(
       friend => friend.reach == :neighbor or not (is_covered or patch.covers(friend.who.home))
     )
     if @books[id].size < known { @edition += 1 }
+  }
+
+  prove every id: IslanderId {
+    if @books[id].size < (old @books)[id].size {
+      any friend in (old @books)[id] { not @books[id].any(kept => kept.who.id == friend.who.id) }
+    }
+  } by {
+    someone_is_lost(old self, id, patch)
+  }
+}
+
+// A book can't get shorter just by losing a second entry for the same person.
+proof fn someone_is_lost(network: Network, id: IslanderId, patch: Patch) {
+  require spared(network, id, patch).size < network.books[id].size
+  claim any friend in network.books[id] {
+    not spared(network, id, patch).any(kept => kept.who.id == friend.who.id)
   }
 }
 

@@ -2,7 +2,7 @@
 import ./coconut { Coconut }
 import ./friends { Reach }
 import ./islanders { Islander, IslanderId }
-import ./network { Network, keeps_ages }
+import ./network { Network, keeps_ages, marks_change }
 
 // A coconut on its way. It's in the air from `thrown_at`, and its holder looks at it when it's
 // `due`. One that's waiting its turn on a porch has no `thrown_at`.
@@ -170,6 +170,11 @@ pub fn Post.rewire(edit self, change: fn(edit Network)) {
   claim @painted == old @painted and @delivered == old @delivered
   claim @stranded == (old @stranded).filter(coconut => coconut.has_no_way_on(@network))
   claim keeps_ages(old @network, @network)
+  claim marks_change(old @network, @network)
+  claim @network.homes == old @network.homes
+
+  // The heaps are only laid out afresh when the edition moves, so until then none may shrink.
+  claim if @network.edition == old @network.edition { @stranded == old @stranded }
 
   // Those on the way are left alone, and those that are freed wait their turn just as they were.
   claim @now == old @now and @traveling.starts_with(old @traveling)

@@ -4,7 +4,7 @@ import random { Rng }
 import shading { direction }
 import ../rules/friends { Reach, longest_middling, longest_short, reach_between }
 import ../rules/islanders { Islander, population }
-import ../rules/network { Friendship, Network, Patch, only_adds }
+import ../rules/network { Friendship, Network, Patch, marks_change, only_adds }
 import ./hut_index { HutIndex }
 import ./land { place_at, point_of }
 
@@ -63,6 +63,7 @@ pub fn make_friend(
   edit rng: Rng,
 ) -> Bool {
   claim only_adds(old network, network)
+  claim marks_change(old network, network) and network.homes == old network.homes
 
   (nearest, farthest) = span(reach)
   for _ in 0..30 {

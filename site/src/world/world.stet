@@ -1,7 +1,7 @@
 // An archipelago, its people and their post. Nothing here needs a page or a GPU.
 import random { Rng }
 import ../rules/friends { Reach }
-import ../rules/network { Patch, everywhere, only_adds }
+import ../rules/network { Patch, everywhere, marks_change, only_adds }
 import ../rules/post { Post }
 import ./hut_index { HutIndex }
 import ./journey { Journey }
@@ -89,6 +89,7 @@ pub fn World.befriend(edit self, patch: Patch, reach: Reach) {
     spec before = network
     for _ in 0..min(friendships_per_dab, most_friendships - @mixture.total()) {
       invariant only_adds(before, network)
+      invariant marks_change(before, network) and network.homes == before.homes
 
       is_for_stuck = not stuck.is_empty() and @rng.chance(0.5)
       islander = @rng.choice(if is_for_stuck { stuck } else { residents }) else return
