@@ -86,6 +86,27 @@ pub spec fn only_adds(before: Network, after: Network) -> Bool {
   }
 }
 
+// How many ties there are of this reach. Each is counted at the end that has the lower id.
+pub spec fn Network.tally(self, reach: Reach) -> Int {
+  opaque
+  range_list(0, population).sum(id => tally_in(@books[id], id, reach))
+}
+
+spec fn tally_in(book: [Friend], owner: Int, reach: Reach) -> Int {
+  book.count(friend => friend.reach == reach and friend.who.id >= owner)
+}
+
+pub spec fn Network.friendship_count(self) -> Int {
+  @tally(:short) + @tally(:middling) + @tally(:enormous)
+}
+
+// There are `count` more ties of this reach, and as many as before of each other.
+pub spec fn gains(before: Network, after: Network, count: Int, reach: Reach) -> Bool {
+  every kind: Reach {
+    after.tally(kind) == before.tally(kind) + if kind == reach { count } else { 0 }
+  }
+}
+
 // Whom the holder of a coconut gives it to, if anyone.
 pub fn Network.next_holder(self, holder: Islander, address: Place) -> Friend? {
   closest_friend(holder.home, @books[holder.id], address)
@@ -108,6 +129,7 @@ pub fn Network.befriend(edit self, a: IslanderId, b: IslanderId) -> Bool {
 
 fn Network.introduce(edit self, a: IslanderId, b: IslanderId, reach: Reach) -> Bool {
   claim only_adds(old self, self)
+  claim gains(old self, self, if result { 1 } else { 0 }, reach)
   claim marks_change(old self, self) and @homes == old @homes
 
   if a == b or @knows(a, b) { return false }
@@ -116,7 +138,29 @@ fn Network.introduce(edit self, a: IslanderId, b: IslanderId, reach: Reach) -> B
   @edition += 1
   @books[a].push(Friend { who: second, reach, since: @edition })
   @books[b].push(Friend { who: first, reach, since: @edition })
+  prove every kind: Reach {
+    @tally(kind) == (old self).tally(kind) + if kind == reach { 1 } else { 0 }
+  } by {
+    one_book_counts(old self, self, min(a, b), kind)
+  }
+
   true
+}
+
+proof fn one_book_counts(before: Network, after: Network, owner: IslanderId, reach: Reach) {
+  require every id: IslanderId {
+    id == owner or tally_in(after.books[id], id, reach) == tally_in(before.books[id], id, reach)
+  }
+
+  claim after.tally(reach) - before.tally(reach)
+    == tally_in(after.books[owner], owner, reach) - tally_in(before.books[owner], owner, reach)
+
+  sum_differs_at(
+    range_list(0, population),
+    owner,
+    id => tally_in(after.books[id], id, reach),
+    id => tally_in(before.books[id], id, reach),
+  )
 }
 
 // What's left of an islander's book once a patch has been erased.
@@ -132,6 +176,10 @@ pub fn Network.end_friendships(edit self, patch: Patch) {
   claim keeps_ages(old self, self)
   claim marks_change(old self, self) and @homes == old @homes
   claim every id: IslanderId { @books[id] == spared(old self, id, patch) }
+  claim every reach: Reach { @tally(reach) <= (old self).tally(reach) }
+  claim if patch == everywhere {
+    every reach: Reach { reach == :neighbor or @tally(reach) == 0 }
+  }
 
   for id in 0..population {
     invariant every other: IslanderId {
@@ -159,6 +207,19 @@ pub fn Network.end_friendships(edit self, patch: Patch) {
   } by {
     someone_is_lost(old self, id, patch)
   }
+
+  prove every reach: Reach {
+    @tally(reach) <= (old self).tally(reach)
+      and (patch != everywhere or reach == :neighbor or @tally(reach) == 0)
+  } by {
+    erasing_lowers_tally(old self, self, patch, reach)
+  }
+}
+
+proof fn erasing_lowers_tally(before: Network, after: Network, patch: Patch, reach: Reach) {
+  require every id: IslanderId { after.books[id] == spared(before, id, patch) }
+  claim after.tally(reach) <= before.tally(reach)
+  claim if patch == everywhere and reach != :neighbor { after.tally(reach) == 0 }
 }
 
 // A book can't get shorter just by losing a second entry for the same person.
@@ -178,6 +239,7 @@ pub fn Network.adopt_ties(edit self, plan: Network) {
   // It only counts as a change if some tie is made or ended.
   spec is_same = every a: IslanderId, b: IslanderId { (old self).knows(a, b) == plan.knows(a, b) }
   claim if is_same { identical(self, old self) } else { @edition > old @edition }
+  claim is_same or every reach: Reach { @tally(reach) == plan.tally(reach) }
 
   if @has_ties_of(plan) and plan.has_ties_of(self) { return }
 
@@ -214,6 +276,10 @@ fn Network.has_ties_of(self, other: Network) -> Bool {
 
 // Every friendship, once each.
 pub fn Network.friendships(self) -> List<Friendship> {
+  claim every reach: Reach {
+    result.count(tie => tie.reach == reach) == if reach == :neighbor { 0 } else { @tally(reach) }
+  }
+
   var found = List<Friendship>()
   for id in 0..population {
     for friend in @books[id] {

@@ -4,7 +4,7 @@ import random { Rng }
 import shading { direction }
 import ../rules/friends { Reach, longest_middling, longest_short, reach_between }
 import ../rules/islanders { Islander, population }
-import ../rules/network { Friendship, Network, Patch, marks_change, only_adds }
+import ../rules/network { Friendship, Network, Patch, gains, marks_change, only_adds }
 import ./hut_index { HutIndex }
 import ./land { place_at, point_of }
 
@@ -44,9 +44,23 @@ pub table Recipe | title: Str       | mixture: Mixture {
 
 // Adds the mixture's friendships, among islanders who are picked at random.
 pub fn sprinkle(edit network: Network, huts: HutIndex, mixture: Mixture, edit rng: Rng) {
-  for reach in friendship_reaches {
+  require mixture.short >= 0 and mixture.middling >= 0 and mixture.enormous >= 0
+  claim every reach: Reach {
+    network.tally(reach) == (old network).tally(reach) + mixture.count(reach)
+  }
+
+  for done, reach in friendship_reaches {
+    invariant every kind: Reach {
+      network.tally(kind)
+        == (old network).tally(kind)
+          + if friendship_reaches[..done].has(kind) { mixture.count(kind) } else { 0 }
+    }
+
+    spec before = network
     var missing = mixture.count(reach)
     while missing > 0 {
+      invariant missing >= 0 and gains(before, network, mixture.count(reach) - missing, reach)
+
       islander = network.islander(rng.below(population))
       if make_friend(edit network, huts, islander, reach, edit rng) { missing -= 1 }
     }
@@ -63,16 +77,19 @@ pub fn make_friend(
   edit rng: Rng,
 ) -> Bool {
   claim only_adds(old network, network)
+  claim gains(old network, network, if result { 1 } else { 0 }, reach)
   claim marks_change(old network, network) and network.homes == old network.homes
 
   (nearest, farthest) = span(reach)
   for _ in 0..30 {
+    invariant gains(old network, network, 0, reach)
+
     // Each doubling of the distance is as likely as the next, as in Kleinberg's model.
     (turn, stretch) = rng.float32_pair()
     spot =
       point_of(islander.home) + direction(turn * tau) * nearest * (farthest / nearest).pow(stretch)
     other = huts.nearest(Patch { center: place_at(spot), radius: 120 }) else continue
-    if reach_between(islander.home, other.home) == reach
+    if reach_between(network.homes[islander.id], network.homes[other.id]) == reach
         and network.befriend(islander.id, other.id) {
       return true
     }

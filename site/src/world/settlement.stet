@@ -1,6 +1,7 @@
 // Puts ten thousand huts on the land, and introduces the neighbors.
 import math { tau }
 import random { Rng }
+import ../rules/friends { Reach }
 import ../rules/islanders { Homes, Islander, IslanderId, Place, gap, population }
 import ../rules/network { Network, Patch }
 import ./hut_index { HutIndex }
@@ -20,6 +21,8 @@ pub data Settlement { network: Network, huts: HutIndex, shoreline: F32 }
 
 // The sea is set just low enough to leave room for everyone.
 pub fn settle(land: Land, edit rng: Rng) -> Settlement {
+  claim every reach: Reach { reach == :neighbor or result.network.tally(reach) == 0 }
+
   var sites = building_sites(edit rng).map(site => (site, land.height_at(site).to_int_clamped()))
   sites.sort_by(((_, height)) => -height)
 

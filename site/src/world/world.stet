@@ -39,6 +39,12 @@ pub type World {
   porch_limit: Int,
   rng: Rng,
 }
+  // The mixture is the one that's on the map.
+  claim every reach: Reach {
+    reach == :neighbor or @mixture.count(reach) == @post.network.tally(reach)
+  }
+  // The number is spelled out, so that a slip in the constant can't go unnoticed.
+  claim @post.network.friendship_count() <= 12_000
 
 pub fn World.new(seed: Int, porch_limit: Int = 20_000) -> World {
   var rng = random.new(seed)
@@ -77,18 +83,33 @@ pub fn World.follow(edit self, number: Int?) {
   @followed = if number is some(chosen) { Journey.of(@post, chosen) } else { none }
 }
 
-pub fn World.is_web_full(self) -> Bool { @mixture.total() >= most_friendships }
+pub fn World.is_web_full(self) -> Bool {
+  claim result == (@post.network.friendship_count() == 12_000)
+
+  @mixture.total() >= most_friendships
+}
 
 // One dab of a brush. People who have coconuts stuck on their porches are the keenest to make
 // friends, so they get half of the chances.
 pub fn World.befriend(edit self, patch: Patch, reach: Reach) {
+  // It ends no tie, and makes only friendships of its own reach.
+  claim only_adds(old @post.network, @post.network)
+  claim every other: Reach {
+    other == reach or @post.network.tally(other) == (old @post.network).tally(other)
+  }
+
   residents = @huts.within(patch)
   stuck =
     @post.stranded.map(coconut => coconut.holder()).filter(holder => patch.covers(holder.home))
   @post.rewire((edit network) => {
     spec before = network
-    for _ in 0..min(friendships_per_dab, most_friendships - @mixture.total()) {
+    for tries in 0..min(friendships_per_dab, most_friendships - @mixture.total()) {
       invariant only_adds(before, network)
+      invariant network.friendship_count() <= before.friendship_count() + tries
+      invariant every other: Reach {
+        other == reach or network.tally(other) == before.tally(other)
+      }
+
       invariant marks_change(before, network) and network.homes == before.homes
 
       is_for_stuck = not stuck.is_empty() and @rng.chance(0.5)
@@ -97,18 +118,19 @@ pub fn World.befriend(edit self, patch: Patch, reach: Reach) {
     }
   })
 
-  @take_stock()
+  take_stock(@post, edit @mixture, edit @followed)
 }
 
 pub fn World.erase(edit self, patch: Patch) {
   @post.rewire((edit network) => network.end_friendships(patch))
-  @take_stock()
+  prove @post.network.friendship_count() <= (old @post).network.friendship_count()
+  take_stock(@post, edit @mixture, edit @followed)
 }
 
 // Call this after each change to the ties.
-fn World.take_stock(edit self) {
-  @mixture = Mixture.of(@post.network.friendships())
-  if edit @followed is some(journey) { journey.catch_up(@post, []) }
+fn take_stock(post: Post, edit mixture: Mixture, edit followed: Journey?) {
+  mixture = Mixture.of(post.network.friendships())
+  if edit followed is some(journey) { journey.catch_up(post, []) }
 }
 
 // Leaves just the recipe's friendships, which are always the same on the same islands. They're
@@ -117,9 +139,12 @@ pub fn World.try_recipe(edit self, recipe: Recipe) {
   var plan = copy @post.network, rng = random.stream(@seed, Int(recipe))
   plan.end_friendships(everywhere)
   sprinkle(edit plan, @huts, recipe.mixture, edit rng)
+  prove plan.friendship_count() == recipe.mixture.total()
+  prove plan.friendship_count() <= 3_000
   @post.rewire((edit network) => network.adopt_ties(plan))
+  prove @post.network.friendship_count() <= 12_000
 
-  @take_stock()
+  take_stock(@post, edit @mixture, edit @followed)
   @notebook.note_recipe(recipe, Trial.run(plan, @errands))
   @measured_edition = @post.network.edition
 }

@@ -27,6 +27,25 @@ test "a brush makes friendships of its own reach, each with an end under it" {
   expect made.all(tie => patch.covers(tie.from.home) or patch.covers(tie.to.home))
 }
 
+test "brushes fill the map to exactly 12,000 friendships, and the eraser makes room" {
+  set_time_limit(10m)
+  var world = World(1)
+  world.try_recipe(:all_short)
+
+  // The last dab has room for only some of its five.
+  patch = Patch { center: world.post.network.homes[0], radius: 400 }
+  world.erase(patch)
+  expect world.mixture.total() % 5 != 0
+
+  for _ in 0..1_850 { world.befriend(everywhere, :short) }
+  expect world.post.network.friendships().size == 12_000 and world.is_web_full()
+
+  world.erase(patch)
+  expect not world.is_web_full()
+  world.befriend(patch, :middling)
+  expect world.mixture.middling == 5
+}
+
 test "a brush does nothing at sea" {
   var world = World(1)
   world.befriend(Patch { center: islanders.Place { x: 0, y: 0 }, radius: 400 }, :enormous)
