@@ -4,7 +4,7 @@ import ./islanders { IslanderId, population }
 import ./network { Network, has_known }
 import ./search { Mark, is_explored, is_within }
 
-spec fn is_chain(
+pub spec fn is_chain(
   network: Network,
   edition: Int,
   chain: [IslanderId],

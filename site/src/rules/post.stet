@@ -76,6 +76,44 @@ spec fn are_freed(coconuts: [Coconut], parcels: [Parcel], network: Network) -> B
     and every parcel in parcels { parcel.thrown_at is none }
 }
 
+// Whether this very coconut is on the way or on a porch.
+pub spec fn Post.holds(self, coconut: Coconut) -> Bool {
+  @stranded.has(coconut) or any parcel in @traveling { parcel.coconut == coconut }
+}
+
+// Whether it's still out, though perhaps farther along.
+pub spec fn Post.still_has(self, coconut: Coconut) -> Bool {
+  @stranded.has(coconut) or any parcel in @traveling { parcel.coconut.has_label_of(coconut) }
+}
+
+// Whether no coconut that's out has this number.
+pub spec fn Post.has_let_go(self, number: Int) -> Bool {
+  copies(number, @traveling, @stranded) == 0
+}
+
+pub proof fn numbers_are_unique(post: Post) {
+  claim every one: Coconut, other: Coconut {
+    if post.holds(one) and post.holds(other) and one.number == other.number { one == other }
+  }
+
+  prove every one: Coconut, other: Coconut {
+    if post.holds(one) and post.holds(other) and one.number == other.number and one != other {
+      copies(one.number, post.traveling, post.stranded) >= 2
+    }
+  } by {
+    both_are_counted(one, other, post.traveling, post.stranded)
+  }
+}
+
+proof fn both_are_counted(one: Coconut, other: Coconut, parcels: [Parcel], coconuts: [Coconut]) {
+  require one.number == other.number and one != other
+  claim copies(one.number, parcels, coconuts)
+    >= parcels.count(parcel => parcel.coconut == one)
+      + parcels.count(parcel => parcel.coconut == other)
+      + coconuts.count(coconut => coconut == one)
+      + coconuts.count(coconut => coconut == other)
+}
+
 // A long throw takes longer, so that the eye can follow it. It still counts as one handover.
 pub table flight_ticks(reach: Reach) -> Int {
   :neighbor => 14
@@ -131,6 +169,13 @@ pub fn Post.tick(edit self) -> List<Coconut> {
   // Each of the rest is the same coconut as before, and is handed on just if it's due.
   claim the_rest_go_on(old @traveling, @traveling, @now, @network)
 
+  // No coconut is lost, and no delivery is made up or made twice.
+  claim every coconut: Coconut {
+    if (old self).holds(coconut) { @still_has(coconut) or result.has(coconut) }
+  }
+
+  claim every coconut in result { (old self).holds(coconut) and @has_let_go(coconut.number) }
+
   @now += 1
   var arrivals = List<Coconut>()
   parcels = replace(edit @traveling, [])
@@ -138,8 +183,8 @@ pub fn Post.tick(edit self) -> List<Coconut> {
     invariant @traveling.size + @stranded.size + arrivals.size == old @stranded.size + done
     invariant @stranded == old @stranded + landing_stuck((old @traveling)[..done], @now, @network)
     invariant every number: Int {
-      copies(number, @traveling, @stranded)
-        <= copies(number, (old @traveling)[..done], old @stranded)
+      copies(number, @traveling, @stranded) + copies(number, [], arrivals)
+        == copies(number, (old @traveling)[..done], old @stranded)
     }
 
     invariant arrivals == landing_home((old @traveling)[..done], @now)
@@ -179,6 +224,9 @@ pub fn Post.rewire(edit self, change: fn(edit Network)) {
   // Those on the way are left alone, and those that are freed wait their turn just as they were.
   claim @now == old @now and @traveling.starts_with(old @traveling)
   claim are_freed(old @stranded, @traveling[old @traveling.size..], @network)
+  claim every coconut: Coconut {
+    if (old self).holds(coconut) { @holds(coconut) }
+  }
 
   change(edit @network)
   waiting = replace(edit @stranded, [])
@@ -204,6 +252,11 @@ pub fn Post.rewire(edit self, change: fn(edit Network)) {
 
 // The coconut with this number, unless it has been delivered.
 pub fn Post.find(self, number: Int) -> Coconut? {
+  claim if result is some(found) { @holds(found) and found.number == number }
+  claim if result is none {
+    every coconut: Coconut { not @holds(coconut) or coconut.number != number }
+  }
+
   if @traveling.first_where(parcel => parcel.coconut.number == number) is some(parcel) {
     return parcel.coconut
   }

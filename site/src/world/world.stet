@@ -2,7 +2,7 @@
 import random { Rng }
 import ../rules/friends { Reach }
 import ../rules/network { Patch, everywhere, marks_change, only_adds }
-import ../rules/post { Post }
+import ../rules/post { Post, numbers_are_unique }
 import ./hut_index { HutIndex }
 import ./journey { Journey }
 import ./land { Land }
@@ -45,6 +45,8 @@ pub type World {
   }
   // The number is spelled out, so that a slip in the constant can't go unnoticed.
   claim @post.network.friendship_count() <= 12_000
+  // The story that's open has the coconut where it really is, beside its shortest chain.
+  claim if @followed is some(journey) { journey.agrees_with(@post) }
 
 pub fn World.new(seed: Int, porch_limit: Int = 20_000) -> World {
   var rng = random.new(seed)
@@ -71,6 +73,7 @@ pub fn World.send_at_random(edit self) -> Int {
 
 pub fn World.tick(edit self) {
   if @post.traveling.size < traffic and not @are_porches_full() { _ = @send_at_random() }
+  proof numbers_are_unique(@post)
   arrivals = @post.tick()
   @traces.record(@post, arrivals)
   if edit @followed is some(journey) { journey.catch_up(@post, arrivals) }
@@ -129,6 +132,12 @@ pub fn World.erase(edit self, patch: Patch) {
 
 // Call this after each change to the ties.
 fn take_stock(post: Post, edit mixture: Mixture, edit followed: Journey?) {
+  proved require if followed is some(journey) { journey.can_catch_up(post, []) }
+  claim if followed is some(journey) { journey.agrees_with(post) }
+  claim every reach: Reach {
+    reach == :neighbor or mixture.count(reach) == post.network.tally(reach)
+  }
+
   mixture = Mixture.of(post.network.friendships())
   if edit followed is some(journey) { journey.catch_up(post, []) }
 }
