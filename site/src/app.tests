@@ -319,7 +319,8 @@ test "a recipe keeps in the shortest chain the friendships that never left the m
   first = story_at_fanohis(page, world)
   expect first[0] == "Coconut 29, from Noluvi to Lanami"
   expect first[2..4] == ["2 handovers so far", "21 in the shortest chain"]
-  expect not first[4].contains("changed")
+  expect first[4]
+    == "The shortest chain has 9 steps away from the address, which no islander would take."
 
   page.tab.click(role(:button, "A few of each"))
   expect story_at_fanohis(page, world) == first

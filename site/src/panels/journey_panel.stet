@@ -2,6 +2,7 @@
 import ../rules/islanders { Islander, meters_between }
 import ../session
 import ../world/journey { Journey }
+import ../world/moral { Moral }
 import ../world/names { name_of }
 import ./legend { Legend }
 
@@ -43,7 +44,7 @@ view Story(journey: Journey) {
   </div>
   <Descent journey={journey}/>
   <Legend/>
-  <p class="moral">{moral(journey)}</p>
+  <p class="moral">{Moral.of(journey).text()}</p>
 }
 
 fn kilometers_left(journey: Journey, holder: Islander) -> F64 {
@@ -57,27 +58,6 @@ fn whereabouts(journey: Journey) -> Text {
     :traveling => "With {name}, who lives {left} km from the address."
     :stranded => "Stuck on {name}'s porch, {left} km short. {name} knows nobody inside the circle."
     :delivered => "Delivered to {name}."
-  }
-}
-
-fn moral(journey: Journey) -> Text {
-  if journey.have_ties_changed() {
-    return "Friendships changed after it set out. The shortest chain uses only the ties that were there the whole time."
-  }
-
-  chain = journey.shortest else return "Even with a map, nobody could have delivered this one."
-  left = chain.map(holder => kilometers_left(journey, holder))
-  var detours = 0
-  for k in 1..left.size {
-    if left[k] >= left[k - 1] { detours += 1 }
-  }
-
-  if journey.standing == :delivered and journey.coconut.handovers.size == chain.size - 1 {
-    "Nobody with a map could have done better."
-  } else if detours > 0 {
-    "The shortest chain has {detours.with_noun("step", "steps")} away from the address, which no islander would take."
-  } else {
-    "The shortest chain gets closer at every step too, but it takes a map to be sure of finding it."
   }
 }
 
