@@ -4,7 +4,14 @@ import ../rules/islanders { IslanderId, gap }
 import ../rules/network { Network }
 import ./journey { Journey }
 
-pub type Moral = ties_changed | hopeless | unbeatable | detours(Int) | needs_a_map
+pub type Moral =
+  | ties_changed
+  | hopeless
+  | unbeatable
+  | detours(Int)
+  | sidestep
+  | direct
+  | needs_a_map
 
 pub fn Moral.text(self) -> Text {
   match self {
@@ -12,6 +19,8 @@ pub fn Moral.text(self) -> Text {
     :hopeless => "Even with a map, nobody could have delivered this one."
     :unbeatable => "Nobody with a map could have done better."
     :detours(count) => "The shortest chain has {count.with_noun("step", "steps")} away from the address, which no islander would take."
+    :sidestep => "The shortest chain has a step that gets no closer to the address, which no islander would take."
+    :direct => "The sender knows the addressee, so it takes no map."
     :needs_a_map => "The shortest chain gets closer at every step too, but it takes a map to be sure of finding it."
   }
 }
@@ -26,8 +35,12 @@ spec fn is_true_of(moral: Moral, journey: Journey) -> Bool {
       journey.standing == :delivered and journey.coconut.handovers.size + 1 == chain.size
     :detours(count) => count > 0
       and count == range_list(1, chain.size)
-        .count(k => gap(chain[k].home, address) >= gap(chain[k - 1].home, address))
-    :needs_a_map => journey.shortest is not none and every k in 1..chain.size {
+        .count(k => gap(chain[k].home, address) > gap(chain[k - 1].home, address))
+    :sidestep => any k in 1..chain.size {
+      gap(chain[k].home, address) == gap(chain[k - 1].home, address)
+    }
+    :direct => journey.shortest is not none and chain.size <= 2
+    :needs_a_map => chain.size > 2 and every k in 1..chain.size {
       gap(chain[k].home, address) < gap(chain[k - 1].home, address)
     }
   }
@@ -46,13 +59,17 @@ pub fn Moral.of(journey: Journey) -> Moral {
     return :unbeatable
   }
 
+  if chain.size <= 2 { return :direct }
+
   address = journey.coconut.addressee.home
-  var detours = 0
+  var detours = 0, has_sidestep = false
   for k in 1..chain.size {
-    if gap(chain[k].home, address) >= gap(chain[k - 1].home, address) { detours += 1 }
+    (before, after) = (gap(chain[k - 1].home, address), gap(chain[k].home, address))
+    if after > before { detours += 1 }
+    if after == before { has_sidestep = true }
   }
 
-  if detours > 0 { :detours(detours) } else { :needs_a_map }
+  if detours > 0 { :detours(detours) } else if has_sidestep { :sidestep } else { :needs_a_map }
 }
 
 // A student who traces any route on the map can't show that either "nobody could" was wrong.

@@ -54,3 +54,17 @@ test "a coconut isn't called hopeless once a new friendship could deliver it" {
   expect Moral.of(journey).text()
     == "Friendships changed after it set out. The shortest chain uses only the ties that were there the whole time."
 }
+
+test "a step that's no closer and no farther isn't called a step away" {
+  // Islanders 0 and 20 both live 1,000 m from islander 10, and 21 lives farther.
+  expect closing([(0, 20), (20, 10)], 0, 10)
+    == "The shortest chain has a step that gets no closer to the address, which no islander would take."
+  expect closing([(0, 20), (20, 21), (21, 10)], 0, 10)
+    == "The shortest chain has 1 step away from the address, which no islander would take."
+}
+
+test "it takes no map to find someone whom the sender knows" {
+  expect closing([(0, 50)], 0, 50, ticks: 20)
+    == "The sender knows the addressee, so it takes no map."
+  expect closing([(0, 50)], 0, 50) == "Nobody with a map could have done better."
+}
