@@ -18,6 +18,7 @@ pub type Homes = List<Place> where it.size == population
 
 // The square of the distance, which puts places in the same order as the distance does.
 pub fn gap(a: Place, b: Place) -> Int {
+  claim result == (a.x - b.x) * (a.x - b.x) + (a.y - b.y) * (a.y - b.y)
   claim result >= 0
   claim (result == 0) == (a == b)
 

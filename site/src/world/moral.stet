@@ -81,3 +81,9 @@ pub proof fn no_route_refutes_it(journey: Journey, network: Network, route: List
   claim Moral.of(journey) != :hopeless
   claim if Moral.of(journey) == :unbeatable { journey.coconut.handovers.size <= route.size - 1 }
 }
+
+// Post.send stamps a coconut with the edition, and Post.rewire raises that just when a tie changes.
+pub proof fn changes_are_reported(journey: Journey, network: Network) {
+  require journey.has_right_chain(network)
+  claim (Moral.of(journey) == :ties_changed) == (network.edition != journey.coconut.edition)
+}

@@ -81,6 +81,9 @@ pub fn World.tick(edit self) {
 
 // Follows the coconut that has this number, or none.
 pub fn World.follow(edit self, number: Int?) {
+  claim if @followed is some(journey) { number == journey.coconut.number }
+  claim if number is some(chosen) and @post.find(chosen) is not none { @followed is not none }
+
   // A delivered coconut has left the post, so its journey couldn't be found again.
   if number == @followed?.coconut.number { return }
   @followed = if number is some(chosen) { Journey.of(@post, chosen) } else { none }
