@@ -17,6 +17,31 @@ test "painting stops while the porches are full" {
   expect world.are_porches_full() and world.post.traveling.is_empty()
 }
 
+test "painting stops at 20,000 stranded coconuts, and starts again when some are freed" {
+  var world = World(1)
+  stuck = copy world.post.stranded[0]
+  for _ in world.post.stranded.size..19_980 {
+    _ = world.send(Errand { from: stuck.holder().id, to: stuck.addressee.id })
+  }
+
+  for _ in 0..30 * 60 {
+    should_paint = world.post.traveling.size < 300 and world.post.stranded.size < 20_000
+    painted = world.post.painted
+    world.tick()
+    expect world.post.painted == painted + if should_paint { 1 } else { 0 }
+    expect world.are_porches_full() == (world.post.stranded.size >= 20_000)
+  }
+
+  expect world.are_porches_full()
+  painted = world.post.painted
+  for _ in 0..20 {
+    world.befriend(Patch { center: stuck.holder().home, radius: 0 }, :middling)
+  }
+
+  run(edit world, 30)
+  expect world.post.painted > painted
+}
+
 test "a brush makes friendships of its own reach, each with an end under it" {
   var world = World(1)
   (reach, before) = (each(Reach.short, Reach.middling, Reach.enormous), world.post.network.edition)
@@ -60,6 +85,21 @@ test "brushing a heap sets its coconuts moving" {
   }
 
   expect world.post.traveling.any(parcel => parcel.coconut == coconut)
+}
+
+test "about half of a brush's friendships go to people with stranded coconuts" {
+  var world = World(1), to_the_stuck = 0
+  for _ in 0..60 {
+    (stuck, before) =
+      (world.post.stranded.map(coconut => coconut.holder()), world.post.network.edition)
+    expect not stuck.is_empty()
+    world.befriend(everywhere, :short)
+    to_the_stuck += world.post.network.friendships()
+      .count(tie => tie.since > before and (stuck.has(tie.from) or stuck.has(tie.to)))
+  }
+
+  // Of 300 fair tosses, 124 to 176 come up heads all but three times in a thousand.
+  expect 124 <= to_the_stuck <= 176
 }
 
 // This is the lesson that the page is for, so it has to hold on other islands too.
@@ -137,5 +177,52 @@ test "a story's chain is the shortest over the ties that have never left the map
       == fewest_steps(lasting, coconut.sender.id, coconut.addressee.id)
     chain = journey.shortest else []
     for k in 1..chain.size { expect lasting[chain[k - 1].id].has(chain[k].id) }
+  }
+}
+
+// The percent of the practice addresses that the real post delivers, and their average handovers.
+fn score_by_post(world: World) -> (Int, F64) {
+  var post = Post(world.post.network), handovers = 0
+  for errand in world.errands { _ = post.send(errand.from, errand.to) }
+  while not post.traveling.is_empty() {
+    handovers += post.tick().sum(coconut => coconut.handovers.size)
+  }
+
+  (post.delivered / 10, F64(handovers) / F64(post.delivered))
+}
+
+test "the notebook scores the map as the real post would, after any brushing, erasing or recipe" (
+  changes: Changes,
+) {
+  set_time_limit(10m)
+  var world = World(1), lit = Recipe.a_few, is_own_mix = false
+  errands = copy world.errands
+  for change in changes {
+    before = ties_of(world)
+    if change is :press(recipe) { lit = recipe }
+    match change {
+      :press(_) | :press_again => world.try_recipe(lit)
+      :brush(k) =>
+        world.befriend(Patch { center: world.post.network.homes[k], radius: 300 }, :middling)
+      :erase(k) => world.erase(Patch { center: world.post.network.homes[k], radius: 300 })
+    }
+
+    is_press = change is :press(_) | :press_again
+    expect world.has_unmeasured_brushwork() == (not is_press and ties_of(world) != before)
+    if is_press { is_own_mix = false }
+    if world.has_unmeasured_brushwork() {
+      world.measure_brushwork()
+      is_own_mix = true
+    }
+  }
+
+  entries = world.notebook.entries
+  entry = entries.first_where(noted => noted.source == world.notebook.current)
+    else panic("none is current")
+  expect (entry.source is :brushwork(_)) == is_own_mix and entry.mixture == world.mixture
+  expect (entry.trial.percent_arrived(), entry.trial.average()) == score_by_post(world)
+  expect world.errands == errands and not world.has_unmeasured_brushwork()
+  for k in 1..entries.size {
+    expect entries[k - 1].trial.average() <= entries[k].trial.average()
   }
 }
