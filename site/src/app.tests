@@ -167,6 +167,21 @@ test "brushing and erasing are measured as the student's own mix" {
   expect page.tab.texts(css(".current")) == ["Your mix 1"]
 }
 
+test "a student who fills the map is told so, and the notebook shows 12,000" {
+  set_time_limit(10m)
+  world = World(first_seed)
+  page = visit(world)
+  page.tab.click(role(:button, "All short"))
+  page.tab.click("Short")
+  page.tab.set_frame_rate(1)
+  page.point_at(quiet_porch(world))
+  page.tab.pointer_down()
+  wait(160s)
+  page.tab.pointer_up()
+  expect page.tab.texts(css(".hint")) == ["There's no room for more friendships. Erase some first."]
+  expect number_in(page.tab, ".current .legend .short") == 12_000
+}
+
 test "clicking a stranded coconut shows its story, and clicking the sea lets it go" {
   set_time_limit(10m)
   world = World(first_seed)
