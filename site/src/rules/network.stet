@@ -49,6 +49,8 @@ pub fn Patch.covers(self, place: Place) -> Bool { gap(@center, place) <= @radius
 
 // A network of strangers.
 pub fn Network.new(take homes: Homes) -> Network {
+  claim every reach: Reach { result.tally(reach) == 0 }
+
   Network { homes, books: List.filled(population, List<Friend>()) }
 }
 
@@ -87,9 +89,11 @@ pub spec fn only_adds(before: Network, after: Network) -> Bool {
 }
 
 // How many ties there are of this reach. Each is counted at the end that has the lower id.
-pub spec fn Network.tally(self, reach: Reach) -> Int {
+pub spec fn Network.tally(self, reach: Reach) -> Int { tally_of(@books, reach) }
+
+spec fn tally_of(books: [List<Friend>], reach: Reach) -> Int {
   opaque
-  range_list(0, population).sum(id => tally_in(@books[id], id, reach))
+  range_list(0, population).sum(id => tally_in(books[id], id, reach))
 }
 
 spec fn tally_in(book: [Friend], owner: Int, reach: Reach) -> Int {
@@ -98,6 +102,10 @@ spec fn tally_in(book: [Friend], owner: Int, reach: Reach) -> Int {
 
 pub spec fn Network.friendship_count(self) -> Int {
   @tally(:short) + @tally(:middling) + @tally(:enormous)
+}
+
+pub spec fn Network.has_only_neighbors(self) -> Bool {
+  every reach: Reach { reach == :neighbor or @tally(reach) == 0 }
 }
 
 // There are `count` more ties of this reach, and as many as before of each other.
@@ -177,9 +185,7 @@ pub fn Network.end_friendships(edit self, patch: Patch) {
   claim marks_change(old self, self) and @homes == old @homes
   claim every id: IslanderId { @books[id] == spared(old self, id, patch) }
   claim every reach: Reach { @tally(reach) <= (old self).tally(reach) }
-  claim if patch == everywhere {
-    every reach: Reach { reach == :neighbor or @tally(reach) == 0 }
-  }
+  claim if patch == everywhere { @has_only_neighbors() }
 
   for id in 0..population {
     invariant every other: IslanderId {
@@ -200,12 +206,11 @@ pub fn Network.end_friendships(edit self, patch: Patch) {
     if @books[id].size < known { @edition += 1 }
   }
 
+  // A book can't get shorter just by losing a second entry for the same person.
   prove every id: IslanderId {
     if @books[id].size < (old @books)[id].size {
       any friend in (old @books)[id] { not @books[id].any(kept => kept.who.id == friend.who.id) }
     }
-  } by {
-    someone_is_lost(old self, id, patch)
   }
 
   prove every reach: Reach {
@@ -220,14 +225,6 @@ proof fn erasing_lowers_tally(before: Network, after: Network, patch: Patch, rea
   require every id: IslanderId { after.books[id] == spared(before, id, patch) }
   claim after.tally(reach) <= before.tally(reach)
   claim if patch == everywhere and reach != :neighbor { after.tally(reach) == 0 }
-}
-
-// A book can't get shorter just by losing a second entry for the same person.
-proof fn someone_is_lost(network: Network, id: IslanderId, patch: Patch) {
-  require spared(network, id, patch).size < network.books[id].size
-  claim any friend in network.books[id] {
-    not spared(network, id, patch).any(kept => kept.who.id == friend.who.id)
-  }
 }
 
 // Takes on another network's ties in one step, so a tie that's in both never ends. Each book takes
@@ -250,7 +247,24 @@ pub fn Network.adopt_ties(edit self, plan: Network) {
     since: @known_since(id, friend.who.id) else edition,
   }))
 
+  proof like_books_tally_alike(books, plan.books)
   (@books, @edition) = (books, edition)
+}
+
+spec fn are_alike(one: [Friend], other: [Friend]) -> Bool {
+  one.size == other.size and every k in 0..one.size {
+    one[k].who.id == other[k].who.id and one[k].reach == other[k].reach
+  }
+}
+
+proof fn like_books_tally_alike(ones: [List<Friend>], others: [List<Friend>]) {
+  require ones.size == population and others.size == population
+  require every id: IslanderId { are_alike(ones[id], others[id]) }
+  claim every reach: Reach { tally_of(ones, reach) == tally_of(others, reach) }
+
+  prove every id: IslanderId, reach: Reach {
+    tally_in(ones[id], id, reach) == tally_in(others[id], id, reach)
+  }
 }
 
 fn Network.known_since(self, a: IslanderId, b: IslanderId) -> Int? {
@@ -282,7 +296,22 @@ pub fn Network.friendships(self) -> List<Friendship> {
 
   var found = List<Friendship>()
   for id in 0..population {
-    for friend in @books[id] {
+    invariant every reach: Reach {
+      found.count(tie => tie.reach == reach)
+        == if reach == :neighbor {
+          0
+        } else {
+          range_list(0, id).sum(owner => tally_in(@books[owner], owner, reach))
+        }
+    }
+
+    spec earlier = found
+    for done, friend in @books[id] {
+      invariant every reach: Reach {
+        found.count(tie => tie.reach == reach) - earlier.count(tie => tie.reach == reach)
+          == if reach == :neighbor { 0 } else { tally_in(@books[id][..done], id, reach) }
+      }
+
       if friend.reach == :neighbor or friend.who.id < id { continue }
       found.push(Friendship {
         from: @islander(id),

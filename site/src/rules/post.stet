@@ -100,18 +100,7 @@ pub proof fn numbers_are_unique(post: Post) {
     if post.holds(one) and post.holds(other) and one.number == other.number and one != other {
       copies(one.number, post.traveling, post.stranded) >= 2
     }
-  } by {
-    both_are_counted(one, other, post.traveling, post.stranded)
   }
-}
-
-proof fn both_are_counted(one: Coconut, other: Coconut, parcels: [Parcel], coconuts: [Coconut]) {
-  require one.number == other.number and one != other
-  claim copies(one.number, parcels, coconuts)
-    >= parcels.count(parcel => parcel.coconut == one)
-      + parcels.count(parcel => parcel.coconut == other)
-      + coconuts.count(coconut => coconut == one)
-      + coconuts.count(coconut => coconut == other)
 }
 
 // A long throw takes longer, so that the eye can follow it. It still counts as one handover.

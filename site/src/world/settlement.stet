@@ -1,7 +1,6 @@
 // Puts ten thousand huts on the land, and introduces the neighbors.
 import math { tau }
 import random { Rng }
-import ../rules/friends { Reach }
 import ../rules/islanders { Homes, Islander, IslanderId, Place, gap, population }
 import ../rules/network { Network, Patch }
 import ./hut_index { HutIndex }
@@ -21,7 +20,7 @@ pub data Settlement { network: Network, huts: HutIndex, shoreline: F32 }
 
 // The sea is set just low enough to leave room for everyone.
 pub fn settle(land: Land, edit rng: Rng) -> Settlement {
-  claim every reach: Reach { reach == :neighbor or result.network.tally(reach) == 0 }
+  claim result.network.has_only_neighbors()
 
   var sites = building_sites(edit rng).map(site => (site, land.height_at(site).to_int_clamped()))
   sites.sort_by(((_, height)) => -height)
@@ -30,6 +29,8 @@ pub fn settle(land: Land, edit rng: Rng) -> Settlement {
   huts = HutIndex(homes)
   var network = Network(homes)
   for id in 0..population {
+    invariant network.has_only_neighbors()
+
     for neighbor in neighbors_of(huts, homes[id]) { network.make_neighbors(id, neighbor) }
   }
 

@@ -1,7 +1,7 @@
 // An archipelago, its people and their post. Nothing here needs a page or a GPU.
 import random { Rng }
 import ../rules/friends { Reach }
-import ../rules/network { Patch, everywhere, marks_change, only_adds }
+import ../rules/network { Network, Patch, everywhere, marks_change, only_adds }
 import ../rules/post { Post, numbers_are_unique }
 import ./hut_index { HutIndex }
 import ./journey { Journey }
@@ -148,17 +148,26 @@ fn take_stock(post: Post, edit mixture: Mixture, edit followed: Journey?) {
 // Leaves just the recipe's friendships, which are always the same on the same islands. They're
 // worked out on a copy, so that those which are on the map already never leave it.
 pub fn World.try_recipe(edit self, recipe: Recipe) {
-  var plan = copy @post.network, rng = random.stream(@seed, Int(recipe))
-  plan.end_friendships(everywhere)
-  sprinkle(edit plan, @huts, recipe.mixture, edit rng)
-  prove plan.friendship_count() == recipe.mixture.total()
-  prove plan.friendship_count() <= 3_000
+  plan = @plan_for(recipe)
   @post.rewire((edit network) => network.adopt_ties(plan))
   prove @post.network.friendship_count() <= 12_000
 
   take_stock(@post, edit @mixture, edit @followed)
   @notebook.note_recipe(recipe, Trial.run(plan, @errands))
   @measured_edition = @post.network.edition
+}
+
+fn World.plan_for(self, recipe: Recipe) -> Network {
+  claim every reach: Reach {
+    reach == :neighbor or result.tally(reach) == recipe.mixture.count(reach)
+  }
+
+  claim result.friendship_count() <= most_friendships
+
+  var plan = copy @post.network, rng = random.stream(@seed, Int(recipe))
+  plan.end_friendships(everywhere)
+  sprinkle(edit plan, @huts, recipe.mixture, edit rng)
+  plan
 }
 
 pub fn World.has_unmeasured_brushwork(self) -> Bool { @measured_edition != @post.network.edition }
