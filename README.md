@@ -13,22 +13,28 @@ Ten thousand islanders pass painted coconuts across an archipelago, and nobody h
 
 ## The rules, and what's proved
 
-These are proved, for any ties and any order of events, in site/src/rules:
+These are proved, for any ties and any order of events, in site/src/rules and site/src/world:
 
-- **Every handover brings a coconut strictly closer to its address,** so it never returns to a porch that it has left.
+- **Every handover brings a coconut strictly closer to its address,** in a straight line, so it never returns to a porch that it has left.
 - **A holder uses only what they know.** The coconut goes to someone in their own address book, nobody in that book lives closer, and nobody else's ties affect the choice. No book has a wrong address in it.
 - **A coconut with no closer friend to go to stays on that porch.** It's stranded when it lands there, time never moves it, and it's freed exactly when a change of ties gives its holder a closer friend.
-- **The count balances:** painted = on the way + on porches + delivered. Only a coconut that has reached its addressee counts as delivered.
+- **The count balances:** painted = on the way + on porches + delivered. A coconut counts as delivered just when it lands on its addressee's porch. None is lost or delivered twice, and no two share a number.
+- **A coconut stays itself.** It's painted with the sender and the address that the post was given, and remembers when it set out. Nothing changes those, or its journey so far. One that's on the way is due within two seconds of play, and is left alone until then. Then it's handed on once, delivered or stranded.
 - **The shortest chain is a real chain, and none is shorter,** among the ties that are marked as old enough. If none is found, there is none.
 - **Those marks are right.** Every tie on the map counts for a coconut that sets out now. After a brush, the eraser or a recipe, a tie counts for a coconut just if it did before and is still on the map, so one that left and came back is new. Ties are always mutual.
+- **No change of ties goes unmarked.** The network's edition, which the heaps, the notebook and the stories watch, goes up whenever a tie is made or ended. Otherwise the network stays exactly as it was, and no coconut is freed. Homes never move.
+- **The open story is true.** Until delivery, it has the real coconut, says rightly whether that's on the way or stranded, and has the shortest chain for its own sender, address and start. It says "delivered" only of a coconut that was, and is then left as it is.
+- **Its closing sentence is chosen rightly.** "Friendships changed" is chosen just when the edition has moved between setting out and now, or delivery. "Nobody with a map could have done better" needs a delivered coconut that no route beats, and "nobody could have delivered this one" needs there to be no route. What's said of the chain's steps is true of them.
+- **There are never more than 12,000 friendships,** and the map counts as full at just that many. A brush ends no tie, and the eraser parts no neighbors.
 
-The proofs say nothing of a call that panics or never ends. These are only tested:
+The proofs say nothing of a call that panics or never ends, and they stop where the page reads the world. Those about changing ties cover each change that the program makes, and a new one has to meet them too. Ranges, such as of ids and places, are checked at run time wherever they aren't proved. These are only tested:
 
-- That distance is measured in a straight line, that a coconut remembers when it set out, and that its story has the right chain and says rightly whether friendships changed.
-- That coconuts move on when they're due, and that none is swapped for a copy of another.
+- That the page keeps the clock ticking and passes on the right huts, patch or recipe, and that the panels print the right figures and words. Each closing sentence's wording has a test.
+- That the heaps, the web of friendships and the notebook catch up when the edition moves. After generated changes, the notebook's score is compared with what the real post delivers.
+- That brushes can fill the map to its limit, and that painting stops at 20,000 stranded coconuts and starts again.
 - That a click picks the right coconut. It's compared with what the shaders are given to draw, in generated scenes at any zoom.
-- The islands, the neighbors, the brushes, the recipes and the ranking. On three archipelagos, 3,000 middling friendships beat as many short or enormous ones.
-- All that you see, including that stranded coconuts show. Page tests on a software GPU look for the sea, land, huts, coconuts, heaps, trails, friendships, deliveries, the brush and both routes, and read the page's figures. Nightfall has only been checked by eye, and nothing has been run on a real GPU.
+- The islands, the neighbors, the lengths of each reach, whom a brush or the eraser touches, the recipes and the ranking. On three archipelagos, 3,000 middling friendships beat as many short or enormous ones.
+- All that you see, including that stranded coconuts show. Page tests on a software GPU look for the sea, land, huts, coconuts, heaps, trails, friendships, deliveries, the brush and both routes, and read the page's figures. Nightfall has only been checked by eye, no test reads the notice that the porches are full, and nothing has been run on a real GPU.
 
 ## Where the brief was silent
 
@@ -36,6 +42,8 @@ The proofs say nothing of a call that panics or never ends. These are only teste
 - Short is up to 1.5 km, middling up to 5 km, and enormous anything longer.
 - "Fastest" means fewest handovers among the coconuts that arrive, and the share that arrive is shown beside it. A long throw is only drawn for longer. The ranking's practice coconuts aren't in the count.
 - "All along" means from when the coconut set out until now, or until its delivery. So one that's helped by a later friendship can beat its chain.
+- A step of a chain is "away from the address" only if it ends strictly farther off.
+- The ranking keeps your three latest mixes.
 - A recipe is one change, so a friendship that's on the map just before and just after it has never ended, and doesn't flash as a new one does. A press that changes no friendship leaves every coconut's story as it was.
 - A click follows the coconut that's drawn on top at that spot, or else the one whose middle is drawn nearest, within 26 pixels. In a heap, earlier arrivals lie on top, and traveling coconuts pass over them. The followed coconut is drawn large, over all the rest, at the end of its trail, and a click on it keeps it, even once it's delivered.
 - Half of a brush's friendships go to people with stranded coconuts, if it covers any.
@@ -44,6 +52,6 @@ The proofs say nothing of a call that panics or never ends. These are only teste
 
 ## The code
 
-In site/src, rules/ has the proved rules, in whole numbers. world/ builds the islands and runs the experiment, picture/ has the shaders, and panels/ the markup. session.stet holds the page's state, hand.stet takes the pointer, and stage.stet runs the frames.
+In site/src, rules/ has the rules of the post, in whole numbers. world/ builds the islands, runs the experiment and tells the stories, picture/ has the shaders, and panels/ the markup. session.stet holds the page's state, hand.stet takes the pointer, and stage.stet runs the frames.
 
 The page uses Stet's look, icons, tabs, dialogs, tooltips, shortcuts, data table and gestures. Of extra/zoomable it uses only the buttons, since the canvas has to be drawn afresh at each zoom and a drag is often a brush stroke. It leaves out extra/panes, since the sidebar has one good width and goes below the map on a phone, and toasts, since its notices last as long as their causes do.
