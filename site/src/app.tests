@@ -136,6 +136,16 @@ test "brushing a heap shows the brush and frees its coconuts" {
   expect not is_tinted(page.tab.color_at(css("canvas"), 40.0, 130.0), :middling)
 }
 
+test "while it's paused, the heaps that a recipe frees come back with the old friendships" {
+  set_time_limit(10m)
+  tab = visit(World(first_seed)).tab
+  stranded = number_in(tab, ".stranded b")
+  tab.click(role(:button, "All middling"))
+  expect number_in(tab, ".stranded b") < stranded
+  tab.click(role(:button, "A few of each"))
+  expect number_in(tab, ".stranded b") == stranded
+}
+
 test "the notebook ranks the recipes that were tried" {
   set_time_limit(10m)
   tab = open_tab("/")

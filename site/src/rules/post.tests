@@ -33,6 +33,21 @@ test "a stranded coconut waits on its porch for a friendship that helps" {
   expect run(edit post, 200).size == 1
 }
 
+test "a freed coconut is stranded again if its friendship ends before it leaves" {
+  var post = Post(street(3))
+  _ = post.send(0, 50)
+  _ = run(edit post, 100)
+  post.rewire((edit network) => { _ = network.befriend(3, 50) })
+  post.rewire((edit network) => network.end_friendships(everywhere))
+  expect counts(post) == (0, 1, 0)
+}
+
+test "a coconut whose sender knows nobody closer is stranded from the start" {
+  var post = Post(street(3))
+  _ = post.send(3, 50)
+  expect counts(post) == (0, 1, 0)
+}
+
 test "a coconut that's in the air still lands if its friendship ends" {
   var post = Post(strangers())
   post.rewire((edit network) => { _ = network.befriend(0, 99) })
