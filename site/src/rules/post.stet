@@ -22,6 +22,15 @@ pub type Post {
   claim @delivered >= 0
   // A coconut is never left on a porch while its holder has a closer friend, or if it's theirs.
   claim every coconut in @stranded { is_stuck(coconut, @network) }
+  // And one that sits on a porch with nowhere to go never counts as on the way, even for a tick,
+  // since the post may be paused.
+  claim every parcel in @traveling {
+    if parcel.thrown_at is none {
+      not is_stuck(parcel.coconut, @network)
+    } else {
+      parcel.due > @now
+    }
+  }
   // A story finds its coconut by number, so no two share one, and none has one that's yet to come.
   claim every number: Int {
     copies(number, @traveling, @stranded) <= if 1 <= number <= @painted { 1 } else { 0 }
