@@ -17,9 +17,9 @@ These are proved, for any ties and any order of events, in site/src/rules and si
 
 - **Every handover brings a coconut strictly closer to its address,** in a straight line, so it never returns to a porch that it has left.
 - **A holder uses only what they know.** The coconut goes to someone in their own address book, nobody in that book lives closer, and nobody else's ties affect the choice. No book has a wrong address in it.
-- **A coconut with no closer friend to go to stays on that porch.** It's stranded when it lands there, time never moves it, and it's freed exactly when a change of ties gives its holder a closer friend.
+- **A coconut with no closer friend to go to stays on that porch.** It's stranded as soon as it lands there or is painted there, and time never moves it. It's freed exactly when a change of ties gives its holder a closer friend, and stranded again at once if they lose that friend before it leaves.
 - **The count balances:** painted = on the way + on porches + delivered. A coconut counts as delivered just when it lands on its addressee's porch. None is lost or delivered twice, and no two share a number.
-- **A coconut stays itself.** It's painted with the sender and the address that the post was given, and remembers when it set out. Nothing changes those, or its journey so far. One that's on the way is due within two seconds of play, and is left alone until then. Then it's handed on once, delivered or stranded.
+- **A coconut stays itself.** It's painted with the sender and the address that the post was given, and remembers when it set out. Nothing changes those, or its journey so far. One that's on the way is due within two seconds of play, and time leaves it alone until then. Then it's handed on once, delivered or stranded.
 - **The shortest chain is a real chain, and none is shorter,** among the ties that are marked as old enough. If none is found, there is none.
 - **Those marks are right.** Every tie on the map counts for a coconut that sets out now. After a brush, the eraser or a recipe, a tie counts for a coconut just if it did before and is still on the map, so one that left and came back is new. Ties are always mutual.
 - **No change of ties goes unmarked.** The network's edition, which the heaps, the notebook and the stories watch, goes up whenever a tie is made or ended. Otherwise the network stays exactly as it was, and no coconut is freed. Homes never move.

@@ -127,27 +127,50 @@ pub fn Post.new(take network: Network) -> Post { Post { network } }
 
 // Paints a coconut and puts it on the sender's porch. Returns its number.
 pub fn Post.send(edit self, from: IslanderId, to: IslanderId) -> Int {
-  claim @painted == old @painted + 1 and @traveling.size == old @traveling.size + 1
+  claim @painted == old @painted + 1 and result == @painted
 
   // The new coconut is the one that was asked for. It sets out now, from the sender's own porch.
-  claim result == @painted
-  claim @traveling.last() is some(parcel)
-    and parcel.coconut.number == result
-    and parcel.coconut.sender == Islander { id: from, home: @network.homes[from] }
-    and parcel.coconut.addressee == Islander { id: to, home: @network.homes[to] }
-    and parcel.coconut.edition == @network.edition
-    and parcel.coconut.handovers.is_empty()
-    and parcel.thrown_at is none
+  claim any coconut: Coconut {
+    coconut.number == result
+      and coconut.sender == Islander { id: from, home: @network.homes[from] }
+      and coconut.addressee == Islander { id: to, home: @network.homes[to] }
+      and coconut.edition == @network.edition
+      and coconut.handovers.is_empty()
+      and is_set_down(coconut, old self, self)
+  }
 
   // Nothing else changes.
-  claim @traveling.starts_with(old @traveling) and @stranded == old @stranded
-  claim identical(@network, old @network) and @now == old @now
+  claim @traveling.starts_with(old @traveling) and @stranded.starts_with(old @stranded)
+  claim identical(@network, old @network) and @now == old @now and @delivered == old @delivered
 
   number = @painted + 1
   coconut = Coconut(number, @network.islander(from), @network.islander(to), @network.edition)
-  @traveling.push(Parcel { coconut, due: @now + flight_ticks(:neighbor) })
+  if must_stay(coconut, @network) {
+    @stranded.push(coconut)
+  } else {
+    @traveling.push(Parcel { coconut, due: @now + flight_ticks(:neighbor) })
+  }
+
   @painted = number
   number
+}
+
+// Whether the coconut has been added to the stranded ones if it's stuck, and otherwise waits its
+// turn.
+spec fn is_set_down(coconut: Coconut, before: Post, after: Post) -> Bool {
+  if is_stuck(coconut, after.network) { return after.stranded == before.stranded + [coconut] }
+
+  after.traveling.size == before.traveling.size + 1
+    and after.traveling.last() is some(parcel)
+    and parcel.coconut == coconut
+    and parcel.thrown_at is none
+}
+
+fn must_stay(coconut: Coconut, network: Network) -> Bool {
+  claim result == is_stuck(coconut, network)
+
+  not coconut.has_arrived()
+    and network.next_holder(coconut.holder(), coconut.addressee.home) is none
 }
 
 // Moves on each coconut that's due, and returns those that were delivered.
@@ -208,42 +231,113 @@ pub fn Post.tick(edit self) -> List<Coconut> {
   arrivals
 }
 
-// Changes the ties, and sends on each stranded coconut that then has somewhere to go.
+// Changes the ties, and looks again at each coconut that's on a porch.
 pub fn Post.rewire(edit self, change: fn(edit Network)) {
   claim @painted == old @painted and @delivered == old @delivered
-  claim @stranded == (old @stranded).filter(coconut => coconut.has_no_way_on(@network))
   claim keeps_ages(old @network, @network)
   claim marks_change(old @network, @network)
   claim @network.homes == old @network.homes
 
+  // Those that still have nowhere to go stay, and any that lost their way on while they waited join
+  // them.
+  claim @stranded
+    == (old @stranded).filter(coconut => coconut.has_no_way_on(@network))
+      + cut_off(old @traveling, @network)
+
   // The heaps are only laid out afresh when the edition moves, so until then none may shrink.
   claim if @network.edition == old @network.edition { @stranded == old @stranded }
 
-  // Those on the way are left alone, and those that are freed wait their turn just as they were.
-  claim @now == old @now and @traveling.starts_with(old @traveling)
-  claim are_freed(old @stranded, @traveling[old @traveling.size..], @network)
+  // The rest on the way are left alone, and those that are freed wait their turn just as they were.
+  claim @now == old @now and @traveling.starts_with(undisturbed(old @traveling, @network))
+  claim are_freed(old @stranded, @traveling[undisturbed(old @traveling, @network).size..], @network)
   claim every coconut: Coconut {
     if (old self).holds(coconut) { @holds(coconut) }
   }
 
   change(edit @network)
-  waiting = replace(edit @stranded, [])
-  for done, coconut in take waiting {
-    invariant @traveling.size + @stranded.size == old @traveling.size + done
-    invariant @stranded == (old @stranded)[..done].filter(kept => kept.has_no_way_on(@network))
+  newly_stranded = take_cut_off(edit @traveling, @network)
+  free_stranded(edit @stranded, edit @traveling, @network, @now)
+  @stranded.append(newly_stranded)
+}
+
+// Whether it was waiting its turn on a porch, and now has nowhere to go.
+spec fn is_cut_off(parcel: Parcel, network: Network) -> Bool {
+  parcel.thrown_at is none and is_stuck(parcel.coconut, network)
+}
+
+spec fn cut_off(parcels: [Parcel], network: Network) -> [Coconut] {
+  parcels.filter(parcel => is_cut_off(parcel, network)).map(parcel => parcel.coconut)
+}
+
+spec fn undisturbed(parcels: [Parcel], network: Network) -> [Parcel] {
+  parcels.filter(parcel => not is_cut_off(parcel, network))
+}
+
+fn take_cut_off(edit traveling: List<Parcel>, network: Network) -> List<Coconut> {
+  claim result == cut_off(old traveling, network)
+  claim traveling == undisturbed(old traveling, network)
+  claim traveling.size + result.size == old traveling.size
+  claim every number: Int {
+    copies(number, traveling, result) == copies(number, old traveling, [])
+  }
+
+  var taken = List<Coconut>()
+  parcels = replace(edit traveling, [])
+  for done, parcel in take parcels {
+    invariant taken == cut_off((old traveling)[..done], network)
+    invariant traveling == undisturbed((old traveling)[..done], network)
+    invariant traveling.size + taken.size == done
     invariant every number: Int {
-      copies(number, @traveling, @stranded)
-        == copies(number, old @traveling, (old @stranded)[..done])
+      copies(number, traveling, taken) == copies(number, (old traveling)[..done], [])
     }
 
-    invariant @traveling.starts_with(old @traveling)
-    invariant are_freed((old @stranded)[..done], @traveling[old @traveling.size..], @network)
-
-    if @network.next_holder(coconut.holder(), coconut.addressee.home) is none {
-      @stranded.push(coconut)
+    if parcel.thrown_at is none and must_stay(parcel.coconut, network) {
+      taken.push(take parcel.coconut)
     } else {
-      due = @now + coconut.number % unloading_ticks
-      @traveling.push(Parcel { coconut, due })
+      traveling.push(parcel)
+    }
+  }
+
+  taken
+}
+
+// Sends on each stranded coconut that has somewhere to go.
+fn free_stranded(
+  edit stranded: List<Coconut>,
+  edit traveling: List<Parcel>,
+  network: Network,
+  now: Int,
+) {
+  claim stranded == (old stranded).filter(coconut => coconut.has_no_way_on(network))
+  claim traveling.starts_with(old traveling)
+  claim are_freed(old stranded, traveling[old traveling.size..], network)
+  claim every k in old traveling.size..traveling.size {
+    traveling[k].due < now + unloading_ticks
+      and traveling[k].thrown_at is none
+      and not traveling[k].coconut.has_no_way_on(network)
+  }
+
+  claim traveling.size + stranded.size == old traveling.size + old stranded.size
+  claim every number: Int {
+    copies(number, traveling, stranded) == copies(number, old traveling, old stranded)
+  }
+
+  waiting = replace(edit stranded, [])
+  for done, coconut in take waiting {
+    invariant traveling.size + stranded.size == old traveling.size + done
+    invariant stranded == (old stranded)[..done].filter(kept => kept.has_no_way_on(network))
+    invariant every number: Int {
+      copies(number, traveling, stranded) == copies(number, old traveling, (old stranded)[..done])
+    }
+
+    invariant traveling.starts_with(old traveling)
+    invariant are_freed((old stranded)[..done], traveling[old traveling.size..], network)
+
+    if network.next_holder(coconut.holder(), coconut.addressee.home) is none {
+      stranded.push(coconut)
+    } else {
+      due = now + coconut.number % unloading_ticks
+      traveling.push(Parcel { coconut, due })
     }
   }
 }

@@ -124,6 +124,10 @@ pub fn World.befriend(edit self, patch: Patch, reach: Reach) {
     }
   })
 
+  prove if @followed is some(journey) and journey.standing != :delivered {
+    (old @post).holds(journey.coconut) and @post.holds(journey.coconut)
+  }
+
   take_stock(@post, edit @mixture, edit @followed)
 }
 
