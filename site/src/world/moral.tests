@@ -46,6 +46,11 @@ test "the chain's steps away from the address are counted" {
     == "The shortest chain has 3 steps away from the address, which no islander would take."
 }
 
+test "a step away isn't blamed when a chain that gets closer at every step is as short" {
+  // Both 1, 0, 9 and 1, 2, 9 take two steps, and the coconut is about to take the second.
+  expect closing([(0, 9), (2, 9)], 1, 9, ticks: 0) == needs_a_map
+}
+
 test "a coconut isn't called hopeless once a new friendship could deliver it" {
   var post = Post(street(3))
   number = post.send(0, 50)
