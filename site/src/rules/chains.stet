@@ -1,6 +1,6 @@
 // The shortest chain between two islanders. Finding it takes a map of everyone's ties, which no
 // islander has, so it's only ever shown to the students.
-import ./islanders { IslanderId, population }
+import ./islanders { IslanderId, Place, gap, population }
 import ./network { Network, has_known }
 import ./search { Mark, is_explored, is_within }
 
@@ -17,6 +17,13 @@ pub spec fn is_chain(
     and every k in 1..chain.size { has_known(network, edition, chain[k - 1], chain[k]) }
 }
 
+// Whether each step ends strictly closer to the address.
+pub spec fn gets_closer(network: Network, chain: [IslanderId], address: Place) -> Bool {
+  every k in 1..chain.size {
+    gap(network.homes[chain[k]], address) < gap(network.homes[chain[k - 1]], address)
+  }
+}
+
 // Everyone on a shortest chain, with both its ends. Ties made after `edition` don't count.
 pub fn shortest_chain(
   network: Network,
@@ -28,6 +35,15 @@ pub fn shortest_chain(
   claim every other: List<IslanderId> {
     if is_chain(network, edition, other, from, to) {
       result is some(found) and found.size <= other.size
+    }
+  }
+
+  // Of several that are equally short, it's one that gets closer at every step, if any does.
+  claim every other: List<IslanderId> {
+    if is_chain(network, edition, other, from, to)
+        and gets_closer(network, other, network.homes[to]) {
+      result is some(found)
+        and (found.size < other.size or gets_closer(network, found, network.homes[to]))
     }
   }
 

@@ -1,6 +1,6 @@
 // The coconut that a student is following, beside the shortest chain that it could have taken.
 import shading { Vec2 }
-import ../rules/chains { is_chain, shortest_chain }
+import ../rules/chains { gets_closer, is_chain, shortest_chain }
 import ../rules/coconut { Coconut }
 import ../rules/islanders { Islander, IslanderId }
 import ../rules/network { Network }
@@ -19,7 +19,7 @@ pub type Journey {
 }
 
 // Whether `chain` is a shortest one among the ties that have lasted since `edition`, or is none
-// because there isn't any.
+// because there isn't any. It gets closer at every step if any that's as short does.
 pub spec fn is_shortest(
   chain: List<Islander>?,
   network: Network,
@@ -37,7 +37,11 @@ pub spec fn is_shortest(
 
   is_real and every other: List<IslanderId> {
     if is_chain(network, edition, other, from, to) {
-      chain is some(stops) and stops.size <= other.size
+      chain is some(stops)
+        and stops.size <= other.size
+        and (stops.size < other.size
+          or not gets_closer(network, other, network.homes[to])
+          or gets_closer(network, stops.map(stop => stop.id), network.homes[to]))
     }
   }
 }

@@ -1,5 +1,5 @@
 // The sentence that closes a coconut's story.
-import ../rules/chains { is_chain }
+import ../rules/chains { gets_closer, is_chain }
 import ../rules/islanders { IslanderId, gap }
 import ../rules/network { Network }
 import ./journey { Journey }
@@ -80,6 +80,23 @@ pub proof fn no_route_refutes_it(journey: Journey, network: Network, route: List
   )
   claim Moral.of(journey) != :hopeless
   claim if Moral.of(journey) == :unbeatable { journey.coconut.handovers.size <= route.size - 1 }
+}
+
+// A step that gets no closer is only blamed if every route without one is longer.
+pub proof fn no_step_is_blamed_needlessly(
+  journey: Journey,
+  network: Network,
+  route: List<IslanderId>,
+) {
+  require journey.has_right_chain(network)
+  require journey.coconut.addressee.home == network.homes[journey.coconut.addressee.id]
+  require is_chain(
+    network, network.edition, route, journey.coconut.sender.id, journey.coconut.addressee.id,
+  )
+  require gets_closer(network, route, journey.coconut.addressee.home)
+  claim if Moral.of(journey) is :detours(_) | :sidestep {
+    journey.shortest is some(chain) and chain.size < route.size
+  }
 }
 
 // Post.send stamps a coconut with the edition, and Post.rewire raises that just when a tie changes.
