@@ -20,11 +20,11 @@ These are proved, for any ties and any order of events, in site/src/rules and si
 - **A coconut with no closer friend to go to stays on that porch.** It's stranded as soon as it lands there or is painted there, and time never moves it. It's freed exactly when a change of ties gives its holder a closer friend, and stranded again at once if they lose that friend before it leaves.
 - **The count balances:** painted = on the way + on porches + delivered. A coconut counts as delivered just when it lands on its addressee's porch. None is lost or delivered twice, and no two share a number.
 - **A coconut stays itself.** It's painted with the sender and the address that the post was given, and remembers when it set out. Nothing changes those, or its journey so far. One that's on the way is due within two seconds of play, and time leaves it alone until then. Then it's handed on once, delivered or stranded.
-- **The shortest chain is a real chain, and none is shorter,** among the ties that are marked as old enough. If none is found, there is none.
+- **The shortest chain is a real chain, and none is shorter,** among the ties that are marked as old enough. If none is found, there is none. Of several that are equally short, it's one that gets closer at every step, if any does.
 - **Those marks are right.** Every tie on the map counts for a coconut that sets out now. After a brush, the eraser or a recipe, a tie counts for a coconut just if it did before and is still on the map, so one that left and came back is new. Ties are always mutual.
 - **No change of ties goes unmarked.** The network's edition, which the heaps, the notebook and the stories watch, goes up whenever a tie is made or ended. Otherwise the network stays exactly as it was, and no coconut is freed. Homes never move.
 - **The open story is true.** Until delivery, it has the real coconut, says rightly whether that's on the way or stranded, and has the shortest chain for its own sender, address and start. It says "delivered" only of a coconut that was, and is then left as it is.
-- **Its closing sentence is chosen rightly.** "Friendships changed" is chosen just when the edition has moved between setting out and now, or delivery. "Nobody with a map could have done better" needs a delivered coconut that no route beats, and "nobody could have delivered this one" needs there to be no route. What's said of the chain's steps is true of them.
+- **Its closing sentence is chosen rightly.** "Friendships changed" is chosen just when the edition has moved between setting out and now, or delivery. "Nobody with a map could have done better" needs a delivered coconut that no route beats, and "nobody could have delivered this one" needs there to be no route. What's said of the chain's steps is true of them, and a step that gets no closer is only blamed if every chain without one is longer.
 - **There are never more than 12,000 friendships,** and the map counts as full at just that many. A brush ends no tie, and the eraser parts no neighbors.
 
 The proofs say nothing of a call that panics or never ends, and they stop where the page reads the world. Those about changing ties cover each change that the program makes, and a new one has to meet them too. Ranges, such as of ids and places, are checked at run time wherever they aren't proved. These are only tested:
