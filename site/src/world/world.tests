@@ -121,6 +121,14 @@ test "a recipe scores the same each time" {
   expect world.notebook.entries == first
 }
 
+test "a mix is ranked even if a recipe replaces it before it has been measured" {
+  var world = World(1)
+  world.befriend(everywhere, :middling)
+  world.try_recipe(:neighbors_only)
+  mix = world.notebook.entries.first_where(entry => entry.source is :brushwork(_))
+  expect mix?.mixture == Mixture { short: 50, middling: 55, enormous: 50 }
+}
+
 // Whom each islander knows. This is all that the map shows, so it has no ages.
 fn ties_of(world: World) -> List<List<IslanderId>> {
   world.post.network.books.map(book => book.map(friend => friend.who.id).sorted())
