@@ -22,14 +22,26 @@ pub type Notebook {
   pub readonly current: Source? = none,
   brushworks: Int = 0,
 }
+  // The next brushwork's number is unused.
+  claim every entry in @entries {
+    if entry.source is :brushwork(number) { number <= @brushworks }
+  }
 
 pub fn Notebook.new() -> Notebook { Notebook {} }
 
 pub fn Notebook.note_recipe(edit self, recipe: Recipe, trial: Trial) {
+  claim every entry in old @entries { entry.source == :recipe(recipe) or @entries.has(entry) }
+
   @write(Entry { source: :recipe(recipe), mixture: recipe.mixture, trial })
 }
 
 pub fn Notebook.note_brushwork(edit self, mixture: Mixture, trial: Trial) {
+  // No result is lost, but for an earlier one of the mix that's still being brushed.
+  spec is_same_mix = old @current is some(:brushwork(_))
+  claim every entry in old @entries {
+    @entries.has(entry) or (is_same_mix and entry.source == :brushwork(@brushworks))
+  }
+
   if @current is not some(:brushwork(_)) { @brushworks += 1 }
   forgotten = Source.brushwork(@brushworks - most_brushworks)
   @entries.retain(entry => entry.source != forgotten)
@@ -37,6 +49,8 @@ pub fn Notebook.note_brushwork(edit self, mixture: Mixture, trial: Trial) {
 }
 
 fn Notebook.write(edit self, entry: Entry) {
+  proved require if entry.source is :brushwork(number) { number <= @brushworks }
+
   @current = entry.source
   @entries.retain(other => other.source != entry.source)
   @entries.push(entry)

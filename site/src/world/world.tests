@@ -234,3 +234,31 @@ test "the notebook scores the map as the real post would, after any brushing, er
     expect entries[k - 1].trial.average() <= entries[k].trial.average()
   }
 }
+
+// Each stint of brushing ends with a recipe. The page may or may not have measured each dab by
+// then.
+type Dabs = List<(u8, Bool)> where 1 <= it.size <= 2
+type Stints = List<Dabs> where 1 <= it.size <= 5
+
+test "each of a student's mixes stays in the ranking, as it was when a recipe replaced it" (
+  stints: Stints,
+) {
+  set_time_limit(10m)
+  var world = World(1), made = List<(Mixture, Trial)>()
+  for dabs in stints {
+    for (hut, is_measured) in dabs {
+      world.befriend(Patch { center: world.post.network.homes[hut], radius: 300 }, :middling)
+      if is_measured { world.measure_brushwork() }
+    }
+
+    made.push((world.mixture, Trial.run(world.post.network, world.errands)))
+    world.try_recipe(:a_few)
+  }
+
+  for k, mix in made {
+    entry = world.notebook.entries.first_where(noted => noted.source == :brushwork(k + 1))
+    expect entry.map(found => (found.mixture, found.trial)) == mix
+  }
+
+  expect world.notebook.entries.size == 2 + made.size
+}
