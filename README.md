@@ -25,6 +25,7 @@ These are proved, for any ties and any order of events, in site/src/rules and si
 - **No change of ties goes unmarked.** The network's edition, which the heaps, the notebook and the stories watch, goes up whenever a tie is made or ended. Otherwise the network stays exactly as it was, and no coconut is freed. Homes never move.
 - **The open story is true.** Until delivery, it has the real coconut, says rightly whether that's on the way or stranded, and has the shortest chain for its own sender, address and start. It says "delivered" only of a coconut that was, and is then left as it is.
 - **Its closing sentence is chosen rightly.** "Friendships changed" is chosen just when the edition has moved between setting out and now, or delivery. "Nobody with a map could have done better" needs a delivered coconut that no route beats, and "nobody could have delivered this one" needs there to be no route. What's said of the chain's steps is true of them, and a step that gets no closer is only blamed if every chain without one is longer.
+- **The ranking drops no result,** except to replace it with a newer one of the same recipe or mix. That each mix gets into it is only tested.
 - **There are never more than 12,000 friendships,** and the map counts as full at just that many. A brush ends no tie, and the eraser parts no neighbors.
 
 The proofs say nothing of a call that panics or never ends, and they stop where the page reads the world. Those about changing ties cover each change that the program makes, and a new one has to meet them too. Ranges, such as of ids and places, are checked at run time wherever they aren't proved. These are only tested:
@@ -43,7 +44,7 @@ The proofs say nothing of a call that panics or never ends, and they stop where 
 - "Fastest" means fewest handovers among the coconuts that arrive, and the share that arrive is shown beside it. A long throw is only drawn for longer. The ranking's practice coconuts aren't in the count.
 - "All along" means from when the coconut set out until now, or until its delivery. So one that's helped by a later friendship can beat its chain.
 - A step of a chain is "away from the address" only if it ends strictly farther off.
-- The ranking keeps your three latest mixes.
+- All the brushing and erasing between two recipes is one mix, and the ranking keeps each mix as it last stood.
 - A recipe is one change, so a friendship that's on the map just before and just after it has never ended, and doesn't flash as a new one does. A press that changes no friendship leaves every coconut's story as it was.
 - A click follows the coconut that's drawn on top at that spot, or else the one whose middle is drawn nearest, within 26 pixels. In a heap, earlier arrivals lie on top, and traveling coconuts pass over them. The followed coconut is drawn large, over all the rest, at the end of its trail, and a click on it keeps it, even once it's delivered.
 - Half of a brush's friendships go to people with stranded coconuts, if it covers any.

@@ -49,7 +49,7 @@ view Ranking(entries: List<Entry>) {
     data_table.column("arrived", "Arrive", sortable: false, numeric: true),
   ]
   live rows = List.filled_by(entries.size, rank => Row.of(rank, entries[rank]))
-  live table = data_table.table(@rows, row => row.title, @columns)
+  live table = data_table.table(@rows, row => row.title, @columns, is_paged: false)
   live slowest = entries.last()?.trial.average() else 0.0
 
   <data_table.Table table={@table} label="Mixtures, fastest first" cards={false} class="ranking">

@@ -2,8 +2,6 @@
 import ./mixtures { Mixture, Recipe }
 import ./trial { Trial }
 
-const most_brushworks = 3
-
 // Where a mixture came from. All the brushing between two recipes is one brushwork.
 pub type Source = recipe(Recipe) | brushwork(Int)
 
@@ -43,8 +41,6 @@ pub fn Notebook.note_brushwork(edit self, mixture: Mixture, trial: Trial) {
   }
 
   if @current is not some(:brushwork(_)) { @brushworks += 1 }
-  forgotten = Source.brushwork(@brushworks - most_brushworks)
-  @entries.retain(entry => entry.source != forgotten)
   @write(Entry { source: :brushwork(@brushworks), mixture, trial })
 }
 

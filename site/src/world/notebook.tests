@@ -20,16 +20,6 @@ test "each mixture is listed once, with the fastest first" {
   expect titles(notebook) == "All middling, Your mix 1, All short"
 }
 
-test "only the latest three brushworks are kept" {
-  var notebook = Notebook()
-  for handovers in 1..=4 {
-    notebook.note_recipe(:all_short, taking(9))
-    notebook.note_brushwork(Mixture {}, taking(handovers))
-  }
-
-  expect titles(notebook) == "Your mix 2, Your mix 3, Your mix 4, All short"
-}
-
 test "the class's fastest mix stays on top, however many come after it" {
   var notebook = Notebook()
   for handovers in 1..=4 {

@@ -35,7 +35,7 @@ pub type World {
   pub readonly notebook: Notebook = Notebook(),
   pub readonly followed: Journey? = none,
   errands: List<Errand>,
-  measured_edition: Int = 0,
+  measured_edition: Int,
   porch_limit: Int,
   rng: Rng,
 }
@@ -53,7 +53,8 @@ pub fn World.new(seed: Int, porch_limit: Int = 20_000) -> World {
   land = Land(edit rng)
   Settlement { network, huts, shoreline } = settle(land, edit rng)
   errands = List.filled_by(trial_size, _ => Errand.random(edit rng))
-  var world = World { seed, land, shoreline, huts, post: Post(network), errands, porch_limit, rng }
+  measured_edition = network.edition
+  var world = World { seed, land, shoreline, huts, post: Post(network), errands, measured_edition, porch_limit, rng }
   world.try_recipe(:neighbors_only)
   world.try_recipe(:a_few)
   for _ in 0..head_start_ticks { world.tick() }
@@ -152,6 +153,7 @@ fn take_stock(post: Post, edit mixture: Mixture, edit followed: Journey?) {
 // Leaves just the recipe's friendships, which are always the same on the same islands. They're
 // worked out on a copy, so that those which are on the map already never leave it.
 pub fn World.try_recipe(edit self, recipe: Recipe) {
+  if @has_unmeasured_brushwork() { @measure_brushwork() }
   plan = @plan_for(recipe)
   @post.rewire((edit network) => network.adopt_ties(plan))
   prove @post.network.friendship_count() <= 12_000
