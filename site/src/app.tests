@@ -1,6 +1,7 @@
 // These open the page on a GPU. To know where to look, they keep a twin of its world.
 import shading { Vec2, direction, vec2 }
 import test_tabs { BrowserTab, TestColor, becomes_true, css, open_tab, role, wait }
+import extra/gestures { Motion }
 import ./picture/coconuts { Nut }
 import ./picture/heaps
 import ./picture/scene { Scene }
@@ -403,6 +404,36 @@ test "pointing at a hut shows whom it knows, and a coconut sent to one of them t
   tab.click("Follow")
   page.click(arc.to)
   expect tab.texts(css(".standing")) == ["Delivered to {name_of(tie.to.id)}."]
+}
+
+test "close up on a large screen, a hut's roof can be pointed at, sent from and brushed" {
+  set_time_limit(10m)
+  world = World(first_seed)
+  tab = visit(world).tab
+  tab.resize(1_920, 1_000)
+  wait(35ms)
+  var page = Visit.of(tab, world)
+  porch = quiet_porch(world)
+  name = name_of(world.post.network.homes.map(land.point_of).find(porch) else panic("it's a home"))
+  page.zoom_in(porch)
+  tab.click("Zoom in")
+  middle = page.viewport.size / 2
+  page.viewport.follow(Motion { x: F64(middle.x), y: F64(middle.y), scale: 2.0 })
+
+  roof = porch - vec2(0, 29)
+  page.look()
+  straw = page.color_at(roof)
+  expect straw.r > straw.g > straw.b and straw.r > 110
+
+  page.point_at(roof)
+  expect tab.has_text(css(".hint"), "{name} knows 6 neighbors")
+  tab.click("Send")
+  page.click(roof)
+  expect tab.has_text(css(".hint"), "{name} has painted a coconut.")
+  tab.click("Short")
+  page.click(roof)
+  wait(400ms)
+  expect tab.texts(css(".current .legend .short")) == ["55"]
 }
 
 test "the keys that the help lists all work" {
