@@ -1,16 +1,14 @@
 // What the pointer does on the canvas, with each tool.
 import shading { Vec2, vec2 }
 import extra/gestures
-import ./picture/picking { coconut_at }
+import ./brush { brush_pixels, patch_at }
+import ./picture/picking { coconut_at, islander_at }
 import ./picture/scene { Scene }
-import ./rules/islanders { Islander, horizon }
+import ./rules/islanders { Islander }
 import ./rules/network { Patch }
 import ./session
 import ./tools { Tool }
-import ./world/land { place_at }
 import ./world/trial { Errand }
-
-const brush_pixels: F32 = 34
 
 // A tap picks whatever is nearest within this many pixels.
 const finger_pixels: F32 = 26
@@ -27,15 +25,15 @@ var pointer: Vec2? = none
 var last_dab: Vec2? = none
 
 // The patch of the map that's under the brush.
-pub live brush: Patch? = if @tool.is_brush {
-  @pointer.map(pixel => patch_at(pixel, brush_pixels))
+pub live brushed: Patch? = if @tool.is_brush {
+  @pointer.map(pixel => patch_under(pixel))
 } else {
   none
 }
 
 // Whoever lives under the pointer, unless it holds a brush.
 pub live host: Islander? = if not @tool.is_brush and @pointer is some(pixel) {
-  islander_at(pixel)
+  islander_under(pixel)
 } else {
   none
 }
@@ -44,13 +42,13 @@ pub fn choose(chosen: Tool) { (@tool, @last_dab, @sender) = (chosen, none, none)
 
 fn pixel_of(event: PointerEvent) -> Vec2 { vec2(F32(event.x), F32(event.y)) }
 
-fn patch_at(pixel: Vec2, radius: F32) -> Patch {
-  meters = (radius * session.viewport.meters_per_pixel()).to_int_clamped(0, horizon)
-  Patch { center: place_at(session.viewport.on_map(pixel)), radius: meters }
+fn patch_under(pixel: Vec2) -> Patch {
+  patch_at(session.viewport.on_map(pixel), session.viewport.meters_per_pixel())
 }
 
-fn islander_at(pixel: Vec2) -> Islander? {
-  session.world.huts.nearest(patch_at(pixel, finger_pixels))
+fn islander_under(pixel: Vec2) -> Islander? {
+  meters = finger_pixels * session.viewport.meters_per_pixel()
+  islander_at(session.world.huts, session.viewport.on_map(pixel), meters)
 }
 
 // A second finger, or any button but the main one, moves the view whatever the tool.
@@ -98,7 +96,7 @@ fn pick_coconut(pixel: Vec2) {
 
 // Picking the sender's hut again calls the coconut off.
 fn pick_hut(pixel: Vec2) {
-  picked = islander_at(pixel) else return
+  picked = islander_under(pixel) else return
   match @sender.take() {
     none => @sender = picked
     some(from) => if from != picked { session.send(Errand { from: from.id, to: picked.id }) }
@@ -116,7 +114,7 @@ task spray {
 }
 
 fn dab() {
-  patch = @brush else return
+  patch = @brushed else return
   @last_dab = @pointer
   if @tool.reach is some(reach) { session.befriend(patch, reach) } else { session.erase(patch) }
 }

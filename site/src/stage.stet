@@ -49,7 +49,7 @@ task play {
     session.resize(vec2(F32(canvas.client_width), F32(canvas.client_height)))
     picture.catch_up(session.world.post, F32(elapsed / 1000.0))
     overlay = Overlay {
-      brush: hand.brush,
+      brush: hand.brushed,
       brush_reach: hand.tool.reach,
       host: hand.host,
       sender: hand.sender,

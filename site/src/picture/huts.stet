@@ -5,7 +5,7 @@ import graphics { RenderPass }
 import shading {
   Quad, Rgb, Rgba, Vec2, abs, black, cos, exp, mix, random, rgb, sin, smoothstep, srgb, vec2,
 }
-import ../rules/islanders { Homes }
+import ../rules/islanders { Homes, Islander }
 import ../world/land { point_of }
 import ./scene { Scene, coverage }
 
@@ -18,11 +18,17 @@ const lantern = rgb(1, 0.5, 0.13)
 // `porch` is where coconuts land. `quirk` is a number from 0 to 1 that makes each hut different.
 pub data Hut { porch: Vec2, quirk: F32 }
 
+pub fn Hut.of(islander: Islander) -> Hut {
+  Hut { porch: point_of(islander.home), quirk: random(islander.id) }
+}
+
+// Each hut stands a little askew. This is where a point of the map lies on the hut's own plan.
+fn Hut.on_plan(self, point: Vec2) -> Vec2 {
+  (point - @porch).rotate(shading.direction(@quirk - 0.5))
+}
+
 pub fn build(homes: Homes) -> gpu.Buffer<Hut> {
-  gpu.Buffer.of(List.filled_by(homes.size, id => Hut {
-    porch: point_of(homes[id]),
-    quirk: random(id),
-  }))
+  gpu.Buffer.of(List.filled_by(homes.size, id => Hut.of(Islander { id, home: homes[id] })))
 }
 
 pub fn draw(edit pass: RenderPass, scene: Scene, huts: gpu.Buffer<Hut>) {
@@ -32,7 +38,7 @@ pub fn draw(edit pass: RenderPass, scene: Scene, huts: gpu.Buffer<Hut>) {
     hut => Quad.square(hut.porch - vec2(0, 14), 58),
     (pixel, hut) => {
       at = pixel.position_2d() - hut.porch
-      home = homestead(scene, at.rotate(shading.direction(hut.quirk - 0.5)), hut.quirk)
+      home = homestead(scene, hut.on_plan(pixel.position_2d()), hut.quirk)
       shown = home * mix(0.4, 1, scene.closeness())
       (shown.rgb() * scene.light + lantern_light(scene, at, hut.quirk)).with_alpha(shown.a)
     },

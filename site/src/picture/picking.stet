@@ -1,7 +1,11 @@
-// Which coconut a click is meant for.
+// Which coconut or hut a click is meant for.
 import shading { Vec2 }
+import ../rules/islanders { Islander, horizon }
+import ../rules/network { Patch }
 import ../rules/post { Post }
+import ../world/hut_index { HutIndex }
 import ../world/journey { Journey }
+import ../world/land { place_at }
 import ./coconuts { Nut }
 import ./heaps
 import ./scene { Scene }
@@ -25,4 +29,8 @@ fn nuts_drawn(post: Post, followed: Journey?, scene: Scene) -> List<Nut> {
   var nuts = heaps.nuts_of(post) + post.traveling.map(parcel => Nut.traveling(parcel, post.now))
   if followed is some(journey) { nuts.push(spotlight.nut_of(journey, scene, post.now)) }
   nuts
+}
+
+pub fn islander_at(index: HutIndex, point: Vec2, meters: F32) -> Islander? {
+  index.nearest(Patch { center: place_at(point), radius: meters.to_int_clamped(0, horizon) })
 }

@@ -54,7 +54,18 @@ pub fn World.new(seed: Int, porch_limit: Int = 20_000) -> World {
   Settlement { network, huts, shoreline } = settle(land, edit rng)
   errands = List.filled_by(trial_size, _ => Errand.random(edit rng))
   measured_edition = network.edition
-  var world = World { seed, land, shoreline, huts, post: Post(network), errands, measured_edition, porch_limit, rng }
+  var world = World {
+    seed,
+    land,
+    shoreline,
+    huts,
+    post: Post(network),
+    errands,
+    measured_edition,
+    porch_limit,
+    rng,
+  }
+
   world.try_recipe(:neighbors_only)
   world.try_recipe(:a_few)
   for _ in 0..head_start_ticks { world.tick() }
