@@ -33,7 +33,7 @@ The proofs say nothing of a call that panics or never ends, and they stop where 
 - That the page keeps the clock ticking and passes on the right huts, patch or recipe, and that the panels print the right figures and words. Each closing sentence's wording has a test.
 - That the heaps, the web of friendships and the notebook catch up when the edition moves. After generated changes, the notebook's score is compared with what the real post delivers.
 - That brushes can fill the map to its limit, and that painting stops at 20,000 stranded coconuts and starts again.
-- That a click picks the right coconut. It's compared with what the shaders are given to draw, in generated scenes at any zoom.
+- That a click picks the right coconut or hut, and that a brush touches the hut that it's on. These are compared with what's drawn, at any zoom.
 - The islands, the neighbors, the lengths of each reach, whom a brush or the eraser touches, the recipes and the ranking. On three archipelagos, 3,000 middling friendships beat as many short or enormous ones.
 - All that you see, including that stranded coconuts show. Page tests on a software GPU look for the sea, land, huts, coconuts, heaps, trails, friendships, deliveries, the brush and both routes, and read the page's figures. Nightfall has only been checked by eye, no test reads the notice that the porches are full, and nothing has been run on a real GPU.
 
@@ -47,6 +47,7 @@ The proofs say nothing of a call that panics or never ends, and they stop where 
 - All the brushing and erasing between two recipes is one mix, and the ranking keeps each mix as it last stood.
 - A recipe is one change, so a friendship that's on the map just before and just after it has never ended, and doesn't flash as a new one does. A press that changes no friendship leaves every coconut's story as it was.
 - A click follows the coconut that's drawn on top at that spot, or else the one whose middle is drawn nearest, within 26 pixels. In a heap, earlier arrivals lie on top, and traveling coconuts pass over them. The followed coconut is drawn large, over all the rest, at the end of its trail, and a click on it keeps it, even once it's delivered.
+- A hut is picked in the same way, by its roof or its porch. A brush touches the huts whose porches it covers, and close up it grows, so that it reaches a porch from the roof.
 - Half of a brush's friendships go to people with stranded coconuts, if it covers any.
 - There's room for 12,000 friendships. Stranded coconuts are never cleared away, so islanders stop painting while 20,000 are waiting.
 - Nothing is saved, and every visit starts on the same islands.

@@ -1,12 +1,12 @@
 // What a brush or the eraser touches.
 import shading { Vec2 }
-import ./rules/islanders { horizon }
+import ./picture/huts
 import ./rules/network { Patch }
-import ./world/land { place_at }
+import ./world/land { patch_around }
 
 pub const brush_pixels: F32 = 34
 
+// It touches a hut by the porch, so close up it grows, until it reaches that from the roof.
 pub fn patch_at(point: Vec2, meters_per_pixel: F32) -> Patch {
-  radius = brush_pixels * meters_per_pixel
-  Patch { center: place_at(point), radius: radius.to_int_clamped(0, horizon) }
+  patch_around(point, max(brush_pixels * meters_per_pixel, huts.extent))
 }

@@ -15,6 +15,11 @@ const planks = srgb(0x8a6a4c)
 const fronds = srgb(0x58a24c)
 const lantern = rgb(1, 0.5, 0.13)
 
+// The roof is a circle behind the porch, and no part of either is farther out than `extent`.
+const roof_center = vec2(0, -22)
+const roof_radius: F32 = 18
+pub const extent: F32 = 40
+
 // `porch` is where coconuts land. `quirk` is a number from 0 to 1 that makes each hut different.
 pub data Hut { porch: Vec2, quirk: F32 }
 
@@ -26,6 +31,16 @@ pub fn Hut.of(islander: Islander) -> Hut {
 fn Hut.on_plan(self, point: Vec2) -> Vec2 {
   (point - @porch).rotate(shading.direction(@quirk - 0.5))
 }
+
+// How many meters a point of the map is outside the roof and the porch. It's negative on them.
+pub fn Hut.distance_to(self, point: Vec2) -> F32 {
+  at = @on_plan(point)
+  min(outside_roof(at), outside_porch(at))
+}
+
+fn outside_roof(at: Vec2) -> F32 { (at - roof_center).length() - roof_radius }
+
+fn outside_porch(at: Vec2) -> F32 { max(abs(at.x) - 15, abs(at.y) - 10) }
 
 pub fn build(homes: Homes) -> gpu.Buffer<Hut> {
   gpu.Buffer.of(List.filled_by(homes.size, id => Hut.of(Islander { id, home: homes[id] })))
@@ -47,11 +62,10 @@ pub fn draw(edit pass: RenderPass, scene: Scene, huts: gpu.Buffer<Hut>) {
 
 // `at` is in meters from the middle of the porch. The parts are painted from the ground up.
 fn homestead(scene: Scene, at: Vec2, quirk: F32) -> Rgba {
-  from_roof = at - vec2(0, -22)
-  shadow = black.with_alpha(coverage((from_roof - 5).length() - 18, scene.pixel + 5) * 0.45)
+  shadow = black.with_alpha(coverage(outside_roof(at - 5), scene.pixel + 5) * 0.45)
   boards = planks * (1 - smoothstep(0.7, 1, sin(at.x * 1.5)) * 0.35 * scene.closeness())
-  porch = paint(shadow, boards, coverage(max(abs(at.x) - 15, abs(at.y) - 10), scene.pixel))
-  roofed = paint(porch, thatch(from_roof, quirk), coverage(from_roof.length() - 18, scene.pixel))
+  porch = paint(shadow, boards, coverage(outside_porch(at), scene.pixel))
+  roofed = paint(porch, thatch(at - roof_center, quirk), coverage(outside_roof(at), scene.pixel))
   lived_in = with_islander(scene, roofed, at - vec2(-14, 9), quirk)
   if quirk < 0.5 { return lived_in }
   side = shading.sign(sin(quirk * 999))

@@ -1,8 +1,9 @@
 import random as seeded
 import ../brush { patch_at }
 import ../rules/network { Patch }
+import ../rules/villages { strangers }
 import ../viewport { Viewport }
-import ../world/land { place_at }
+import ../world/hut_index { HutIndex }
 import ../world/world { World }
 import ./picking { islander_at }
 
@@ -33,4 +34,13 @@ test "wherever a hut is drawn on top, a click picks it and a brush touches it, a
   }
 
   expect tried > 20_000
+}
+
+test "a near miss is measured from a hut's outline" {
+  network = strangers()
+  (index, porch) = (HutIndex(network.homes), point_of(network.homes[50]))
+
+  // This hut is in the top row, and its roof ends 37 to 40 m north of it, however it's turned.
+  expect islander_at(index, porch - vec2(0, 46), 10)?.id == 50
+  expect islander_at(index, porch - vec2(0, 51), 10) is none
 }

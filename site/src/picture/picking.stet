@@ -1,13 +1,13 @@
 // Which coconut or hut a click is meant for.
 import shading { Vec2 }
-import ../rules/islanders { Islander, horizon }
-import ../rules/network { Patch }
+import ../rules/islanders { Islander }
 import ../rules/post { Post }
 import ../world/hut_index { HutIndex }
 import ../world/journey { Journey }
-import ../world/land { place_at }
+import ../world/land { patch_around }
 import ./coconuts { Nut }
 import ./heaps
+import ./huts { Hut }
 import ./scene { Scene }
 import ./spotlight
 
@@ -31,6 +31,17 @@ fn nuts_drawn(post: Post, followed: Journey?, scene: Scene) -> List<Nut> {
   nuts
 }
 
+// Whoever's hut is on top at a point. Failing that, it's the one whose outline is nearest, if
+// that's within `meters`. Huts are drawn in the order of their ids.
 pub fn islander_at(index: HutIndex, point: Vec2, meters: F32) -> Islander? {
-  index.nearest(Patch { center: place_at(point), radius: meters.to_int_clamped(0, horizon) })
+  var nearby = index.within(patch_around(point, meters + huts.extent))
+  nearby.sort_by(islander => islander.id)
+  var nearest: Islander? = none, least = meters
+  for islander in reverse nearby {
+    distance = Hut.of(islander).distance_to(point)
+    if distance <= 0 { return islander }
+    if distance < least { (nearest, least) = (islander, distance) }
+  }
+
+  nearest
 }

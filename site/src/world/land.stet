@@ -2,6 +2,7 @@
 import random { Rng }
 import shading { Vec2, noise, smoothstep, vec2 }
 import ../rules/islanders { Place, horizon }
+import ../rules/network { Patch }
 
 pub const map_width = 22_000
 pub const map_height = 16_000
@@ -23,6 +24,11 @@ pub fn place_at(point: Vec2) -> Place {
     x: point.x.to_int_clamped(-horizon, horizon),
     y: point.y.to_int_clamped(-horizon, horizon),
   }
+}
+
+// A patch that covers every place within this many meters of a point, in spite of rounding.
+pub fn patch_around(point: Vec2, meters: F32) -> Patch {
+  Patch { center: place_at(point), radius: (meters + 3).to_int_clamped(0, horizon) }
 }
 
 // The largest islands go first, and smaller ones fill the gaps between them.
