@@ -533,3 +533,24 @@ test "with a brush in hand, the wheel and a pinch zoom, and one finger brushes" 
   expect tab.texts(css(".current b")) == ["Your mix 1"]
   expect number_in(tab, ".current .legend .short") > 60
 }
+
+test "a quick stroke of the eraser ends the friendships that it passes over" {
+  set_time_limit(10m)
+  world = World(first_seed)
+  page = visit(world)
+  tie = world.post.network.friendships().first_where(tie => tie.reach == :enormous)
+    else panic("there's none")
+  (porch, sweep) = (land.point_of(tie.from.home), vec2(90, 0) * page.viewport.meters_per_pixel())
+  page.tab.click("Erase")
+  page.point_at(porch - sweep)
+  page.tab.pointer_down()
+  page.point_at(porch + sweep)
+  page.tab.pointer_up()
+
+  page.tab.click("Follow")
+  page.point_at(porch)
+  expect page.tab.has_text(
+    css(".hint"),
+    "{name_of(tie.from.id)} knows 6 neighbors and nobody else.",
+  )
+}
