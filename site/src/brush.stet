@@ -4,9 +4,14 @@ import ./picture/huts
 import ./rules/network { Patch }
 import ./world/land { patch_around }
 
-pub const brush_pixels: F32 = 34
+const brush_pixels: F32 = 34
 
 // It touches a hut by the porch, so close up it grows, until it reaches that from the roof.
 pub fn patch_at(point: Vec2, meters_per_pixel: F32) -> Patch {
   patch_around(point, max(brush_pixels * meters_per_pixel, huts.extent))
+}
+
+// Where a brush that last dabbed at one pixel dabs on its way to another.
+pub fn dabs_between(dabbed: Vec2, pointer: Vec2) -> List<Vec2> {
+  if (pointer - dabbed).length() > brush_pixels / 2 { [pointer] } else { [] }
 }

@@ -1,7 +1,7 @@
 // What the pointer does on the canvas, with each tool.
 import shading { Vec2, vec2 }
 import extra/gestures
-import ./brush { brush_pixels, patch_at }
+import ./brush { dabs_between, patch_at }
 import ./picture/picking { coconut_at, islander_at }
 import ./picture/scene { Scene }
 import ./rules/islanders { Islander }
@@ -64,7 +64,7 @@ pub fn move(event: PointerEvent) {
   motion = @pointers.move(event) else return
   match @last_dab {
     none => session.move_view(motion)
-    some(dabbed) => if (pixel_of(event) - dabbed).length() > brush_pixels / 2 { dab() }
+    some(dabbed) => for pixel in dabs_between(dabbed, pixel_of(event)) { dab(pixel) }
   }
 }
 
@@ -84,7 +84,7 @@ fn tap(pixel: Vec2) {
   match @tool {
     :follow => pick_coconut(pixel)
     :send => pick_hut(pixel)
-    :short | :middling | :enormous | :erase => dab()
+    :short | :middling | :enormous | :erase => dab(pixel)
   }
 }
 
@@ -109,12 +109,12 @@ task spray {
 
   loop {
     await sleep(80ms)
-    dab()
+    if @pointer is some(pixel) { dab(pixel) }
   }
 }
 
-fn dab() {
-  patch = @brushed else return
-  @last_dab = @pointer
+fn dab(pixel: Vec2) {
+  patch = patch_under(pixel)
+  @last_dab = pixel
   if @tool.reach is some(reach) { session.befriend(patch, reach) } else { session.erase(patch) }
 }
