@@ -554,3 +554,24 @@ test "a quick stroke of the eraser ends the friendships that it passes over" {
     "{name_of(tie.from.id)} knows 6 neighbors and nobody else.",
   )
 }
+
+// A pinch over the middle of the largest island, whose second finger lands late.
+fn pinch(tab: BrowserTab, lag: Duration) {
+  canvas = css("canvas")
+  tab.finger_down(canvas, 340.0, 340.0)
+  wait(lag)
+  tab.finger_down(canvas, 400.0, 340.0, finger: 2)
+  tab.finger_move(canvas, 420.0, 340.0, finger: 2)
+  wait(400ms)
+  tab.finger_up(finger: 2)
+  tab.finger_up()
+  wait(400ms)
+}
+
+test "a pinch erases nothing, though one finger lands a little before the other" {
+  set_time_limit(10m)
+  tab = visit(World(first_seed)).tab
+  tab.click("Erase")
+  pinch(tab, 100ms)
+  expect tab.is_enabled("Zoom out") and tab.texts(css(".current b")) == ["A few of each"]
+}
