@@ -568,10 +568,21 @@ fn pinch(tab: BrowserTab, lag: Duration) {
   wait(400ms)
 }
 
-test "a pinch erases nothing, though one finger lands a little before the other" {
+test "with any brush, a pinch whose fingers land within a quarter second only zooms" {
   set_time_limit(10m)
   tab = visit(World(first_seed)).tab
-  tab.click("Erase")
-  pinch(tab, 100ms)
-  expect tab.is_enabled("Zoom out") and tab.texts(css(".current b")) == ["A few of each"]
+  tab.set_frame_rate(4)
+  for tool in ["Erase", "Short", "Middling", "Enormous"] {
+    tab.click(tool)
+    for lag in [0ms, 100ms, 250ms] {
+      pinch(tab, lag)
+      expect tab.texts(css(".current b")) == ["A few of each"]
+      tab.click("Show all")
+    }
+  }
+
+  // A finger that stays alone does spray.
+  tab.finger_down(css("canvas"), 340.0, 340.0)
+  wait(1s)
+  expect number_in(tab, ".current .legend .enormous") > 55
 }
