@@ -49,6 +49,7 @@ The proofs say nothing of a call that panics or never ends, and they stop where 
 - A recipe is one change, so a friendship that's on the map just before and just after it has never ended, and doesn't flash as a new one does. A press that changes no friendship leaves every coconut's story as it was.
 - A click follows the coconut that's drawn on top at that spot, or else the one whose middle is drawn nearest, within 26 pixels. In a heap, earlier arrivals lie on top, and traveling coconuts pass over them. The followed coconut is drawn large, over all the rest, at the end of its trail, and a click on it keeps it, even once it's delivered.
 - A hut is picked in the same way, by its roof or its porch. A brush touches the huts whose porches it covers, and close up it grows, so that it reaches a porch from the roof.
+- A finger that's held still waits a little over a quarter of a second before it brushes, in case it's the start of a pinch.
 - Half of a brush's friendships go to people with stranded coconuts, if it covers any.
 - There's room for 12,000 friendships. Stranded coconuts are never cleared away, so islanders stop painting while 20,000 are waiting.
 - Nothing is saved, and every visit starts on the same islands.

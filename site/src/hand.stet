@@ -24,6 +24,8 @@ var pointers = gestures.Pointers()
 var pointer: Vec2? = none
 var last_dab: Vec2? = none
 
+var is_finger = false
+
 // The patch of the map that's under the brush.
 pub live brushed: Patch? = if @tool.is_brush {
   @pointer.map(pixel => patch_under(pixel))
@@ -54,7 +56,7 @@ fn islander_under(pixel: Vec2) -> Islander? {
 // A second finger, or any button but the main one, moves the view whatever the tool.
 pub fn press(event: PointerEvent) {
   @pointers.press(event)
-  @pointer = pixel_of(event)
+  (@pointer, @is_finger) = (pixel_of(event), event.touch)
   is_brushing = @tool.is_brush and event.button == 0 and @pointers.count() == 1
   @last_dab = if is_brushing { @pointer } else { none }
 }
@@ -107,6 +109,8 @@ fn pick_hut(pixel: Vec2) {
 task spray {
   run while @last_dab is not none
 
+  // A finger may be the first of a pinch.
+  if @is_finger { await sleep(200ms) }
   loop {
     await sleep(80ms)
     if @pointer is some(pixel) { dab(pixel) }
