@@ -1,14 +1,15 @@
-// The tools, with a line about the one that's in hand.
+// The tools, with a hint about the one that's in hand.
 import icons { Icon }
 import ../hand
-import ../rules/islanders { Islander }
+import ../hints
 import ../session
 import ../tools { Tool }
-import ../world/names { name_of }
 
 pub view Toolbar() {
   <div class="toolbar">
-    <p class="hint">{hint()}</p>
+    for line in hints.lines(session.world, hand.tool, hand.host, hand.sender) {
+      <p class="hint">{line}</p>
+    }
     <div class="plate" role="group" aria-label="Tools">
       for tool in Tool.all {
         <button
@@ -22,41 +23,6 @@ pub view Toolbar() {
       }
     </div>
   </div>
-}
-
-fn hint() -> Text {
-  if hand.tool.reach is not none and session.world.is_web_full() {
-    return "There's no room for more friendships. Erase some first."
-  }
-
-  if session.world.are_porches_full() {
-    return "The porches are full, so painting has stopped. Brush friendships over the red heaps."
-  }
-
-  match hand.tool {
-    :follow if hand.host is some(host) => "{introduction(host)} Click a coconut to follow it."
-    :follow => "Click a coconut to follow it. Drag to pan, and scroll or pinch to zoom."
-    :send => match hand.sender {
-      none => "Click a hut to send a coconut from it."
-      some(sender) => "{name_of(sender.id)} has painted a coconut. Click the hut that it's for."
-    }
-    :short => "Brush over huts to find them friends within 1.5 km."
-    :middling => "Brush over huts to find them friends 1.5 to 5 km away. Try it on a red heap."
-    :enormous => "Brush over huts to find them friends more than 5 km away."
-    :erase => "Brush over huts to end their friendships. Neighbors stay neighbors."
-  }
-}
-
-fn introduction(islander: Islander) -> Text {
-  book = session.world.post.network.books[islander.id]
-  neighbors = book.count(friend => friend.reach == :neighbor)
-  friends = if book.size == neighbors {
-    "nobody else"
-  } else {
-    (book.size - neighbors).with_noun("faraway friend", "faraway friends")
-  }
-
-  "{name_of(islander.id)} knows {neighbors.with_noun("neighbor", "neighbors")} and {friends}."
 }
 
 view ToolIcon(tool: Tool) {
