@@ -6,3 +6,15 @@ test "with the porches full, a student who's sending a coconut is still asked fo
   expect lines(world, :send, none, world.post.network.islander(9_807))
     == [porches_are_full, "Kinimu has painted a coconut. Click the hut that it's for."]
 }
+
+test "full porches add their notice, and take nothing from what any tool says" {
+  (roomy, full) = (World(1), World(1, porch_limit: 20))
+  someone = roomy.post.network.islander(0)
+  hands: List<(Islander?, Islander?)> = [(none, none), (someone, none), (someone, someone)]
+  for tool in Tool.all {
+    for (host, sender) in hands {
+      usual = lines(roomy, tool, host, sender)
+      expect usual.size == 1 and lines(full, tool, host, sender) == [porches_are_full] + usual
+    }
+  }
+}
