@@ -6,16 +6,20 @@ import ./world/world { World }
 
 // `host` lives under the pointer, and `sender` is waiting to be given an address.
 pub fn lines(world: World, tool: Tool, host: Islander?, sender: Islander?) -> List<Text> {
-  [hint(world, tool, host, sender)]
+  var shown = List<Text>()
+  if world.are_porches_full() {
+    shown.push(
+      "The porches are full, so painting has stopped. Brush friendships over the red heaps."
+    )
+  }
+
+  shown.push(hint(world, tool, host, sender))
+  shown
 }
 
 fn hint(world: World, tool: Tool, host: Islander?, sender: Islander?) -> Text {
   if tool.reach is not none and world.is_web_full() {
     return "There's no room for more friendships. Erase some first."
-  }
-
-  if world.are_porches_full() {
-    return "The porches are full, so painting has stopped. Brush friendships over the red heaps."
   }
 
   match tool {
