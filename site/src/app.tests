@@ -586,3 +586,12 @@ test "with any brush, a pinch whose fingers land within a quarter second only zo
   wait(1s)
   expect number_in(tab, ".current .legend .enormous") > 55
 }
+
+test "a student with only a keyboard can brush in friendships" {
+  set_time_limit(10m)
+  tab = visit(World(first_seed)).tab
+  tab.focus(css("canvas"))
+  for key in ["4", "shift+left", "enter"] { tab.press(key) }
+  wait(400ms)
+  expect tab.texts(css(".current")) == ["Your mix 1 50 55 50"]
+}
