@@ -9,6 +9,7 @@ import ./picture/spotlight
 import ./rules/chains { shortest_chain }
 import ./rules/friends { Reach }
 import ./session { first_seed }
+import ./tools { Tool }
 import ./visits {
   Visit, brightness, is_clear_of_coconuts, is_tinted, lone_stranded_coconut, number_in, quiet_porch,
   visit,
@@ -594,4 +595,40 @@ test "a student with only a keyboard can brush in friendships" {
   for key in ["4", "shift+left", "enter"] { tab.press(key) }
   wait(400ms)
   expect tab.texts(css(".current")) == ["Your mix 1 50 55 50"]
+}
+
+fn readings(tab: BrowserTab) -> List<Text> { tab.texts(css(".ledger, .hint, .panel")) }
+
+test "every tool does the same from the keyboard as it does with a mouse" {
+  set_time_limit(10m)
+  world = World(first_seed)
+  (page, keyed) = (visit(world), visit(world).tab)
+  (moused, middle) = (page.tab, page.viewport.size / 2)
+  for tab in [moused, keyed] { tab.set_frame_rate(4) }
+
+  // The cross starts in the middle of the canvas, and each press moves it 8 pixels.
+  keyed.focus(css("canvas"))
+  var x = F64(middle.x), y = F64(middle.y)
+  for tool in Tool.all {
+    for tab in [moused, keyed] {
+      tab.press("escape")
+      tab.press("{Int(tool) + 1}")
+    }
+
+    before = keyed.texts(css(".panel"))
+    for (across, down, dx, dy) in [("left", "down", -24.0, 8.0), ("right", "up", 24.0, -8.0)] {
+      for key in [across, across, across, down] { keyed.press("shift+{key}") }
+      (x, y) = (x + dx, y + dy)
+      moused.point_at(css("canvas"), x, y)
+      expect readings(keyed) == readings(moused)
+
+      keyed.press("enter")
+      moused.pointer_down()
+      moused.pointer_up()
+      wait(400ms)
+      expect readings(keyed) == readings(moused)
+    }
+
+    expect keyed.texts(css(".panel")) != before
+  }
 }
