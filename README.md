@@ -10,6 +10,7 @@ Ten thousand islanders pass painted coconuts across an archipelago, and nobody h
 - **Race the mixtures.** Each recipe that you try, and each mix of your own, is ranked by its handovers on the same 1,000 addresses.
 - **Click a coconut** to see its journey beside the shortest chain that existed all along, or **send your own** between any two huts.
 - **Zoom in** as far as the porches, and point at a hut to see whom it knows. Stay for nightfall, or sail on to new islands.
+- **With no mouse,** Tab to the map. The arrows, plus and minus move the view, Shift and the arrows move a cross, and Enter clicks there.
 
 ## The rules, and what's proved
 
@@ -32,6 +33,7 @@ The proofs say nothing of a call that panics or never ends, and they stop where 
 
 - That the page keeps the clock ticking and passes on the right huts, patch or recipe, and that the panels print the right figures and words. Each closing sentence's wording has a test.
 - That the heaps, the web of friendships and the notebook catch up when the edition moves. After generated changes, the notebook's score is compared with what the real post delivers.
+- That each tool does the same from the keyboard as with a mouse.
 - That a stroke touches all that it passes over, however quick it is.
 - That brushes can fill the map to its limit, and that painting stops at 20,000 stranded coconuts, says so and starts again.
 - That a click picks the right coconut or hut, and that a brush touches the hut that it's on. These are compared with what's drawn, at any zoom.

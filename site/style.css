@@ -24,6 +24,8 @@ main { --secondary: #1b3040; display: grid; grid-template: 100% / 1fr 360px; hei
 .stage { container-type: inline-size; position: relative; min-width: 0; overflow: hidden; }
 canvas { position: absolute; inset: 0; width: 100%; height: 100%; touch-action: none; }
 canvas.brushing { cursor: crosshair; }
+canvas:focus-visible { outline-offset: -3px; }
+.cross { position: absolute; display: flex; translate: -50% -50%; font-size: 28px; filter: drop-shadow(0 0 2px #000) drop-shadow(0 0 2px #000); pointer-events: none; }
 .no-gpu { position: absolute; inset: 45% 1rem auto; text-align: center; }
 
 /* A plate floats over the sea. */
@@ -45,7 +47,8 @@ canvas.brushing { cursor: crosshair; }
 .toolbar svg { width: 40px; height: 20px; }
 .arc { fill: currentColor; }
 .arc path { fill: none; stroke: currentColor; stroke-width: 1.8; }
-.hint { margin: 0; text-align: center; text-shadow: 0 1px 4px #000, 0 0 8px #000; }
+.stage:not(:has(canvas:focus)) .steering { display: none; }
+.hint, .steering { margin: 0; text-align: center; text-shadow: 0 1px 4px #000, 0 0 8px #000; }
 
 aside { display: flex; flex-direction: column; gap: 10px; padding: 16px; overflow-y: auto; border-left: 1px solid #ffffff1f; background: #071c2c; }
 aside > footer { margin-top: auto; justify-content: space-between; }
@@ -95,7 +98,7 @@ h2 { margin: 0; font-size: 1rem; }
   .pace { top: 66px; right: auto; left: 8px; padding: 2px; }
   .toolbar .plate { justify-self: stretch; }
   .toolbar button { flex: 1; width: auto; font-size: 0.68rem; }
-  .hint { font-size: 0.78rem; }
+  .hint, .steering { font-size: 0.78rem; }
 }
 
 @media (max-aspect-ratio: 1), (width < 700px) {

@@ -632,3 +632,25 @@ test "every tool does the same from the keyboard as it does with a mouse" {
     expect keyed.texts(css(".panel")) != before
   }
 }
+
+test "the cross shows where Enter will click, stays on the map, and gives way to the mouse" {
+  set_time_limit(10m)
+  page = visit(World(first_seed))
+  tab = page.tab
+  tab.click("Erase")
+  tab.focus(css("canvas"))
+  tab.press("enter")
+  wait(400ms)
+  expect tab.texts(css(".current b")) == ["A few of each"] and tab.is_visible(css(".steering"))
+  box = tab.bounding_box(css(".cross"))
+  expect (box.x + box.width / 2.0, box.y + box.height / 2.0) == (370.0, 350.0)
+
+  for _ in 0..50 { tab.press("shift+up") }
+  expect tab.bounding_box(css(".cross")).y == -box.height / 2.0
+
+  tab.point_at(css("canvas"), 300.0, 300.0)
+  expect tab.count(css(".cross")) == 0
+  tab.press("tab")
+  tab.press("shift+tab")
+  expect tab.count(css(".cross")) == 1
+}

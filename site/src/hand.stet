@@ -1,4 +1,4 @@
-// What the pointer does on the canvas, with each tool.
+// What the pointer does on the canvas, with each tool. A mouse, a finger or the keys can move it.
 import shading { Vec2, vec2 }
 import extra/gestures
 import ./brush { dabs_between, patch_at }
@@ -13,6 +13,9 @@ import ./world/trial { Errand }
 // A tap picks whatever is nearest within this many pixels.
 const finger_pixels: F32 = 26
 
+// The keys move the pointer this far at each press.
+const step_pixels: F32 = 8
+
 pub var tool = Tool.follow
 
 // The first of the two huts that the send tool asks for.
@@ -24,7 +27,13 @@ var pointers = gestures.Pointers()
 var pointer: Vec2? = none
 var last_dab: Vec2? = none
 
-var is_finger = false
+type Driver = mouse | finger | keys
+
+// What last moved the pointer.
+var driver = Driver.mouse
+
+// The keys have no cursor of their own, so a cross is drawn for them.
+pub live cross: Vec2? = if @driver == :keys { @pointer } else { none }
 
 // The patch of the map that's under the brush.
 pub live brushed: Patch? = if @tool.is_brush {
@@ -44,6 +53,10 @@ pub fn choose(chosen: Tool) { (@tool, @last_dab, @sender) = (chosen, none, none)
 
 fn pixel_of(event: PointerEvent) -> Vec2 { vec2(F32(event.x), F32(event.y)) }
 
+fn track(event: PointerEvent) {
+  (@pointer, @driver) = (pixel_of(event), if event.touch { Driver.finger } else { Driver.mouse })
+}
+
 fn patch_under(pixel: Vec2) -> Patch {
   patch_at(session.viewport.on_map(pixel), session.viewport.meters_per_pixel())
 }
@@ -56,13 +69,13 @@ fn islander_under(pixel: Vec2) -> Islander? {
 // A second finger, or any button but the main one, moves the view whatever the tool.
 pub fn press(event: PointerEvent) {
   @pointers.press(event)
-  (@pointer, @is_finger) = (pixel_of(event), event.touch)
+  track(event)
   is_brushing = @tool.is_brush and event.button == 0 and @pointers.count() == 1
   @last_dab = if is_brushing { @pointer } else { none }
 }
 
 pub fn move(event: PointerEvent) {
-  @pointer = pixel_of(event)
+  track(event)
   motion = @pointers.move(event) else return
   match @last_dab {
     none => session.move_view(motion)
@@ -81,6 +94,21 @@ pub fn cancel(event: PointerEvent) {
 }
 
 pub fn leave() { @pointer = none }
+
+// Moves the cross by some steps. If it isn't showing, it starts from the middle of the canvas.
+pub fn move_cross(steps: Vec2) {
+  size = session.viewport.size
+  from = @cross else size / 2
+  (@pointer, @driver) = ((from + steps * step_pixels).max(Vec2.zero()).min(size), :keys)
+}
+
+// Nothing is done at a spot that the student can't see, so the first press may only show the cross.
+// A key that's held keeps a brush going, as a button does.
+pub fn press_at_cross(is_repeat: Bool) {
+  was_showing = @cross is not none
+  move_cross(Vec2.zero())
+  if was_showing and (@tool.is_brush or not is_repeat) and @cross is some(pixel) { tap(pixel) }
+}
 
 fn tap(pixel: Vec2) {
   match @tool {
@@ -110,7 +138,7 @@ task spray {
   run while @last_dab is not none
 
   // A finger may be the first of a pinch.
-  if @is_finger { await sleep(200ms) }
+  if @driver == :finger { await sleep(200ms) }
   loop {
     await sleep(80ms)
     if @pointer is some(pixel) { dab(pixel) }
@@ -119,6 +147,6 @@ task spray {
 
 fn dab(pixel: Vec2) {
   patch = patch_under(pixel)
-  @last_dab = pixel
+  if @last_dab is not none { @last_dab = pixel }
   if @tool.reach is some(reach) { session.befriend(patch, reach) } else { session.erase(patch) }
 }

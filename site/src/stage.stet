@@ -2,7 +2,8 @@
 import browser
 import gpu
 import graphics
-import shading { vec2 }
+import icons { Icon }
+import shading { Vec2, vec2 }
 import extra/gestures
 import ./hand
 import ./picture/overlay { Overlay }
@@ -61,17 +62,33 @@ task play {
 
 fn steer(event: KeyEvent) {
   size = session.viewport.size
-  if gestures.key(event, F64(size.x), F64(size.y)) is some(motion) { session.move_view(motion) }
+  if event.key == "Enter" {
+    hand.press_at_cross(event.repeat)
+  } else if event.shift and heading_of(event.key) is some(heading) {
+    event.prevent_default()
+    hand.move_cross(heading)
+  } else if gestures.key(event, F64(size.x), F64(size.y)) is some(motion) {
+    session.move_view(motion)
+  }
+}
+
+table heading_of(key: Str) -> Vec2? {
+  "ArrowLeft"  => vec2(-1, 0)
+  "ArrowRight" => vec2(1, 0)
+  "ArrowUp"    => vec2(0, -1)
+  "ArrowDown"  => vec2(0, 1)
+  else         => none
 }
 
 pub view Stage() {
   <canvas
     role="img"
-    aria-label="An archipelago of ten thousand huts, with coconuts flying between them. The arrow keys move the view, and plus and minus zoom."
+    aria-label="An archipelago of ten thousand huts, with coconuts flying between them. The arrow keys move the view, and plus and minus zoom. Shift and an arrow key move a cross, and Enter clicks there."
     on.mount={@screen = element}
     class.brushing={hand.tool.is_brush}
     tabindex="0"
     on.keydown={steer(event)}
+    on.keyup={if event.key == "Tab" { hand.move_cross(Vec2.zero()) }}
     on.pointerdown={hand.press(event)}
     on.pointermove={hand.move(event)}
     on.pointerup={hand.lift(event)}
@@ -80,6 +97,11 @@ pub view Stage() {
     on.contextmenu={event.prevent_default()}
     on.wheel.prevent={session.move_view(gestures.wheel(event, always_zooms: true))}
   ></canvas>
+  if hand.cross is some(pixel) {
+    <div class="cross" style.left="{pixel.x}px" style.top="{pixel.y}px">
+      <Icon name={icons.crosshair}/>
+    </div>
+  }
   if @has_gpu == false {
     <p class="no-gpu" role="alert">"These islands need a browser that has WebGPU."</p>
   }

@@ -20,6 +20,10 @@ pub view About() {
           "Milgram found that short chains link strangers, and Kleinberg asked how anyone finds them without a map. "
           "An enormous leap seldom lands near the address, and short hops take too long. What lies between?"
         </p>
+        <p>
+          "With no mouse, Tab to the map. The arrow keys move the view, and plus and minus zoom. "
+          "Shift and the arrows move a cross, and Enter clicks there."
+        </p>
         <shortcuts.Sheet commands={keys.commands}/>
         <button on.click={@is_open = false}>"Close"</button>
       </div>

@@ -10,6 +10,9 @@ pub view Toolbar() {
     for line in hints.lines(session.world, hand.tool, hand.host, hand.sender) {
       <p class="hint">{line}</p>
     }
+    if hand.cross is not none {
+      <p class="steering">"Shift and the arrows move the cross, and Enter clicks."</p>
+    }
     <div class="plate" role="group" aria-label="Tools">
       for tool in Tool.all {
         <button
