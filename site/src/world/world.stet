@@ -1,6 +1,7 @@
 // An archipelago, its people and their post. Nothing here needs a page or a GPU.
 import random { Rng }
 import ../rules/friends { Reach }
+import ../rules/islanders { IslanderId }
 import ../rules/network { Network, Patch, everywhere, marks_change, only_adds }
 import ../rules/post { Post, numbers_are_unique }
 import ./hut_index { HutIndex }
@@ -144,6 +145,17 @@ pub fn World.befriend(edit self, patch: Patch, reach: Reach) {
 }
 
 pub fn World.erase(edit self, patch: Patch) {
+  // It parts no neighbors, and makes no tie.
+  claim every id: IslanderId {
+    every friend in (old @post).network.books[id] {
+      friend.reach != :neighbor or @post.network.books[id].has(friend)
+    }
+  }
+
+  claim every id: IslanderId {
+    every friend in @post.network.books[id] { (old @post).network.books[id].has(friend) }
+  }
+
   @post.rewire((edit network) => network.end_friendships(patch))
   prove @post.network.friendship_count() <= (old @post).network.friendship_count()
   take_stock(@post, edit @mixture, edit @followed)

@@ -1,4 +1,4 @@
-import ../rules/islanders { IslanderId, population }
+import ../rules/islanders { population }
 
 fn run(edit world: World, seconds: Int) {
   for _ in 0..seconds * 60 { world.tick() }
