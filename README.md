@@ -38,7 +38,7 @@ The proofs say nothing of a call that panics or never ends, and they stop where 
 - That brushes can fill the map to its limit, and that painting stops at 20,000 stranded coconuts, says so and starts again.
 - That a click picks the right coconut or hut, and that a brush touches the hut that it's on. These are compared with what's drawn, at any zoom.
 - The islands, the neighbors, the lengths of each reach, whom a brush or the eraser touches, the recipes and the ranking. On three archipelagos, 3,000 middling friendships beat as many short or enormous ones.
-- All that you see, including that stranded coconuts show. Page tests on a software GPU look for the sea, land, huts, coconuts, heaps, trails, friendships, deliveries, the brush and both routes, and read the page's figures. Nightfall has only been checked by eye, and nothing has been run on a real GPU.
+- All that you see, including that stranded coconuts show. Page tests on a software GPU look for the sea, land, huts, coconuts, heaps, trails, friendships, deliveries, nightfall, the brush and both routes, and read the page's figures. Nothing has been run on a real GPU.
 
 ## Where the brief was silent
 

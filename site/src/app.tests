@@ -63,6 +63,28 @@ test "traveling coconuts show where they are, and stranded ones have a red rim" 
   expect is_husk_or_paint(across[0]) and not is_red(across[0]) and across.any(is_red)
 }
 
+test "night darkens the land, and stranded coconuts still show" {
+  set_time_limit(10m)
+  world = World(first_seed)
+  var page = visit(world)
+  heap = flights.porch_of(world.post.stranded[0])
+  page.zoom_in(heap)
+  ground = List.filled_by(40, k => heap + direction(F32(k)) * 250)
+  page.look()
+  by_day = ground.sum(spot => brightness(page.color_at(spot)))
+
+  page.tab.set_frame_rate(4)
+  page.tab.click("Fast forward")
+  wait(31s)
+  page.tab.click("Pause")
+  page.tab.set_frame_rate(60)
+  wait(250ms)
+  page.look()
+  expect ground.sum(spot => brightness(page.color_at(spot))) * 4 < by_day * 3
+  across = List.filled_by(60, meters => page.color_at(heap - vec2(F32(meters), 0)))
+  expect is_husk_or_paint(across[0]) and not is_red(across[0]) and across.any(is_red)
+}
+
 test "trails have the color of their reach, and friendships and deliveries show" {
   set_time_limit(10m)
   world = World(first_seed)
