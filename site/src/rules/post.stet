@@ -287,9 +287,6 @@ fn take_cut_off(edit traveling: List<Parcel>, network: Network) -> List<Coconut>
     invariant taken == cut_off((old traveling)[..done], network)
     invariant traveling == undisturbed((old traveling)[..done], network)
     invariant traveling.size + taken.size == done
-    invariant every number: Int {
-      copies(number, traveling, taken) == copies(number, (old traveling)[..done], [])
-    }
 
     if parcel.thrown_at is none and must_stay(parcel.coconut, network) {
       taken.push(take parcel.coconut)
@@ -324,14 +321,10 @@ fn free_stranded(
 
   waiting = replace(edit stranded, [])
   for done, coconut in take waiting {
-    invariant traveling.size + stranded.size == old traveling.size + done
     invariant stranded == (old stranded)[..done].filter(kept => kept.has_no_way_on(network))
     invariant every number: Int {
       copies(number, traveling, stranded) == copies(number, old traveling, (old stranded)[..done])
     }
-
-    invariant traveling.starts_with(old traveling)
-    invariant are_freed((old stranded)[..done], traveling[old traveling.size..], network)
 
     if network.next_holder(coconut.holder(), coconut.addressee.home) is none {
       stranded.push(coconut)

@@ -47,7 +47,7 @@ test "the chain's steps away from the address are counted" {
 }
 
 test "a step away isn't blamed when a chain that gets closer at every step is as short" {
-  // Both 1, 0, 9 and 1, 2, 9 take two steps, and the coconut is about to take the second.
+  // Both 1, 0, 9 and 1, 2, 9 take two steps, and only the first begins with a step away.
   expect closing([(0, 9), (2, 9)], 1, 9, ticks: 0) == needs_a_map
 }
 

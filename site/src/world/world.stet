@@ -157,6 +157,8 @@ pub fn World.erase(edit self, patch: Patch) {
   }
 
   @post.rewire((edit network) => network.end_friendships(patch))
+
+  // So the limit on friendships still holds.
   prove @post.network.friendship_count() <= (old @post).network.friendship_count()
   take_stock(@post, edit @mixture, edit @followed)
 }
