@@ -12,6 +12,14 @@ Ten thousand islanders pass painted coconuts across an archipelago, and nobody h
 - **Zoom in** as far as the porches, and point at a hut to see whom it knows. Stay for nightfall, or sail on to new islands.
 - **With no mouse,** Tab to the map. The arrows, plus and minus move the view, Shift and the arrows move a cross, and Enter clicks there.
 
+## Questions for the owner
+
+1. **Is it enough that each heap shows, or must each coconut in it?** Heaps on nearby porches grow into each other, and then some coconuts can't be seen or clicked even at the closest zoom. On the first islands, left alone, that's 5 of 3,647 after 15 minutes and 1,067 of 20,007 after 85, though every heap still shows. The alternative is a count on each heap, with a list to choose from.
+2. **Should a recipe ask before it replaces a student's own friendships?** It doesn't, so that recipes are quick to race. The mix keeps its row in the ranking, but can't be put back on the map. The alternatives are a question first, or a row that restores its mix.
+3. **Should a reload lose everything?** Nothing is saved, there's no warning, and every visit starts on the same islands. The alternatives are a warning, or keeping the friendships and the ranking in the browser.
+4. **Should a student be able to keep a mix and go on brushing?** All the brushing and erasing between two recipes is one mix, ranked as it last stood. So comparing two of one's own takes a recipe between them. The alternative is a button that keeps the present result.
+5. **Is "fastest" the fewest handovers among the coconuts that arrive?** That ignores the stranded, whose share is shown beside it, and that a long throw is drawn for longer. On 40 archipelagos, "All middling" beat "All short" and "All enormous" by handovers, by the clock and by the share that arrive. But its lead over "Even blend" is small, and can go the other way.
+
 ## The rules, and what's proved
 
 These are proved, for any ties and any order of events, in site/src/rules and site/src/world:
@@ -26,7 +34,7 @@ These are proved, for any ties and any order of events, in site/src/rules and si
 - **No change of ties goes unmarked.** The network's edition, which the heaps, the notebook and the stories watch, goes up whenever a tie is made or ended. Otherwise the network stays exactly as it was, and no coconut is freed. Homes never move.
 - **The open story is true.** Until delivery, it has the real coconut, says rightly whether that's on the way or stranded, and has the shortest chain for its own sender, address and start. It says "delivered" only of a coconut that was, and is then left as it is.
 - **Its closing sentence is chosen rightly.** "Friendships changed" is chosen just when the edition has moved between setting out and now, or delivery. "Nobody with a map could have done better" needs a delivered coconut that no route beats, and "nobody could have delivered this one" needs there to be no route. What's said of the chain's steps is true of them, and a step that gets no closer is only blamed if every chain without one is longer.
-- **The ranking drops no result,** except to replace it with a newer one of the same recipe or mix. That each mix gets into it is only tested.
+- **A new result pushes no other out of the ranking,** but for an older one of the same recipe or mix. That each mix gets into the ranking is only tested.
 - **There are never more than 12,000 friendships,** and the map counts as full at just that many. A brush ends no tie, and the eraser parts no neighbors.
 
 The proofs say nothing of a call that panics or never ends, and they stop where the page reads the world. Those about changing ties cover each change that the program makes, and a new one has to meet them too. Ranges, such as of ids and places, are checked at run time wherever they aren't proved. These are only tested:
@@ -44,20 +52,18 @@ The proofs say nothing of a call that panics or never ends, and they stop where 
 
 - Neighbors are the nearest hut in each of six directions, up to 1,050 m away, so they reach across narrow straits. Coconuts are stranded by wider water.
 - Short is up to 1.5 km, middling up to 5 km, and enormous anything longer.
-- "Fastest" means fewest handovers among the coconuts that arrive, and the share that arrive is shown beside it. A long throw is only drawn for longer. The ranking's practice coconuts aren't in the count.
-- "All along" means from when the coconut set out until now, or until its delivery. So one that's helped by a later friendship can beat its chain.
+- The ranking's practice coconuts aren't in the count.
+- "All along" means from when the coconut set out until now, or until its delivery. So one that's helped by a later friendship, or by one that has since ended, can beat its chain.
 - A step of a chain is "away from the address" only if it ends strictly farther off.
-- All the brushing and erasing between two recipes is one mix, and the ranking keeps each mix as it last stood.
 - A recipe is one change, so a friendship that's on the map just before and just after it has never ended, and doesn't flash as a new one does. A press that changes no friendship leaves every coconut's story as it was.
 - A click follows the coconut that's drawn on top at that spot, or else the one whose middle is drawn nearest, within 26 pixels. In a heap, earlier arrivals lie on top, and traveling coconuts pass over them. The followed coconut is drawn large, over all the rest, at the end of its trail, and a click on it keeps it, even once it's delivered.
 - A hut is picked in the same way, by its roof or its porch. A brush touches the huts whose porches it covers, and close up it grows, so that it reaches a porch from the roof.
 - A finger that's held still waits a little over a quarter of a second before it brushes, in case it's the start of a pinch.
 - Half of a brush's friendships go to people with stranded coconuts, if it covers any.
 - There's room for 12,000 friendships. Stranded coconuts are never cleared away, so islanders stop painting while 20,000 are waiting.
-- Nothing is saved, and every visit starts on the same islands.
 
 ## The code
 
-In site/src, rules/ has the rules of the post, in whole numbers. world/ builds the islands, runs the experiment and tells the stories, picture/ has the shaders, and panels/ the markup. session.stet holds the page's state, hand.stet takes the pointer, and stage.stet runs the frames.
+In site/src, rules/ has the rules of the post, in whole numbers. world/ builds the islands, runs the experiment and tells the stories, picture/ has the shaders, and panels/ the markup. session.stet holds the page's state, hand.stet takes the pointer and the keys that move it, and stage.stet runs the frames.
 
 The page uses Stet's look, icons, tabs, dialogs, tooltips, shortcuts, data table and gestures. Of extra/zoomable it uses only the buttons, since the canvas has to be drawn afresh at each zoom and a drag is often a brush stroke. It leaves out extra/panes, since the sidebar has one good width and goes below the map on a phone, and toasts, since its notices last as long as their causes do.
