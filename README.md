@@ -18,7 +18,7 @@ Ten thousand islanders pass painted coconuts across an archipelago, and nobody h
 2. **Should a recipe ask before it replaces a student's own friendships?** It doesn't, so that recipes are quick to race. The mix keeps its row in the ranking, but can't be put back on the map. The alternatives are a question first, or a row that restores its mix.
 3. **Should a reload lose everything?** Nothing is saved, there's no warning, and every visit starts on the same islands. The alternatives are a warning, or keeping the friendships and the ranking in the browser.
 4. **Should a student be able to keep a mix and go on brushing?** All the brushing and erasing between two recipes is one mix, ranked as it last stood. So comparing two of one's own takes a recipe between them. The alternative is a button that keeps the present result.
-5. **Is "fastest" the fewest handovers among the coconuts that arrive?** That ignores the stranded, whose share is shown beside it, and that a long throw is drawn for longer. On 40 archipelagos, "All middling" beat "All short" and "All enormous" by handovers, by the clock and by the share that arrive. But its lead over "Even blend" is small, and can go the other way.
+5. **Is "fastest" the fewest handovers among the coconuts that arrive?** That ignores the stranded, whose share is shown beside it, and that a long throw is drawn for longer. On 40 archipelagos, "All middling" beat "All short" and "All enormous" both by handovers and by the clock. But its lead over "Even blend" is small, and can go the other way.
 
 ## The rules, and what's proved
 
