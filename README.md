@@ -12,13 +12,17 @@ Ten thousand islanders pass painted coconuts across an archipelago, and nobody h
 - **Zoom in** as far as the porches, and point at a hut to see whom it knows. Stay for nightfall, or sail on to new islands.
 - **With no mouse,** Tab to the map. The arrows, plus and minus move the view, Shift and the arrows move a cross, and Enter clicks there.
 
-## Questions for the owner
+## What the owner has settled
 
-1. **Is it enough that each heap shows, or must each coconut in it?** Heaps on nearby porches grow into each other, and then some coconuts can't be seen or clicked even at the closest zoom. On the first islands, left alone, that's 5 of 3,647 after 15 minutes and 1,067 of 20,007 after 85, though every heap still shows. The alternative is a count on each heap, with a list to choose from.
-2. **Should a recipe ask before it replaces a student's own friendships?** It doesn't, so that recipes are quick to race. The mix keeps its row in the ranking, but can't be put back on the map. The alternatives are a question first, or a row that restores its mix.
-3. **Should a reload lose everything?** Nothing is saved, there's no warning, and every visit starts on the same islands. The alternatives are a warning, or keeping the friendships and the ranking in the browser.
-4. **Should a student be able to keep a mix and go on brushing?** All the brushing and erasing between two recipes is one mix, ranked as it last stood. So comparing two of one's own takes a recipe between them. The alternative is a button that keeps the present result.
-5. **Is "fastest" the fewest handovers among the coconuts that arrive?** That ignores the stranded, whose share is shown beside it, and that a long throw is drawn for longer. On 40 archipelagos, "All middling" beat "All short" and "All enormous" both by handovers and by the clock. But its lead over "Even blend" is small, and can go the other way.
+- **Every stranded coconut can be reached,** even where heaps cover each other.
+  - Zoomed in 16 times or more, each heap of two or more shows its count, which takes no clicks.
+  - While no coconut is followed, "One coconut" lists the porches that have any, fullest first and then by name. A porch lists its coconuts, lowest number first. Choosing one follows it and brings its porch into view, and a stranded coconut's story leads back to its porch's list.
+  - The counts and lists keep up with the post, and newcomers don't cost a student their place.
+- **The browser asks before a reload, or before the page is left,** once a brush or the eraser has changed a friendship on the present islands, even if a recipe has since replaced the mix. Nothing is saved, and every visit starts on the same islands.
+- **A recipe doesn't ask before it replaces a student's own friendships.** The mix keeps its row in the ranking, but can't be put back on the map.
+- **All the brushing and erasing between two recipes is one mix,** ranked as it last stood.
+- **"Fastest" is the fewest handovers among the coconuts that arrive,** and their share is shown beside it.
+- **The neighbors never change on one set of islands,** or else the race wouldn't be fair.
 
 ## The rules, and what's proved
 
