@@ -39,7 +39,8 @@ These are proved, for any ties and any order of events, in site/src/rules and si
 - **The open story is true.** Until delivery, it has the real coconut, says rightly whether that's on the way or stranded, and has the shortest chain for its own sender, address and start. It says "delivered" only of a coconut that was, and is then left as it is.
 - **Its closing sentence is chosen rightly.** "Friendships changed" is chosen just when the edition has moved between setting out and now, or delivery. "Nobody with a map could have done better" needs a delivered coconut that no route beats, and "nobody could have delivered this one" needs there to be no route. What's said of the chain's steps is true of them, and a step that gets no closer is only blamed if every chain without one is longer.
 - **A new result pushes no other out of the ranking,** but for an older one of the same recipe or mix. That each mix gets into the ranking is only tested.
-- **There are never more than 12,000 friendships,** and the map counts as full at just that many. A brush ends no tie, and the eraser parts no neighbors.
+- **There are never more than 12,000 friendships,** and the map counts as full at just that many. A brush ends no tie, and the eraser makes none.
+- **No recipe, brush or eraser makes or parts neighbors,** and a recipe is scored among the same neighbors as are on the map.
 
 The proofs say nothing of a call that panics or never ends, and they stop where the page reads the world. Those about changing ties cover each change that the program makes, and a new one has to meet them too. Ranges, such as of ids and places, are checked at run time wherever they aren't proved. These are only tested:
 

@@ -170,6 +170,16 @@ test "while it's paused, the heaps that a recipe frees come back with the old fr
   expect number_in(tab, ".stranded b") == stranded
 }
 
+test "after the enormous friendships have come and gone, Kala knows just the same six neighbors" {
+  set_time_limit(10m)
+  world = World(first_seed)
+  page = visit(world)
+  page.tab.click(role(:button, "All enormous"))
+  page.tab.click(role(:button, "Neighbors only"))
+  page.point_at(land.point_of(world.post.network.homes[0]))
+  expect page.tab.has_text(css(".hint"), "Kala knows 6 neighbors and nobody else.")
+}
+
 test "the notebook ranks the recipes that were tried" {
   set_time_limit(10m)
   tab = open_tab("/")

@@ -88,6 +88,18 @@ pub spec fn only_adds(before: Network, after: Network) -> Bool {
   }
 }
 
+spec fn lists_neighbor(book: [Friend], id: IslanderId) -> Bool {
+  opaque
+  any friend in book { friend.who.id == id and friend.reach == :neighbor }
+}
+
+// No neighbors are made or parted.
+pub spec fn keeps_neighbors(before: Network, after: Network) -> Bool {
+  every a: IslanderId, b: IslanderId {
+    lists_neighbor(after.books[a], b) == lists_neighbor(before.books[a], b)
+  }
+}
+
 // How many ties there are of this reach. Each is counted at the end that has the lower id.
 pub spec fn Network.tally(self, reach: Reach) -> Int { tally_of(@books, reach) }
 
@@ -137,6 +149,7 @@ pub fn Network.befriend(edit self, a: IslanderId, b: IslanderId) -> Bool {
 
 fn Network.introduce(edit self, a: IslanderId, b: IslanderId, reach: Reach) -> Bool {
   claim only_adds(old self, self)
+  claim reach == :neighbor or keeps_neighbors(old self, self)
   claim gains(old self, self, if result { 1 } else { 0 }, reach)
   claim marks_change(old self, self) and @homes == old @homes
 
@@ -181,7 +194,7 @@ spec fn spared(network: Network, id: IslanderId, patch: Patch) -> [Friend] {
 
 // Ends each friendship that has either end in the patch. Neighbors stay neighbors.
 pub fn Network.end_friendships(edit self, patch: Patch) {
-  claim keeps_ages(old self, self)
+  claim keeps_ages(old self, self) and keeps_neighbors(old self, self)
   claim marks_change(old self, self) and @homes == old @homes
   claim every id: IslanderId { @books[id] == spared(old self, id, patch) }
   claim every reach: Reach { @tally(reach) <= (old self).tally(reach) }
@@ -232,6 +245,7 @@ proof fn erasing_lowers_tally(before: Network, after: Network, patch: Patch, rea
 pub fn Network.adopt_ties(edit self, plan: Network) {
   claim every a: IslanderId, b: IslanderId { @knows(a, b) == plan.knows(a, b) }
   claim keeps_ages(old self, self)
+  claim if keeps_neighbors(old self, plan) { keeps_neighbors(old self, self) }
 
   // It only counts as a change if some tie is made or ended.
   spec is_same = every a: IslanderId, b: IslanderId { (old self).knows(a, b) == plan.knows(a, b) }
@@ -249,12 +263,22 @@ pub fn Network.adopt_ties(edit self, plan: Network) {
 
   proof like_books_tally_alike(books, plan.books)
   (@books, @edition) = (books, edition)
+  prove every a: IslanderId, b: IslanderId {
+    lists_neighbor(@books[a], b) == lists_neighbor(plan.books[a], b)
+  } by {
+    like_books_have_like_neighbors(@books[a], plan.books[a], b)
+  }
 }
 
 spec fn are_alike(one: [Friend], other: [Friend]) -> Bool {
   one.size == other.size and every k in 0..one.size {
     one[k].who.id == other[k].who.id and one[k].reach == other[k].reach
   }
+}
+
+proof fn like_books_have_like_neighbors(one: [Friend], other: [Friend], id: IslanderId) {
+  require are_alike(one, other)
+  claim lists_neighbor(one, id) == lists_neighbor(other, id)
 }
 
 proof fn like_books_tally_alike(ones: [List<Friend>], others: [List<Friend>]) {

@@ -4,7 +4,9 @@ import random { Rng }
 import shading { direction }
 import ../rules/friends { Reach, longest_middling, longest_short, reach_between }
 import ../rules/islanders { Islander, population }
-import ../rules/network { Friendship, Network, Patch, gains, marks_change, only_adds }
+import ../rules/network {
+  Friendship, Network, Patch, gains, keeps_neighbors, marks_change, only_adds,
+}
 import ./hut_index { HutIndex }
 import ./land { place_at, point_of }
 
@@ -45,11 +47,13 @@ pub table Recipe | title: Str       | mixture: Mixture {
 // Adds the mixture's friendships, among islanders who are picked at random.
 pub fn sprinkle(edit network: Network, huts: HutIndex, mixture: Mixture, edit rng: Rng) {
   require mixture.short >= 0 and mixture.middling >= 0 and mixture.enormous >= 0
+  claim keeps_neighbors(old network, network)
   claim every reach: Reach {
     network.tally(reach) == (old network).tally(reach) + mixture.count(reach)
   }
 
   for done, reach in friendship_reaches {
+    invariant keeps_neighbors(old network, network)
     invariant every kind: Reach {
       network.tally(kind)
         == (old network).tally(kind)
@@ -59,6 +63,7 @@ pub fn sprinkle(edit network: Network, huts: HutIndex, mixture: Mixture, edit rn
     spec before = network
     var missing = mixture.count(reach)
     while missing > 0 {
+      invariant keeps_neighbors(old network, network)
       invariant missing >= 0 and gains(before, network, mixture.count(reach) - missing, reach)
 
       islander = network.islander(rng.below(population))
@@ -76,7 +81,7 @@ pub fn make_friend(
   reach: Reach,
   edit rng: Rng,
 ) -> Bool {
-  claim only_adds(old network, network)
+  claim only_adds(old network, network) and keeps_neighbors(old network, network)
   claim gains(old network, network, if result { 1 } else { 0 }, reach)
   claim marks_change(old network, network) and network.homes == old network.homes
 

@@ -2,7 +2,7 @@
 import random { Rng }
 import ../rules/friends { Reach }
 import ../rules/islanders { IslanderId }
-import ../rules/network { Network, Patch, everywhere, marks_change, only_adds }
+import ../rules/network { Network, Patch, everywhere, keeps_neighbors, marks_change, only_adds }
 import ../rules/post { Post, numbers_are_unique }
 import ./hut_index { HutIndex }
 import ./journey { Journey }
@@ -113,6 +113,7 @@ pub fn World.is_web_full(self) -> Bool {
 pub fn World.befriend(edit self, patch: Patch, reach: Reach) {
   // It ends no tie, and makes only friendships of its own reach.
   claim only_adds(old @post.network, @post.network)
+  claim keeps_neighbors(old @post.network, @post.network)
   claim every other: Reach {
     other == reach or @post.network.tally(other) == (old @post.network).tally(other)
   }
@@ -123,7 +124,7 @@ pub fn World.befriend(edit self, patch: Patch, reach: Reach) {
   @post.rewire((edit network) => {
     spec before = network
     for tries in 0..min(friendships_per_dab, most_friendships - @mixture.total()) {
-      invariant only_adds(before, network)
+      invariant only_adds(before, network) and keeps_neighbors(before, network)
       invariant network.friendship_count() <= before.friendship_count() + tries
       invariant every other: Reach {
         other == reach or network.tally(other) == before.tally(other)
@@ -146,6 +147,7 @@ pub fn World.befriend(edit self, patch: Patch, reach: Reach) {
 
 pub fn World.erase(edit self, patch: Patch) {
   // It parts no neighbors, and makes no tie.
+  claim keeps_neighbors(old @post.network, @post.network)
   claim every id: IslanderId {
     every friend in (old @post).network.books[id] {
       friend.reach != :neighbor or @post.network.books[id].has(friend)
@@ -178,6 +180,8 @@ fn take_stock(post: Post, edit mixture: Mixture, edit followed: Journey?) {
 // Leaves just the recipe's friendships, which are always the same on the same islands. They're
 // worked out on a copy, so that those which are on the map already never leave it.
 pub fn World.try_recipe(edit self, recipe: Recipe) {
+  claim keeps_neighbors(old @post.network, @post.network)
+
   if @has_unmeasured_brushwork() { @measure_brushwork() }
   plan = @plan_for(recipe)
   @post.rewire((edit network) => network.adopt_ties(plan))
@@ -189,6 +193,8 @@ pub fn World.try_recipe(edit self, recipe: Recipe) {
 }
 
 fn World.plan_for(self, recipe: Recipe) -> Network {
+  // The recipe is scored on this plan, so it has to have the map's neighbors.
+  claim keeps_neighbors(@post.network, result)
   claim every reach: Reach {
     reach == :neighbor or result.tally(reach) == recipe.mixture.count(reach)
   }

@@ -129,6 +129,26 @@ test "a mix is ranked even if a recipe replaces it before it has been measured" 
   expect mix?.mixture == Mixture { short: 50, middling: 55, enormous: 50 }
 }
 
+fn neighbors_in(world: World) -> List<List<IslanderId>> {
+  world.post.network.books.map(
+    book => book.filter(friend => friend.reach == :neighbor).map(friend => friend.who.id).sorted()
+  )
+}
+
+test "no recipe, brush or eraser makes or parts neighbors" {
+  set_time_limit(10m)
+  var world = World(1)
+  settled = neighbors_in(world)
+  expect settled[0].size == 6
+  for recipe in Recipe.all {
+    world.try_recipe(recipe)
+    expect neighbors_in(world) == settled
+    for reach in mixtures.friendship_reaches { world.befriend(everywhere, reach) }
+    world.erase(Patch { center: world.post.network.homes[0], radius: 2_000 })
+    expect neighbors_in(world) == settled
+  }
+}
+
 // Whom each islander knows. This is all that the map shows, so it has no ages.
 fn ties_of(world: World) -> List<List<IslanderId>> {
   world.post.network.books.map(book => book.map(friend => friend.who.id).sorted())
