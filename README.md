@@ -46,6 +46,7 @@ The proofs say nothing of a call that panics or never ends, and they stop where 
 
 - That the page keeps the clock ticking and passes on the right huts, patch or recipe, and that the panels print the right figures and words. Each closing sentence's wording has a test.
 - That the heaps, the web of friendships and the notebook catch up when the edition moves. After generated changes, the notebook's score is compared with what the real post delivers.
+- That the browser asks before a reload just when there's brushwork to lose. A phone's browser may not ask at all.
 - That each tool does the same from the keyboard as with a mouse.
 - That a stroke touches all that it passes over, however quick it is.
 - That brushes can fill the map to its limit, and that painting stops at 20,000 stranded coconuts, says so and starts again.

@@ -686,3 +686,37 @@ test "the cross shows where Enter will click, stays on the map, and gives way to
   tab.press("shift+tab")
   expect tab.count(css(".cross")) == 1
 }
+
+// Whether the browser asks at a reload. A test's tab always agrees to leave.
+fn asks_at_reload(tab: BrowserTab) -> Bool {
+  earlier = tab.browser_messages().size
+  tab.reload()
+  tab.browser_messages()[earlier..] == ["Leave site?"]
+}
+
+type Ending = at_once | after_a_recipe | after_sailing
+
+test "the browser asks before a reload from a brush's first dab until new islands" {
+  set_time_limit(10m)
+  (world, ending) =
+    (World(first_seed), each(Ending.at_once, Ending.after_a_recipe, Ending.after_sailing))
+  page = visit(world)
+  page.tab.click("Short")
+  page.click(quiet_porch(world))
+  if ending != :at_once { page.tab.click(role(:button, "All short")) }
+  if ending == :after_sailing {
+    page.tab.click("New islands")
+    page.tab.click("Sail")
+  }
+
+  expect asks_at_reload(page.tab) == (ending != :after_sailing)
+}
+
+test "the browser doesn't ask before a reload after a recipe, or a brush that changed nothing" {
+  set_time_limit(10m)
+  page = visit(World(first_seed))
+  page.tab.click(role(:button, "All short"))
+  page.tab.click("Short")
+  page.click(page.viewport.on_map(vec2(10, 100)))
+  expect not asks_at_reload(page.tab)
+}

@@ -1,4 +1,5 @@
 // The page's state, and every way in which it can change.
+import router
 import shading { Vec2 }
 import extra/gestures { Motion }
 import ./rules/friends { Reach }
@@ -62,6 +63,13 @@ task measure {
     await sleep(300ms)
     @world.measure_brushwork()
   }
+}
+
+// Nothing is saved, and only a student's own mixes can't be had again at the press of a button.
+task guard_brushwork {
+  run while @world.has_brushwork()
+
+  await router.ask_before_leaving("Leave these islands? Your own mixes will be lost.")
 }
 
 pub fn sail_on() {

@@ -27,6 +27,8 @@ pub type Notebook {
 
 pub fn Notebook.new() -> Notebook { Notebook {} }
 
+pub fn Notebook.has_brushwork(self) -> Bool { @brushworks > 0 }
+
 pub fn Notebook.note_recipe(edit self, recipe: Recipe, trial: Trial) {
   claim every entry in old @entries { entry.source == :recipe(recipe) or @entries.has(entry) }
 

@@ -207,6 +207,11 @@ fn World.plan_for(self, recipe: Recipe) -> Network {
   plan
 }
 
+// Whether a brush or the eraser has ever changed a friendship on these islands.
+pub fn World.has_brushwork(self) -> Bool {
+  @has_unmeasured_brushwork() or @notebook.has_brushwork()
+}
+
 pub fn World.has_unmeasured_brushwork(self) -> Bool { @measured_edition != @post.network.edition }
 
 pub fn World.measure_brushwork(edit self) {

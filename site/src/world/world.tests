@@ -129,6 +129,23 @@ test "a mix is ranked even if a recipe replaces it before it has been measured" 
   expect mix?.mixture == Mixture { short: 50, middling: 55, enormous: 50 }
 }
 
+test "there's work to lose from the first dab that changes a friendship, whatever comes after" {
+  var world = World(1)
+  (sea, is_erased) =
+    (Patch { center: islanders.Place { x: 0, y: 0 }, radius: 400 }, each(true, false))
+  world.try_recipe(:all_short)
+  world.befriend(sea, :short)
+  world.erase(sea)
+  expect not world.has_brushwork()
+
+  if is_erased { world.erase(everywhere) } else { world.befriend(everywhere, :short) }
+  expect world.has_brushwork()
+  if each(true, false) { world.measure_brushwork() }
+  expect world.has_brushwork()
+  world.try_recipe(:all_short)
+  expect world.has_brushwork()
+}
+
 fn neighbors_in(world: World) -> List<List<IslanderId>> {
   world.post.network.books.map(
     book => book.filter(friend => friend.reach == :neighbor).map(friend => friend.who.id).sorted()
