@@ -118,3 +118,11 @@ pub fn is_tinted(color: TestColor, reach: Reach) -> Bool {
     :enormous => b > 150 and b > r > g
   }
 }
+
+// Lets the post run for this long by its own clock, in whole seconds, and pauses it again.
+pub fn play(tab: BrowserTab, time: Duration) {
+  tab.set_frame_rate(4)
+  tab.click("Fast forward")
+  wait(time / 4)
+  tab.click("Pause")
+}
