@@ -73,6 +73,12 @@ dialog { background: #0d2638; }
 .bar { display: flex; width: 100%; height: 6px; }
 .bar span { background: var(--reach); transition: width 0.3s; }
 
+.choices { --row-background: #071c2c; max-height: max(13rem, 100dvh - 23rem); }
+.choices table { min-width: 0; table-layout: fixed; font-variant-numeric: tabular-nums; }
+.choices :is(th, td) { padding-inline: 6px; }
+.choices th { background: #071c2c; }
+.choices tr:has(.row-link:hover) { --row-background: #1b3040; }
+
 .legend { display: flex; flex-wrap: wrap; gap: 0 0.6em; font-size: 0.78rem; }
 .legend span { color: var(--reach); }
 p.legend span::before { content: "●"; margin-right: 0.3em; }
@@ -104,5 +110,6 @@ h2 { margin: 0; font-size: 1rem; }
 @media (max-aspect-ratio: 1), (width < 700px) {
   main { grid-template: max(68dvh, 320px) auto / 100%; height: auto; min-height: 100dvh; }
   aside { border-left: none; }
+  .choices { max-height: 60dvh; }
   .descent { max-width: 30rem; }
 }

@@ -12,7 +12,7 @@ import ./viewport { closest_zoom }
 
 view Page() {
   <main class="dark" on.keydown={keys.press(event)}>
-    <div class="stage">
+    <div id="stage" class="stage">
       <Stage/>
       <Ledger/>
       <PaceButtons/>

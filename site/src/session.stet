@@ -3,9 +3,11 @@ import router
 import shading { Vec2 }
 import extra/gestures { Motion }
 import ./rules/friends { Reach }
+import ./rules/islanders { IslanderId }
 import ./rules/network { Patch }
 import ./viewport { Viewport }
 import ./world/mixtures { Recipe }
+import ./world/porches { porches_of }
 import ./world/trial { Errand }
 import ./world/world { World }
 
@@ -29,6 +31,11 @@ pub var pace = Pace.normal
 pub var world = World(first_seed)
 pub var viewport = Viewport.around(@world.post.network.homes)
 
+pub live porches = porches_of(@world.post)
+
+// Whose stranded coconuts are listed, in place of the porches.
+pub var listed_porch: IslanderId? = none
+
 // The view drifts after a coconut from when it's chosen until the student drags it elsewhere.
 var is_tracking = false
 
@@ -47,8 +54,21 @@ pub fn open(chosen: Topic) {
 
 pub fn follow(number: Int?) {
   @world.follow(number)
+  @listed_porch = none
   @is_tracking = @world.followed is not none
   @topic = if @is_tracking { :journey } else { :mixtures }
+}
+
+// Follows a coconut that may be out of view.
+pub fn seek_out(number: Int) {
+  follow(number)
+  if @world.followed is some(journey) { @viewport.look_at(journey.position(@world.post.now)) }
+}
+
+// Lists the coconuts on one porch, or else the porches.
+pub fn list_porch(owner: IslanderId?) {
+  follow(none)
+  (@topic, @listed_porch) = (:journey, owner)
 }
 
 pub fn send(errand: Errand) { follow(@world.send(errand)) }

@@ -56,7 +56,7 @@ pub fn Viewport.follow(edit self, motion: Motion) {
 }
 
 // The farther out the zoom, the nearer the view is kept to the middle of the archipelago.
-fn Viewport.look_at(edit self, point: Vec2) {
+pub fn Viewport.look_at(edit self, point: Vec2) {
   middle = @northwest.mix(@southeast, 0.5)
   slack = (@southeast - middle) * (1 - 1 / (@zoom * @zoom))
   @center = point.max(middle - slack).min(middle + slack)

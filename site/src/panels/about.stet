@@ -22,7 +22,8 @@ pub view About() {
         </p>
         <p>
           "With no mouse, Tab to the map. The arrow keys move the view, and plus and minus zoom. "
-          "Shift and the arrows move a cross, and Enter clicks there."
+          "Shift and the arrows move a cross, and Enter clicks there. "
+          "In a list of porches or coconuts, use the arrows, Page Up, Page Down, Home and End."
         </p>
         <shortcuts.Sheet commands={keys.commands}/>
         <button on.click={@is_open = false}>"Close"</button>

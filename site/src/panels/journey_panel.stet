@@ -5,6 +5,7 @@ import ../world/journey { Journey }
 import ../world/moral { Moral }
 import ../world/names { name_of }
 import ./legend { Legend }
+import ./porch_lists { Porches, Waiting }
 
 pub view JourneyPanel() {
   if session.world.followed is some(journey) {
@@ -20,15 +21,23 @@ pub view JourneyPanel() {
       <button class="small ghost" on.click={session.follow(none)}>"Let it go"</button>
     }
   </div>
+  if session.world.followed is none {
+    if session.listed_porch is some(owner) { <Waiting owner={owner}/> } else { <Porches/> }
+  }
 }
 
 view Story(journey: Journey) {
   coconut = journey.coconut
 
-  <h2>
+  <h2 id="story" tabindex="-1">
     "Coconut {coconut.number.with_commas()}, from {name_of(coconut.sender.id)} to {name_of(coconut.addressee.id)}"
   </h2>
   <p class="standing {journey.standing.name}">{whereabouts(journey)}</p>
+  if journey.standing == :stranded {
+    <button class="small" on.click={porch_lists.open_at(coconut)}>
+      "See all on {name_of(coconut.holder().id)}'s porch"
+    </button>
+  }
   <div class="comparison">
     <p class="actual">
       <b>"{coconut.handovers.size} "</b>

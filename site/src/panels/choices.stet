@@ -1,0 +1,75 @@
+// A table to choose one row from. It may have thousands, and they may come and go while it's read.
+import fields
+import extra/data_table
+import widgets/list_keys
+
+// Each row is a button, whose words are in the column named "label".
+pub view Choices<T: fields.Fields + Owned + Copy + Equal>(
+  table: data_table.table<T>,
+  label: Str,
+  empty: Str,
+  on.choose: T,
+) {
+  // The row that the keys are on stays in view as others overtake it, until the pointer takes over.
+  var keyed: Text? = none
+
+  task keep_in_view {
+    run while @keyed is some(id)
+    restart on table.records
+
+    Window.reveal_row("choices", id)
+    Window.scroll_into_view("choice-{id}")
+  }
+
+  fn steer(event: KeyEvent, from: Size) {
+    move = list_keys.move_for(event.key, :column) else return
+    event.prevent_default()
+    to = list_keys.item_after(move, from, table.records.size, :stop, _ => true) else return
+    if table.id_at(to) is some(id) { focus(id) }
+  }
+
+  <data_table.Table
+    id="choices"
+    table={table}
+    label={label}
+    empty={empty}
+    cards={false}
+    class="choices"
+    tabindex="-1"
+    on.focusout={@keyed = none}
+    on.pointerdown={@keyed = none}
+    on.wheel={@keyed = none}
+  >
+    view row(index, row) {
+      <data_table.TableRow
+        table={table}
+        index={index}
+        row={row}
+        on.keydown={steer(event, index)}
+        on.keyup={if moves_focus(event.key) { @keyed = row.id }}
+      >
+        view cell(record, field) {
+          text = table.cell_text(record, field)
+          if field == "label" {
+            <button id="choice-{row.id}" class="plain row-link" on.click={on.choose(record)}>
+              {text}
+            </button>
+          } else {
+            {text}
+          }
+        }
+      </data_table.TableRow>
+    }
+  </data_table.Table>
+}
+
+fn moves_focus(key: Str) -> Bool {
+  key is "Tab" | "Enter" or list_keys.move_for(key, :column) is not none
+}
+
+// Scrolls to a row and gives it the focus. If there's none, the table takes the focus instead.
+pub fn focus(row: Text?) {
+  id = row else return Window.focus("choices")
+  Window.reveal_row("choices", id)
+  Window.focus("choice-{id}")
+}
