@@ -26,6 +26,9 @@ canvas { position: absolute; inset: 0; width: 100%; height: 100%; touch-action: 
 canvas.brushing { cursor: crosshair; }
 canvas:focus-visible { outline-offset: -3px; }
 .cross { position: absolute; display: flex; translate: -50% -50%; font-size: 28px; filter: drop-shadow(0 0 2px #000) drop-shadow(0 0 2px #000); pointer-events: none; }
+.tags { position: absolute; inset: 0; overflow: clip; isolation: isolate; pointer-events: none; user-select: none; }
+.tags div { position: absolute; width: 2px; margin-left: -1px; background: #ffffffd9; }
+.tags b { position: absolute; z-index: 1; bottom: 100%; left: 1px; translate: -50%; border-radius: 5px; box-shadow: inset 0 0 0 1px #fff; background: #071c2c; color: #fff; font-size: 12px; font-variant-numeric: tabular-nums; text-align: center; white-space: nowrap; }
 .no-gpu { position: absolute; inset: 45% 1rem auto; text-align: center; }
 
 /* A plate floats over the sea. */

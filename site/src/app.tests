@@ -299,6 +299,31 @@ test "each of the five coconuts on Kinimu's porch opens its own story" {
   expect followed(page.tab) == 226
 }
 
+test "close up, a heap shows its count, which takes no clicks and keeps up with the post" {
+  set_time_limit(10m)
+  var world = World(first_seed)
+  porch = land.point_of(world.post.network.homes[kinimu])
+  var page = visit(world)
+  tab = page.tab
+  page.zoom_in(porch)
+  box = tab.bounding_box(css(".tags b", text: "5"))
+  (x, y) = page.pixel_of(porch)
+  expect (box.x + box.width / 2.0 - x).abs() < 1.0 and (box.y + box.height + 20.0 - y).abs() < 1.0
+
+  tab.point_at(css("canvas"), x, y - 25.0)
+  tab.pointer_down()
+  tab.pointer_up()
+  expect followed(tab) is not none and tab.has_text(css(".standing"), "Kinimu's porch")
+
+  visits.play(tab, 20s)
+  for _ in 0..20 * 60 { world.tick() }
+  count = world.post.stranded.count(coconut => coconut.holder().id == kinimu)
+  expect count > 5 and tab.texts(css(".tags b")).has("{count}")
+
+  tab.click("Zoom out")
+  expect tab.count(css(".tags b")) == 0
+}
+
 // Two spots on the middle line of a nut's band of paint.
 fn band_of(nut: Nut, scene: Scene) -> List<Vec2> {
   [vec2(-0.25, 0.32), vec2(0.25, 0.32)].map(

@@ -26,9 +26,16 @@ fn choose(tab: BrowserTab, label: Str) {
 
 test "after 15 minutes, coconut 14,038 can be followed, though others cover it" {
   set_time_limit(10m)
-  tab = visit(World(first_seed)).tab
+  world = World(first_seed)
+  var page = visit(world)
+  tab = page.tab
   play(tab, 15m)
   expect (number_in(tab, ".painted b"), number_in(tab, ".stranded b")) == (26_418, 3_647)
+
+  // Anape's heap has run into Kinimu's.
+  page.zoom_in(point_of(world.post.network.homes[kinimu]))
+  (kinimus, anapes) = (css(".tags b", text: "348"), css(".tags b", text: "199"))
+  expect not tab.bounding_box(kinimus).overlaps(tab.bounding_box(anapes))
 
   tab.click("One coconut")
   expect tab.texts(css("tbody tr"))[..3] == ["Kinimu 348", "Unalo 264", "Kimahi 242"]

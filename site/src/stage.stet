@@ -6,6 +6,7 @@ import icons { Icon }
 import shading { Vec2, vec2 }
 import extra/gestures
 import ./hand
+import ./panels/heap_counts { HeapCounts }
 import ./picture/overlay { Overlay }
 import ./picture/picture { Picture }
 import ./session
@@ -97,6 +98,7 @@ pub view Stage() {
     on.contextmenu={event.prevent_default()}
     on.wheel.prevent={session.move_view(gestures.wheel(event, always_zooms: true))}
   ></canvas>
+  if @has_gpu == true { <HeapCounts/> }
   if hand.cross is some(pixel) {
     <div class="cross" style.left="{pixel.x}px" style.top="{pixel.y}px">
       <Icon name={icons.crosshair}/>

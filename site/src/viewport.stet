@@ -43,6 +43,10 @@ pub fn Viewport.on_map(self, pixel: Vec2) -> Vec2 {
   @center + (pixel - @size / 2) * @meters_per_pixel()
 }
 
+pub fn Viewport.on_canvas(self, point: Vec2) -> Vec2 {
+  (point - @center) / @meters_per_pixel() + @size / 2
+}
+
 pub fn Viewport.camera(self) -> Camera2d {
   Camera2d { top_left: @on_map(Vec2.zero()), size: @size * @meters_per_pixel() }
 }
