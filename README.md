@@ -5,12 +5,14 @@ Ten thousand islanders pass painted coconuts across an archipelago, and nobody h
     stet run      # serves it at http://127.0.0.1:8080
     stet prove    # proves the rules
     stet test     # runs the tests, some of them in Chromium
+    slow/full_porches.sh    # tries the lists with 20,000 stranded, in about five minutes
 
 - **Brush in friendships** of short, middling or enormous reach, or erase them. Trails take the color of the tie that carried the coconut. Brush a red heap, and its stranded coconuts stream away.
 - **Race the mixtures.** Each recipe that you try, and each mix of your own, is ranked by its handovers on the same 1,000 addresses.
 - **Click a coconut** to see its journey beside the shortest chain that existed all along, or **send your own** between any two huts.
+- **Look through the porches** under "One coconut", and follow any coconut that's stranded.
 - **Zoom in** as far as the porches, and point at a hut to see whom it knows. Stay for nightfall, or sail on to new islands.
-- **With no mouse,** Tab to the map. The arrows, plus and minus move the view, Shift and the arrows move a cross, and Enter clicks there.
+- **With no mouse,** Tab to the map. The arrows, plus and minus move the view, Shift and the arrows move a cross, and Enter clicks there. In a list, use the arrows, Page Up, Page Down, Home and End.
 
 ## What the owner has settled
 
@@ -32,6 +34,7 @@ These are proved, for any ties and any order of events, in site/src/rules and si
 - **A holder uses only what they know.** The coconut goes to someone in their own address book, nobody in that book lives closer, and nobody else's ties affect the choice. No book has a wrong address in it.
 - **A coconut with no closer friend to go to stays on that porch.** It's stranded as soon as it lands there or is painted there, and time never moves it. It's freed exactly when a change of ties gives its holder a closer friend, and stranded again at once if they lose that friend before it leaves.
 - **The count balances:** painted = on the way + on porches + delivered. A coconut counts as delivered just when it lands on its addressee's porch. None is lost or delivered twice, and no two share a number.
+- **Every stranded coconut is listed exactly once,** under the porch that it's on, with its own sender and addressee, and the post finds it by that number, so it can be followed. Each porch that has any is listed once, its count is the length of its list, and the counts add up to "on porches". Porches come fullest first and then by name, and coconuts by number. That the page draws those lists, and follows the row that's chosen, is only tested.
 - **A coconut stays itself.** It's painted with the sender and the address that the post was given, and remembers when it set out. Nothing changes those, or its journey so far. One that's on the way is due within two seconds of play, and time leaves it alone until then. Then it's handed on once, delivered or stranded.
 - **The shortest chain is a real chain, and none is shorter,** among the ties that are marked as old enough. If none is found, there is none. Of several that are equally short, it's one that gets closer at every step, if any does.
 - **Those marks are right.** Every tie on the map counts for a coconut that sets out now. After a brush, the eraser or a recipe, a tie counts for a coconut just if it did before and is still on the map, so one that left and came back is new. Ties are always mutual.
@@ -46,6 +49,7 @@ The proofs say nothing of a call that panics or never ends, and they stop where 
 
 - That the page keeps the clock ticking and passes on the right huts, patch or recipe, and that the panels print the right figures and words. Each closing sentence's wording has a test.
 - That the heaps, the web of friendships and the notebook catch up when the edition moves. After generated changes, the notebook's score is compared with what the real post delivers.
+- That the lists keep up with the post, keep a student's place, fit a phone and work by mouse, touch and keys, and that the heaps' counts show close up, take no clicks and never cover each other.
 - That the browser asks before a reload just when there's brushwork to lose. A phone's browser may not ask at all.
 - That each tool does the same from the keyboard as with a mouse.
 - That a stroke touches all that it passes over, however quick it is.
@@ -63,6 +67,8 @@ The proofs say nothing of a call that panics or never ends, and they stop where 
 - A step of a chain is "away from the address" only if it ends strictly farther off.
 - A recipe is one change, so a friendship that's on the map just before and just after it has never ended, and doesn't flash as a new one does. A press that changes no friendship leaves every coconut's story as it was.
 - A click follows the coconut that's drawn on top at that spot, or else the one whose middle is drawn nearest, within 26 pixels. In a heap, earlier arrivals lie on top, and traveling coconuts pass over them. The followed coconut is drawn large, over all the rest, at the end of its trail, and a click on it keeps it, even once it's delivered.
+- A heap's count stands on a stalk above its porch, and the stalk grows if another count is in the way.
+- Choosing a coconut from a list moves the view but doesn't zoom it, and on a phone it scrolls back up to the map. "Let it go" still returns to the mixtures, and "One coconut" then opens at the porches.
 - A hut is picked in the same way, by its roof or its porch. A brush touches the huts whose porches it covers, and close up it grows, so that it reaches a porch from the roof.
 - A finger that's held still waits a little over a quarter of a second before it brushes, in case it's the start of a pinch.
 - Half of a brush's friendships go to people with stranded coconuts, if it covers any.
@@ -72,4 +78,4 @@ The proofs say nothing of a call that panics or never ends, and they stop where 
 
 In site/src, rules/ has the rules of the post, in whole numbers. world/ builds the islands, runs the experiment and tells the stories, picture/ has the shaders, and panels/ the markup. session.stet holds the page's state, hand.stet takes the pointer and the keys that move it, and stage.stet runs the frames.
 
-The page uses Stet's look, icons, tabs, dialogs, tooltips, shortcuts, data table and gestures. Of extra/zoomable it uses only the buttons, since the canvas has to be drawn afresh at each zoom and a drag is often a brush stroke. It leaves out extra/panes, since the sidebar has one good width and goes below the map on a phone, and toasts, since its notices last as long as their causes do.
+The page uses Stet's look, icons, tabs, dialogs, tooltips, shortcuts, data table and gestures. Of extra/zoomable it uses only the buttons, since the canvas has to be drawn afresh at each zoom and a drag is often a brush stroke. It leaves out extra/panes, since the sidebar has one good width and goes below the map on a phone, and toasts, since its notices last as long as their causes do. The lists of porches and coconuts are data tables, with widgets/list_keys for the keys. They scroll and don't use the table's pages, since a newcomer could push a row onto another page. They aren't an extra/tree_view, since they have columns, and typing in a tree would compete with the page's shortcuts.
