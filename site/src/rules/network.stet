@@ -265,8 +265,6 @@ pub fn Network.adopt_ties(edit self, plan: Network) {
   (@books, @edition) = (books, edition)
   prove every a: IslanderId, b: IslanderId {
     lists_neighbor(@books[a], b) == lists_neighbor(plan.books[a], b)
-  } by {
-    like_books_have_like_neighbors(@books[a], plan.books[a], b)
   }
 }
 
@@ -274,11 +272,6 @@ spec fn are_alike(one: [Friend], other: [Friend]) -> Bool {
   one.size == other.size and every k in 0..one.size {
     one[k].who.id == other[k].who.id and one[k].reach == other[k].reach
   }
-}
-
-proof fn like_books_have_like_neighbors(one: [Friend], other: [Friend], id: IslanderId) {
-  require are_alike(one, other)
-  claim lists_neighbor(one, id) == lists_neighbor(other, id)
 }
 
 proof fn like_books_tally_alike(ones: [List<Friend>], others: [List<Friend>]) {

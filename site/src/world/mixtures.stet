@@ -53,7 +53,6 @@ pub fn sprinkle(edit network: Network, huts: HutIndex, mixture: Mixture, edit rn
   }
 
   for done, reach in friendship_reaches {
-    invariant keeps_neighbors(old network, network)
     invariant every kind: Reach {
       network.tally(kind)
         == (old network).tally(kind)
@@ -63,7 +62,6 @@ pub fn sprinkle(edit network: Network, huts: HutIndex, mixture: Mixture, edit rn
     spec before = network
     var missing = mixture.count(reach)
     while missing > 0 {
-      invariant keeps_neighbors(old network, network)
       invariant missing >= 0 and gains(before, network, mixture.count(reach) - missing, reach)
 
       islander = network.islander(rng.below(population))

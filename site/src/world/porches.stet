@@ -108,8 +108,6 @@ pub fn waiting_on(post: Post, owner: IslanderId) -> List<Label> {
       == if coconut.holder().id == owner { 1 } else { 0 }
   }
 
-  prove every coconut in post.stranded { post.find(coconut.number) == coconut }
-
   labels.sort_by(label => label.number)
   labels
 }

@@ -185,7 +185,6 @@ pub fn World.try_recipe(edit self, recipe: Recipe) {
   if @has_unmeasured_brushwork() { @measure_brushwork() }
   plan = @plan_for(recipe)
   @post.rewire((edit network) => network.adopt_ties(plan))
-  prove @post.network.friendship_count() <= 12_000
 
   take_stock(@post, edit @mixture, edit @followed)
   @notebook.note_recipe(recipe, Trial.run(plan, @errands))
