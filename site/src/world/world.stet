@@ -138,8 +138,13 @@ pub fn World.befriend(edit self, patch: Patch, reach: Reach) {
     }
   })
 
+  // The followed coconut is still out, so its story can catch up.
   prove if @followed is some(journey) and journey.standing != :delivered {
-    (old @post).holds(journey.coconut) and @post.holds(journey.coconut)
+    (old @post).holds(journey.coconut)
+  }
+
+  prove if @followed is some(journey) and journey.standing != :delivered {
+    @post.holds(journey.coconut)
   }
 
   take_stock(@post, edit @mixture, edit @followed)
