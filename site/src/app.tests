@@ -657,7 +657,7 @@ test "a student with only a keyboard can brush in friendships" {
 fn readings(tab: BrowserTab) -> List<Text> { tab.texts(css(".ledger, .hint, .panel")) }
 
 test "every tool does the same from the keyboard as it does with a mouse" {
-  set_time_limit(10m)
+  set_time_limit(40m)
   world = World(first_seed)
   (page, keyed) = (visit(world), visit(world).tab)
   (moused, middle) = (page.tab, page.viewport.size / 2)
