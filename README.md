@@ -20,9 +20,15 @@ Ten thousand islanders pass painted coconuts across an archipelago, and nobody h
   - Zoomed in 16 times or more, each heap of two or more shows its count, which takes no clicks.
   - While no coconut is followed, "One coconut" lists the porches that have any, fullest first and then by name. A porch lists its coconuts, lowest number first. Choosing one follows it and brings its porch into view, and a stranded coconut's story leads back to its porch's list.
   - The counts and lists keep up with the post, and newcomers don't cost a student their place.
-- **The browser asks before a reload, or before the page is left,** once a brush or the eraser has changed a friendship on the present islands, even if a recipe has since replaced the mix. Nothing is saved, and every visit starts on the same islands.
-- **A recipe doesn't ask before it replaces a student's own friendships.** The mix keeps its row in the ranking, but can't be put back on the map.
-- **All the brushing and erasing between two recipes is one mix,** ranked as it last stood.
+- **A race is Open, or has a size** of 100, 300, 1,000, 3,000 or 10,000 friendships. A visit starts in Open, and so do new islands, with all races and mixes forgotten.
+  - In a sized race, neither the map nor any row ever has more friendships than the size. Brushes stop there, even partway through a dab, and the page says why. How much is used shows beside the brushes.
+  - "All short", "All middling", "All enormous" and "Even blend" have exactly that many, or 3,000 in Open, and the blend's odd one is short. "A few of each" keeps its 150, so at 100 it's disabled. The same islands, race and recipe always give the same friendships.
+  - Each race ranks just what was tried in it, on the same 1,000 addresses. A sized race begins with "Neighbors only". Returning to a race puts back the friendships that it was left with, and choosing the present race does nothing.
+- **Choosing a row of the ranking brings back exactly the friendships that it was measured on.** Neither a row nor a recipe asks before it replaces those on the map.
+- **A recipe, a row or a change of race finishes the mix that's being brushed.** It's ranked as it last stood, in the race where it was brushed, and is never changed or lost until it's removed or the islands are left. The next brushing or erasing that changes a friendship starts a new mix. Mixes are numbered in one series across the races, and no number is used twice.
+- **A student's mix can be removed,** after a question that names it, unless it's the current row. A recipe's row can't be. Removing changes nothing on the map.
+- **Choosing a row or a race is one change of friendships, as a recipe is.** One that's on the map both before and after has never ended, and any other is new. Coconuts are freed or stranded at once, and none is cleared away.
+- **The browser asks before a reload, or before the page is left,** once a brush or the eraser has changed a friendship on the present islands, in any race, even if that mix has since been replaced or removed. Nothing is saved, and every visit starts on the same islands.
 - **"Fastest" is the fewest handovers among the coconuts that arrive,** and their share is shown beside it.
 - **The neighbors never change on one set of islands,** or else the race wouldn't be fair.
 
