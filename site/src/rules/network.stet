@@ -2,6 +2,8 @@
 import ./friends { Friend, Reach, closest_friend, reach_between }
 import ./islanders { Homes, Islander, IslanderId, Place, gap, horizon, population }
 
+part snapshot
+
 // Each islander has an address book. `edition` goes up at every change to them.
 pub type Network {
   pub readonly homes: Homes,

@@ -47,3 +47,16 @@ test "adopted ties come in the plan's order, and only those that were missing ar
   network.adopt_ties(friends_of_first([10, 30, 40]))
   expect network == before
 }
+
+fn ties_in_order(network: Network) -> List<List<(Islander, Reach)>> {
+  network.books.map(book => book.map(friend => (friend.who, friend.reach)))
+}
+
+test "a snapshot unpacks to the same ties, in each book's own order" (
+  ties: List<(Villager, Villager)>,
+) {
+  var network = street(3)
+  expect network.befriend(population - 1, 0)
+  for (a, b) in ties { _ = network.befriend(a.id(), b.id()) }
+  expect ties_in_order(Snapshot.of(network).unpack(network.homes)) == ties_in_order(network)
+}
