@@ -1,9 +1,13 @@
 import ../rules/islanders { IslanderId }
 import ../rules/villages { street }
-import ./trial { Errand }
 
-fn taking(handovers: IslanderId) -> Trial {
-  Trial.run(street(20), [Errand { from: 0, to: handovers }])
+fn blank() -> Notebook { Notebook([Errand { from: 0, to: 20 }]) }
+
+// A street with one shortcut, along which the notebook's one errand takes this many handovers.
+fn taking(handovers: IslanderId) -> Network {
+  var network = street(20)
+  expect network.befriend(0, 21 - handovers)
+  network
 }
 
 fn titles(notebook: Notebook) -> Text {
@@ -11,21 +15,31 @@ fn titles(notebook: Notebook) -> Text {
 }
 
 test "each mixture is listed once, with the fastest first" {
-  var notebook = Notebook()
+  var notebook = blank()
   notebook.note_recipe(:all_short, taking(9))
   notebook.note_recipe(:all_middling, taking(5))
   notebook.note_recipe(:all_short, taking(9))
-  notebook.note_brushwork(Mixture {}, taking(2))
-  notebook.note_brushwork(Mixture {}, taking(7))
+  notebook.note_brushwork(taking(2))
+  notebook.note_brushwork(taking(7))
   expect titles(notebook) == "All middling, Your mix 1, All short"
 }
 
 test "the class's fastest mix stays on top, however many come after it" {
-  var notebook = Notebook()
+  var notebook = blank()
   for handovers in 1..=4 {
     notebook.note_recipe(:all_short, taking(9))
-    notebook.note_brushwork(Mixture {}, taking(handovers))
+    notebook.turn_to(:recipe(:all_short))
+    notebook.note_brushwork(taking(handovers))
   }
 
   expect titles(notebook) == "Your mix 1, Your mix 2, Your mix 3, Your mix 4, All short"
+}
+
+test "turning to the mix that's being brushed finishes it" {
+  var notebook = blank()
+  notebook.note_brushwork(taking(7))
+  notebook.turn_to(:brushwork(1))
+  notebook.note_brushwork(taking(2))
+  expect titles(notebook) == "Your mix 2, Your mix 1"
+  expect notebook.entries.map(entry => entry.trial.average()) == [2.0, 7.0]
 }

@@ -8,10 +8,10 @@ import ./hut_index { HutIndex }
 import ./journey { Journey }
 import ./land { Land }
 import ./mixtures { Mixture, Recipe, make_friend, sprinkle }
-import ./notebook { Notebook }
+import ./notebook { Notebook, Source }
 import ./settlement { Settlement, settle }
 import ./traces { Traces }
-import ./trial { Errand, Trial, trial_size }
+import ./trial { Errand, trial_size }
 
 // Islanders paint new coconuts until this many are on the way.
 const traffic = 300
@@ -24,7 +24,7 @@ const friendships_per_dab = 5
 // Many more than this would be slow to draw.
 const most_friendships = 12_000
 
-// Every mixture is tried on the same `errands`. The last trial was of `measured_edition`.
+// The notebook has caught up with the map as far as `measured_edition`.
 pub type World {
   pub readonly seed: Int,
   pub readonly land: Land,
@@ -33,9 +33,8 @@ pub type World {
   pub readonly post: Post,
   pub readonly traces: Traces = Traces(),
   pub readonly mixture: Mixture = Mixture {},
-  pub readonly notebook: Notebook = Notebook(),
+  pub readonly notebook: Notebook,
   pub readonly followed: Journey? = none,
-  errands: List<Errand>,
   measured_edition: Int,
   porch_limit: Int,
   rng: Rng,
@@ -61,7 +60,7 @@ pub fn World.new(seed: Int, porch_limit: Int = 20_000) -> World {
     shoreline,
     huts,
     post: Post(network),
-    errands,
+    notebook: Notebook(errands),
     measured_edition,
     porch_limit,
     rng,
@@ -182,17 +181,27 @@ fn take_stock(post: Post, edit mixture: Mixture, edit followed: Journey?) {
   if edit followed is some(journey) { journey.catch_up(post, []) }
 }
 
-// Leaves just the recipe's friendships, which are always the same on the same islands. They're
-// worked out on a copy, so that those which are on the map already never leave it.
+// Leaves just the recipe's friendships, which are always the same on the same islands.
 pub fn World.try_recipe(edit self, recipe: Recipe) {
   claim keeps_neighbors(old @post.network, @post.network)
 
-  if @has_unmeasured_brushwork() { @measure_brushwork() }
-  plan = @plan_for(recipe)
+  if @notebook.find(:recipe(recipe)) is none { @notebook.note_recipe(recipe, @plan_for(recipe)) }
+  @bring_back(:recipe(recipe))
+}
+
+// Leaves just the friendships that a row of the ranking was measured on. It's one change, so those
+// which are on the map already never leave it.
+pub fn World.bring_back(edit self, source: Source) {
+  claim keeps_neighbors(old @post.network, @post.network)
+
+  // The row may be the mix that's being brushed, so that's measured first.
+  @measure_brushwork()
+  entry = @notebook.find(source) else return
+  plan = entry.snapshot.unpack(@post.network.homes)
   @post.rewire((edit network) => network.adopt_ties(plan))
 
   take_stock(@post, edit @mixture, edit @followed)
-  @notebook.note_recipe(recipe, Trial.run(plan, @errands))
+  @notebook.turn_to(source)
   @measured_edition = @post.network.edition
 }
 
@@ -219,6 +228,7 @@ pub fn World.has_brushwork(self) -> Bool {
 pub fn World.has_unmeasured_brushwork(self) -> Bool { @measured_edition != @post.network.edition }
 
 pub fn World.measure_brushwork(edit self) {
-  @notebook.note_brushwork(@mixture, Trial.run(@post.network, @errands))
+  if not @has_unmeasured_brushwork() { return }
+  @notebook.note_brushwork(@post.network)
   @measured_edition = @post.network.edition
 }

@@ -1,4 +1,5 @@
 import ../rules/islanders { population }
+import ./trial { Trial }
 
 fn run(edit world: World, seconds: Int) {
   for _ in 0..seconds * 60 { world.tick() }
@@ -113,12 +114,16 @@ test "middling friendships beat as many short or enormous ones, and any beat non
     == ["All middling", "All enormous", "All short", "A few of each", "Neighbors only"]
 }
 
+fn results(world: World) -> List<(Source, Mixture, Trial)> {
+  world.notebook.entries.map(entry => (entry.source, entry.mixture, entry.trial))
+}
+
 test "a recipe scores the same each time" {
   var world = World(1)
-  first = copy world.notebook.entries
+  first = results(world)
   run(edit world, 1)
   world.try_recipe(:a_few)
-  expect world.notebook.entries == first
+  expect results(world) == first
 }
 
 test "a mix is ranked even if a recipe replaces it before it has been measured" {
@@ -228,7 +233,7 @@ test "a story's chain is the shortest over the ties that have never left the map
 // The percent of the practice addresses that the real post delivers, and their average handovers.
 fn score_by_post(world: World) -> (Int, F64) {
   var post = Post(world.post.network), handovers = 0
-  for errand in world.errands { _ = post.send(errand.from, errand.to) }
+  for errand in world.notebook.errands { _ = post.send(errand.from, errand.to) }
   while not post.traveling.is_empty() {
     handovers += post.tick().sum(coconut => coconut.handovers.size)
   }
@@ -241,7 +246,7 @@ test "the notebook scores the map as the real post would, after any brushing, er
 ) {
   set_time_limit(10m)
   var world = World(1), lit = Recipe.a_few, is_own_mix = false
-  errands = copy world.errands
+  errands = copy world.notebook.errands
   for change in changes {
     before = ties_of(world)
     if change is :press(recipe) { lit = recipe }
@@ -266,7 +271,7 @@ test "the notebook scores the map as the real post would, after any brushing, er
     else panic("none is current")
   expect (entry.source is :brushwork(_)) == is_own_mix and entry.mixture == world.mixture
   expect (entry.trial.percent_arrived(), entry.trial.average()) == score_by_post(world)
-  expect world.errands == errands and not world.has_unmeasured_brushwork()
+  expect world.notebook.errands == errands and not world.has_unmeasured_brushwork()
   for k in 1..entries.size {
     expect entries[k - 1].trial.average() <= entries[k].trial.average()
   }
@@ -288,7 +293,7 @@ test "each of a student's mixes stays in the ranking, as it was when a recipe re
       if is_measured { world.measure_brushwork() }
     }
 
-    made.push((world.mixture, Trial.run(world.post.network, world.errands)))
+    made.push((world.mixture, Trial.run(world.post.network, world.notebook.errands)))
     world.try_recipe(:a_few)
   }
 
@@ -298,4 +303,27 @@ test "each of a student's mixes stays in the ranking, as it was when a recipe re
   }
 
   expect world.notebook.entries.size == 2 + made.size
+}
+
+test "a row brings back the very same friendships, and the next dab starts a new mix" {
+  var world = World(1)
+  patch = Patch { center: world.post.network.homes[0], radius: 400 }
+  world.befriend(patch, :short)
+  if each(true, false) { world.measure_brushwork() }
+  world.befriend(patch, :middling)
+  (ties, score) = (ties_of(world), Trial.run(world.post.network, world.notebook.errands))
+
+  // Choosing its own row finishes a mix too, even before the row has caught up.
+  if each(true, false) { world.try_recipe(:all_short) }
+  world.bring_back(:brushwork(1))
+  expect ties_of(world) == ties and world.notebook.current == :brushwork(1)
+  expect not world.has_unmeasured_brushwork()
+
+  world.befriend(patch, :enormous)
+  world.bring_back(:brushwork(1))
+  expect ties_of(world) == ties
+  expect results(world)
+    .has((:brushwork(1), Mixture { short: 55, middling: 55, enormous: 50 }, score))
+  expect world.notebook.find(:brushwork(2))?.mixture
+    == Mixture { short: 55, middling: 55, enormous: 55 }
 }
