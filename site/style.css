@@ -67,10 +67,12 @@ dialog { background: #0d2638; }
 .recipes button:hover { background: #ffffff26; }
 .recipes button[aria-pressed="true"] { background: var(--neighbor); color: #071c2c; }
 
-.ranking table { width: 100%; min-width: 0; table-layout: auto; }
-.ranking :is(th, td) { padding: 6px; background: none; }
+.ranking .choices { max-height: max(13rem, 100dvh - 27rem); }
+.ranking .choices table { width: 100%; table-layout: auto; }
+.ranking .choices :is(th, td) { padding: 4px; }
+.ranking th { font-size: 0.78rem; }
 .ranking :is(th, td):first-child { width: 100%; }
-.ranking tr:has(.current) td { background: #ffffff14; }
+.ranking tr:has(.current) { --row-background: #1b3040; }
 .entry { display: flex; flex-wrap: wrap; align-items: baseline; gap: 2px 8px; }
 .entry b { font-weight: 600; }
 .bar { display: flex; width: 100%; height: 6px; }
@@ -113,6 +115,6 @@ h2 { margin: 0; font-size: 1rem; }
 @media (max-aspect-ratio: 1), (width < 700px) {
   main { grid-template: max(68dvh, 320px) auto / 100%; height: auto; min-height: 100dvh; }
   aside { border-left: none; }
-  .choices { max-height: 60dvh; }
+  .choices, .ranking .choices { max-height: 60dvh; }
   .descent { max-width: 30rem; }
 }

@@ -7,6 +7,7 @@ import ./rules/islanders { IslanderId }
 import ./rules/network { Patch }
 import ./viewport { Viewport }
 import ./world/mixtures { Recipe }
+import ./world/notebook { Source }
 import ./world/porches { porches_of }
 import ./world/trial { Errand }
 import ./world/world { World }
@@ -99,6 +100,8 @@ pub fn sail_on() {
 }
 
 pub fn try_recipe(recipe: Recipe) { @world.try_recipe(recipe) }
+
+pub fn bring_back(source: Source) { @world.bring_back(source) }
 
 pub fn befriend(patch: Patch, reach: Reach) { @world.befriend(patch, reach) }
 

@@ -126,3 +126,11 @@ pub fn play(tab: BrowserTab, time: Duration) {
   wait(time / 4)
   tab.click("Pause")
 }
+
+// Picks up a brush or the eraser, and clicks once on Kala's hut.
+pub fn dab(page: Visit, world: World, tool: Str) {
+  page.tab.click(tool)
+  page.click(point_of(world.post.network.homes[0]))
+}
+
+pub fn rows(tab: BrowserTab) -> List<Text> { tab.texts(css("tbody tr")) }

@@ -10,6 +10,30 @@ pub view Choices<T: fields.Fields + Owned + Copy + Equal>(
   empty: Str,
   on.choose: T,
 ) {
+  <ChoiceTable table={table} label={label} empty={empty}>
+    view cell(row, field) {
+      text = table.cell_text(row.record, field)
+      if field == "label" {
+        <Choice row={row.id} on.click={on.choose(row.record)}>{text}</Choice>
+      } else {
+        {text}
+      }
+    }
+  </ChoiceTable>
+}
+
+// The button that covers a row.
+pub view Choice(row: Str, children: view(), ...button) {
+  <button id="choice-{row}" class="plain row-link" ...>children()</button>
+}
+
+// The same table, with cells of the caller's own. Each row needs one `Choice`.
+pub view ChoiceTable<T: fields.Fields + Owned + Copy + Equal>(
+  table: data_table.table<T>,
+  label: Str,
+  empty: Str = "",
+  cell: view(data_table.Row<T>, Text),
+) {
   // The row that the keys are on stays in view as others overtake it, until the pointer takes over.
   var keyed: Text? = none
 
@@ -48,16 +72,7 @@ pub view Choices<T: fields.Fields + Owned + Copy + Equal>(
         on.keydown={steer(event, index)}
         on.keyup={if moves_focus(event.key) { @keyed = row.id }}
       >
-        view cell(record, field) {
-          text = table.cell_text(record, field)
-          if field == "label" {
-            <button id="choice-{row.id}" class="plain row-link" on.click={on.choose(record)}>
-              {text}
-            </button>
-          } else {
-            {text}
-          }
-        }
+        view cell(_, field) { cell(row, field) }
       </data_table.TableRow>
     }
   </data_table.Table>
@@ -73,3 +88,7 @@ pub fn focus(row: Text?) {
   Window.reveal_row("choices", id)
   Window.focus("choice-{id}")
 }
+
+// Scrolls the table until a row is a little below the header. It moves neither the focus nor the
+// page, where a student may be brushing.
+pub fn scroll_to(row: Str) { Window.scroll_to_row("choices", row, -120.0) }

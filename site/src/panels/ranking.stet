@@ -1,0 +1,101 @@
+// The mixtures that were tried, fastest first. Choosing one puts it back on the map.
+import fields
+import extra/data_table
+import ../rules/friends { Reach }
+import ../session
+import ../world/mixtures { Mixture, friendship_reaches }
+import ../world/notebook { Entry, Source }
+import ../world/trial { Trial }
+import ./choices { Choice, ChoiceTable }
+
+// `rank` is the entry's position in the notebook.
+data Row { rank: Int, title: Text, handovers: Text, arrived: Text }
+Row is fields.Fields
+
+fn Row.of(rank: Int, entry: Entry) -> Row {
+  Row {
+    rank,
+    title: entry.source.title(),
+    handovers: entry.trial.average().to_fixed(1),
+    arrived: "{entry.trial.percent_arrived()}%",
+  }
+}
+
+// A row's id is part of its button's, which can't have spaces.
+fn id_of(title: Str) -> Text { title.replace(" ", "-") }
+
+pub view Ranking(entries: List<Entry>) {
+  live columns = [
+    data_table.column("title", "Mixture", sortable: false),
+    data_table.column("handovers", "Handovers", sortable: false, numeric: true),
+    data_table.column("arrived", "Arrive", sortable: false, numeric: true),
+  ]
+  live rows = List.filled_by(entries.size, rank => Row.of(rank, entries[rank]))
+  live table = data_table.table(@rows, row => id_of(row.title), @columns, is_paged: false)
+  live slowest = entries.last()?.trial.average() else 0.0
+  live current = entries
+    .find_where(entry => session.world.notebook.current == entry.source)
+    .map(rank => @rows[rank])
+
+  // The current row is brought into view, unless it was just chosen and so is under the pointer.
+  var chosen: Text? = none
+
+  task show_current {
+    restart on @current
+
+    if @current is some(row) and @chosen.take() != row.title { choices.scroll_to(id_of(row.title)) }
+  }
+
+  fn choose(source: Source) {
+    @chosen = source.title()
+    session.bring_back(source)
+  }
+
+  <div class="ranking">
+    <ChoiceTable table={@table} label="Mixtures, fastest first">
+      view cell(row, field) {
+        entry = entries.get(row.record.rank) else return
+        is_current = session.world.notebook.current == entry.source
+        if field == "title" {
+          <div class="entry" class.current={is_current}>
+            <Choice
+              row={row.id}
+              aria-label="Bring back {row.record.title}"
+              aria-current={is_current}
+              on.click={choose(entry.source)}
+            >
+              <b>{row.record.title}</b>
+            </Choice>
+            <Amounts mixture={entry.mixture}/>
+            <AverageTrail trial={entry.trial} slowest={@slowest}/>
+          </div>
+        } else {
+          "{@table.cell_text(row.record, field)}"
+        }
+      }
+    </ChoiceTable>
+  </div>
+}
+
+view Amounts(mixture: Mixture) {
+  <small class="legend">
+    for reach in friendship_reaches {
+      if mixture.count(reach) > 0 {
+        <span class={reach.name} title="{reach.name} friendships">
+          " {mixture.count(reach).with_commas()}"
+        </span>
+      }
+    }
+  </small>
+}
+
+view AverageTrail(trial: Trial, slowest: F64) {
+  <div class="bar">
+    for reach in Reach.all {
+      <span
+        class={reach.name}
+        style.width="{trial.average_by(reach) / max(slowest, 1.0) * 100.0}%"
+      ></span>
+    }
+  </div>
+}
