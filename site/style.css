@@ -73,6 +73,7 @@ dialog { background: #0d2638; }
 .ranking th { font-size: 0.78rem; }
 .ranking :is(th, td):first-child { width: 100%; }
 .ranking tr:has(.current) { --row-background: #1b3040; }
+.ranking .remove { position: relative; z-index: 1; color: var(--muted-foreground); }
 .entry { display: flex; flex-wrap: wrap; align-items: baseline; gap: 2px 8px; }
 .entry b { font-weight: 600; }
 .bar { display: flex; width: 100%; height: 6px; }

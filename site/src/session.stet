@@ -103,6 +103,8 @@ pub fn try_recipe(recipe: Recipe) { @world.try_recipe(recipe) }
 
 pub fn bring_back(source: Source) { @world.bring_back(source) }
 
+pub fn remove_mix(source: Source) { @world.remove_mix(source) }
+
 pub fn befriend(patch: Patch, reach: Reach) { @world.befriend(patch, reach) }
 
 pub fn erase(patch: Patch) { @world.erase(patch) }

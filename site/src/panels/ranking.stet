@@ -1,5 +1,7 @@
 // The mixtures that were tried, fastest first. Choosing one puts it back on the map.
 import fields
+import icons { Icon }
+import widgets/dialog
 import extra/data_table
 import ../rules/friends { Reach }
 import ../session
@@ -29,6 +31,7 @@ pub view Ranking(entries: List<Entry>) {
     data_table.column("title", "Mixture", sortable: false),
     data_table.column("handovers", "Handovers", sortable: false, numeric: true),
     data_table.column("arrived", "Arrive", sortable: false, numeric: true),
+    data_table.actions_column("Remove"),
   ]
   live rows = List.filled_by(entries.size, rank => Row.of(rank, entries[rank]))
   live table = data_table.table(@rows, row => id_of(row.title), @columns, is_paged: false)
@@ -69,12 +72,35 @@ pub view Ranking(entries: List<Entry>) {
             <Amounts mixture={entry.mixture}/>
             <AverageTrail trial={entry.trial} slowest={@slowest}/>
           </div>
+        } else if field == "actions" {
+          if session.world.notebook.can_remove(entry.source) {
+            <button
+              class="ghost icon small remove"
+              aria-label="Remove {row.record.title}"
+              on.click={await ask_to_remove(entry.source)}
+            >
+              <Icon name={icons.x}/>
+            </button>
+          }
         } else {
           "{@table.cell_text(row.record, field)}"
         }
       }
     </ChoiceTable>
   </div>
+}
+
+fn ask_to_remove(source: Source) {
+  (question, detail) = ("Remove “{source.title()}”?", "It can't be brought back afterward.")
+  if not await dialog.confirm(question, detail: detail, accept: "Remove", is_destructive: true) {
+    return
+  }
+
+  // The button goes with its row, so the focus moves to the row that takes its place.
+  rank = session.world.notebook.entries.find_where(entry => entry.source == source) else return
+  session.remove_mix(source)
+  entries = session.world.notebook.entries
+  choices.focus((entries.get(rank) else entries.last()).map(entry => id_of(entry.source.title())))
 }
 
 view Amounts(mixture: Mixture) {

@@ -57,6 +57,14 @@ pub fn Notebook.note_brushwork(edit self, network: Network) {
 // Marks an entry as the one on the map, which finishes any mix that was being brushed.
 pub fn Notebook.turn_to(edit self, source: Source) { (@current, @is_brushing) = (source, false) }
 
+pub fn Notebook.can_remove(self, source: Source) -> Bool {
+  source is :brushwork(_) and @current != source
+}
+
+pub fn Notebook.remove(edit self, source: Source) {
+  if @can_remove(source) { @entries.retain(entry => entry.source != source) }
+}
+
 fn Notebook.write(edit self, source: Source, network: Network) {
   proved require if source is :brushwork(number) { number <= @brushworks }
 

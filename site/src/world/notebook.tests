@@ -43,3 +43,32 @@ test "turning to the mix that's being brushed finishes it" {
   expect titles(notebook) == "Your mix 2, Your mix 1"
   expect notebook.entries.map(entry => entry.trial.average()) == [2.0, 7.0]
 }
+
+test "only a mix that isn't current can be removed, and its number isn't used again" {
+  var notebook = blank()
+  notebook.note_recipe(:all_short, taking(9))
+  for handovers in 1..=2 {
+    notebook.turn_to(:recipe(:all_short))
+    notebook.note_brushwork(taking(handovers))
+  }
+
+  notebook.remove(:brushwork(2))
+  notebook.remove(:recipe(:all_short))
+  expect titles(notebook) == "Your mix 1, Your mix 2, All short"
+
+  notebook.turn_to(:recipe(:all_short))
+  for number in 1..=2 { notebook.remove(:brushwork(number)) }
+  expect titles(notebook) == "All short" and notebook.has_brushwork()
+  notebook.note_brushwork(taking(3))
+  expect titles(notebook) == "Your mix 3, All short"
+}
+
+test "removing one mix doesn't finish the one that's being brushed" {
+  var notebook = blank()
+  notebook.note_brushwork(taking(7))
+  notebook.turn_to(:brushwork(1))
+  notebook.note_brushwork(taking(2))
+  notebook.remove(:brushwork(1))
+  notebook.note_brushwork(taking(3))
+  expect titles(notebook) == "Your mix 2"
+}

@@ -205,6 +205,8 @@ pub fn World.bring_back(edit self, source: Source) {
   @measured_edition = @post.network.edition
 }
 
+pub fn World.remove_mix(edit self, source: Source) { @notebook.remove(source) }
+
 fn World.plan_for(self, recipe: Recipe) -> Network {
   // The recipe is scored on this plan, so it has to have the map's neighbors.
   claim keeps_neighbors(@post.network, result)
