@@ -11,14 +11,14 @@ pub view MixturesPanel() {
     for recipe in Recipe.all {
       <button
         class="small"
-        aria-pressed={session.world.notebook.current == :recipe(recipe)}
+        aria-pressed={session.world.notebook.current() == :recipe(recipe)}
         on.click={session.try_recipe(recipe)}
       >
         {recipe.title}
       </button>
     }
   </div>
-  <Ranking entries={session.world.notebook.entries}/>
+  <Ranking entries={session.world.notebook.ranking()}/>
   <Legend/>
   <small class="muted">
     "Choose a row to bring it back. Each is tried on the same {trial_size.with_commas()} addresses. "

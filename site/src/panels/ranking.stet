@@ -1,20 +1,20 @@
 // The mixtures that were tried, fastest first. Choosing one puts it back on the map.
 import fields
 import icons { Icon }
-import widgets/dialog
 import extra/data_table
+import widgets/dialog
 import ../rules/friends { Reach }
 import ../session
 import ../world/mixtures { Mixture, friendship_reaches }
-import ../world/notebook { Entry, Source }
+import ../world/notebook { Result, Source }
 import ../world/trial { Trial }
 import ./choices { Choice, ChoiceTable }
 
-// `rank` is the entry's position in the notebook.
+// `rank` is the entry's position in the ranking.
 data Row { rank: Int, title: Text, handovers: Text, arrived: Text }
 Row is fields.Fields
 
-fn Row.of(rank: Int, entry: Entry) -> Row {
+fn Row.of(rank: Int, entry: Result) -> Row {
   Row {
     rank,
     title: entry.source.title(),
@@ -26,7 +26,7 @@ fn Row.of(rank: Int, entry: Entry) -> Row {
 // A row's id is part of its button's, which can't have spaces.
 fn id_of(title: Str) -> Text { title.replace(" ", "-") }
 
-pub view Ranking(entries: List<Entry>) {
+pub view Ranking(entries: List<Result>) {
   live columns = [
     data_table.column("title", "Mixture", sortable: false),
     data_table.column("handovers", "Handovers", sortable: false, numeric: true),
@@ -37,7 +37,7 @@ pub view Ranking(entries: List<Entry>) {
   live table = data_table.table(@rows, row => id_of(row.title), @columns, is_paged: false)
   live slowest = entries.last()?.trial.average() else 0.0
   live current = entries
-    .find_where(entry => session.world.notebook.current == entry.source)
+    .find_where(entry => session.world.notebook.current() == entry.source)
     .map(rank => @rows[rank])
 
   // The current row is brought into view, unless it was just chosen and so is under the pointer.
@@ -58,7 +58,7 @@ pub view Ranking(entries: List<Entry>) {
     <ChoiceTable table={@table} label="Mixtures, fastest first">
       view cell(row, field) {
         entry = entries.get(row.record.rank) else return
-        is_current = session.world.notebook.current == entry.source
+        is_current = session.world.notebook.current() == entry.source
         if field == "title" {
           <div class="entry" class.current={is_current}>
             <Choice
@@ -97,10 +97,10 @@ fn ask_to_remove(source: Source) {
   }
 
   // The button goes with its row, so the focus moves to the row that takes its place.
-  rank = session.world.notebook.entries.find_where(entry => entry.source == source) else return
+  rank = session.world.notebook.ranking().find_where(entry => entry.source == source) else return
   session.remove_mix(source)
-  entries = session.world.notebook.entries
-  choices.focus((entries.get(rank) else entries.last()).map(entry => id_of(entry.source.title())))
+  rest = session.world.notebook.ranking()
+  choices.focus(id_of(rest[min(rank, rest.size - 1)].source.title()))
 }
 
 view Amounts(mixture: Mixture) {

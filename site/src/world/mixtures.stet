@@ -34,15 +34,44 @@ pub fn Mixture.count(self, reach: Reach) -> Int {
   }
 }
 
-// Ready-made mixtures. The last four have as many friendships as each other, for a fair race.
-pub table Recipe | title: Str       | mixture: Mixture {
-  neighbors_only | "Neighbors only" | Mixture {}
-  a_few          | "A few of each"  | Mixture { short: 50, middling: 50, enormous: 50 }
-  all_short      | "All short"      | Mixture { short: 3_000 }
-  all_middling   | "All middling"   | Mixture { middling: 3_000 }
-  all_enormous   | "All enormous"   | Mixture { enormous: 3_000 }
-  even_blend     | "Even blend"     | Mixture { short: 1_000, middling: 1_000, enormous: 1_000 }
+// A race has room for `limit` friendships. Many more than Open's would be slow to draw.
+pub table Race | limit: Int {
+  open         | 12_000
+  of_100       | 100
+  of_300       | 300
+  of_1000      | 1_000
+  of_3000      | 3_000
+  of_10000     | 10_000
 }
+
+pub fn Race.label(self) -> Text {
+  if self == :open { "Open" } else { @limit.with_commas() }
+}
+
+// Ready-made mixtures.
+pub table Recipe | title: Str {
+  neighbors_only | "Neighbors only"
+  a_few          | "A few of each"
+  all_short      | "All short"
+  all_middling   | "All middling"
+  all_enormous   | "All enormous"
+  even_blend     | "Even blend"
+}
+
+// The last four have as many friendships as each other, for a fair race.
+pub fn Recipe.mixture(self, race: Race) -> Mixture {
+  size = if race == :open { 3_000 } else { race.limit }
+  match self {
+    :neighbors_only => Mixture {}
+    :a_few => Mixture { short: 50, middling: 50, enormous: 50 }
+    :all_short => Mixture { short: size }
+    :all_middling => Mixture { middling: size }
+    :all_enormous => Mixture { enormous: size }
+    :even_blend => Mixture { short: size - size / 3 * 2, middling: size / 3, enormous: size / 3 }
+  }
+}
+
+pub fn Recipe.fits(self, race: Race) -> Bool { @mixture(race).total() <= race.limit }
 
 // Adds the mixture's friendships, among islanders who are picked at random.
 pub fn sprinkle(edit network: Network, huts: HutIndex, mixture: Mixture, edit rng: Rng) {

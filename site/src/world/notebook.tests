@@ -11,14 +11,14 @@ fn taking(handovers: IslanderId) -> Network {
 }
 
 fn titles(notebook: Notebook) -> Text {
-  notebook.entries.map(entry => entry.source.title()).join(", ")
+  notebook.ranking().map(entry => entry.source.title()).join(", ")
 }
 
 test "each mixture is listed once, with the fastest first" {
   var notebook = blank()
-  notebook.note_recipe(:all_short, taking(9))
-  notebook.note_recipe(:all_middling, taking(5))
-  notebook.note_recipe(:all_short, taking(9))
+  notebook.note_recipe(:open, :all_short, taking(9))
+  notebook.note_recipe(:open, :all_middling, taking(5))
+  notebook.note_recipe(:open, :all_short, taking(9))
   notebook.note_brushwork(taking(2))
   notebook.note_brushwork(taking(7))
   expect titles(notebook) == "All middling, Your mix 1, All short"
@@ -27,8 +27,8 @@ test "each mixture is listed once, with the fastest first" {
 test "the class's fastest mix stays on top, however many come after it" {
   var notebook = blank()
   for handovers in 1..=4 {
-    notebook.note_recipe(:all_short, taking(9))
-    notebook.turn_to(:recipe(:all_short))
+    notebook.note_recipe(:open, :all_short, taking(9))
+    notebook.turn_to(:open, :recipe(:all_short))
     notebook.note_brushwork(taking(handovers))
   }
 
@@ -38,7 +38,7 @@ test "the class's fastest mix stays on top, however many come after it" {
 test "turning to the mix that's being brushed finishes it" {
   var notebook = blank()
   notebook.note_brushwork(taking(7))
-  notebook.turn_to(:brushwork(1))
+  notebook.turn_to(:open, :brushwork(1))
   notebook.note_brushwork(taking(2))
   expect titles(notebook) == "Your mix 2, Your mix 1"
   expect notebook.entries.map(entry => entry.trial.average()) == [2.0, 7.0]
@@ -46,9 +46,9 @@ test "turning to the mix that's being brushed finishes it" {
 
 test "only a mix that isn't current can be removed, and its number isn't used again" {
   var notebook = blank()
-  notebook.note_recipe(:all_short, taking(9))
+  notebook.note_recipe(:open, :all_short, taking(9))
   for handovers in 1..=2 {
-    notebook.turn_to(:recipe(:all_short))
+    notebook.turn_to(:open, :recipe(:all_short))
     notebook.note_brushwork(taking(handovers))
   }
 
@@ -56,7 +56,7 @@ test "only a mix that isn't current can be removed, and its number isn't used ag
   notebook.remove(:recipe(:all_short))
   expect titles(notebook) == "Your mix 1, Your mix 2, All short"
 
-  notebook.turn_to(:recipe(:all_short))
+  notebook.turn_to(:open, :recipe(:all_short))
   for number in 1..=2 { notebook.remove(:brushwork(number)) }
   expect titles(notebook) == "All short" and notebook.has_brushwork()
   notebook.note_brushwork(taking(3))
@@ -66,9 +66,24 @@ test "only a mix that isn't current can be removed, and its number isn't used ag
 test "removing one mix doesn't finish the one that's being brushed" {
   var notebook = blank()
   notebook.note_brushwork(taking(7))
-  notebook.turn_to(:brushwork(1))
+  notebook.turn_to(:open, :brushwork(1))
   notebook.note_brushwork(taking(2))
   notebook.remove(:brushwork(1))
   notebook.note_brushwork(taking(3))
   expect titles(notebook) == "Your mix 2"
+}
+
+test "each race ranks just what was tried in it, and the mixes share one series of numbers" {
+  var notebook = blank()
+  for (race, handovers) in [(Race.of_300, 7), (Race.of_100, 3)] {
+    notebook.note_recipe(race, :all_short, taking(12 - handovers))
+    notebook.turn_to(race, :recipe(:all_short))
+    notebook.note_brushwork(taking(handovers))
+  }
+
+  // The mix that another race was left on is out of reach.
+  notebook.remove(:brushwork(1))
+  expect titles(notebook) == "Your mix 2, All short"
+  notebook.turn_to(:of_300, :brushwork(1))
+  expect titles(notebook) == "All short, Your mix 1"
 }

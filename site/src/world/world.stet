@@ -7,7 +7,7 @@ import ../rules/post { Post, numbers_are_unique }
 import ./hut_index { HutIndex }
 import ./journey { Journey }
 import ./land { Land }
-import ./mixtures { Mixture, Recipe, make_friend, sprinkle }
+import ./mixtures { Mixture, Race, Recipe, make_friend, sprinkle }
 import ./notebook { Notebook, Source }
 import ./settlement { Settlement, settle }
 import ./traces { Traces }
@@ -20,9 +20,6 @@ const traffic = 300
 const head_start_ticks = 900
 
 const friendships_per_dab = 5
-
-// Many more than this would be slow to draw.
-const most_friendships = 12_000
 
 // The notebook has caught up with the map as far as `measured_edition`.
 pub type World {
@@ -102,9 +99,9 @@ pub fn World.follow(edit self, number: Int?) {
 }
 
 pub fn World.is_web_full(self) -> Bool {
-  claim result == (@post.network.friendship_count() == 12_000)
+  claim result == (@post.network.friendship_count() == @notebook.race.limit)
 
-  @mixture.total() >= most_friendships
+  @mixture.total() >= @notebook.race.limit
 }
 
 // One dab of a brush. People who have coconuts stuck on their porches are the keenest to make
@@ -122,7 +119,7 @@ pub fn World.befriend(edit self, patch: Patch, reach: Reach) {
     @post.stranded.map(coconut => coconut.holder()).filter(holder => patch.covers(holder.home))
   @post.rewire((edit network) => {
     spec before = network
-    for tries in 0..min(friendships_per_dab, most_friendships - @mixture.total()) {
+    for tries in 0..min(friendships_per_dab, @notebook.race.limit - @mixture.total()) {
       invariant only_adds(before, network) and keeps_neighbors(before, network)
       invariant network.friendship_count() <= before.friendship_count() + tries
       invariant every other: Reach {
@@ -181,44 +178,65 @@ fn take_stock(post: Post, edit mixture: Mixture, edit followed: Journey?) {
   if edit followed is some(journey) { journey.catch_up(post, []) }
 }
 
-// Leaves just the recipe's friendships, which are always the same on the same islands.
+// Leaves just the recipe's friendships, unless the race has no room for them.
 pub fn World.try_recipe(edit self, recipe: Recipe) {
   claim keeps_neighbors(old @post.network, @post.network)
 
-  if @notebook.find(:recipe(recipe)) is none { @notebook.note_recipe(recipe, @plan_for(recipe)) }
-  @bring_back(:recipe(recipe))
+  if not recipe.fits(@notebook.race) { return }
+  @rank_recipe(@notebook.race, recipe)
+  @put_on_map(@notebook.race, :recipe(recipe))
 }
 
-// Leaves just the friendships that a row of the ranking was measured on. It's one change, so those
-// which are on the map already never leave it.
+// Leaves just the friendships that a row of the ranking was measured on.
 pub fn World.bring_back(edit self, source: Source) {
   claim keeps_neighbors(old @post.network, @post.network)
 
-  // The row may be the mix that's being brushed, so that's measured first.
-  @measure_brushwork()
-  entry = @notebook.find(source) else return
-  plan = entry.snapshot.unpack(@post.network.homes)
-  @post.rewire((edit network) => network.adopt_ties(plan))
+  @put_on_map(@notebook.race, source)
+}
 
-  take_stock(@post, edit @mixture, edit @followed)
-  @notebook.turn_to(source)
-  @measured_edition = @post.network.edition
+// A race begins with neighbors only, and after that it comes back as it was left.
+pub fn World.choose_race(edit self, race: Race) {
+  claim keeps_neighbors(old @post.network, @post.network)
+
+  if race == @notebook.race { return }
+  @rank_recipe(race, :neighbors_only)
+  @put_on_map(race, @notebook.marked.get(race) else :recipe(:neighbors_only))
 }
 
 pub fn World.remove_mix(edit self, source: Source) { @notebook.remove(source) }
 
-fn World.plan_for(self, recipe: Recipe) -> Network {
+// It's one change, so the friendships that are on the map already never leave it.
+fn World.put_on_map(edit self, race: Race, source: Source) {
+  // The row may be the mix that's being brushed, so that's measured first.
+  @measure_brushwork()
+  entry = @notebook.find(race, source) else return
+  plan = entry.snapshot.unpack(@post.network.homes)
+  @post.rewire((edit network) => network.adopt_ties(plan))
+
+  take_stock(@post, edit @mixture, edit @followed)
+  @notebook.turn_to(race, source)
+  @measured_edition = @post.network.edition
+}
+
+// Gives a recipe its row in a race, unless it has one.
+fn World.rank_recipe(edit self, race: Race, recipe: Recipe) {
+  if @notebook.find(race, :recipe(recipe)) is not none { return }
+  @notebook.note_recipe(race, recipe, @plan_for(race, recipe))
+}
+
+// A recipe's friendships are always the same on the same islands and in the same race.
+fn World.plan_for(self, race: Race, recipe: Recipe) -> Network {
   // The recipe is scored on this plan, so it has to have the map's neighbors.
   claim keeps_neighbors(@post.network, result)
   claim every reach: Reach {
-    reach == :neighbor or result.tally(reach) == recipe.mixture.count(reach)
+    reach == :neighbor or result.tally(reach) == recipe.mixture(race).count(reach)
   }
 
-  claim result.friendship_count() <= most_friendships
+  claim result.friendship_count() <= 12_000
 
   var plan = copy @post.network, rng = random.stream(@seed, Int(recipe))
   plan.end_friendships(everywhere)
-  sprinkle(edit plan, @huts, recipe.mixture, edit rng)
+  sprinkle(edit plan, @huts, recipe.mixture(race), edit rng)
   plan
 }
 

@@ -75,7 +75,7 @@ test "brushes fill the map to exactly 12,000 friendships, and the eraser makes r
 test "a brush does nothing at sea" {
   var world = World(1)
   world.befriend(Patch { center: islanders.Place { x: 0, y: 0 }, radius: 400 }, :enormous)
-  expect world.mixture == Recipe.a_few.mixture
+  expect world.mixture == Recipe.a_few.mixture(:open)
 }
 
 test "brushing a heap sets its coconuts moving" {
@@ -114,16 +114,12 @@ test "middling friendships beat as many short or enormous ones, and any beat non
     == ["All middling", "All enormous", "All short", "A few of each", "Neighbors only"]
 }
 
-fn results(world: World) -> List<(Source, Mixture, Trial)> {
-  world.notebook.entries.map(entry => (entry.source, entry.mixture, entry.trial))
-}
-
 test "a recipe scores the same each time" {
   var world = World(1)
-  first = results(world)
+  first = world.notebook.ranking()
   run(edit world, 1)
   world.try_recipe(:a_few)
-  expect results(world) == first
+  expect world.notebook.ranking() == first
 }
 
 test "a mix is ranked even if a recipe replaces it before it has been measured" {
@@ -267,7 +263,7 @@ test "the notebook scores the map as the real post would, after any brushing, er
   }
 
   entries = world.notebook.entries
-  entry = entries.first_where(noted => noted.source == world.notebook.current)
+  entry = entries.first_where(noted => noted.source == world.notebook.current())
     else panic("none is current")
   expect (entry.source is :brushwork(_)) == is_own_mix and entry.mixture == world.mixture
   expect (entry.trial.percent_arrived(), entry.trial.average()) == score_by_post(world)
@@ -316,14 +312,13 @@ test "a row brings back the very same friendships, and the next dab starts a new
   // Choosing its own row finishes a mix too, even before the row has caught up.
   if each(true, false) { world.try_recipe(:all_short) }
   world.bring_back(:brushwork(1))
-  expect ties_of(world) == ties and world.notebook.current == :brushwork(1)
+  expect ties_of(world) == ties and world.notebook.current() == :brushwork(1)
   expect not world.has_unmeasured_brushwork()
 
   world.befriend(patch, :enormous)
   world.bring_back(:brushwork(1))
   expect ties_of(world) == ties
-  expect results(world)
-    .has((:brushwork(1), Mixture { short: 55, middling: 55, enormous: 50 }, score))
-  expect world.notebook.find(:brushwork(2))?.mixture
+  expect world.notebook.find(:open, :brushwork(1))?.trial == score
+  expect world.notebook.find(:open, :brushwork(2))?.mixture
     == Mixture { short: 55, middling: 55, enormous: 55 }
 }
