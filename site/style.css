@@ -45,7 +45,9 @@ canvas:focus-visible { outline-offset: -3px; }
 .pace { position: absolute; top: 12px; right: 12px; display: flex; gap: 2px; padding: 5px; }
 
 .toolbar { position: absolute; inset: auto 8px 12px; display: grid; justify-items: center; gap: 6px; pointer-events: none; }
-.toolbar .plate { display: flex; gap: 2px; padding: 5px; pointer-events: auto; }
+.toolbar .plate { display: grid; grid-template-columns: repeat(6, auto); gap: 2px; padding: 5px; pointer-events: auto; }
+.room { grid-column: 1 / -1; font-size: 0.78rem; line-height: 1.1; font-variant-numeric: tabular-nums; text-align: center; }
+.room.full { color: var(--middling); }
 .toolbar button { flex-direction: column; gap: 3px; width: 4.4rem; height: auto; padding: 7px 0; font-size: 0.8rem; color: var(--reach, var(--foreground)); }
 .toolbar svg { width: 40px; height: 20px; }
 .arc { fill: currentColor; }
@@ -62,19 +64,26 @@ aside [role="tablist"] { flex: none; }
 
 dialog { background: #0d2638; }
 
+.races { display: flex; align-items: center; gap: 4px; }
+.races span { margin-right: 2px; color: var(--muted-foreground); }
+.races button { flex: auto; border-radius: 1rem; }
 .recipes { display: grid; grid-template-columns: repeat(3, 1fr); gap: 5px; }
-.recipes button { padding-inline: 0; background: #ffffff14; }
-.recipes button:hover { background: #ffffff26; }
-.recipes button[aria-pressed="true"] { background: var(--neighbor); color: #071c2c; }
+:is(.races, .recipes) button { padding-inline: 0; background: #ffffff14; }
+:is(.races, .recipes) button:hover:enabled { background: #ffffff26; }
+:is(.races, .recipes) button[aria-pressed="true"]:enabled { background: var(--neighbor); color: #071c2c; }
 
-.ranking .choices { max-height: max(13rem, 100dvh - 27rem); }
+.panel:has(.ranking) { gap: 6px; }
+.ranking ~ small { font-size: 0.78rem; line-height: 1.3; }
+.ranking .choices { max-height: max(13rem, 100dvh - 440px); }
 .ranking .choices table { width: 100%; table-layout: auto; }
-.ranking .choices :is(th, td) { padding: 4px; }
+.ranking .choices :is(th, td) { height: auto; padding: 3px 4px 5px; }
 .ranking th { font-size: 0.78rem; }
-.ranking :is(th, td):first-child { width: 100%; }
+.ranking :is(th, td):first-child { width: 100%; overflow: visible; }
 .ranking tr:has(.current) { --row-background: #1b3040; }
 .ranking .remove { position: relative; z-index: 1; color: var(--muted-foreground); }
-.entry { display: flex; flex-wrap: wrap; align-items: baseline; gap: 2px 8px; }
+
+/* The heading "Handovers" is wider than its figures, so an entry borrows the room beside them. */
+.entry { display: flex; flex-wrap: wrap; align-items: baseline; gap: 2px 8px; margin-right: -30px; }
 .entry b { font-weight: 600; }
 .bar { display: flex; width: 100%; height: 6px; }
 .bar span { background: var(--reach); transition: width 0.3s; }
@@ -108,8 +117,8 @@ h2 { margin: 0; font-size: 1rem; }
 @container (width < 540px) {
   .ledger { inset: 8px 8px auto; justify-content: space-around; gap: 2px; padding: 5px; }
   .pace { top: 66px; right: auto; left: 8px; padding: 2px; }
-  .toolbar .plate { justify-self: stretch; }
-  .toolbar button { flex: 1; width: auto; font-size: 0.68rem; }
+  .toolbar .plate { justify-self: stretch; grid-template-columns: repeat(6, minmax(0, 1fr)); }
+  .toolbar button { width: auto; font-size: 0.68rem; }
   .hint, .steering { font-size: 0.78rem; }
 }
 

@@ -11,8 +11,8 @@ import ./rules/friends { Reach }
 import ./session { first_seed }
 import ./tools { Tool }
 import ./visits {
-  Visit, brightness, is_clear_of_coconuts, is_tinted, lone_stranded_coconut, number_in, quiet_porch,
-  visit,
+  Visit, asks_at_reload, brightness, is_clear_of_coconuts, is_tinted, lone_stranded_coconut,
+  number_in, quiet_porch, visit,
 }
 import ./world/flights
 import ./world/land
@@ -710,13 +710,6 @@ test "the cross shows where Enter will click, stays on the map, and gives way to
   tab.press("tab")
   tab.press("shift+tab")
   expect tab.count(css(".cross")) == 1
-}
-
-// Whether the browser asks at a reload. A test's tab always agrees to leave.
-fn asks_at_reload(tab: BrowserTab) -> Bool {
-  earlier = tab.browser_messages().size
-  tab.reload()
-  tab.browser_messages()[earlier..] == ["Leave site?"]
 }
 
 type Ending = at_once | after_a_recipe | after_sailing

@@ -1,4 +1,4 @@
-// The lines above the toolbar.
+// The lines above the tools.
 import ./rules/islanders { Islander }
 import ./tools { Tool }
 import ./world/names { name_of }
@@ -17,9 +17,16 @@ pub fn lines(world: World, tool: Tool, host: Islander?, sender: Islander?) -> Li
   shown
 }
 
+// How much of the race's room is used.
+pub fn room(world: World) -> Text {
+  "{world.mixture.total().with_commas()} of {world.notebook.race.limit.with_commas()} friendships"
+}
+
 fn hint(world: World, tool: Tool, host: Islander?, sender: Islander?) -> Text {
   if tool.reach is not none and world.is_web_full() {
-    return "There's no room for more friendships. Erase some first."
+    race = world.notebook.race
+    place = if race == :open { "" } else { " in a race of {race.label()}" }
+    return "There's no room for more friendships{place}. Erase some first."
   }
 
   match tool {

@@ -1,13 +1,11 @@
 // Bringing rows of the ranking back and removing them, as the page shows it.
 import test_tabs { BrowserTab, css, role, wait }
 import ./session { first_seed }
-import ./visits { Visit, dab, rows, visit }
+import ./visits { Visit, current, dab, rows, story_of_196, visit }
 import ./world/land { point_of }
 import ./world/world { World }
 
 with test_tabs
-
-fn current(tab: BrowserTab) -> List<Text> { tab.texts(css(".current")) }
 
 // Each row's name and amounts, in the order of the names.
 fn mixtures(tab: BrowserTab) -> List<Text> { tab.texts(css(".entry")).sorted() }
@@ -45,14 +43,6 @@ test "a mix comes back as it was, and brushing it makes a variation" {
   dab(page, world, "Short")
   wait(400ms)
   expect current(tab) == ["Your mix 3 65 50 50"] and mixtures(tab) == three_mixes
-}
-
-// What's said of coconut 196, which is stranded on Kinimu's porch.
-fn story_of_196(tab: BrowserTab) -> List<Text> {
-  for target in ["One coconut", "Kinimu", "196"] { tab.click(target) }
-  story = tab.texts(css(".comparison p"))
-  tab.click("Mixtures")
-  story
 }
 
 test "a row keeps in the shortest chain only the friendships that never left the map" {
@@ -101,12 +91,29 @@ test "a long ranking keeps the current row in view, and the keys reach every row
   // On a phone the ranking is below the map, which stays put while a student brushes.
   tab.resize(360, 740)
   wait(35ms)
-  tab.tap(role(:button, "All middling"))
-  dab(Visit.of(tab, world), world, "Erase")
-  top = tab.bounding_box(css("canvas")).y
+  for (recipe, mix) in [("All middling", "Your mix 21"), ("All short", "Your mix 22")] {
+    tab.tap(role(:button, recipe))
+    tab.press_in(css(".current .row-link"), "end")
+    dab(Visit.of(tab, world), world, "Erase")
+    top = tab.bounding_box(css("canvas")).y
+    wait(400ms)
+    expect tab.texts(css(".current b")) == [mix] and shows_current(tab)
+    expect tab.bounding_box(css("canvas")).y == top
+  }
+
+  tab.tap(role(:button, "Neighbors only"))
+  expect shows_current(tab)
+}
+
+test "on a phone, a short ranking doesn't pull the page away from the map" {
+  set_time_limit(10m)
+  world = World(first_seed)
+  page = visit(world, width: 360, height: 740)
+  tab = page.tab
+  expect tab.bounding_box(css("canvas")).y == 0.0
+  dab(page, world, "Short")
   wait(400ms)
-  expect tab.texts(css(".current b")) == ["Your mix 21"] and shows_current(tab)
-  expect tab.bounding_box(css("canvas")).y == top
+  expect tab.texts(css(".current b")) == ["Your mix 1"] and tab.bounding_box(css("canvas")).y == 0.0
 }
 
 type Means = mouse | finger | keys

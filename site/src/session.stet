@@ -6,7 +6,7 @@ import ./rules/friends { Reach }
 import ./rules/islanders { IslanderId }
 import ./rules/network { Patch }
 import ./viewport { Viewport }
-import ./world/mixtures { Recipe }
+import ./world/mixtures { Race, Recipe }
 import ./world/notebook { Source }
 import ./world/porches { porches_of }
 import ./world/trial { Errand }
@@ -98,6 +98,8 @@ pub fn sail_on() {
   @viewport = Viewport.around(@world.post.network.homes)
   follow(none)
 }
+
+pub fn choose_race(race: Race) { @world.choose_race(race) }
 
 pub fn try_recipe(recipe: Recipe) { @world.try_recipe(recipe) }
 

@@ -14,10 +14,10 @@ pub data Visit { tab: BrowserTab, viewport: Viewport }
 
 // The page is paused before its first tick, so that it matches a new world. The GPU is a slow one,
 // so it draws only when a test calls `look`.
-pub fn visit(world: World) -> Visit {
+pub fn visit(world: World, width: Int = 1_100, height: Int = 700) -> Visit {
   tab = open_blank_tab()
   tab.add_gpu()
-  tab.resize(1_100, 700)
+  tab.resize(width, height)
   tab.visit("/")
   tab.click("Pause")
   wait(20ms)
@@ -134,3 +134,20 @@ pub fn dab(page: Visit, world: World, tool: Str) {
 }
 
 pub fn rows(tab: BrowserTab) -> List<Text> { tab.texts(css("tbody tr")) }
+
+pub fn current(tab: BrowserTab) -> List<Text> { tab.texts(css(".current")) }
+
+// What's said of coconut 196, which is stranded on Kinimu's porch.
+pub fn story_of_196(tab: BrowserTab) -> List<Text> {
+  for target in ["One coconut", "Kinimu", "196"] { tab.click(target) }
+  story = tab.texts(css(".comparison p"))
+  tab.click("Mixtures")
+  story
+}
+
+// Whether the browser asks at a reload. A test's tab always agrees to leave.
+pub fn asks_at_reload(tab: BrowserTab) -> Bool {
+  earlier = tab.browser_messages().size
+  tab.reload()
+  tab.browser_messages()[earlier..] == ["Leave site?"]
+}

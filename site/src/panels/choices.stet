@@ -1,4 +1,5 @@
 // A table to choose one row from. It may have thousands, and they may come and go while it's read.
+import browser
 import fields
 import extra/data_table
 import widgets/list_keys
@@ -89,6 +90,19 @@ pub fn focus(row: Text?) {
   Window.focus("choice-{id}")
 }
 
-// Scrolls the table until a row is a little below the header. It moves neither the focus nor the
-// page, where a student may be brushing.
-pub fn scroll_to(row: Str) { Window.scroll_to_row("choices", row, -120.0) }
+// Scrolls the table just far enough to show a row. Unlike `Window.reveal_row`, it leaves the page
+// where it is, since on a phone a student may be brushing the map above.
+pub fn scroll_to(row: Str) {
+  await next_draw()
+  box = document.get_element_by_id("choices") else return
+  header = box.query_selector("th") else return
+
+  // A row that isn't drawn is far down a long table, and then only the table scrolls.
+  drawn = document.get_element_by_id("choice-{row}")?.closest("tr")
+    else return Window.scroll_to_row("choices", row, -120.0)
+
+  place = drawn.get_bounding_client_rect()
+  above = header.get_bounding_client_rect().bottom - place.top
+  below = place.bottom - box.get_bounding_client_rect().bottom
+  box.scroll_by(0.0, max(below, 0.0) - max(above, 0.0))
+}

@@ -40,18 +40,11 @@ pub view Ranking(entries: List<Result>) {
     .find_where(entry => session.world.notebook.current() == entry.source)
     .map(rank => @rows[rank])
 
-  // The current row is brought into view, unless it was just chosen and so is under the pointer.
-  var chosen: Text? = none
-
+  // A student sees how the mixture on the map is doing, however long the ranking is.
   task show_current {
     restart on @current
 
-    if @current is some(row) and @chosen.take() != row.title { choices.scroll_to(id_of(row.title)) }
-  }
-
-  fn choose(source: Source) {
-    @chosen = source.title()
-    session.bring_back(source)
+    if @current is some(row) { await choices.scroll_to(id_of(row.title)) }
   }
 
   <div class="ranking">
@@ -65,7 +58,7 @@ pub view Ranking(entries: List<Result>) {
               row={row.id}
               aria-label="Bring back {row.record.title}"
               aria-current={is_current}
-              on.click={choose(entry.source)}
+              on.click={session.bring_back(entry.source)}
             >
               <b>{row.record.title}</b>
             </Choice>
