@@ -79,6 +79,7 @@ dialog { background: #0d2638; }
 .ranking .choices :is(th, td) { height: auto; padding: 3px 4px 5px; }
 .ranking th { font-size: 0.78rem; }
 .ranking :is(th, td):first-child { width: 100%; overflow: visible; }
+.ranking :is(th, td):last-child { min-width: 34px; }
 .ranking tr:has(.current) { --row-background: #1b3040; }
 .ranking .remove { position: relative; z-index: 1; color: var(--muted-foreground); }
 

@@ -1,5 +1,5 @@
 // The races, as the page shows them.
-import test_tabs { BrowserTab, css, role, wait }
+import test_tabs { BrowserTab, css, open_tab, role, wait }
 import ./session { first_seed }
 import ./visits { Visit, asks_at_reload, current, dab, number_in, rows, story_of_196, visit }
 import ./world/land { point_of }
@@ -166,4 +166,13 @@ test "new islands start in Open, with every race and mix forgotten" {
   dab(Visit.of(tab, next), next, "Short")
   wait(400ms)
   expect current(tab) == ["Your mix 1 5"]
+}
+
+test "the help explains races and mixes, from its top" {
+  set_time_limit(10m)
+  tab = open_tab("/")
+  tab.resize(1_100, 700)
+  tab.click("How it works")
+  expect tab.texts(css("dialog p b")) == ["Races.", "Mixes."]
+  expect tab.bounding_box(css("dialog h2")).y > 0.0
 }
