@@ -185,8 +185,13 @@ fn fewest_steps(ties: [List<IslanderId>], from: IslanderId, to: IslanderId) -> I
 }
 
 // A brush or the eraser is used at some stop on the coconut's first shortest chain.
-type Change = press(Recipe) | press_again | brush(u8) | erase(u8)
+type Change = press(Recipe) | press_again | race(Race) | row(u8) | brush(u8) | erase(u8)
 type Changes = List<Change> where 1 <= it.size <= 5
+
+fn choose_row(edit world: World, which: u8) {
+  ranking = world.notebook.ranking()
+  world.bring_back(ranking[which % ranking.size].source)
+}
 
 test "a story's chain is the shortest over the ties that have never left the map" (
   changes: Changes,
@@ -206,6 +211,8 @@ test "a story's chain is the shortest over the ties that have never left the map
         world.try_recipe(recipe)
       }
       :press_again => world.try_recipe(lit)
+      :race(race) => world.choose_race(race)
+      :row(k) => choose_row(edit world, k)
       :brush(k) =>
         world.befriend(Patch { center: stops[k % stops.size].home, radius: 300 }, :middling)
       :erase(k) => world.erase(Patch { center: stops[k % stops.size].home, radius: 300 })
@@ -237,7 +244,7 @@ fn score_by_post(world: World) -> (Int, F64) {
   (post.delivered / 10, F64(handovers) / F64(post.delivered))
 }
 
-test "the notebook scores the map as the real post would, after any brushing, erasing or recipe" (
+test "the notebook scores the map as the real post would, after any change of ties" (
   changes: Changes,
 ) {
   set_time_limit(10m)
@@ -248,21 +255,24 @@ test "the notebook scores the map as the real post would, after any brushing, er
     if change is :press(recipe) { lit = recipe }
     match change {
       :press(_) | :press_again => world.try_recipe(lit)
+      :race(race) => world.choose_race(race)
+      :row(k) => choose_row(edit world, k)
       :brush(k) =>
         world.befriend(Patch { center: world.post.network.homes[k], radius: 300 }, :middling)
       :erase(k) => world.erase(Patch { center: world.post.network.homes[k], radius: 300 })
     }
 
-    is_press = change is :press(_) | :press_again
-    expect world.has_unmeasured_brushwork() == (not is_press and ties_of(world) != before)
-    if is_press { is_own_mix = false }
+    is_dab = change is :brush(_) | :erase(_)
+    expect world.has_unmeasured_brushwork() == (is_dab and ties_of(world) != before)
+    if change is :press(_) | :press_again and lit.fits(world.notebook.race) { is_own_mix = false }
+    if change is :race(_) | :row(_) { is_own_mix = world.notebook.current() is some(:brushwork(_)) }
     if world.has_unmeasured_brushwork() {
       world.measure_brushwork()
       is_own_mix = true
     }
   }
 
-  entries = world.notebook.entries
+  entries = world.notebook.ranking()
   entry = entries.first_where(noted => noted.source == world.notebook.current())
     else panic("none is current")
   expect (entry.source is :brushwork(_)) == is_own_mix and entry.mixture == world.mixture
