@@ -25,6 +25,8 @@ pub type Network {
       any back in @books[friend.who.id] { back.who.id == id and back.reach == friend.reach }
     }
   }
+  // Nobody is in a book twice.
+  claim every id: IslanderId { @books[id].all_distinct(friend => friend.who.id) }
   // A tie has just one age.
   claim every id: IslanderId {
     every one in @books[id] {
@@ -97,9 +99,27 @@ spec fn lists_neighbor(book: [Friend], id: IslanderId) -> Bool {
 
 // No neighbors are made or parted.
 pub spec fn keeps_neighbors(before: Network, after: Network) -> Bool {
+  opaque
   every a: IslanderId, b: IslanderId {
     lists_neighbor(after.books[a], b) == lists_neighbor(before.books[a], b)
   }
+}
+
+// The two have the same neighbors, and the same friendships.
+pub spec fn same_ties(one: Network, other: Network) -> Bool {
+  opaque
+  keeps_neighbors(one, other)
+    and every a: IslanderId, b: IslanderId { one.knows(a, b) == other.knows(a, b) }
+}
+
+pub proof fn ties_carry_over(first: Network, second: Network, third: Network) {
+  require same_ties(first, second) and same_ties(second, third)
+  claim same_ties(first, third)
+}
+
+pub proof fn neighbors_carry_over(first: Network, second: Network, third: Network) {
+  require keeps_neighbors(first, second)
+  claim keeps_neighbors(first, third) == keeps_neighbors(second, third)
 }
 
 // How many ties there are of this reach. Each is counted at the end that has the lower id.
@@ -253,8 +273,14 @@ pub fn Network.adopt_ties(edit self, plan: Network) {
   spec is_same = every a: IslanderId, b: IslanderId { (old self).knows(a, b) == plan.knows(a, b) }
   claim if is_same { identical(self, old self) } else { @edition > old @edition }
   claim is_same or every reach: Reach { @tally(reach) == plan.tally(reach) }
+  claim if keeps_neighbors(old self, plan) {
+    same_ties(plan, self) and @friendship_count() == plan.friendship_count()
+  }
 
-  if @has_ties_of(plan) and plan.has_ties_of(self) { return }
+  if @has_ties_of(plan) and plan.has_ties_of(self) {
+    proof if keeps_neighbors(self, plan) { same_ties_count_alike(self, plan) }
+    return
+  }
 
   edition = @edition + 1
   books = List.filled_by(population, id => plan.books[id].map(friend => Friend {
@@ -283,6 +309,53 @@ proof fn like_books_tally_alike(ones: [List<Friend>], others: [List<Friend>]) {
 
   prove every id: IslanderId, reach: Reach {
     tally_in(ones[id], id, reach) == tally_in(others[id], id, reach)
+  }
+}
+
+// The friendships that are counted in an islander's book.
+spec fn counted_in(book: [Friend], owner: Int) -> [Friend] {
+  book.filter(friend => friend.reach != :neighbor and friend.who.id >= owner)
+}
+
+proof fn same_ties_count_alike(one: Network, other: Network) {
+  require same_ties(one, other)
+  claim one.friendship_count() == other.friendship_count()
+
+  prove every id: IslanderId {
+    counted_in(one.books[id], id).size == counted_in(other.books[id], id).size
+  } by {
+    counts_no_more(one, other, id)
+    counts_no_more(other, one, id)
+  }
+
+  adds_up(one)
+  adds_up(other)
+}
+
+proof fn counts_no_more(one: Network, other: Network, id: IslanderId) {
+  require same_ties(one, other)
+  claim counted_in(one.books[id], id).size <= counted_in(other.books[id], id).size
+
+  prove every friend in counted_in(one.books[id], id) {
+    not lists_neighbor(one.books[id], friend.who.id) and other.knows(id, friend.who.id)
+  }
+
+  pigeonhole(
+    counted_in(one.books[id], id),
+    friend => friend.who.id,
+    counted_in(other.books[id], id).map(friend => friend.who.id),
+  )
+}
+
+proof fn adds_up(network: Network) {
+  claim network.friendship_count()
+    == range_list(0, population).sum(id => counted_in(network.books[id], id).size)
+
+  prove every id: IslanderId {
+    counted_in(network.books[id], id).size
+      == tally_in(network.books[id], id, :short)
+        + tally_in(network.books[id], id, :middling)
+        + tally_in(network.books[id], id, :enormous)
   }
 }
 

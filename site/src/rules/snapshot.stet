@@ -52,6 +52,8 @@ pub fn Snapshot.of(network: Network) -> Snapshot {
 // The same ties among these homes. Their ages aren't kept, so it's a plan for the map to adopt.
 pub fn Snapshot.unpack(self, homes: Homes) -> Network {
   claim every id: IslanderId { are_alike(result.books[id], @original.books[id]) }
+  claim keeps_neighbors(@original, result) and same_ties(@original, result)
+  claim every reach: Reach { result.tally(reach) == @original.tally(reach) }
 
   books = List.filled_by(population, id => List.filled_by(@starts[id + 1] - @starts[id], k => {
     other = @known[@starts[id] + k]
@@ -62,5 +64,19 @@ pub fn Snapshot.unpack(self, homes: Homes) -> Network {
     }
   }))
 
+  proof like_books_tally_alike(books, @original.books)
+  prove every a: IslanderId, b: IslanderId {
+    lists_neighbor(books[a], b) == lists_neighbor(@original.books[a], b)
+      and books[a].any(friend => friend.who.id == b) == @original.knows(a, b)
+  } by {
+    alike_books_agree(books[a], @original.books[a], b)
+  }
+
   Network { homes, books }
+}
+
+proof fn alike_books_agree(one: [Friend], other: [Friend], id: IslanderId) {
+  require are_alike(one, other)
+  claim lists_neighbor(one, id) == lists_neighbor(other, id)
+  claim one.any(friend => friend.who.id == id) == other.any(friend => friend.who.id == id)
 }

@@ -34,6 +34,13 @@ pub fn Mixture.count(self, reach: Reach) -> Int {
   }
 }
 
+// Whether the network has just this many friendships of each reach.
+pub spec fn Mixture.describes(self, network: Network) -> Bool {
+  @short == network.tally(:short)
+    and @middling == network.tally(:middling)
+    and @enormous == network.tally(:enormous)
+}
+
 // A race has room for `limit` friendships. Many more than Open's would be slow to draw.
 pub table Race | limit: Int {
   open         | 12_000
@@ -60,6 +67,11 @@ pub table Recipe | title: Str {
 
 // The last four have as many friendships as each other, for a fair race.
 pub fn Recipe.mixture(self, race: Race) -> Mixture {
+  claim result.short >= 0 and result.middling >= 0 and result.enormous >= 0
+  claim if self is not :neighbors_only | :a_few {
+    result.total() == if race == :open { 3_000 } else { race.limit }
+  }
+
   size = if race == :open { 3_000 } else { race.limit }
   match self {
     :neighbors_only => Mixture {}
@@ -71,7 +83,11 @@ pub fn Recipe.mixture(self, race: Race) -> Mixture {
   }
 }
 
-pub fn Recipe.fits(self, race: Race) -> Bool { @mixture(race).total() <= race.limit }
+pub fn Recipe.fits(self, race: Race) -> Bool {
+  claim result == not (self == :a_few and race == :of_100)
+
+  @mixture(race).total() <= race.limit
+}
 
 // Adds the mixture's friendships, among islanders who are picked at random.
 pub fn sprinkle(edit network: Network, huts: HutIndex, mixture: Mixture, edit rng: Rng) {

@@ -1,5 +1,5 @@
 // The class's record of how each mixture did, with the friendships that it was measured on.
-import ../rules/network { Network, Snapshot }
+import ../rules/network { Network, Snapshot, keeps_neighbors, same_ties }
 import ./mixtures { Mixture, Race, Recipe }
 import ./trial { Errand, Trial }
 
@@ -13,30 +13,110 @@ pub fn Source.title(self) -> Text {
   }
 }
 
-pub data Entry { race: Race, source: Source, mixture: Mixture, trial: Trial, snapshot: Snapshot }
+pub type Entry {
+  pub readonly race: Race,
+  pub readonly source: Source,
+  pub readonly mixture: Mixture,
+  pub readonly trial: Trial,
+  pub readonly snapshot: Snapshot,
+}
+  // Its amounts are those of the friendships that it keeps, and its race has room for them.
+  claim @mixture.describes(@snapshot.original)
+  claim @snapshot.original.friendship_count() <= @race.limit
+  claim if @source is :recipe(recipe) { @mixture == recipe.mixture(@race) }
+
+pub spec fn Entry.is_at(self, race: Race, source: Source) -> Bool {
+  @race == race and @source == source
+}
 
 // What the ranking shows of an entry. It leaves out the snapshot, which is too large to pass round.
 pub data Result { source: Source, mixture: Mixture, trial: Trial }
 
 fn Entry.result(self) -> Result { Result { source: @source, mixture: @mixture, trial: @trial } }
 
-// Every mixture is tried on the same `errands`. The entries of all the races are in one order, with
-// the fewest handovers first. `marked` has the row that each race last had on the map, and while
-// `is_brushing` the present race's is the newest mix.
+// Every mixture is tried among the neighbors of `islands`, and on the same `errands`. The entries
+// of all the races are in one order, with the fewest handovers first. `marked` has the row that
+// each race last had on the map, and while `is_brushing` the present race's is the newest mix.
 pub type Notebook {
+  pub readonly islands: ProofOnly<Network>,
   pub readonly errands: List<Errand>,
   pub readonly entries: List<Entry> = [],
   pub readonly race: Race = :open,
   pub readonly marked: Map<Race, Source> = Map(),
-  brushworks: Int = 0,
-  is_brushing: Bool = false,
+  pub readonly brushworks: Int = 0,
+  pub readonly is_brushing: Bool = false,
 }
+  // Each row's figures were measured on the very friendships that it keeps.
+  claim every entry in @entries { entry.trial == Trial.run(entry.snapshot.original, @errands) }
+  claim every entry in @entries { keeps_neighbors(@islands, entry.snapshot.original) }
+  // A recipe has at most one row in a race, and a mix has at most one in all.
+  claim every one in @entries {
+    every other in @entries {
+      one == other or not shares_row(one, other.race, other.source)
+    }
+  }
   // The next brushwork's number is unused.
   claim every entry in @entries {
     if entry.source is :brushwork(number) { number <= @brushworks }
   }
+  // Each race still has the row that it was left on.
+  claim every race, source in @marked { @has_row(race, source) }
+  claim if @is_brushing { @current() == :brushwork(@brushworks) }
+  // No number is used twice, even once its mix has been removed.
+  claim every pub method { numbers_afresh(old self, self) }
+  // The addresses never change, and nor does the row that another race was left on.
+  claim every pub method {
+    @errands == old @errands and every other: Race {
+      other == @race or @marked.get(other) == (old @marked).get(other)
+    }
+  }
 
-pub fn Notebook.new(take errands: List<Errand>) -> Notebook { Notebook { errands } }
+spec fn shares_row(entry: Entry, race: Race, source: Source) -> Bool {
+  entry.source == source and (entry.race == race or source is :brushwork(_))
+}
+
+pub spec fn Notebook.has_row(self, race: Race, source: Source) -> Bool {
+  any entry in @entries { entry.is_at(race, source) }
+}
+
+// Whether there's such a row, and it was measured on just these friendships.
+pub spec fn was_measured_on(
+  network: Network,
+  entries: [Entry],
+  race: Race,
+  source: Source,
+) -> Bool {
+  opaque
+  any entry in entries {
+    entry.is_at(race, source) and same_ties(entry.snapshot.original, network)
+  }
+}
+
+// Whether the entry is here for good, and isn't the mix that's still being brushed.
+pub spec fn Notebook.has_finished(self, entry: Entry) -> Bool {
+  @entries.has(entry) and not (@is_brushing and entry.source == :brushwork(@brushworks))
+}
+
+// Every finished row is still there, just as it was, and is still finished.
+pub spec fn keeps_finished(before: Notebook, after: Notebook) -> Bool {
+  opaque
+  every entry in before.entries {
+    if before.has_finished(entry) { after.has_finished(entry) }
+  }
+}
+
+// A mix either had its row before, or has a number that's higher than any so far.
+spec fn numbers_afresh(before: Notebook, after: Notebook) -> Bool {
+  before.brushworks <= after.brushworks and every entry in after.entries {
+    if entry.source is :brushwork(number) {
+      number > before.brushworks or before.has_row(entry.race, entry.source)
+    }
+  }
+}
+
+pub fn Notebook.new(islands: Network, take errands: List<Errand>) -> Notebook {
+  Notebook { islands: proof_only(islands), errands }
+}
 
 pub fn Notebook.has_brushwork(self) -> Bool { @brushworks > 0 }
 
@@ -45,23 +125,45 @@ pub fn Notebook.current(self) -> Source? { @marked.get(@race) }
 
 // The present race's rows, fastest first.
 pub fn Notebook.ranking(self) -> List<Result> {
+  claim every shown: Result {
+    result.has(shown) == any entry in @entries { entry.race == @race and entry.result() == shown }
+  }
+
   @entries.filter_map(entry => if entry.race == @race { entry.result() } else { none })
 }
 
 pub fn Notebook.find(self, race: Race, source: Source) -> read Entry? {
+  claim (result is none) == not @has_row(race, source)
+  claim if result is some(entry) { entry.is_at(race, source) and @entries.has(entry) }
+
   @entries.first_where(entry => entry.race == race and entry.source == source)
 }
 
 pub fn Notebook.note_recipe(edit self, race: Race, recipe: Recipe, plan: Network) {
-  claim every entry in old @entries { entry.source == :recipe(recipe) or @entries.has(entry) }
+  proved require plan.friendship_count() <= race.limit and keeps_neighbors(@islands, plan)
+  proved require recipe.mixture(race).describes(plan)
+  claim every entry in old @entries { entry.is_at(race, :recipe(recipe)) or @entries.has(entry) }
+  claim identical(self, Notebook { ..old self, entries: @entries })
+  claim @has_row(race, :recipe(recipe))
+  claim if not (old self).has_row(race, :recipe(recipe)) {
+    keeps_finished(old self, self) and every entry in old @entries { @entries.has(entry) }
+  }
 
   @write(race, :recipe(recipe), plan)
 }
 
 pub fn Notebook.note_brushwork(edit self, network: Network) {
+  proved require network.friendship_count() <= @race.limit and keeps_neighbors(@islands, network)
+
   // No result is lost, but for an earlier one of the mix that's still being brushed.
   claim every entry in old @entries {
     @entries.has(entry) or (old @is_brushing and entry.source == :brushwork(@brushworks))
+  }
+
+  claim keeps_finished(old self, self) and @is_brushing
+  claim was_measured_on(network, @entries, @race, :brushwork(@brushworks))
+  claim every race: Race, source: Source {
+    if (old self).has_row(race, source) { @has_row(race, source) }
   }
 
   if not @is_brushing { @brushworks += 1 }
@@ -72,6 +174,9 @@ pub fn Notebook.note_brushwork(edit self, network: Network) {
 
 // Marks an entry as the one on the map, which finishes any mix that was being brushed.
 pub fn Notebook.turn_to(edit self, race: Race, source: Source) {
+  proved require @has_row(race, source)
+  claim keeps_finished(old self, self)
+
   @marked[race] = source
   (@race, @is_brushing) = (race, false)
 }
@@ -88,16 +193,49 @@ pub fn Notebook.remove(edit self, source: Source) {
 }
 
 fn Notebook.write(edit self, race: Race, source: Source, network: Network) {
-  proved require if source is :brushwork(number) { number <= @brushworks }
+  proved require network.friendship_count() <= race.limit and keeps_neighbors(@islands, network)
+  proved require if source is :recipe(recipe) { recipe.mixture(race).describes(network) }
+  proved require if source is :brushwork(number) {
+    number <= @brushworks
+      and every entry in @entries { entry.source != source or entry.race == race }
+  }
 
-  @entries.retain(other => other.race != race or other.source != source)
-  @entries.push(Entry {
+  claim identical(self, Notebook { ..old self, entries: @entries })
+  claim every entry in old @entries { entry.is_at(race, source) or @entries.has(entry) }
+  claim @has_row(race, source) and every entry in @entries {
+    if entry.is_at(race, source) {
+      identical(entry.snapshot.original, network)
+    } else {
+      (old @entries).has(entry)
+    }
+  }
+
+  entry = Entry {
     race,
     source,
     mixture: Mixture.of(network.friendships()),
     trial: Trial.run(network, @errands),
     snapshot: Snapshot.of(network),
-  })
+  }
 
-  @entries.sort_with((a, b) => a.trial.average() < b.trial.average())
+  prove entry.trial == Trial.run(network, @errands)
+  prove entry.trial == Trial.run(entry.snapshot.original, @errands)
+  prove keeps_neighbors(@islands, entry.snapshot.original)
+  rank(edit @entries, entry)
+}
+
+// Puts an entry in its place, and takes out any older one of the same row.
+fn rank(edit entries: List<Entry>, take entry: Entry) {
+  claim every other: Entry {
+    entries.has(other)
+      == (other == entry
+        or ((old entries).has(other) and not other.is_at(entry.race, entry.source)))
+  }
+
+  claim entries.has(entry)
+  claim every other in entries { other == entry or (old entries).has(other) }
+
+  entries.retain(other => other.race != entry.race or other.source != entry.source)
+  entries.push(entry)
+  entries.sort_with((a, b) => a.trial.average() < b.trial.average())
 }

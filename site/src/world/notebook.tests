@@ -1,7 +1,7 @@
 import ../rules/islanders { IslanderId }
 import ../rules/villages { street }
 
-fn blank() -> Notebook { Notebook([Errand { from: 0, to: 20 }]) }
+fn blank() -> Notebook { Notebook(street(20), [Errand { from: 0, to: 20 }]) }
 
 // A street with one shortcut, along which the notebook's one errand takes this many handovers.
 fn taking(handovers: IslanderId) -> Network {

@@ -1,14 +1,18 @@
 // An archipelago, its people and their post. Nothing here needs a page or a GPU.
 import random { Rng }
+import ../rules/coconut { Coconut }
 import ../rules/friends { Reach }
 import ../rules/islanders { IslanderId }
-import ../rules/network { Network, Patch, everywhere, keeps_neighbors, marks_change, only_adds }
+import ../rules/network {
+  Network, Patch, Snapshot, everywhere, keeps_ages, keeps_neighbors, marks_change, only_adds,
+  neighbors_carry_over, same_ties, ties_carry_over,
+}
 import ../rules/post { Post, numbers_are_unique }
 import ./hut_index { HutIndex }
 import ./journey { Journey }
 import ./land { Land }
 import ./mixtures { Mixture, Race, Recipe, make_friend, sprinkle }
-import ./notebook { Notebook, Source }
+import ./notebook { Notebook, Source, keeps_finished, was_measured_on }
 import ./settlement { Settlement, settle }
 import ./traces { Traces }
 import ./trial { Errand, trial_size }
@@ -42,8 +46,52 @@ pub type World {
   }
   // The number is spelled out, so that a slip in the constant can't go unnoticed.
   claim @post.network.friendship_count() <= 12_000
+  claim @post.network.friendship_count() <= @notebook.race.limit
   // The story that's open has the coconut where it really is, beside its shortest chain.
   claim if @followed is some(journey) { journey.agrees_with(@post) }
+  // Every row of every race was measured among the map's own neighbors.
+  claim keeps_neighbors(@notebook.islands, @post.network)
+  // Until a brush changes the map, it has just the friendships of the current row.
+  claim @measured_edition <= @post.network.edition
+  claim if @measured_edition == @post.network.edition and @notebook.current() is some(source) {
+    was_measured_on(@post.network, @notebook.entries, @notebook.race, source)
+  }
+  // Only its removal can change or lose a finished mix. This covers methods that are added later.
+  claim every pub method except [remove_mix] { keeps_finished(old @notebook, @notebook) }
+
+// Whether this row is current, and the map has just the friendships that it was measured on.
+spec fn World.shows(self, race: Race, source: Source) -> Bool {
+  @notebook.race == race
+    and @notebook.current() == source
+    and not @has_unmeasured_brushwork()
+    and was_measured_on(@post.network, @notebook.entries, race, source)
+}
+
+// A friendship that's on the map both before and after has never ended, any other is new, and no
+// coconut is cleared away.
+spec fn carries_on(before: Post, after: Post) -> Bool {
+  opaque
+  keeps_ages(before.network, after.network) and every coconut: Coconut {
+    if before.holds(coconut) { after.holds(coconut) }
+  }
+}
+
+// Whether any mix that was being brushed is now finished, as it last stood and in its own race.
+spec fn finishes_mix(before: World, after: World) -> Bool {
+  was_brushing = before.has_unmeasured_brushwork() or before.notebook.is_brushing
+  mix = Source.brushwork(after.notebook.brushworks)
+  not after.notebook.is_brushing
+    and (not was_brushing
+      or was_measured_on(before.post.network, after.notebook.entries, before.notebook.race, mix))
+}
+
+// Whether a race that has been left is marked with the friendships that were on the map.
+spec fn remembers_race(before: World, after: World) -> Bool {
+  race = before.notebook.race
+  if race != after.notebook.race and after.notebook.marked.get(race) is some(source) {
+    was_measured_on(before.post.network, after.notebook.entries, race, source)
+  }
+}
 
 pub fn World.new(seed: Int, porch_limit: Int = 20_000) -> World {
   var rng = random.new(seed)
@@ -56,8 +104,8 @@ pub fn World.new(seed: Int, porch_limit: Int = 20_000) -> World {
     land,
     shoreline,
     huts,
+    notebook: Notebook(network, errands),
     post: Post(network),
-    notebook: Notebook(errands),
     measured_edition,
     porch_limit,
     rng,
@@ -180,7 +228,12 @@ fn take_stock(post: Post, edit mixture: Mixture, edit followed: Journey?) {
 
 // Leaves just the recipe's friendships, unless the race has no room for them.
 pub fn World.try_recipe(edit self, recipe: Recipe) {
-  claim keeps_neighbors(old @post.network, @post.network)
+  claim keeps_neighbors(old @post.network, @post.network) and carries_on(old @post, @post)
+  claim if recipe.fits(old @notebook.race) {
+    @shows(old @notebook.race, :recipe(recipe)) and finishes_mix(old self, self)
+  } else {
+    identical(self, old self)
+  }
 
   if not recipe.fits(@notebook.race) { return }
   @rank_recipe(@notebook.race, recipe)
@@ -189,37 +242,107 @@ pub fn World.try_recipe(edit self, recipe: Recipe) {
 
 // Leaves just the friendships that a row of the ranking was measured on.
 pub fn World.bring_back(edit self, source: Source) {
-  claim keeps_neighbors(old @post.network, @post.network)
+  claim keeps_neighbors(old @post.network, @post.network) and carries_on(old @post, @post)
+  claim if (old @notebook).has_row(old @notebook.race, source) {
+    @shows(old @notebook.race, source) and finishes_mix(old self, self)
+  }
 
   @put_on_map(@notebook.race, source)
 }
 
 // A race begins with neighbors only, and after that it comes back as it was left.
 pub fn World.choose_race(edit self, race: Race) {
-  claim keeps_neighbors(old @post.network, @post.network)
+  claim keeps_neighbors(old @post.network, @post.network) and carries_on(old @post, @post)
+  claim if race == old @notebook.race {
+    identical(self, old self)
+  } else {
+    @shows(race, (old @notebook.marked).get(race) else :recipe(:neighbors_only))
+      and finishes_mix(old self, self)
+  }
+
+  claim remembers_race(old self, self)
 
   if race == @notebook.race { return }
   @rank_recipe(race, :neighbors_only)
   @put_on_map(race, @notebook.marked.get(race) else :recipe(:neighbors_only))
 }
 
-pub fn World.remove_mix(edit self, source: Source) { @notebook.remove(source) }
+pub fn World.remove_mix(edit self, source: Source) {
+  claim identical(self, World { ..old self, notebook: @notebook })
+  claim identical(@notebook.marked, old @notebook.marked) and @notebook.race == old @notebook.race
+  claim @notebook.is_brushing == old @notebook.is_brushing
 
-// It's one change, so the friendships that are on the map already never leave it.
+  // That one row goes, if it's a mix of this race that isn't current, and every other stays.
+  spec is_allowed = source is :brushwork(_) and (old @notebook).current() != source
+  claim every entry in old @notebook.entries {
+    @notebook.entries.has(entry) == not (is_allowed and entry.is_at(@notebook.race, source))
+  }
+
+  @notebook.remove(source)
+}
+
+// Makes a row current, in place of whatever is on the map.
 fn World.put_on_map(edit self, race: Race, source: Source) {
+  claim keeps_neighbors(old @post.network, @post.network) and carries_on(old @post, @post)
+  claim keeps_finished(old @notebook, @notebook) and remembers_race(old self, self)
+  claim if (old @notebook).has_row(race, source) {
+    @shows(race, source) and finishes_mix(old self, self)
+  }
+
   // The row may be the mix that's being brushed, so that's measured first.
   @measure_brushwork()
-  entry = @notebook.find(race, source) else return
-  plan = entry.snapshot.unpack(@post.network.homes)
-  @post.rewire((edit network) => network.adopt_ties(plan))
+  spec measured = @notebook
+  prove identical(@post, old @post) and keeps_finished(old @notebook, measured)
+  prove if measured.current() is some(left) {
+    was_measured_on((old @post).network, measured.entries, old @notebook.race, left)
+  }
 
-  take_stock(@post, edit @mixture, edit @followed)
+  entry = @notebook.find(race, source) else return
+  proof neighbors_carry_over(@notebook.islands, @post.network, entry.snapshot.original)
+  prove entry.snapshot.original.friendship_count() <= race.limit <= 12_000
+  restore(entry.snapshot, edit @post, edit @mixture, edit @followed)
+
+  proof neighbors_carry_over(@notebook.islands, (old @post).network, @post.network)
+  prove was_measured_on(@post.network, @notebook.entries, race, source)
+  prove keeps_neighbors(@notebook.islands, @post.network)
+  prove @post.network.friendship_count() <= race.limit
   @notebook.turn_to(race, source)
   @measured_edition = @post.network.edition
+  prove @notebook.current() == source and @notebook.race == race
+  prove was_measured_on(@post.network, @notebook.entries, @notebook.race, source)
+  prove keeps_finished(measured, @notebook) and keeps_finished(old @notebook, @notebook)
+}
+
+// It's one change, so the friendships that are on the map already never leave it.
+fn restore(snapshot: Snapshot, edit post: Post, edit mixture: Mixture, edit followed: Journey?) {
+  proved require keeps_neighbors(post.network, snapshot.original)
+  proved require if followed is some(journey) { journey.agrees_with(post) }
+  claim keeps_neighbors(old post.network, post.network)
+    and same_ties(snapshot.original, post.network)
+  claim carries_on(old post, post)
+  claim post.network.friendship_count() == snapshot.original.friendship_count()
+  claim if followed is some(journey) { journey.agrees_with(post) }
+  claim every reach: Reach {
+    reach == :neighbor or mixture.count(reach) == post.network.tally(reach)
+  }
+
+  plan = snapshot.unpack(post.network.homes)
+  proof neighbors_carry_over(post.network, snapshot.original, plan)
+  post.rewire((edit network) => network.adopt_ties(plan))
+
+  proof ties_carry_over(snapshot.original, plan, post.network)
+  take_stock(post, edit mixture, edit followed)
 }
 
 // Gives a recipe its row in a race, unless it has one.
 fn World.rank_recipe(edit self, race: Race, recipe: Recipe) {
+  proved require recipe.fits(race)
+  claim identical(self, World { ..old self, notebook: @notebook })
+  claim @notebook.race == old @notebook.race and identical(@notebook.marked, old @notebook.marked)
+  claim @notebook.is_brushing == old @notebook.is_brushing
+  claim every entry in old @notebook.entries { @notebook.entries.has(entry) }
+  claim @notebook.has_row(race, :recipe(recipe)) and keeps_finished(old @notebook, @notebook)
+
   if @notebook.find(race, :recipe(recipe)) is not none { return }
   @notebook.note_recipe(race, recipe, @plan_for(race, recipe))
 }
@@ -232,7 +355,7 @@ fn World.plan_for(self, race: Race, recipe: Recipe) -> Network {
     reach == :neighbor or result.tally(reach) == recipe.mixture(race).count(reach)
   }
 
-  claim result.friendship_count() <= 12_000
+  claim result.friendship_count() == recipe.mixture(race).total()
 
   var plan = copy @post.network, rng = random.stream(@seed, Int(recipe))
   plan.end_friendships(everywhere)
@@ -248,6 +371,23 @@ pub fn World.has_brushwork(self) -> Bool {
 pub fn World.has_unmeasured_brushwork(self) -> Bool { @measured_edition != @post.network.edition }
 
 pub fn World.measure_brushwork(edit self) {
+  claim identical(self, World {
+    ..old self,
+    notebook: @notebook,
+    measured_edition: @post.network.edition,
+  })
+
+  claim if (old self).has_unmeasured_brushwork() {
+    @notebook.is_brushing
+  } else {
+    identical(self, old self)
+  }
+
+  claim @notebook.race == old @notebook.race
+  claim every race: Race, source: Source {
+    if (old @notebook).has_row(race, source) { @notebook.has_row(race, source) }
+  }
+
   if not @has_unmeasured_brushwork() { return }
   @notebook.note_brushwork(@post.network)
   @measured_edition = @post.network.edition
