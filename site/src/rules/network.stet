@@ -112,11 +112,6 @@ pub spec fn same_ties(one: Network, other: Network) -> Bool {
     and every a: IslanderId, b: IslanderId { one.knows(a, b) == other.knows(a, b) }
 }
 
-pub proof fn ties_carry_over(first: Network, second: Network, third: Network) {
-  require same_ties(first, second) and same_ties(second, third)
-  claim same_ties(first, third)
-}
-
 pub proof fn neighbors_carry_over(first: Network, second: Network, third: Network) {
   require keeps_neighbors(first, second)
   claim keeps_neighbors(first, third) == keeps_neighbors(second, third)
@@ -248,6 +243,10 @@ pub fn Network.end_friendships(edit self, patch: Patch) {
     }
   }
 
+  // So the edition has moved only if two people no longer know each other.
+  prove @edition == old @edition
+    or any a: IslanderId, b: IslanderId { (old self).knows(a, b) and not @knows(a, b) }
+
   prove every reach: Reach {
     @tally(reach) <= (old self).tally(reach)
       and (patch != everywhere or reach == :neighbor or @tally(reach) == 0)
@@ -324,6 +323,7 @@ proof fn same_ties_count_alike(one: Network, other: Network) {
   prove every id: IslanderId {
     counted_in(one.books[id], id).size == counted_in(other.books[id], id).size
   } by {
+    // Neither book has more than the other.
     counts_no_more(one, other, id)
     counts_no_more(other, one, id)
   }

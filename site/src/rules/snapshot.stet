@@ -68,15 +68,7 @@ pub fn Snapshot.unpack(self, homes: Homes) -> Network {
   prove every a: IslanderId, b: IslanderId {
     lists_neighbor(books[a], b) == lists_neighbor(@original.books[a], b)
       and books[a].any(friend => friend.who.id == b) == @original.knows(a, b)
-  } by {
-    alike_books_agree(books[a], @original.books[a], b)
   }
 
   Network { homes, books }
-}
-
-proof fn alike_books_agree(one: [Friend], other: [Friend], id: IslanderId) {
-  require are_alike(one, other)
-  claim lists_neighbor(one, id) == lists_neighbor(other, id)
-  claim one.any(friend => friend.who.id == id) == other.any(friend => friend.who.id == id)
 }

@@ -218,7 +218,6 @@ fn Notebook.write(edit self, race: Race, source: Source, network: Network) {
     snapshot: Snapshot.of(network),
   }
 
-  prove entry.trial == Trial.run(network, @errands)
   prove entry.trial == Trial.run(entry.snapshot.original, @errands)
   prove keeps_neighbors(@islands, entry.snapshot.original)
   rank(edit @entries, entry)

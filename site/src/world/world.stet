@@ -5,7 +5,7 @@ import ../rules/friends { Reach }
 import ../rules/islanders { IslanderId }
 import ../rules/network {
   Network, Patch, Snapshot, everywhere, keeps_ages, keeps_neighbors, marks_change, only_adds,
-  neighbors_carry_over, same_ties, ties_carry_over,
+  neighbors_carry_over, same_ties,
 }
 import ../rules/post { Post, numbers_are_unique }
 import ./hut_index { HutIndex }
@@ -292,7 +292,6 @@ fn World.put_on_map(edit self, race: Race, source: Source) {
   // The row may be the mix that's being brushed, so that's measured first.
   @measure_brushwork()
   spec measured = @notebook
-  prove identical(@post, old @post) and keeps_finished(old @notebook, measured)
   prove if measured.current() is some(left) {
     was_measured_on((old @post).network, measured.entries, old @notebook.race, left)
   }
@@ -302,15 +301,10 @@ fn World.put_on_map(edit self, race: Race, source: Source) {
   prove entry.snapshot.original.friendship_count() <= race.limit <= 12_000
   restore(entry.snapshot, edit @post, edit @mixture, edit @followed)
 
-  proof neighbors_carry_over(@notebook.islands, (old @post).network, @post.network)
   prove was_measured_on(@post.network, @notebook.entries, race, source)
-  prove keeps_neighbors(@notebook.islands, @post.network)
-  prove @post.network.friendship_count() <= race.limit
   @notebook.turn_to(race, source)
   @measured_edition = @post.network.edition
   prove @notebook.current() == source and @notebook.race == race
-  prove was_measured_on(@post.network, @notebook.entries, @notebook.race, source)
-  prove keeps_finished(measured, @notebook) and keeps_finished(old @notebook, @notebook)
 }
 
 // It's one change, so the friendships that are on the map already never leave it.
@@ -330,7 +324,6 @@ fn restore(snapshot: Snapshot, edit post: Post, edit mixture: Mixture, edit foll
   proof neighbors_carry_over(post.network, snapshot.original, plan)
   post.rewire((edit network) => network.adopt_ties(plan))
 
-  proof ties_carry_over(snapshot.original, plan, post.network)
   take_stock(post, edit mixture, edit followed)
 }
 
