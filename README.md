@@ -8,11 +8,12 @@ Ten thousand islanders pass painted coconuts across an archipelago, and nobody h
     slow/full_porches.sh    # tries the lists with 20,000 stranded, in about five minutes
 
 - **Brush in friendships** of short, middling or enormous reach, or erase them. Trails take the color of the tie that carried the coconut. Brush a red heap, and its stranded coconuts stream away.
-- **Race the mixtures.** Each recipe that you try, and each mix of your own, is ranked by its handovers on the same 1,000 addresses.
+- **Race the mixtures.** Each recipe that you try, and each mix of your own, is ranked by its handovers on the same 1,000 addresses. Give the race a size to make it fair, and see whether the same reach wins at 300 and at 3,000.
+- **Bring any mix back** by choosing its row, and brush a variation without losing the original.
 - **Click a coconut** to see its journey beside the shortest chain that existed all along, or **send your own** between any two huts.
 - **Look through the porches** under "One coconut", and follow any coconut that's stranded.
 - **Zoom in** as far as the porches, and point at a hut to see whom it knows. Stay for nightfall, or sail on to new islands.
-- **With no mouse,** Tab to the map. The arrows, plus and minus move the view, Shift and the arrows move a cross, and Enter clicks there. In a list, use the arrows, Page Up, Page Down, Home and End.
+- **With no mouse,** Tab to the map. The arrows, plus and minus move the view, Shift and the arrows move a cross, and Enter clicks there. In a list or the ranking, use the arrows, Page Up, Page Down, Home and End.
 
 ## What the owner has settled
 
@@ -43,20 +44,25 @@ These are proved, for any ties and any order of events, in site/src/rules and si
 - **Every stranded coconut is listed exactly once,** under the porch that it's on, with its own sender and addressee, and the post finds it by that number, so it can be followed. Each porch that has any is listed once, its count is the length of its list, and the counts add up to "on porches". Porches come fullest first and then by name, and coconuts by number. That the page draws those lists, and follows the row that's chosen, is only tested.
 - **A coconut stays itself.** It's painted with the sender and the address that the post was given, and remembers when it set out. Nothing changes those, or its journey so far. One that's on the way is due within two seconds of play, and time leaves it alone until then. Then it's handed on once, delivered or stranded.
 - **The shortest chain is a real chain, and none is shorter,** among the ties that are marked as old enough. If none is found, there is none. Of several that are equally short, it's one that gets closer at every step, if any does.
-- **Those marks are right.** Every tie on the map counts for a coconut that sets out now. After a brush, the eraser or a recipe, a tie counts for a coconut just if it did before and is still on the map, so one that left and came back is new. Ties are always mutual.
+- **Those marks are right.** Every tie on the map counts for a coconut that sets out now. After a brush, the eraser, a recipe, a row or a change of race, a tie counts for a coconut just if it did before and is still on the map, so one that left and came back is new. Ties are always mutual.
 - **No change of ties goes unmarked.** The network's edition, which the heaps, the notebook and the stories watch, goes up whenever a tie is made or ended. Otherwise the network stays exactly as it was, and no coconut is freed. Homes never move.
 - **The open story is true.** Until delivery, it has the real coconut, says rightly whether that's on the way or stranded, and has the shortest chain for its own sender, address and start. It says "delivered" only of a coconut that was, and is then left as it is.
 - **Its closing sentence is chosen rightly.** "Friendships changed" is chosen just when the edition has moved between setting out and now, or delivery. "Nobody with a map could have done better" needs a delivered coconut that no route beats, and "nobody could have delivered this one" needs there to be no route. What's said of the chain's steps is true of them, and a step that gets no closer is only blamed if every chain without one is longer.
-- **A new result pushes no other out of the ranking,** but for an older one of the same recipe or mix. That each mix gets into the ranking is only tested.
-- **There are never more than 12,000 friendships,** and the map counts as full at just that many. A brush ends no tie, and the eraser makes none.
-- **No recipe, brush or eraser makes or parts neighbors,** and a recipe is scored among the same neighbors as are on the map.
+- **Neither the map nor any row has more friendships than its race has room for,** which is never more than 12,000. The map counts as full at just that many. A brush ends no tie, and the eraser makes none. The four large recipes have exactly the race's size, or 3,000 in Open, and only "A few of each" at 100 is refused.
+- **A row brings back exactly the friendships that its figures were measured on,** and becomes the current row. Its amounts are theirs, and its score is their trial on the addresses that all rows share. Until a brush changes the map, it has just the current row's friendships. No coconut is cleared away by a recipe, a row or a change of race.
+- **A race comes back with the friendships that it was left with,** or begins with "Neighbors only". Choosing the present race changes nothing. Its ranking has all of its own rows, and no others.
+- **A recipe, a row or a change of race finishes the mix that's being brushed,** as it last stood and in its own race, whether or not the ranking had caught up.
+- **A finished mix is never changed or lost,** except by removing it, and that claim covers any later way of changing the world too. Removing takes out just that row, only if it's a mix and isn't current, and leaves the map and the post alone. No mix's number is used twice.
+- **No recipe, row, race, brush or eraser makes or parts neighbors,** and every row is scored among the same neighbors as are on the map.
 
 The proofs say nothing of a call that panics or never ends, and they stop where the page reads the world. Those about changing ties cover each change that the program makes, and a new one has to meet them too. Ranges, such as of ids and places, are checked at run time wherever they aren't proved. These are only tested:
 
-- That the page keeps the clock ticking and passes on the right huts, patch or recipe, and that the panels print the right figures and words. Each closing sentence's wording has a test.
+- That the page keeps the clock ticking and passes on the right huts, patch, recipe, race or row, and that the panels print the right figures and words. Each closing sentence's wording has a test.
 - That the heaps, the web of friendships and the notebook catch up when the edition moves. After generated changes, the notebook's score is compared with what the real post delivers.
 - That the lists keep up with the post, keep a student's place, fit a phone and work by mouse, touch and keys, and that the heaps' counts show close up, take no clicks and never cover each other.
-- That the browser asks before a reload just when there's brushwork to lose. A phone's browser may not ask at all.
+- That a recipe's friendships are the same whatever came before, and are Open's at 3,000. That the ranking is in order, and that mixes count up from 1 with no gaps. Generated runs of races, rows, brushes and removals are compared with a plain model.
+- That removing asks first, that new islands forget the races, and that races, rows and removing work by mouse, touch and keys, fit a phone and keep the current row in view.
+- That the browser asks before a reload just when there has been brushwork. A phone's browser may not ask at all.
 - That each tool does the same from the keyboard as with a mouse.
 - That a stroke touches all that it passes over, however quick it is.
 - That brushes can fill the map to its limit, and that painting stops at 20,000 stranded coconuts, says so and starts again.
@@ -71,17 +77,20 @@ The proofs say nothing of a call that panics or never ends, and they stop where 
 - The ranking's practice coconuts aren't in the count.
 - "All along" means from when the coconut set out until now, or until its delivery. So one that's helped by a later friendship, or by one that has since ended, can beat its chain.
 - A step of a chain is "away from the address" only if it ends strictly farther off.
-- A recipe is one change, so a friendship that's on the map just before and just after it has never ended, and doesn't flash as a new one does. A press that changes no friendship leaves every coconut's story as it was.
+- A friendship that's on the map just before and just after a recipe, a row or a change of race doesn't flash as a new one does. A press that changes no friendship leaves every coconut's story as it was.
 - A click follows the coconut that's drawn on top at that spot, or else the one whose middle is drawn nearest, within 26 pixels. In a heap, earlier arrivals lie on top, and traveling coconuts pass over them. The followed coconut is drawn large, over all the rest, at the end of its trail, and a click on it keeps it, even once it's delivered.
 - A heap's count stands on a stalk above its porch, and the stalk grows if another count is in the way.
 - Choosing a coconut from a list moves the view but doesn't zoom it, and on a phone it scrolls back up to the map. "Let it go" still returns to the mixtures, and "One coconut" then opens at the porches.
 - A hut is picked in the same way, by its roof or its porch. A brush touches the huts whose porches it covers, and close up it grows, so that it reaches a porch from the roof.
 - A finger that's held still waits a little over a quarter of a second before it brushes, in case it's the start of a pinch.
 - Half of a brush's friendships go to people with stranded coconuts, if it covers any.
-- There's room for 12,000 friendships. Stranded coconuts are never cleared away, so islanders stop painting while 20,000 are waiting.
+- The ranking scrolls once it's longer than its room, which is six rows at 1,100 by 700, and the current row is scrolled into view whenever it changes. Removing a mix doesn't finish the one that's being brushed.
+- Open has room for 12,000 friendships, and shows how many are used as a sized race does.
+- There's no limit on mixes. Each keeps its friendships in about 1 MB of the browser's memory.
+- Stranded coconuts are never cleared away, so islanders stop painting while 20,000 are waiting.
 
 ## The code
 
 In site/src, rules/ has the rules of the post, in whole numbers. world/ builds the islands, runs the experiment and tells the stories, picture/ has the shaders, and panels/ the markup. session.stet holds the page's state, hand.stet takes the pointer and the keys that move it, and stage.stet runs the frames.
 
-The page uses Stet's look, icons, tabs, dialogs, tooltips, shortcuts, data table and gestures. Of extra/zoomable it uses only the buttons, since the canvas has to be drawn afresh at each zoom and a drag is often a brush stroke. It leaves out extra/panes, since the sidebar has one good width and goes below the map on a phone, and toasts, since its notices last as long as their causes do. The lists of porches and coconuts are data tables, with widgets/list_keys for the keys. They scroll and don't use the table's pages, since a newcomer could push a row onto another page. They aren't an extra/tree_view, since they have columns, and typing in a tree would compete with the page's shortcuts.
+The page uses Stet's look, icons, tabs, dialogs, tooltips, shortcuts, data table and gestures. Of extra/zoomable it uses only the buttons, since the canvas has to be drawn afresh at each zoom and a drag is often a brush stroke. It leaves out extra/panes, since the sidebar has one good width and goes below the map on a phone, and toasts, since its notices last as long as their causes do. The races are plain buttons, and not tabs or radio buttons, since an arrow key that passed over a race would end friendships on its way. The ranking and the lists of porches and coconuts are data tables, with widgets/list_keys for the keys. They scroll and don't use the table's pages, since a newcomer could push a row onto another page. They aren't an extra/tree_view, since they have columns, and typing in a tree would compete with the page's shortcuts.
