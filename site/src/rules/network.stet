@@ -244,8 +244,9 @@ pub fn Network.end_friendships(edit self, patch: Patch) {
   }
 
   // So the edition has moved only if two people no longer know each other.
-  prove @edition == old @edition
-    or any a: IslanderId, b: IslanderId { (old self).knows(a, b) and not @knows(a, b) }
+  prove @edition == old @edition or any a: IslanderId, b: IslanderId {
+    (old self).knows(a, b) and not @books[a].any(kept => kept.who.id == b)
+  }
 
   prove every reach: Reach {
     @tally(reach) <= (old self).tally(reach)

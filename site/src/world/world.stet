@@ -349,6 +349,7 @@ fn World.plan_for(self, race: Race, recipe: Recipe) -> Network {
   }
 
   claim result.friendship_count() == recipe.mixture(race).total()
+  claim if recipe.fits(race) { result.friendship_count() <= race.limit }
 
   var plan = copy @post.network, rng = random.stream(@seed, Int(recipe))
   plan.end_friendships(everywhere)
