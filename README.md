@@ -8,6 +8,7 @@ Ten thousand islanders pass painted coconuts across an archipelago, and nobody h
     slow/full_porches.sh    # tries the lists with 20,000 stranded, in about five minutes
 
 - **Brush in friendships** of short, middling or enormous reach, or erase them. Trails take the color of the tie that carried the coconut. Brush a red heap, and its stranded coconuts stream away.
+- **Undo a stroke** that slipped, with the button beside the brushes, Ctrl+Z or ⌘Z.
 - **Race the mixtures.** Each recipe that you try, and each mix of your own, is ranked by its handovers on the same 1,000 addresses. Give the race a size to make it fair, and see whether the same reach wins at 300 and at 3,000.
 - **Bring any mix back** by choosing its row, and brush a variation without losing the original.
 - **Click a coconut** to see its journey beside the shortest chain that existed all along, or **send your own** between any two huts.
@@ -29,6 +30,13 @@ Ten thousand islanders pass painted coconuts across an archipelago, and nobody h
 - **A recipe, a row or a change of race finishes the mix that's being brushed.** It's ranked as it last stood, in the race where it was brushed, and is never changed or lost until it's removed or the islands are left. The next brushing or erasing that changes a friendship starts a new mix. Mixes are numbered in one series across the races, and no number is used twice.
 - **A student's mix can be removed,** after a question that names it, unless it's the current row. A recipe's row can't be. Removing changes nothing on the map.
 - **Choosing a row or a race is one change of friendships, as a recipe is.** One that's on the map both before and after has never ended, and any other is new. Coconuts are freed or stranded at once, and none is cleared away.
+- **Undo takes back the latest stroke,** and doesn't ask first. A stroke is all that a brush or the eraser does from pressing to letting go, by mouse, finger or Enter, and one that changes no friendship doesn't count.
+  - The map then has exactly the friendships that it had just before the stroke.
+  - The stroke's mix has the amounts and figures that it had before. If the stroke began that mix, its row goes, and the row that it began from is current again. If that row has since been removed, the mix stays, with the friendships that it began from.
+  - However quickly a student presses, the ranking ends up showing the figures of what's on the map in its current row.
+  - Time isn't wound back. Coconuts stay where they are, and are freed or stranded at once. One that's followed stays followed.
+  - There's one step, and no redo. The button is disabled while there's no stroke to take back. Changing the tool, view, tab or pace doesn't lose the stroke.
+  - It does nothing in the middle of a stroke, or while a dialog is open.
 - **The browser asks before a reload, or before the page is left,** once a brush or the eraser has changed a friendship on the present islands, in any race, even if that mix has since been replaced or removed. Nothing is saved, and every visit starts on the same islands.
 - **"Fastest" is the fewest handovers among the coconuts that arrive,** and their share is shown beside it.
 - **The neighbors never change on one set of islands,** or else the race wouldn't be fair.
@@ -85,6 +93,8 @@ The proofs say nothing of a call that panics or never ends, and they stop where 
 - A finger that's held still waits a little over a quarter of a second before it brushes, in case it's the start of a pinch.
 - Half of a brush's friendships go to people with stranded coconuts, if it covers any.
 - The ranking scrolls once it's longer than its room, which is six rows at 1,100 by 700, and the current row is scrolled into view whenever it changes. Removing a mix doesn't finish the one that's being brushed.
+- A recipe, a row or a change of race leaves no stroke to undo, since it finishes the mix, and a finished mix is never changed. If one is chosen in the middle of a stroke, the rest of that stroke is a new one. Removing a mix, or choosing the present race, keeps the stroke.
+- Undo is one change of friendships, as a row is, so those that it brings back are new to a coconut's shortest chain. A mix that it takes away has used up its number, even if its row hadn't shown yet, and the browser still asks before a reload. A mix that it leaves is still being brushed.
 - Open has room for 12,000 friendships, and shows how many are used as a sized race does.
 - There's no limit on mixes. Each keeps its friendships in about 1 MB of the browser's memory.
 - Stranded coconuts are never cleared away, so islanders stop painting while 20,000 are waiting.
