@@ -14,6 +14,7 @@ import ./land { Land }
 import ./mixtures { Mixture, Race, Recipe, make_friend, sprinkle }
 import ./notebook { Notebook, Source, keeps_finished, was_measured_on }
 import ./settlement { Settlement, settle }
+import ./strokes { Strokes }
 import ./traces { Traces }
 import ./trial { Errand, trial_size }
 
@@ -36,6 +37,7 @@ pub type World {
   pub readonly mixture: Mixture = Mixture {},
   pub readonly notebook: Notebook,
   pub readonly followed: Journey? = none,
+  strokes: Strokes = Strokes(),
   measured_edition: Int,
   porch_limit: Int,
   rng: Rng,
@@ -152,6 +154,14 @@ pub fn World.is_web_full(self) -> Bool {
   @mixture.total() >= @notebook.race.limit
 }
 
+// The dabs from now until the next call are one stroke.
+pub fn World.begin_stroke(edit self) { @strokes.begin(@post.network) }
+
+fn World.note_dab(edit self) {
+  is_in_mix = @notebook.is_brushing or @has_unmeasured_brushwork()
+  @strokes.note_dab(@post.network, if is_in_mix { none } else { @notebook.current() })
+}
+
 // One dab of a brush. People who have coconuts stuck on their porches are the keenest to make
 // friends, so they get half of the chances.
 pub fn World.befriend(edit self, patch: Patch, reach: Reach) {
@@ -162,6 +172,7 @@ pub fn World.befriend(edit self, patch: Patch, reach: Reach) {
     other == reach or @post.network.tally(other) == (old @post.network).tally(other)
   }
 
+  @note_dab()
   residents = @huts.within(patch)
   stuck =
     @post.stranded.map(coconut => coconut.holder()).filter(holder => patch.covers(holder.home))
@@ -207,11 +218,28 @@ pub fn World.erase(edit self, patch: Patch) {
     every friend in @post.network.books[id] { (old @post).network.books[id].has(friend) }
   }
 
+  @note_dab()
   @post.rewire((edit network) => network.end_friendships(patch))
 
   // So the limit on friendships still holds.
   prove @post.network.friendship_count() <= (old @post).network.friendship_count()
   take_stock(@post, edit @mixture, edit @followed)
+}
+
+pub fn World.can_undo(self) -> Bool { @strokes.latest(@post.network) is not none }
+
+// Takes back the latest stroke that changed a friendship.
+pub fn World.undo(edit self) {
+  stroke = @strokes.latest(@post.network) else return
+  if stroke.began_from is some(row) and @notebook.find(@notebook.race, row) is not none {
+    // This ranks the stroke's mix, so it uses up its number whether or not its row had shown.
+    @put_on_map(@notebook.race, row)
+    @notebook.remove(:brushwork(@notebook.brushworks))
+  } else {
+    restore(stroke.before, edit @post, edit @mixture, edit @followed)
+    @strokes = Strokes()
+    @measure_brushwork()
+  }
 }
 
 // Call this after each change to the ties.
@@ -281,7 +309,8 @@ pub fn World.remove_mix(edit self, source: Source) {
   @notebook.remove(source)
 }
 
-// Makes a row current, in place of whatever is on the map.
+// Makes a row current, in place of whatever is on the map. That finishes the mix, so no stroke of
+// it can be taken back.
 fn World.put_on_map(edit self, race: Race, source: Source) {
   claim keeps_neighbors(old @post.network, @post.network) and carries_on(old @post, @post)
   claim keeps_finished(old @notebook, @notebook) and remembers_race(old self, self)
@@ -303,6 +332,7 @@ fn World.put_on_map(edit self, race: Race, source: Source) {
 
   prove was_measured_on(@post.network, @notebook.entries, race, source)
   @notebook.turn_to(race, source)
+  @strokes = Strokes()
   @measured_edition = @post.network.edition
   prove @notebook.current() == source and @notebook.race == race
 }
