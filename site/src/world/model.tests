@@ -1,4 +1,4 @@
-// Compares the world with a plain model of the ticket's rules for races and mixes.
+// Compares the world with a plain model of the ticket's rules for races, mixes and Undo.
 import ../rules/friends { Reach }
 import ../rules/islanders { IslanderId }
 import ../rules/network { Network, Patch }
@@ -15,13 +15,16 @@ fn pairs_of(network: Network) -> Pairs {
 
 data Row { race: Race, source: Source, pairs: Pairs, score: Trial }
 
-// It ranks every dab at once. `draft` is the number of the mix that's being brushed.
+// It ranks every dab at once. `draft` is the number of the mix that's being brushed, and
+// `before_stroke` is the row that was current before the latest stroke that counts.
 data Model {
   rows: List<Row> = [],
   race: Race = :open,
   left_on: Map<Race, Source> = Map(),
   mixes: Int = 0,
   draft: Int? = none,
+  before_stroke: Row? = none,
+  has_stroke_counted: Bool = false,
 }
 
 fn Model.ranking(self) -> List<Row> { @rows.filter(row => row.race == @race) }
@@ -47,7 +50,20 @@ fn Model.note(edit self, source: Source, world: World) {
 fn Model.turn_to(edit self, source: Source, world: World) {
   if not @ranking().any(row => row.source == source) { @note(source, world) }
   @left_on[@race] = source
-  @draft = none
+  (@draft, @before_stroke, @has_stroke_counted) = (none, none, false)
+}
+
+fn Model.undo(edit self) {
+  was = @before_stroke.take() else return
+  mix = Source.brushwork(@mixes)
+  @has_stroke_counted = false
+  @rows.retain(row => row.source != mix)
+  if @ranking().any(row => row.source == was.source) {
+    @left_on[@race] = was.source
+    @draft = none
+  } else {
+    @rows.push(Row { ..was, source: mix })
+  }
 }
 
 table size_of(race: Race) -> Int {
@@ -68,6 +84,8 @@ type Step =
   | brush(u8, Bool)
   | erase(u8)
   | measure
+  | begin_stroke
+  | undo
 
 type Steps = List<Step> where 4 <= it.size <= 14
 
@@ -104,9 +122,19 @@ fn take_step(step: Step, edit world: World, edit model: Model) {
     )
     :erase(k) => world.erase(Patch { center: world.post.network.homes[k], radius: 900 })
     :measure => world.measure_brushwork()
+    :begin_stroke => {
+      world.begin_stroke()
+      model.has_stroke_counted = false
+    }
+    :undo => {
+      world.undo()
+      model.undo()
+    }
   }
 
   if step is :brush(_, _) | :erase(_) and pairs_of(world.post.network) != before {
+    if not model.has_stroke_counted { model.before_stroke = model.current() }
+    model.has_stroke_counted = true
     if model.draft is none { model.mixes += 1 }
     model.draft = model.mixes
     model.note(:brushwork(model.mixes), world)
@@ -126,8 +154,7 @@ fn expect_same_ranking(world: World, model: Model) {
   }
 }
 
-test "races, rows and mixes follow a plain model, in any order" (first: Race, steps: Steps) {
-  set_time_limit(20m)
+fn follow_model(first: Race, steps: List<Step>) {
   var world = World(1), model = Model {}
   for recipe in [Recipe.neighbors_only, Recipe.a_few] {
     take_step(:press(recipe), edit world, edit model)
@@ -140,6 +167,7 @@ test "races, rows and mixes follow a plain model, in any order" (first: Race, st
     expect world.notebook.race == model.race and model.current()?.pairs == on_map
     expect on_map.size <= size_of(model.race) and world.has_brushwork() == (model.mixes > 0)
     expect world.post.traveling.size + world.post.stranded.size == 351
+    expect world.can_undo() == (model.before_stroke is not none)
     if not world.has_unmeasured_brushwork() { expect_same_ranking(world, model) }
   }
 
@@ -152,4 +180,29 @@ test "races, rows and mixes follow a plain model, in any order" (first: Race, st
     expect Trial.run(world.post.network, world.notebook.errands) == row.score
     expect world.notebook.find(row.race, row.source)?.trial == row.score
   }
+}
+
+test "races, rows and mixes follow a plain model, in any order" (first: Race, steps: Steps) {
+  set_time_limit(20m)
+  follow_model(first, steps)
+}
+
+// A stroke of two dabs, with any step before it and any after it, and then an Undo.
+data Slip { before: Step, hut: u8, is_eraser: Bool, is_measured: Bool, after: Step }
+type Slips = List<Slip> where 1 <= it.size <= 3
+
+test "Undo follows the plain model, whatever comes before and after a stroke" (slips: Slips) {
+  set_time_limit(20m)
+  var steps = List<Step>()
+  for slip in slips {
+    steps.extend([slip.before, :begin_stroke])
+    for hut in [slip.hut, 0] {
+      steps.push(if slip.is_eraser { :erase(hut) } else { :brush(hut, true) })
+      if slip.is_measured { steps.push(:measure) }
+    }
+
+    steps.extend([slip.after, :undo])
+  }
+
+  follow_model(:open, steps)
 }

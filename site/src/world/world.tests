@@ -185,7 +185,7 @@ fn fewest_steps(ties: [List<IslanderId>], from: IslanderId, to: IslanderId) -> I
 }
 
 // A brush or the eraser is used at some stop on the coconut's first shortest chain.
-type Change = press(Recipe) | press_again | race(Race) | row(u8) | brush(u8) | erase(u8)
+type Change = press(Recipe) | press_again | race(Race) | row(u8) | brush(u8) | erase(u8) | undo
 type Changes = List<Change> where 1 <= it.size <= 5
 
 fn choose_row(edit world: World, which: u8) {
@@ -216,6 +216,7 @@ test "a story's chain is the shortest over the ties that have never left the map
       :brush(k) =>
         world.befriend(Patch { center: stops[k % stops.size].home, radius: 300 }, :middling)
       :erase(k) => world.erase(Patch { center: stops[k % stops.size].home, radius: 300 })
+      :undo => world.undo()
     }
 
     after = ties_of(world)
@@ -260,12 +261,16 @@ test "the notebook scores the map as the real post would, after any change of ti
       :brush(k) =>
         world.befriend(Patch { center: world.post.network.homes[k], radius: 300 }, :middling)
       :erase(k) => world.erase(Patch { center: world.post.network.homes[k], radius: 300 })
+      :undo => world.undo()
     }
 
     is_dab = change is :brush(_) | :erase(_)
     expect world.has_unmeasured_brushwork() == (is_dab and ties_of(world) != before)
     if change is :press(_) | :press_again and lit.fits(world.notebook.race) { is_own_mix = false }
-    if change is :race(_) | :row(_) { is_own_mix = world.notebook.current() is some(:brushwork(_)) }
+    if change is :race(_) | :row(_) | :undo {
+      is_own_mix = world.notebook.current() is some(:brushwork(_))
+    }
+
     if world.has_unmeasured_brushwork() {
       world.measure_brushwork()
       is_own_mix = true
