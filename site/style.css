@@ -45,10 +45,11 @@ canvas:focus-visible { outline-offset: -3px; }
 .pace { position: absolute; top: 12px; right: 12px; display: flex; gap: 2px; padding: 5px; }
 
 .toolbar { position: absolute; inset: auto 8px 12px; display: grid; justify-items: center; gap: 6px; pointer-events: none; }
-.toolbar .plate { display: grid; grid-template-columns: repeat(6, auto); gap: 2px; padding: 5px; pointer-events: auto; }
+.toolbar .plate { display: grid; grid-template-columns: repeat(7, auto); gap: 2px; padding: 5px; pointer-events: auto; }
 .room { grid-column: 1 / -1; font-size: 0.78rem; line-height: 1.1; font-variant-numeric: tabular-nums; text-align: center; }
 .room.full { color: var(--middling); }
 .toolbar button { flex-direction: column; gap: 3px; width: 4.4rem; height: auto; padding: 7px 0; font-size: 0.8rem; color: var(--reach, var(--foreground)); }
+.toolbar .undo { width: 3rem; }
 .toolbar svg { width: 40px; height: 20px; }
 .arc { fill: currentColor; }
 .arc path { fill: none; stroke: currentColor; stroke-width: 1.8; }
@@ -120,6 +121,11 @@ h2 { margin: 0; font-size: 1rem; }
   .pace { top: 66px; right: auto; left: 8px; padding: 2px; }
   .toolbar .plate { justify-self: stretch; grid-template-columns: repeat(6, minmax(0, 1fr)); }
   .toolbar button { width: auto; font-size: 0.68rem; }
+
+  /* A seventh column would narrow the tools, so Undo goes above them. */
+  .room { grid-column: 1 / 5; align-self: center; }
+  .toolbar .undo { grid-area: 1 / 5 / 2 / 7; width: auto; flex-direction: row; font-size: 0.78rem; }
+  .toolbar .undo svg { width: 20px; }
   .hint, .steering { font-size: 0.78rem; }
 }
 

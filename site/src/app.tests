@@ -552,7 +552,7 @@ test "new islands are drawn, and come back with their coconuts after the GPU is 
 test "the controls fit on a phone and a tablet, without covering each other" {
   set_time_limit(10m)
   tab = open_tab("/")
-  for (width, height) in [(360, 740), (844, 390), (1_024, 768)] {
+  for (width, height) in [(360, 740), (844, 390), (900, 700), (1_024, 768), (1_100, 700)] {
     tab.resize(width, height)
     stage = tab.bounding_box(css(".stage"))
     boxes = [css(".ledger"), css(".pace"), css(".toolbar .plate"), "Zoom in"].map(
@@ -565,6 +565,16 @@ test "the controls fit on a phone and a tablet, without covering each other" {
       expect not boxes[..k].any(other => other.overlaps(box))
     }
   }
+}
+
+test "on a phone, Undo is above the tools, which still share the whole width" {
+  set_time_limit(10m)
+  tab = open_tab("/")
+  tab.resize(360, 740)
+  (undo, tools) = (tab.bounding_box("Undo"), tab.bounding_boxes(css(".toolbar [aria-pressed]")))
+  expect tools.size == 6 and tools.all(tool => tool.width > 53.0 and tool.height > 52.0)
+  expect undo.height >= 32.0 and undo.y + undo.height <= tools[0].y and undo.x + undo.width < 360.0
+  expect not undo.overlaps(tab.bounding_box(css(".room")))
 }
 
 test "with a brush in hand, the wheel and a pinch zoom, and one finger brushes" {

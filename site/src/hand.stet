@@ -27,6 +27,13 @@ var pointers = gestures.Pointers()
 var pointer: Vec2? = none
 var last_dab: Vec2? = none
 
+// A stroke goes on until what began it is let go, even if a pinch or another tool cuts it short.
+var is_pointer_in_stroke = false
+var is_enter_in_stroke = false
+
+pub live can_undo =
+  session.world.can_undo() and not @is_pointer_in_stroke and not @is_enter_in_stroke
+
 type Driver = mouse | finger | keys
 
 // What last moved the pointer.
@@ -51,6 +58,10 @@ pub live host: Islander? = if not @tool.is_brush and @pointer is some(pixel) {
 
 pub fn choose(chosen: Tool) { (@tool, @last_dab, @sender) = (chosen, none, none) }
 
+pub fn undo() {
+  if @can_undo { session.undo() }
+}
+
 fn pixel_of(event: PointerEvent) -> Vec2 { vec2(F32(event.x), F32(event.y)) }
 
 fn track(event: PointerEvent) {
@@ -72,6 +83,10 @@ pub fn press(event: PointerEvent) {
   track(event)
   is_brushing = @tool.is_brush and event.button == 0 and @pointers.count() == 1
   @last_dab = if is_brushing { @pointer } else { none }
+  if @pointers.count() == 1 {
+    session.begin_stroke()
+    (@is_pointer_in_stroke, @is_enter_in_stroke) = (is_brushing, false)
+  }
 }
 
 pub fn move(event: PointerEvent) {
@@ -85,12 +100,17 @@ pub fn move(event: PointerEvent) {
 
 pub fn lift(event: PointerEvent) {
   if @pointers.lift(event) and event.button == 0 { tap(pixel_of(event)) }
-  @last_dab = none
+  release_pointer()
 }
 
 pub fn cancel(event: PointerEvent) {
   @pointers.cancel(event)
+  release_pointer()
+}
+
+fn release_pointer() {
   @last_dab = none
+  if @pointers.count() == 0 { @is_pointer_in_stroke = false }
 }
 
 pub fn leave() { @pointer = none }
@@ -105,10 +125,15 @@ pub fn move_cross(steps: Vec2) {
 // Nothing is done at a spot that the student can't see, so the first press may only show the cross.
 // A key that's held keeps a brush going, as a button does.
 pub fn press_at_cross(is_repeat: Bool) {
+  if not is_repeat and not @is_pointer_in_stroke { session.begin_stroke() }
+  @is_enter_in_stroke = @tool.is_brush
+
   was_showing = @cross is not none
   move_cross(Vec2.zero())
   if was_showing and (@tool.is_brush or not is_repeat) and @cross is some(pixel) { tap(pixel) }
 }
+
+pub fn release_enter() { @is_enter_in_stroke = false }
 
 fn tap(pixel: Vec2) {
   match @tool {

@@ -107,9 +107,13 @@ pub fn bring_back(source: Source) { @world.bring_back(source) }
 
 pub fn remove_mix(source: Source) { @world.remove_mix(source) }
 
+pub fn begin_stroke() { @world.begin_stroke() }
+
 pub fn befriend(patch: Patch, reach: Reach) { @world.befriend(patch, reach) }
 
 pub fn erase(patch: Patch) { @world.erase(patch) }
+
+pub fn undo() { @world.undo() }
 
 pub fn set_pace(chosen: Pace) { @pace = chosen }
 

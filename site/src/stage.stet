@@ -73,6 +73,15 @@ fn steer(event: KeyEvent) {
   }
 }
 
+fn lift_key(key: Str) {
+  match key {
+    "Tab" => hand.move_cross(Vec2.zero())
+    // A Mac doesn't report a key that's let go while ⌘ is down.
+    "Enter" | "Meta" => hand.release_enter()
+    else => {}
+  }
+}
+
 table heading_of(key: Str) -> Vec2? {
   "ArrowLeft"  => vec2(-1, 0)
   "ArrowRight" => vec2(1, 0)
@@ -89,7 +98,8 @@ pub view Stage() {
     class.brushing={hand.tool.is_brush}
     tabindex="0"
     on.keydown={steer(event)}
-    on.keyup={if event.key == "Tab" { hand.move_cross(Vec2.zero()) }}
+    on.keyup={lift_key(event.key)}
+    on.blur={hand.release_enter()}
     on.pointerdown={hand.press(event)}
     on.pointermove={hand.move(event)}
     on.pointerup={hand.lift(event)}

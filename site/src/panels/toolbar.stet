@@ -27,6 +27,10 @@ pub view Toolbar() {
           {tool.label}
         </button>
       }
+      <button class="ghost undo" disabled={not hand.can_undo} on.click={hand.undo()}>
+        <Icon name={icons.undo_2}/>
+        "Undo"
+      </button>
     </div>
   </div>
 }
