@@ -499,6 +499,7 @@ test "the keys that the help lists all work" {
   tab = open_tab("/")
   tab.click("How it works")
   expect tab.has_text(role(:dialog), "Pause or play")
+  expect tab.texts(css("dialog dl"))[0].contains("Undo the latest stroke Ctrl Z")
   tab.click("Close")
 
   for key in ["4", "p", "n"] { tab.press(key) }

@@ -31,6 +31,7 @@ pub view About() {
           <b>"Mixes. "</b>
           "Choose a row of the ranking to bring its friendships back. "
           "A recipe, a row or another race finishes the mix that you're brushing, and your next dab starts a new one from what's on the map. "
+          "Undo takes back your latest stroke of a brush or the eraser, as long as its mix isn't finished. "
           "The × removes a mix of yours that isn't the current row. "
           "The post carries on throughout, and a friendship that leaves the map and comes back counts as new. "
           "Nothing is saved when you reload or sail away."
