@@ -117,6 +117,11 @@ pub proof fn neighbors_carry_over(first: Network, second: Network, third: Networ
   claim keeps_neighbors(first, third) == keeps_neighbors(second, third)
 }
 
+pub proof fn ties_carry_over(first: Network, second: Network, third: Network) {
+  require same_ties(first, second)
+  claim same_ties(first, third) == same_ties(second, third)
+}
+
 // How many ties there are of this reach. Each is counted at the end that has the lower id.
 pub spec fn Network.tally(self, reach: Reach) -> Int { tally_of(@books, reach) }
 

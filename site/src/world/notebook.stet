@@ -79,6 +79,11 @@ pub spec fn Notebook.has_row(self, race: Race, source: Source) -> Bool {
   any entry in @entries { entry.is_at(race, source) }
 }
 
+// The number of the mix that a dab would be part of.
+pub spec fn Notebook.newest_mix(self) -> Int {
+  @brushworks + if @is_brushing { 0 } else { 1 }
+}
+
 // Whether there's such a row, and it was measured on just these friendships.
 pub spec fn was_measured_on(
   network: Network,
@@ -143,6 +148,10 @@ pub fn Notebook.note_recipe(edit self, race: Race, recipe: Recipe, plan: Network
   proved require plan.friendship_count() <= race.limit and keeps_neighbors(@islands, plan)
   proved require recipe.mixture(race).describes(plan)
   claim every entry in old @entries { entry.is_at(race, :recipe(recipe)) or @entries.has(entry) }
+  claim every entry in @entries {
+    entry.is_at(race, :recipe(recipe)) or (old @entries).has(entry)
+  }
+
   claim identical(self, Notebook { ..old self, entries: @entries })
   claim @has_row(race, :recipe(recipe))
   claim if not (old self).has_row(race, :recipe(recipe)) {

@@ -5,7 +5,7 @@ import ../rules/friends { Reach }
 import ../rules/islanders { IslanderId }
 import ../rules/network {
   Network, Patch, Snapshot, everywhere, keeps_ages, keeps_neighbors, marks_change, only_adds,
-  neighbors_carry_over, same_ties,
+  neighbors_carry_over, same_ties, ties_carry_over,
 }
 import ../rules/post { Post, numbers_are_unique }
 import ./hut_index { HutIndex }
@@ -14,7 +14,7 @@ import ./land { Land }
 import ./mixtures { Mixture, Race, Recipe, make_friend, sprinkle }
 import ./notebook { Notebook, Source, keeps_finished, was_measured_on }
 import ./settlement { Settlement, settle }
-import ./strokes { Strokes }
+import ./strokes { Stroke, Strokes, is_finished, outlasts_new_recipe }
 import ./traces { Traces }
 import ./trial { Errand, trial_size }
 
@@ -60,6 +60,24 @@ pub type World {
   }
   // Only its removal can change or lose a finished mix. This covers methods that are added later.
   claim every pub method except [remove_mix] { keeps_finished(old @notebook, @notebook) }
+  claim if @strokes.earlier is some(stroke) { stroke.agrees_with(@notebook) }
+  claim if @strokes.present is some(stroke) {
+    stroke.agrees_with(@notebook) and stroke.edition <= @post.network.edition
+  }
+  // There's only a stroke to take back while its mix is still being brushed.
+  claim if @can_undo() { @is_in_mix() }
+  // Nothing else loses a stroke, or changes the map behind it.
+  claim every pub method except [
+    begin_stroke,
+    befriend,
+    erase,
+    undo,
+    try_recipe,
+    bring_back,
+    choose_race,
+  ] {
+    identical(@strokes, old @strokes) and identical(@post.network, old @post.network)
+  }
 
 // Whether this row is current, and the map has just the friendships that it was measured on.
 spec fn World.shows(self, race: Race, source: Source) -> Bool {
@@ -69,13 +87,15 @@ spec fn World.shows(self, race: Race, source: Source) -> Bool {
     and was_measured_on(@post.network, @notebook.entries, race, source)
 }
 
-// A friendship that's on the map both before and after has never ended, any other is new, and no
-// coconut is cleared away.
+// A friendship that's on the map both before and after has never ended, any other is new, no
+// coconut is cleared away, and time stands still.
 spec fn carries_on(before: Post, after: Post) -> Bool {
   opaque
-  keeps_ages(before.network, after.network) and every coconut: Coconut {
-    if before.holds(coconut) { after.holds(coconut) }
-  }
+  (after.now, after.painted, after.delivered) == (before.now, before.painted, before.delivered)
+    and keeps_ages(before.network, after.network)
+    and every coconut: Coconut {
+      if before.holds(coconut) { after.holds(coconut) }
+    }
 }
 
 // Whether any mix that was being brushed is now finished, as it last stood and in its own race.
@@ -93,6 +113,29 @@ spec fn remembers_race(before: World, after: World) -> Bool {
   if race != after.notebook.race and after.notebook.marked.get(race) is some(source) {
     was_measured_on(before.post.network, after.notebook.entries, race, source)
   }
+}
+
+// A stroke keeps the map as it was before its first dab. It's the one to take back from when it
+// first changes a friendship, and until then the one before it still is.
+spec fn continues_stroke(before: World, after: World) -> Bool {
+  (was, now) = (before.post.network, after.post.network)
+  after.strokes.present is some(stroke)
+    and (if before.strokes.present is some(begun) {
+      identical(stroke, begun)
+    } else {
+      starts_at(stroke, before)
+    })
+    and marks_change(was, now)
+    and identical(
+      after.strokes.latest(now),
+      if now.edition == was.edition { before.strokes.latest(was) } else { some(stroke) },
+    )
+}
+
+spec fn starts_at(stroke: Stroke, world: World) -> Bool {
+  identical(stroke.before.original, world.post.network)
+    and stroke.edition == world.post.network.edition
+    and stroke.began_from == if world.is_in_mix() { none } else { world.notebook.current() }
 }
 
 pub fn World.new(seed: Int, porch_limit: Int = 20_000) -> World {
@@ -155,11 +198,21 @@ pub fn World.is_web_full(self) -> Bool {
 }
 
 // The dabs from now until the next call are one stroke.
-pub fn World.begin_stroke(edit self) { @strokes.begin(@post.network) }
+pub fn World.begin_stroke(edit self) {
+  claim identical(self, World { ..old self, strokes: @strokes }) and @strokes.present is none
+  claim identical(@strokes.latest(@post.network), (old @strokes).latest(@post.network))
+
+  @strokes.begin(@post.network)
+}
+
+// Whether a mix is being brushed, though the ranking may not have caught up with it.
+fn World.is_in_mix(self) -> Bool { @notebook.is_brushing or @has_unmeasured_brushwork() }
 
 fn World.note_dab(edit self) {
-  is_in_mix = @notebook.is_brushing or @has_unmeasured_brushwork()
-  @strokes.note_dab(@post.network, if is_in_mix { none } else { @notebook.current() })
+  claim identical(self, World { ..old self, strokes: @strokes })
+    and continues_stroke(old self, self)
+
+  @strokes.note_dab(@post.network, if @is_in_mix() { none } else { @notebook.current() })
 }
 
 // One dab of a brush. People who have coconuts stuck on their porches are the keenest to make
@@ -171,6 +224,8 @@ pub fn World.befriend(edit self, patch: Patch, reach: Reach) {
   claim every other: Reach {
     other == reach or @post.network.tally(other) == (old @post.network).tally(other)
   }
+
+  claim continues_stroke(old self, self)
 
   @note_dab()
   residents = @huts.within(patch)
@@ -218,6 +273,8 @@ pub fn World.erase(edit self, patch: Patch) {
     every friend in @post.network.books[id] { (old @post).network.books[id].has(friend) }
   }
 
+  claim continues_stroke(old self, self)
+
   @note_dab()
   @post.rewire((edit network) => network.end_friendships(patch))
 
@@ -230,22 +287,97 @@ pub fn World.can_undo(self) -> Bool { @strokes.latest(@post.network) is not none
 
 // Takes back the latest stroke that changed a friendship.
 pub fn World.undo(edit self) {
-  stroke = @strokes.latest(@post.network) else return
+  claim keeps_neighbors(old @post.network, @post.network) and carries_on(old @post, @post)
+  claim number_of(@followed) == number_of(old @followed)
+  claim not @can_undo() and ((old self).can_undo() or identical(self, old self))
+
+  // The map has just the friendships that it had before the stroke.
+  spec latest = (old @strokes).latest(old @post.network)
+  claim if latest is some(stroke) { same_ties(stroke.before.original, @post.network) }
+
+  // The current row has their figures, whether or not the ranking had caught up.
+  spec race = old @notebook.race
+  claim if latest is some(stroke) {
+    mix = Source.brushwork(@notebook.brushworks)
+    @notebook.brushworks == (old @notebook).newest_mix()
+      and if stroke.began_from is some(row) and (old @notebook).has_row(race, row) {
+        @shows(race, row) and not @notebook.is_brushing and not @notebook.has_row(race, mix)
+      } else {
+        @shows(race, mix) and @notebook.is_brushing
+      }
+  }
+
+  stroke = copy (@strokes.latest(@post.network) else return)
   if stroke.began_from is some(row) and @notebook.find(@notebook.race, row) is not none {
-    // This ranks the stroke's mix, so it uses up its number whether or not its row had shown.
-    @put_on_map(@notebook.race, row)
-    @notebook.remove(:brushwork(@notebook.brushworks))
+    @drop_mix(row)
+    proof if latest is some(undone) and (old @notebook).find(race, row) is some(entry) {
+      ties_carry_over(entry.snapshot.original, undone.before.original, @post.network)
+    }
   } else {
-    restore(stroke.before, edit @post, edit @mixture, edit @followed)
-    @strokes = Strokes()
-    @measure_brushwork()
+    @rewind_mix(stroke.before)
   }
 }
+
+// Returns to a finished row, and takes away the mix that's being brushed.
+fn World.drop_mix(edit self, row: Source) {
+  proved require @is_in_mix()
+    and @notebook.has_row(@notebook.race, row)
+    and is_finished(row, @notebook)
+  claim takes_back(old self, self) and @shows(old @notebook.race, row) and not @notebook.is_brushing
+  claim not @notebook.has_row(@notebook.race, :brushwork(@notebook.brushworks))
+  claim every entry in old @notebook.entries {
+    if entry.is_at(old @notebook.race, row) { same_ties(entry.snapshot.original, @post.network) }
+  }
+
+  // This ranks the mix first, so it uses up its number whether or not its row had shown.
+  @put_on_map(@notebook.race, row)
+
+  // The finished rows are as they were, and none of them is the mix.
+  prove every entry in old @notebook.entries {
+    if (old @notebook).has_finished(entry) {
+      @notebook.entries.has(entry) and entry.source != :brushwork(@notebook.brushworks)
+    }
+  }
+
+  prove every entry in old @notebook.entries {
+    if entry.is_at(@notebook.race, row) {
+      @notebook.entries.has(entry) and same_ties(entry.snapshot.original, @post.network)
+    }
+  }
+
+  @notebook.remove(:brushwork(@notebook.brushworks))
+}
+
+// Gives the mix that's being brushed these ties, and ranks it again.
+fn World.rewind_mix(edit self, ties: Snapshot) {
+  proved require @is_in_mix() and keeps_neighbors(@notebook.islands, ties.original)
+  proved require ties.original.friendship_count() <= @notebook.race.limit
+  claim takes_back(old self, self) and same_ties(ties.original, @post.network)
+  claim @shows(old @notebook.race, :brushwork(@notebook.brushworks)) and @notebook.is_brushing
+
+  @strokes = Strokes()
+  proof neighbors_carry_over(@notebook.islands, @post.network, ties.original)
+  restore(ties, edit @post, edit @mixture, edit @followed)
+  @measure_brushwork()
+}
+
+// What's true after either way of taking a stroke back.
+spec fn takes_back(before: World, after: World) -> Bool {
+  keeps_neighbors(before.post.network, after.post.network)
+    and carries_on(before.post, after.post)
+    and number_of(after.followed) == number_of(before.followed)
+    and keeps_finished(before.notebook, after.notebook)
+    and after.notebook.brushworks == before.notebook.newest_mix()
+    and after.strokes.is_empty()
+}
+
+spec fn number_of(followed: Journey?) -> Int? { followed?.coconut.number }
 
 // Call this after each change to the ties.
 fn take_stock(post: Post, edit mixture: Mixture, edit followed: Journey?) {
   proved require if followed is some(journey) { journey.can_catch_up(post, []) }
   claim if followed is some(journey) { journey.agrees_with(post) }
+  claim number_of(followed) == number_of(old followed)
   claim every reach: Reach {
     reach == :neighbor or mixture.count(reach) == post.network.tally(reach)
   }
@@ -315,8 +447,11 @@ fn World.put_on_map(edit self, race: Race, source: Source) {
   claim keeps_neighbors(old @post.network, @post.network) and carries_on(old @post, @post)
   claim keeps_finished(old @notebook, @notebook) and remembers_race(old self, self)
   claim if (old @notebook).has_row(race, source) {
-    @shows(race, source) and finishes_mix(old self, self)
+    @shows(race, source) and finishes_mix(old self, self) and @strokes.is_empty()
   }
+
+  claim number_of(@followed) == number_of(old @followed)
+  claim if (old self).is_in_mix() { @notebook.brushworks == (old @notebook).newest_mix() }
 
   // The row may be the mix that's being brushed, so that's measured first.
   @measure_brushwork()
@@ -343,7 +478,8 @@ fn restore(snapshot: Snapshot, edit post: Post, edit mixture: Mixture, edit foll
   proved require if followed is some(journey) { journey.agrees_with(post) }
   claim keeps_neighbors(old post.network, post.network)
     and same_ties(snapshot.original, post.network)
-  claim carries_on(old post, post)
+  claim carries_on(old post, post) and number_of(followed) == number_of(old followed)
+  claim marks_change(old post.network, post.network)
   claim post.network.friendship_count() == snapshot.original.friendship_count()
   claim if followed is some(journey) { journey.agrees_with(post) }
   claim every reach: Reach {
@@ -368,6 +504,13 @@ fn World.rank_recipe(edit self, race: Race, recipe: Recipe) {
 
   if @notebook.find(race, :recipe(recipe)) is not none { return }
   @notebook.note_recipe(race, recipe, @plan_for(race, recipe))
+
+  // The new row isn't one that a stroke began from.
+  prove every stroke: Stroke {
+    if stroke.agrees_with(old @notebook) { stroke.agrees_with(@notebook) }
+  } by {
+    outlasts_new_recipe(stroke, old @notebook, @notebook, race, recipe)
+  }
 }
 
 // A recipe's friendships are always the same on the same islands and in the same race.
@@ -402,7 +545,7 @@ pub fn World.measure_brushwork(edit self) {
   })
 
   claim if (old self).has_unmeasured_brushwork() {
-    @notebook.is_brushing
+    @notebook.is_brushing and @notebook.brushworks == (old @notebook).newest_mix()
   } else {
     identical(self, old self)
   }
