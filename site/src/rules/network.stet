@@ -223,6 +223,7 @@ pub fn Network.end_friendships(edit self, patch: Patch) {
   claim if patch == everywhere { @has_only_neighbors() }
 
   for id in 0..population {
+    // The books so far have been erased, and the rest haven't been touched.
     invariant every other: IslanderId {
       @books[other] == if other < id { spared(old self, other, patch) } else { (old @books)[other] }
     }

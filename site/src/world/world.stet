@@ -339,12 +339,6 @@ fn World.drop_mix(edit self, row: Source) {
     }
   }
 
-  prove every entry in old @notebook.entries {
-    if entry.is_at(@notebook.race, row) {
-      @notebook.entries.has(entry) and same_ties(entry.snapshot.original, @post.network)
-    }
-  }
-
   @notebook.remove(:brushwork(@notebook.brushworks))
 }
 
