@@ -215,11 +215,15 @@ test "choosing a row leaves no stroke, and a mix stays if the row that it began 
   expect rows(tab) == ["Your mix 2 55 50 50 43.2 87%"] + first_rows
 }
 
-test "the browser still asks before a reload once the only stroke has been taken back" {
+test "the button works by keys, and the browser still asks before a reload afterward" {
   set_time_limit(10m)
   world = World(first_seed)
   page = visit(world)
   dab(page, world, "Short")
-  page.tab.click("Undo")
+  page.tab.press_in("Undo", "enter")
+
+  // The button is now disabled, and Tab goes on from it.
+  page.tab.press("tab")
+  expect page.tab.is_focused("Zoom in") and rows(page.tab) == first_rows
   expect asks_at_reload(page.tab)
 }
