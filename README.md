@@ -52,7 +52,7 @@ These are proved, for any ties and any order of events, in site/src/rules and si
 - **Every stranded coconut is listed exactly once,** under the porch that it's on, with its own sender and addressee, and the post finds it by that number, so it can be followed. Each porch that has any is listed once, its count is the length of its list, and the counts add up to "on porches". Porches come fullest first and then by name, and coconuts by number. That the page draws those lists, and follows the row that's chosen, is only tested.
 - **A coconut stays itself.** It's painted with the sender and the address that the post was given, and remembers when it set out. Nothing changes those, or its journey so far. One that's on the way is due within two seconds of play, and time leaves it alone until then. Then it's handed on once, delivered or stranded.
 - **The shortest chain is a real chain, and none is shorter,** among the ties that are marked as old enough. If none is found, there is none. Of several that are equally short, it's one that gets closer at every step, if any does.
-- **Those marks are right.** Every tie on the map counts for a coconut that sets out now. After a brush, the eraser, a recipe, a row or a change of race, a tie counts for a coconut just if it did before and is still on the map, so one that left and came back is new. Ties are always mutual.
+- **Those marks are right.** Every tie on the map counts for a coconut that sets out now. After a brush, the eraser, an Undo, a recipe, a row or a change of race, a tie counts for a coconut just if it did before and is still on the map, so one that left and came back is new. Ties are always mutual.
 - **No change of ties goes unmarked.** The network's edition, which the heaps, the notebook and the stories watch, goes up whenever a tie is made or ended. Otherwise the network stays exactly as it was, and no coconut is freed. Homes never move.
 - **The open story is true.** Until delivery, it has the real coconut, says rightly whether that's on the way or stranded, and has the shortest chain for its own sender, address and start. It says "delivered" only of a coconut that was, and is then left as it is.
 - **Its closing sentence is chosen rightly.** "Friendships changed" is chosen just when the edition has moved between setting out and now, or delivery. "Nobody with a map could have done better" needs a delivered coconut that no route beats, and "nobody could have delivered this one" needs there to be no route. What's said of the chain's steps is true of them, and a step that gets no closer is only blamed if every chain without one is longer.
@@ -61,15 +61,19 @@ These are proved, for any ties and any order of events, in site/src/rules and si
 - **A race comes back with the friendships that it was left with,** or begins with "Neighbors only". Choosing the present race changes nothing. Its ranking has all of its own rows, and no others.
 - **A recipe, a row or a change of race finishes the mix that's being brushed,** as it last stood and in its own race, whether or not the ranking had caught up.
 - **A finished mix is never changed or lost,** except by removing it, and that claim covers any later way of changing the world too. Removing takes out just that row, only if it's a mix and isn't current, and leaves the map and the post alone. No mix's number is used twice.
-- **No recipe, row, race, brush or eraser makes or parts neighbors,** and every row is scored among the same neighbors as are on the map.
+- **After an Undo, the map has exactly the friendships that it had just before the stroke.** That's the latest stroke that changed a friendship, from its first dab on. Only an Undo, a newer stroke or finishing its mix loses it, and with no stroke to take back, Undo changes nothing. Where a press begins and ends is only tested.
+- **After an Undo, the current row was measured on what's on the map,** whether or not the ranking had caught up. If the stroke began its mix and the row that it began from is still there, that row is current and the mix is gone. Otherwise the mix is current, and is still being brushed. No finished mix changes.
+- **Undo doesn't wind time back.** Every coconut is still out, with the same journey so far, "painted" and "delivered" don't change, and the same coconut is followed.
+- **No recipe, row, race, brush, eraser or Undo makes or parts neighbors,** and every row is scored among the same neighbors as are on the map.
 
 The proofs say nothing of a call that panics or never ends, and they stop where the page reads the world. Those about changing ties cover each change that the program makes, and a new one has to meet them too. Ranges, such as of ids and places, are checked at run time wherever they aren't proved. These are only tested:
 
 - That the page keeps the clock ticking and passes on the right huts, patch, recipe, race or row, and that the panels print the right figures and words. Each closing sentence's wording has a test.
 - That the heaps, the web of friendships and the notebook catch up when the edition moves. After generated changes, the notebook's score is compared with what the real post delivers.
 - That the lists keep up with the post, keep a student's place, fit a phone and work by mouse, touch and keys, and that the heaps' counts show close up, take no clicks and never cover each other.
-- That a recipe's friendships are the same whatever came before, and are Open's at 3,000. That the ranking is in order, and that mixes count up from 1 with no gaps. Generated runs of races, rows, brushes and removals are compared with a plain model.
+- That a recipe's friendships are the same whatever came before, and are Open's at 3,000. That the ranking is in order, and that mixes count up from 1 with no gaps. Generated runs of races, rows, brushes, removals and Undo are compared with a plain model.
 - That removing asks first, that new islands forget the races, and that races, rows and removing work by mouse, touch and keys, fit a phone and keep the current row in view.
+- That a stroke runs from pressing to letting go, by mouse, finger or Enter, and that Undo does nothing meanwhile or while a dialog is open. That its button and keys work and fit a phone, and that it puts back the very same figures and each address book's order, which decides between friends who are equally close.
 - That the browser asks before a reload just when there has been brushwork. A phone's browser may not ask at all.
 - That each tool does the same from the keyboard as with a mouse.
 - That a stroke touches all that it passes over, however quick it is.
@@ -94,6 +98,7 @@ The proofs say nothing of a call that panics or never ends, and they stop where 
 - Half of a brush's friendships go to people with stranded coconuts, if it covers any.
 - The ranking scrolls once it's longer than its room, which is six rows at 1,100 by 700, and the current row is scrolled into view whenever it changes. Removing a mix doesn't finish the one that's being brushed.
 - A recipe, a row or a change of race leaves no stroke to undo, since it finishes the mix, and a finished mix is never changed. If one is chosen in the middle of a stroke, the rest of that stroke is a new one. Removing a mix, or choosing the present race, keeps the stroke.
+- The Undo button is also disabled in the middle of a stroke. A stroke by Enter ends if the map loses the focus. On a phone the button is above the tools, so that they keep their size.
 - Undo is one change of friendships, as a row is, so those that it brings back are new to a coconut's shortest chain. A mix that it takes away has used up its number, even if its row hadn't shown yet, and the browser still asks before a reload. A mix that it leaves is still being brushed.
 - Open has room for 12,000 friendships, and shows how many are used as a sized race does.
 - There's no limit on mixes. Each keeps its friendships in about 1 MB of the browser's memory.
