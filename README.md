@@ -43,40 +43,42 @@ Ten thousand islanders pass painted coconuts across an archipelago, and nobody h
 
 ## The rules, and what's proved
 
-These are proved, for any ties and any order of events, in site/src/rules and site/src/world:
+These are proved, in site/src/rules and site/src/world, for any order of events on one set of islands. A reload or new islands starts everything afresh. A tie joins two neighbors or two friends, and an islander's address book lists their ties.
 
 - **Every handover brings a coconut strictly closer to its address,** in a straight line, so it never returns to a porch that it has left.
 - **A holder uses only what they know.** The coconut goes to someone in their own address book, nobody in that book lives closer, and nobody else's ties affect the choice. No book has a wrong address in it.
 - **A coconut with no closer friend to go to stays on that porch.** It's stranded as soon as it lands there or is painted there, and time never moves it. It's freed exactly when a change of ties gives its holder a closer friend, and stranded again at once if they lose that friend before it leaves.
 - **The count balances:** painted = on the way + on porches + delivered. A coconut counts as delivered just when it lands on its addressee's porch. None is lost or delivered twice, and no two share a number.
-- **Every stranded coconut is listed exactly once,** under the porch that it's on, with its own sender and addressee, and the post finds it by that number, so it can be followed. Each porch that has any is listed once, its count is the length of its list, and the counts add up to "on porches". Porches come fullest first and then by name, and coconuts by number. That the page draws those lists, and follows the row that's chosen, is only tested.
-- **A coconut stays itself.** It's painted with the sender and the address that the post was given, and remembers when it set out. Nothing changes those, or its journey so far. One that's on the way is due within two seconds of play, and time leaves it alone until then. Then it's handed on once, delivered or stranded.
-- **The shortest chain is a real chain, and none is shorter,** among the ties that are marked as old enough. If none is found, there is none. Of several that are equally short, it's one that gets closer at every step, if any does.
-- **Those marks are right.** Every tie on the map counts for a coconut that sets out now. After a brush, the eraser, an Undo, a recipe, a row or a change of race, a tie counts for a coconut just if it did before and is still on the map, so one that left and came back is new. Ties are always mutual.
-- **No change of ties goes unmarked.** The network's edition, which the heaps, the notebook and the stories watch, goes up whenever a tie is made or ended. Otherwise the network stays exactly as it was, and no coconut is freed. Homes never move.
-- **The open story is true.** Until delivery, it has the real coconut, says rightly whether that's on the way or stranded, and has the shortest chain for its own sender, address and start. It says "delivered" only of a coconut that was, and is then left as it is.
-- **Its closing sentence is chosen rightly.** "Friendships changed" is chosen just when the edition has moved between setting out and now, or delivery. "Nobody with a map could have done better" needs a delivered coconut that no route beats, and "nobody could have delivered this one" needs there to be no route. What's said of the chain's steps is true of them, and a step that gets no closer is only blamed if every chain without one is longer.
+- **Every stranded coconut is listed exactly once,** under the porch that it's on, with its own sender and addressee, and can be found by its number, so it can be followed. Each porch that has any is listed once, its count is the length of its list, and the counts add up to "on porches". Porches come fullest first and then by name, and coconuts by number.
+- **A coconut stays itself.** Nothing changes its sender, its address, when it set out or the handovers that it has already had. One that's on the way is due within two seconds of play, and time leaves it alone until then. Then it's handed on once, delivered or stranded.
+- **The shortest chain is a real chain, and none is shorter,** among the ties that were there all along. If none is found, there is none. Of several that are equally short, it's one that gets closer at every step, if any does.
+- **A tie was there all along just if it was on the map when the coconut set out, and hasn't left it since.** One that left and came back is new, even if Undo brought it back. Ties are always mutual.
+- **No change of ties goes unrecorded.** A counter, which the heaps, the ranking and the stories watch, goes up whenever a tie is made or ended. A press that does neither frees no coconut. Homes never move.
+- **The followed coconut's story is true.** Until delivery, it has the real coconut, says rightly whether that's on the way or stranded, and has the shortest chain for its own sender, address and start. It says "delivered" only of a coconut that was, and is then left as it is.
+- **Its closing sentence is chosen rightly.** "Friendships changed" is chosen just when a tie was made or ended between setting out and now, or delivery. "Nobody with a map could have done better" needs a delivered coconut that no route beats, and "nobody could have delivered this one" needs there to be no route. What's said of the chain's steps is true of them, and a step that gets no closer is only blamed if every chain without one is longer.
 - **Neither the map nor any row has more friendships than its race has room for,** which is never more than 12,000. The map counts as full at just that many. A brush ends no tie, and the eraser makes none. The four large recipes have exactly the race's size, or 3,000 in Open, and only "A few of each" at 100 is refused.
-- **A row brings back exactly the friendships that its figures were measured on,** and becomes the current row. Its amounts are theirs, and its score is their trial on the addresses that all rows share. Until a brush changes the map, it has just the current row's friendships. No coconut is cleared away by a recipe, a row or a change of race.
+- **A row brings back exactly the friendships that its figures were measured on,** and becomes the current row. Its amounts count those friendships, and all rows are measured on the same addresses. Until a brush or the eraser changes the map, it has just the current row's friendships. No coconut is cleared away by a recipe, a row or a change of race.
 - **A race comes back with the friendships that it was left with,** or begins with "Neighbors only". Choosing the present race changes nothing. Its ranking has all of its own rows, and no others.
 - **A recipe, a row or a change of race finishes the mix that's being brushed,** as it last stood and in its own race, whether or not the ranking had caught up.
-- **A finished mix is never changed or lost,** except by removing it, and that claim covers any later way of changing the world too. Removing takes out just that row, only if it's a mix and isn't current, and leaves the map and the post alone. No mix's number is used twice.
-- **After an Undo, the map has exactly the friendships that it had just before the stroke.** That's the latest stroke that changed a friendship, from its first dab on. Only an Undo, a newer stroke or finishing its mix loses it, and with no stroke to take back, Undo changes nothing. Where a press begins and ends is only tested.
+- **A finished mix is never changed or lost,** except by removing it. Removing takes out just that row, only if it's a mix and isn't current, and leaves the map and the coconuts alone. No mix's number is used twice.
+- **After an Undo, the map has exactly the friendships that it had just before the stroke.** It takes back the latest stroke that changed a friendship. A stroke can be undone once, until there's a newer one or its mix is finished. With no stroke to take back, Undo changes nothing.
 - **After an Undo, the current row was measured on what's on the map,** whether or not the ranking had caught up. If the stroke began its mix and the row that it began from is still there, that row is current and the mix is gone. Otherwise the mix is current, and is still being brushed. No finished mix changes.
 - **Undo doesn't wind time back.** Every coconut is still out, with the same journey so far, "painted" and "delivered" don't change, and the same coconut is followed.
 - **No recipe, row, race, brush, eraser or Undo makes or parts neighbors,** and every row is scored among the same neighbors as are on the map.
 
-The proofs say nothing of a call that panics or never ends, and they stop where the page reads the world. Those about changing ties cover each change that the program makes, and a new one has to meet them too. Ranges, such as of ids and places, are checked at run time wherever they aren't proved. These are only tested:
+The proofs don't cover the page itself, or a call that panics or never ends. Ranges, such as of ids and places, are checked at run time wherever they aren't proved. These are only tested:
 
+- That the ranking's figures, "Handovers" and "Arrive", are worked out rightly. What's proved is which friendships and addresses they're measured on. After generated changes, they're compared with what the real post delivers.
+- That a row, a race or an Undo brings back the very same figures. "Exactly the friendships" proves who knows whom, but not each address book's order, which decides between friends who are equally close.
 - That the page keeps the clock ticking and passes on the right huts, patch, recipe, race or row, and that the panels print the right figures and words. Each closing sentence's wording has a test.
-- That the heaps, the web of friendships and the notebook catch up when the edition moves. After generated changes, the notebook's score is compared with what the real post delivers.
-- That the lists keep up with the post, keep a student's place, fit a phone and work by mouse, touch and keys, and that the heaps' counts show close up, take no clicks and never cover each other.
+- That the heaps, the web of friendships and the ranking catch up after a change of ties.
+- That the page draws the lists and follows the coconut that's chosen. That the lists keep up with the post, keep a student's place, fit a phone and work by mouse, touch and keys, and that the heaps' counts show close up, take no clicks and never cover each other.
 - That a recipe's friendships are the same whatever came before, and are Open's at 3,000. That the ranking is in order, and that mixes count up from 1 with no gaps. Generated runs of races, rows, brushes, removals and Undo are compared with a plain model.
 - That removing asks first, that new islands forget the races, and that races, rows and removing work by mouse, touch and keys, fit a phone and keep the current row in view.
-- That a stroke runs from pressing to letting go, by mouse, finger or Enter, and that Undo does nothing meanwhile or while a dialog is open. That its button and keys work and fit a phone, and that it puts back the very same figures and each address book's order, which decides between friends who are equally close.
+- That a stroke runs from pressing to letting go, by mouse, finger or Enter, and that Undo does nothing meanwhile or while a dialog is open. That its button and keys work and fit a phone.
 - That the browser asks before a reload just when there has been brushwork. A phone's browser may not ask at all.
 - That each tool does the same from the keyboard as with a mouse.
-- That a stroke touches all that it passes over, however quick it is.
+- That a stroke touches all that it passes over, however quick it is. The tests miss two cases where it doesn't, which are in REVIEWS.md: a very short stroke, and the two ends of a quick one.
 - That brushes can fill the map to its limit, and that painting stops at 20,000 stranded coconuts, says so and starts again.
 - That a click picks the right coconut or hut, and that a brush touches the hut that it's on. These are compared with what's drawn, at any zoom.
 - The islands, the neighbors, the lengths of each reach, whom a brush or the eraser touches, the recipes and the ranking. On three archipelagos, 3,000 middling friendships beat as many short or enormous ones.
