@@ -108,6 +108,12 @@ pub fn number_in(tab: BrowserTab, selector: Str) -> Int {
   tab.texts(css(selector))[0].replace(",", "").to_int() else panic("{selector} isn't a number")
 }
 
+// How many friendships the toolbar says are on the map.
+pub fn friendships(tab: BrowserTab) -> Int {
+  (used, _) = tab.texts(css(".room"))[0].cut(' ')
+  used.replace(",", "").to_int() else panic("{used} isn't a number")
+}
+
 // Whether a pixel is tinted as the legend says: cream, mint, amber or orchid.
 pub fn is_tinted(color: TestColor, reach: Reach) -> Bool {
   TestColor { r, g, b, .. } = color
