@@ -1,8 +1,11 @@
 // What a stroke touches, as the page shows it.
-import shading { Vec2, vec2 }
+import math { tau }
+import random { Rng }
+import shading { Vec2, direction, vec2 }
 import test_tabs { BrowserTab, css, role, wait }
 import ./session { first_seed }
-import ./visits { friendships, rows, visit }
+import ./visits { Visit, friendships, rows, visit }
+import ./world/land { point_of }
 import ./world/world { World }
 
 with test_tabs
@@ -102,4 +105,115 @@ test "a quick drag of the eraser leaves nothing for a click at either of its end
 
   for end in [kala, kala + vec2(50, 0)] { slip(tab, :mouse, end, 0, 0ms) }
   expect friendships(tab) == left
+}
+
+// The pointer goes straight from each of a gesture's stops to the next, and rests at each.
+data Stop { pixel: Vec2, rest: Duration }
+
+fn perform(tab: BrowserTab, way: Way, stops: [Stop]) {
+  for k, stop in stops {
+    if k == 0 { press(tab, way, stop.pixel) } else { move(tab, way, stop.pixel) }
+    wait(stop.rest)
+  }
+
+  let_go(tab, way)
+}
+
+fn draw_hop(edit rng: Rng, longest: Int) -> Vec2 {
+  (turn, stretch) = rng.float32_pair()
+  (direction(turn * tau) * stretch * F32(longest)).map(pixels => pixels.trunc())
+}
+
+// Up to three hops, from slips to sweeps, with or without rests.
+fn draw_stops(edit rng: Rng, from: Vec2) -> List<Stop> {
+  var stops = List<Stop>(), pixel = from
+  for _ in 0..=rng.below(4) {
+    stops.push(Stop { pixel, rest: [0ms, 0ms, 0ms, 50ms, 300ms][rng.below(5)] })
+    longest = [16, 30, 100][rng.below(3)]
+    pixel = (pixel + draw_hop(edit rng, longest)).max(vec2(1, 1)).min(vec2(739, 699))
+  }
+
+  stops
+}
+
+fn pixels_from_track(stops: [Stop], pixel: Vec2) -> F32 {
+  var nearest = (pixel - stops[0].pixel).length()
+  for k in 1..stops.size {
+    (from, hop) = (stops[k - 1].pixel, stops[k].pixel - stops[k - 1].pixel)
+    along = ((pixel - from).dot(hop) / max(hop.length_squared(), 1)).clamp(0, 1)
+    nearest = min(nearest, (pixel - from - hop * along).length())
+  }
+
+  nearest
+}
+
+// The brush is 34 pixels in radius, and 4.5 m more covers its rounding. A stroke has to touch all
+// that's under it at either end, and may miss the outermost pixel along its sides.
+fn must_touch(stops: [Stop], hut: Vec2) -> Bool {
+  pixels_from_track(stops, hut) <= 33
+    or [stops[0], stops[stops.size - 1]].any(end => (hut - end.pixel).length() <= 34)
+}
+
+fn may_touch(stops: [Stop], hut: Vec2) -> Bool { pixels_from_track(stops, hut) <= 34.16 }
+
+// Where each islander's porch is on the canvas.
+fn huts_of(page: Visit, world: World) -> List<Vec2> {
+  world.post.network.homes.map(home => page.viewport.on_canvas(point_of(home)))
+}
+
+test "any stroke of the eraser ends the friendships on its track, and no others" {
+  set_time_limit(10m)
+  var world = World(first_seed), rng = random.new(1)
+  tab = open_with_eraser(world)
+  world.try_recipe(:all_middling)
+  (huts, ties) = (huts_of(Visit.of(tab, world), world), world.post.network.friendships())
+  for _ in 0..12 {
+    for way in Way.all {
+      from = huts[rng.below(huts.size)].map(pixels => pixels.round())
+      stops = draw_stops(edit rng, from)
+      perform(tab, way, stops)
+      ends = ties.map(tie => [huts[tie.from.id], huts[tie.to.id]])
+      least = ends.count(pair => pair.any(hut => must_touch(stops, hut)))
+      most = ends.count(pair => pair.any(hut => may_touch(stops, hut)))
+      expect least <= 3_000 - friendships(tab) <= most
+
+      tab.press("ctrl+z")
+      expect friendships(tab) == 3_000
+    }
+  }
+}
+
+// A pixel out at sea, from which a brush only just reaches a hut, or only just doesn't.
+fn draw_offshore(edit rng: Rng, huts: [Vec2]) -> Vec2 {
+  loop {
+    pixel = vec2(F32(rng.between(20, 720)), F32(rng.between(80, 570)))
+    is_within = huts.any(hut => (hut - pixel).length() < 38)
+    if is_within and huts.all(hut => (hut - pixel).length() > 29) { return pixel }
+  }
+}
+
+test "any quick slip of a brush makes five friendships if it passes over a hut, and else none" {
+  set_time_limit(10m)
+  world = World(first_seed)
+  page = visit(world)
+  (tab, huts) = (page.tab, huts_of(page, world))
+  tab.set_frame_rate(4)
+  tab.click("Middling")
+  var rng = random.new(1), outcomes = Set<Int>()
+  for _ in 0..20 {
+    for way in [Way.mouse, Way.finger] {
+      from = draw_offshore(edit rng, huts)
+      stops = [from, from + draw_hop(edit rng, 16), from + draw_hop(edit rng, 16)].map(
+        pixel => Stop { pixel, rest: 20ms }
+      )
+      before = friendships(tab)
+      perform(tab, way, stops)
+      made = friendships(tab) - before
+      if huts.any(hut => must_touch(stops, hut)) { expect made == 5 }
+      if not huts.any(hut => may_touch(stops, hut)) { expect made == 0 }
+      outcomes.add(made)
+    }
+  }
+
+  expect outcomes.keys().sorted() == [0, 5]
 }
