@@ -6,15 +6,70 @@ import ./world/land { patch_around }
 
 const brush_pixels: F32 = 34
 
+// A moving brush dabs each time it's this far from its last dab.
+const dab_pixels = brush_pixels / 2
+
+// Patches that are this close leave gaps of under a pixel along the sides of a track.
+const patch_pixels: F32 = 12
+
 // It touches a hut by the porch, so close up it grows, until it reaches that from the roof.
 pub fn patch_at(point: Vec2, meters_per_pixel: F32) -> Patch {
   patch_around(point, max(brush_pixels * meters_per_pixel, huts.extent))
 }
 
-// Where a brush that last dabbed at one pixel dabs on its way to another. A slow page hears of the
-// pointer seldom, so the two may be far apart.
-pub fn dabs_between(dabbed: Vec2, pointer: Vec2) -> List<Vec2> {
-  (way, spacing) = (pointer - dabbed, brush_pixels / 2)
-  count = (way.length() / spacing).to_int_clamped()
-  List.filled_by(count, k => dabbed + way.normalize_or_zero() * (F32(k + 1) * spacing))
+// The way that a brush has gone over the map since it was pressed. Each dab works on the whole
+// swath that it has passed over since the one before, so nothing is missed, however seldom it dabs.
+pub type Track {
+  tip: Vec2,
+  last_dab: Vec2,
+  meters_per_pixel: F32,
+  swath: List<Patch>,
+  dabs: List<List<Patch>> = [],
 }
+
+pub fn Track.new(point: Vec2, meters_per_pixel: F32) -> Track {
+  swath: List<Patch> = [patch_at(point, meters_per_pixel)]
+  Track { tip: point, last_dab: point, meters_per_pixel, swath }
+}
+
+// Moves the brush straight to a point, dabbing on the way. A slow page hears of the pointer seldom,
+// so that may be far off.
+pub fn Track.extend(edit self, point: Vec2, meters_per_pixel: F32) {
+  // A zoom may put the brush somewhere else, but it doesn't pass over what's between.
+  if meters_per_pixel != @meters_per_pixel {
+    (@tip, @last_dab, @meters_per_pixel) = (point, point, meters_per_pixel)
+    @swath.push(patch_at(point, meters_per_pixel))
+  }
+
+  spacing_squared = (dab_pixels * meters_per_pixel).powi(2)
+  while (point - @last_dab).length_squared() > spacing_squared {
+    // The next dab is where the brush leaves the circle round the last one.
+    (heading, offset) = ((point - @tip).normalize_or_zero(), @tip - @last_dab)
+    (ahead, room) = (offset.dot(heading), spacing_squared - offset.length_squared())
+    @sweep_to(@tip + heading * ((ahead * ahead + room).sqrt() - ahead))
+    @dab()
+  }
+
+  @sweep_to(point)
+}
+
+fn Track.sweep_to(edit self, point: Vec2) {
+  way = point - @tip
+  count = (way.length() / (patch_pixels * @meters_per_pixel)).ceil().to_int_clamped()
+  for left in reverse 0..count {
+    @swath.push(patch_at(point - way * F32(left) / F32(count), @meters_per_pixel))
+  }
+
+  @tip = point
+}
+
+// Whether it has passed over anything since its last dab.
+pub fn Track.has_moved(self) -> Bool { @swath.size > 1 }
+
+pub fn Track.dab(edit self) {
+  @dabs.push(replace(edit @swath, [patch_at(@tip, @meters_per_pixel)]))
+  @last_dab = @tip
+}
+
+// The swath of each dab since the last call.
+pub fn Track.take_dabs(edit self) -> List<List<Patch>> { replace(edit @dabs, []) }

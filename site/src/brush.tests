@@ -1,31 +1,59 @@
-import shading { vec2 }
-import ./world/land { place_at }
+import math { tau }
+import shading { direction, vec2 }
+import ./rules/network { covers }
+import ./world/land { place_at, point_of }
 
 // How far the pointer goes between two of the browser's reports, in pixels.
 type Hop = Int where -600 <= it <= 600
 type Hops = List<(Hop, Hop)> where it.size <= 20
 
+// The dabs of a stroke through these pixels. A pixel is 10 m.
+fn dabs_through(pixels: [Vec2]) -> List<List<Patch>> {
+  var track = Track(pixels[0] * 10, 10)
+  for pixel in pixels { track.extend(pixel * 10, 10) }
+  track.dab()
+  track.take_dabs()
+}
+
 test "a stroke touches all that it passes over, however seldom the pointer is reported" (
   hops: Hops,
 ) {
-  var path: List<Vec2> = [Vec2.zero()], dabs = List<Vec2>()
+  set_time_limit(2m)
+  var stops: List<Vec2> = [Vec2.zero()], path: List<Vec2> = [Vec2.zero()]
   for (dx, dy) in hops {
-    (from, hop) = (path[path.size - 1], vec2(F32(dx), F32(dy)))
-    dabs.append(dabs_between(dabs.last() else path[0], from + hop))
+    (from, hop) = (stops[stops.size - 1], vec2(F32(dx), F32(dy)))
+    stops.push(from + hop)
     for k in 1..=30 { path.push(from + hop * F32(k) / 30) }
   }
 
-  // A stroke too short for a dab is a tap, or is held until the brush sprays.
-  if dabs.is_empty() {
-    expect path.all(pixel => pixel.length() < 18)
-    return
-  }
-
-  // A pixel is 10 m.
-  patches = dabs.map(pixel => patch_at(pixel * 10, 10))
+  patches = dabs_through(stops).flat_map(swath => swath)
   for pixel in path {
-    expect patches.any(patch => patch.covers(place_at(pixel * 10)))
+    nearby = patches.filter(patch => (point_of(patch.center) / 10 - pixel).length() < 68)
+    for k in 0..12 {
+      expect covers(nearby, place_at((pixel + direction(F32(k) / 12 * tau) * 33) * 10))
+    }
   }
 
-  for dab in dabs { expect path.any(pixel => (pixel - dab).length() < 34) }
+  for pixel in stops { expect patches.has(patch_at(pixel * 10, 10)) }
+  for patch in patches {
+    center = point_of(patch.center) / 10
+    expect patch.radius == 343
+    expect path.any(pixel => (pixel - center).length() < 15)
+  }
+}
+
+test "a brush dabs every 17 pixels, however often the pointer is reported, and where it's let go" {
+  step = each(1, 5, 8, 40, 160)
+  expect dabs_through(List.filled_by(160 / step + 1, k => vec2(F32(k * step), 0))).size == 10
+}
+
+test "a pointer that trembles within 16 pixels of where it was pressed dabs once" {
+  expect dabs_through([Vec2.zero()] + List.filled_by(50, k => direction(F32(k * k)) * 16)).size == 1
+}
+
+test "a zoom that moves the brush touches nothing on the way" {
+  var track = Track(Vec2.zero(), 10)
+  track.extend(vec2(5_000, 0), 20)
+  track.dab()
+  expect track.take_dabs() == [[patch_at(Vec2.zero(), 10), patch_at(vec2(5_000, 0), 20)]]
 }

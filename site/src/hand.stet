@@ -1,7 +1,7 @@
 // What the pointer does on the canvas, with each tool. A mouse, a finger or the keys can move it.
 import shading { Vec2, vec2 }
 import extra/gestures
-import ./brush { dabs_between, patch_at }
+import ./brush { Track, patch_at }
 import ./picture/picking { coconut_at, islander_at }
 import ./picture/scene { Scene }
 import ./rules/islanders { Islander }
@@ -23,9 +23,13 @@ pub var sender: Islander? = none
 
 var pointers = gestures.Pointers()
 
-// These two are on the canvas. `last_dab` is none unless a brush is held down.
+// This is on the canvas.
 var pointer: Vec2? = none
-var last_dab: Vec2? = none
+
+// A brush that's held down, and the pointer that holds it. Nothing else can move it meanwhile.
+data Held { track: Track, pointer_id: Int }
+
+var held: Held? = none
 
 // A stroke goes on until what began it is let go, even if a pinch or another tool cuts it short.
 var is_pointer_in_stroke = false
@@ -56,7 +60,10 @@ pub live host: Islander? = if not @tool.is_brush and @pointer is some(pixel) {
   none
 }
 
-pub fn choose(chosen: Tool) { (@tool, @last_dab, @sender) = (chosen, none, none) }
+pub fn choose(chosen: Tool) {
+  put_down()
+  (@tool, @sender) = (chosen, none)
+}
 
 pub fn undo() {
   if @can_undo { session.undo() }
@@ -64,7 +71,7 @@ pub fn undo() {
 
 fn pixel_of(event: PointerEvent) -> Vec2 { vec2(F32(event.x), F32(event.y)) }
 
-fn track(event: PointerEvent) {
+fn point_at(event: PointerEvent) {
   (@pointer, @driver) = (pixel_of(event), if event.touch { Driver.finger } else { Driver.mouse })
 }
 
@@ -79,44 +86,62 @@ fn islander_under(pixel: Vec2) -> Islander? {
 
 // A second finger, or any button but the main one, moves the view whatever the tool.
 pub fn press(event: PointerEvent) {
+  put_down()
   @pointers.press(event)
-  track(event)
+  point_at(event)
   is_brushing = @tool.is_brush and event.button == 0 and @pointers.count() == 1
-  @last_dab = if is_brushing { @pointer } else { none }
+  if is_brushing {
+    @held = Held { track: track_from(pixel_of(event)), pointer_id: event.id }
+  }
+
   if @pointers.count() == 1 {
     session.begin_stroke()
     (@is_pointer_in_stroke, @is_enter_in_stroke) = (is_brushing, false)
   }
 }
 
+fn is_bystander(event: PointerEvent) -> Bool { @held is some(held) and held.pointer_id != event.id }
+
 pub fn move(event: PointerEvent) {
-  track(event)
-  motion = @pointers.move(event) else return
-  match @last_dab {
-    none => session.move_view(motion)
-    some(dabbed) => for pixel in dabs_between(dabbed, pixel_of(event)) { dab(pixel) }
-  }
+  if is_bystander(event) { return }
+  point_at(event)
+  motion = @pointers.move(event)
+  if @held is not none { drag() } else if motion is some(moved) { session.move_view(moved) }
 }
 
 pub fn lift(event: PointerEvent) {
-  if @pointers.lift(event) and event.button == 0 { tap(pixel_of(event)) }
+  if is_bystander(event) { return }
+  is_tap = @pointers.lift(event) and event.button == 0
+  if @held is not none {
+    point_at(event)
+    drag()
+    dab()
+    @held = none
+  } else if is_tap {
+    tap(pixel_of(event))
+  }
+
   release_pointer()
 }
 
 pub fn cancel(event: PointerEvent) {
+  if is_bystander(event) { return }
   @pointers.cancel(event)
+  put_down()
   release_pointer()
 }
 
 fn release_pointer() {
-  @last_dab = none
   if @pointers.count() == 0 { @is_pointer_in_stroke = false }
 }
 
-pub fn leave() { @pointer = none }
+pub fn leave() {
+  if @held is none { @pointer = none }
+}
 
 // Moves the cross by some steps. If it isn't showing, it starts from the middle of the canvas.
 pub fn move_cross(steps: Vec2) {
+  if @held is not none { return }
   size = session.viewport.size
   from = @cross else size / 2
   (@pointer, @driver) = ((from + steps * step_pixels).max(Vec2.zero()).min(size), :keys)
@@ -139,7 +164,7 @@ fn tap(pixel: Vec2) {
   match @tool {
     :follow => pick_coconut(pixel)
     :send => pick_hut(pixel)
-    :short | :middling | :enormous | :erase => dab(pixel)
+    :short | :middling | :enormous | :erase => work_on([patch_under(pixel)])
   }
 }
 
@@ -160,18 +185,54 @@ fn pick_hut(pixel: Vec2) {
 
 // A brush that's held still goes on working, like a spray can.
 task spray {
-  run while @last_dab is not none
+  run while @held is not none
 
   // A finger may be the first of a pinch.
   if @driver == :finger { await sleep(200ms) }
   loop {
     await sleep(80ms)
-    if @pointer is some(pixel) { dab(pixel) }
+    dab()
   }
 }
 
-fn dab(pixel: Vec2) {
-  patch = patch_under(pixel)
-  if @last_dab is not none { @last_dab = pixel }
-  if @tool.reach is some(reach) { session.befriend(patch, reach) } else { session.erase(patch) }
+// A brush also passes over the map when the view moves under it.
+task follow_view {
+  run while @held is not none
+  restart on session.viewport
+
+  drag()
+}
+
+fn track_from(pixel: Vec2) -> Track {
+  Track(session.viewport.on_map(pixel), session.viewport.meters_per_pixel())
+}
+
+// Brings a held brush to the pointer.
+fn drag() {
+  pixel = @pointer else return
+  if edit @held is some(held) {
+    held.track.extend(session.viewport.on_map(pixel), session.viewport.meters_per_pixel())
+  }
+
+  work()
+}
+
+fn dab() {
+  if edit @held is some(held) { held.track.dab() }
+  work()
+}
+
+// Stops a held brush, once it has worked on all that it has passed over.
+fn put_down() {
+  if @held is some(held) and held.track.has_moved() { dab() }
+  @held = none
+}
+
+fn work() {
+  swaths = if edit @held is some(held) { held.track.take_dabs() } else { [] }
+  for swath in swaths { work_on(swath) }
+}
+
+fn work_on(swath: [Patch]) {
+  if @tool.reach is some(reach) { session.befriend(swath, reach) } else { session.erase(swath) }
 }

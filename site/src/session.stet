@@ -109,9 +109,9 @@ pub fn remove_mix(source: Source) { @world.remove_mix(source) }
 
 pub fn begin_stroke() { @world.begin_stroke() }
 
-pub fn befriend(patch: Patch, reach: Reach) { @world.befriend(patch, reach) }
+pub fn befriend(swath: [Patch], reach: Reach) { @world.befriend(swath, reach) }
 
-pub fn erase(patch: Patch) { @world.erase(patch) }
+pub fn erase(swath: [Patch]) { @world.erase(swath) }
 
 pub fn undo() { @world.undo() }
 

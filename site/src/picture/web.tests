@@ -15,7 +15,7 @@ test "the web follows the ties, and only friendships that are new flash" {
   web.catch_up(network, 0.1)
   expect far_ends(web) == [2_000, 3_000] and web.flashes.map(flash => flash.tie.to.id) == [30]
 
-  network.end_friendships(Patch { center: network.homes[20], radius: 0 })
+  network.end_friendships([Patch { center: network.homes[20], radius: 0 }])
   web.catch_up(network, 2)
   expect far_ends(web) == [3_000] and web.flashes.is_empty()
 }

@@ -51,6 +51,9 @@ pub const everywhere = Patch { center: Place { x: 0, y: 0 }, radius: 2 * horizon
 
 pub fn Patch.covers(self, place: Place) -> Bool { gap(@center, place) <= @radius * @radius }
 
+// A swath is patches that may overlap, such as those that a moving brush has passed over.
+pub fn covers(swath: [Patch], place: Place) -> Bool { swath.any(patch => patch.covers(place)) }
+
 // A network of strangers.
 pub fn Network.new(take homes: Homes) -> Network {
   claim every reach: Reach { result.tally(reach) == 0 }
@@ -206,26 +209,26 @@ proof fn one_book_counts(before: Network, after: Network, owner: IslanderId, rea
   )
 }
 
-// What's left of an islander's book once a patch has been erased.
-spec fn spared(network: Network, id: IslanderId, patch: Patch) -> [Friend] {
+// What's left of an islander's book once a swath has been erased.
+spec fn spared(network: Network, id: IslanderId, swath: [Patch]) -> [Friend] {
   network.books[id].filter(
     friend => friend.reach == :neighbor
-      or (not patch.covers(network.homes[id]) and not patch.covers(friend.who.home))
+      or (not covers(swath, network.homes[id]) and not covers(swath, friend.who.home))
   )
 }
 
-// Ends each friendship that has either end in the patch. Neighbors stay neighbors.
-pub fn Network.end_friendships(edit self, patch: Patch) {
+// Ends each friendship that has either end in the swath. Neighbors stay neighbors.
+pub fn Network.end_friendships(edit self, swath: [Patch]) {
   claim keeps_ages(old self, self) and keeps_neighbors(old self, self)
   claim marks_change(old self, self) and @homes == old @homes
-  claim every id: IslanderId { @books[id] == spared(old self, id, patch) }
+  claim every id: IslanderId { @books[id] == spared(old self, id, swath) }
   claim every reach: Reach { @tally(reach) <= (old self).tally(reach) }
-  claim if patch == everywhere { @has_only_neighbors() }
+  claim if swath.has(everywhere) { @has_only_neighbors() }
 
   for id in 0..population {
     // The books so far have been erased, and the rest haven't been touched.
     invariant every other: IslanderId {
-      @books[other] == if other < id { spared(old self, other, patch) } else { (old @books)[other] }
+      @books[other] == if other < id { spared(old self, other, swath) } else { (old @books)[other] }
     }
 
     invariant if @edition == old @edition {
@@ -235,9 +238,9 @@ pub fn Network.end_friendships(edit self, patch: Patch) {
         and any other: IslanderId { @books[other].size < (old @books)[other].size }
     }
 
-    (is_covered, known) = (patch.covers(@homes[id]), @books[id].size)
+    (is_covered, known) = (covers(swath, @homes[id]), @books[id].size)
     @books[id].retain(
-      friend => friend.reach == :neighbor or not (is_covered or patch.covers(friend.who.home))
+      friend => friend.reach == :neighbor or not (is_covered or covers(swath, friend.who.home))
     )
     if @books[id].size < known { @edition += 1 }
   }
@@ -256,16 +259,16 @@ pub fn Network.end_friendships(edit self, patch: Patch) {
 
   prove every reach: Reach {
     @tally(reach) <= (old self).tally(reach)
-      and (patch != everywhere or reach == :neighbor or @tally(reach) == 0)
+      and (not swath.has(everywhere) or reach == :neighbor or @tally(reach) == 0)
   } by {
-    erasing_lowers_tally(old self, self, patch, reach)
+    erasing_lowers_tally(old self, self, swath, reach)
   }
 }
 
-proof fn erasing_lowers_tally(before: Network, after: Network, patch: Patch, reach: Reach) {
-  require every id: IslanderId { after.books[id] == spared(before, id, patch) }
+proof fn erasing_lowers_tally(before: Network, after: Network, swath: [Patch], reach: Reach) {
+  require every id: IslanderId { after.books[id] == spared(before, id, swath) }
   claim after.tally(reach) <= before.tally(reach)
-  claim if patch == everywhere and reach != :neighbor { after.tally(reach) == 0 }
+  claim if swath.has(everywhere) and reach != :neighbor { after.tally(reach) == 0 }
 }
 
 // Takes on another network's ties in one step, so a tie that's in both never ends. Each book takes

@@ -11,18 +11,18 @@ test "a friendship is made once, and never with oneself" {
 test "ending friendships spares neighbors, and those that only pass over the patch" {
   var network = street(20)
   expect network.befriend(0, 10) and network.befriend(11, 20) and network.befriend(5, 15)
-  network.end_friendships(Patch { center: network.homes[10], radius: 100 })
+  network.end_friendships([Patch { center: network.homes[10], radius: 100 }])
   expect network.friendships().map(tie => (tie.from.id, tie.to.id)) == [(5, 15)]
   expect network.knows(9, 10) and network.knows(10, 11)
 
-  network.end_friendships(everywhere)
+  network.end_friendships([everywhere])
   expect network.friendships().is_empty()
 }
 
 test "ties are mutual" (ties: List<(Villager, Villager)>, erased: Villager) {
   var network = strangers()
   for (a, b) in ties { _ = network.befriend(a.id(), b.id()) }
-  network.end_friendships(Patch { center: network.homes[erased.id()], radius: 0 })
+  network.end_friendships([Patch { center: network.homes[erased.id()], radius: 0 }])
   for (a, b) in ties {
     is_kept = a != b and a != erased and b != erased
     expect network.knows(a.id(), b.id()) == is_kept

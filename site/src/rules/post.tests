@@ -38,7 +38,7 @@ test "a freed coconut is stranded again if its friendship ends before it leaves"
   _ = post.send(0, 50)
   _ = run(edit post, 100)
   post.rewire((edit network) => { _ = network.befriend(3, 50) })
-  post.rewire((edit network) => network.end_friendships(everywhere))
+  post.rewire((edit network) => network.end_friendships([everywhere]))
   expect counts(post) == (0, 1, 0)
 }
 
@@ -53,7 +53,7 @@ test "a coconut that's in the air still lands if its friendship ends" {
   post.rewire((edit network) => { _ = network.befriend(0, 99) })
   _ = post.send(0, 99)
   expect run(edit post, 30).is_empty()
-  post.rewire((edit network) => network.end_friendships(everywhere))
+  post.rewire((edit network) => network.end_friendships([everywhere]))
   expect run(edit post, 100).size == 1
 }
 
@@ -67,7 +67,7 @@ test "whatever happens, each coconut is in exactly one place" (events: List<Even
       :befriend(a, b) => post.rewire((edit network) => { _ = network.befriend(a.id(), b.id()) })
       :erase(villager) => {
         patch = Patch { center: post.network.homes[villager.id()], radius: 100 }
-        post.rewire((edit network) => network.end_friendships(patch))
+        post.rewire((edit network) => network.end_friendships([patch]))
       }
       :wait(ticks) => numbers.append(run(edit post, ticks).map(coconut => coconut.number))
     }

@@ -1,6 +1,6 @@
 // Finds the huts near a place without looking at all ten thousand.
 import ../rules/islanders { Homes, Islander, gap, population }
-import ../rules/network { Patch }
+import ../rules/network { Patch, covers }
 
 const cell_meters = 200
 const cells_across = 151
@@ -29,6 +29,16 @@ pub fn HutIndex.within(self, patch: Patch) -> List<Islander> {
         if patch.covers(islander.home) { found.push(islander) }
       }
     }
+  }
+
+  found
+}
+
+// Everyone in a swath, once each.
+pub fn HutIndex.under(self, swath: [Patch]) -> List<Islander> {
+  var found = List<Islander>()
+  for k, patch in swath {
+    found.append(@within(patch).filter(islander => not covers(swath[..k], islander.home)))
   }
 
   found

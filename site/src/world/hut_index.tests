@@ -8,6 +8,13 @@ test "the index finds the same huts as looking at every one" (patch: Patch) {
   expect found.all(id => patch.covers(homes[id]))
 }
 
+test "the index finds each hut in a swath once, though its patches overlap" {
+  homes = strangers().homes
+  swath = [300, 400, 350].map(x => Patch { center: Place { x, y: 300 }, radius: 100 })
+  found = HutIndex(homes).under(swath).map(islander => islander.id)
+  expect found.sorted() == [203, 204, 302, 303, 304, 305, 403, 404]
+}
+
 test "the nearest hut has to be in the patch" {
   huts = HutIndex(strangers().homes)
   expect huts.nearest(Patch { center: Place { x: 470, y: 340 }, radius: 300 })?.id == 305

@@ -23,7 +23,7 @@ test "a delivered coconut keeps its comparison, whatever happens later" {
   post.rewire((edit network) => { _ = network.befriend(0, 6) })
   var journey = follow_new(edit post, 1, 6)
   run(edit post, edit journey)
-  post.rewire((edit network) => network.end_friendships(everywhere))
+  post.rewire((edit network) => network.end_friendships([everywhere]))
   run(edit post, edit journey)
   expect journey.standing == :delivered and not journey.have_ties_changed()
   expect ids(journey.holders()) == "1 2 3 4 5 6" and ids(journey.shortest) == "1 0 6"
@@ -33,7 +33,7 @@ test "a friendship that ends on the way wasn't there all along" {
   var post = Post(street(9))
   post.rewire((edit network) => { _ = network.befriend(0, 4) })
   var journey = follow_new(edit post, 1, 4)
-  post.rewire((edit network) => network.end_friendships(everywhere))
+  post.rewire((edit network) => network.end_friendships([everywhere]))
   run(edit post, edit journey)
   expect ids(journey.shortest) == "1 2 3 4" and journey.have_ties_changed()
 }

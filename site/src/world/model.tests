@@ -117,10 +117,10 @@ fn take_step(step: Step, edit world: World, edit model: Model) {
       }
     }
     :brush(k, is_far) => world.befriend(
-      Patch { center: world.post.network.homes[k], radius: 300 },
+      [Patch { center: world.post.network.homes[k], radius: 300 }],
       if is_far { Reach.enormous } else { Reach.short },
     )
-    :erase(k) => world.erase(Patch { center: world.post.network.homes[k], radius: 900 })
+    :erase(k) => world.erase([Patch { center: world.post.network.homes[k], radius: 900 }])
     :measure => world.measure_brushwork()
     :begin_stroke => {
       world.begin_stroke()

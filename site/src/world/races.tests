@@ -32,7 +32,7 @@ test "a recipe has the same friendships whatever came before, and at 3,000 they'
   expect tried.size == 35
   for (race, recipe) in tried.reversed() {
     _ = result_of(edit other, race, recipe)
-    other.befriend(Patch { center: other.post.network.homes[0], radius: 400 }, :short)
+    other.befriend([Patch { center: other.post.network.homes[0], radius: 400 }], :short)
     other.tick()
   }
 
@@ -53,16 +53,16 @@ test "a brush stops at the race's size, partway through a dab, and the eraser ma
   world.choose_race(:of_100)
   world.try_recipe(:all_short)
   world.try_recipe(:a_few)
-  world.befriend(kalas, :middling)
+  world.befriend([kalas], :middling)
   expect world.mixture == Mixture { short: 100 } and world.is_web_full()
   expect not world.has_brushwork()
 
   erased = each(1..=4)
   for tie in world.post.network.friendships()[..erased] {
-    world.erase(Patch { center: tie.from.home, radius: 0 })
+    world.erase([Patch { center: tie.from.home, radius: 0 }])
   }
 
   expect not world.is_web_full()
-  world.befriend(kalas, :middling)
+  world.befriend([kalas], :middling)
   expect world.mixture == Mixture { short: 100 - erased, middling: erased } and world.is_web_full()
 }

@@ -13,7 +13,7 @@ fn around(world: World, id: IslanderId) -> Patch {
 // A stroke of one dab on Kala's hut.
 fn dab(edit world: World, reach: Reach) {
   world.begin_stroke()
-  world.befriend(around(world, 0), reach)
+  world.befriend([around(world, 0)], reach)
 }
 
 // Each address book in its own order, which decides between friends who are equally close.
@@ -38,7 +38,7 @@ test "a mix goes back to what it was before its latest stroke, and is still bein
 
   maybe_measure(edit world)
   dab(edit world, :middling)
-  world.befriend(around(world, 5_000), :middling)
+  world.befriend([around(world, 5_000)], :middling)
   maybe_measure(edit world)
   world.undo()
   expect books(world) == books(twin) and world.notebook.ranking() == twin.notebook.ranking()
@@ -60,9 +60,9 @@ test "a mix that the stroke began goes, but has used up its number and counts as
   world.try_recipe(:all_middling)
   (before, ranking) = (books(world), world.notebook.ranking())
   world.begin_stroke()
-  world.erase(around(world, 0))
+  world.erase([around(world, 0)])
   maybe_measure(edit world)
-  world.erase(everywhere)
+  world.erase([everywhere])
   maybe_measure(edit world)
   world.undo()
   world.measure_brushwork()
@@ -94,13 +94,13 @@ test "a stroke that changes no friendship doesn't count, and nor does the presen
   var world = World(1)
   before = books(world)
   world.begin_stroke()
-  world.erase(sea)
+  world.erase([sea])
   expect not world.can_undo()
 
   dab(edit world, :short)
   for _ in 0..2 {
     world.begin_stroke()
-    world.befriend(sea, :short)
+    world.befriend([sea], :short)
   }
 
   world.choose_race(:open)
@@ -131,7 +131,7 @@ test "a finished mix has no stroke to take back, even one that was still going o
   expect books(world) == before and world.notebook.ranking() == ranking
 
   // The rest of the stroke is a new one.
-  world.befriend(around(world, 0), :short)
+  world.befriend([around(world, 0)], :short)
   world.undo()
   expect books(world) == before and world.notebook.ranking() == ranking
 }
@@ -141,7 +141,7 @@ test "friendships that the eraser ended are new when they come back" {
   world.follow(196)
   expect world.followed?.shortest.map(chain => chain.size - 1) == 16
   world.begin_stroke()
-  world.erase(everywhere)
+  world.erase([everywhere])
   world.undo()
   expect world.mixture.total() == 150
   expect world.followed?.shortest.map(chain => chain.size - 1) == 28

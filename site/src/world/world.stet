@@ -4,8 +4,8 @@ import ../rules/coconut { Coconut }
 import ../rules/friends { Reach }
 import ../rules/islanders { IslanderId }
 import ../rules/network {
-  Network, Patch, Snapshot, everywhere, keeps_ages, keeps_neighbors, marks_change, only_adds,
-  neighbors_carry_over, same_ties, ties_carry_over,
+  Network, Patch, Snapshot, covers, everywhere, keeps_ages, keeps_neighbors, marks_change,
+  only_adds, neighbors_carry_over, same_ties, ties_carry_over,
 }
 import ../rules/post { Post, numbers_are_unique }
 import ./hut_index { HutIndex }
@@ -217,7 +217,7 @@ fn World.note_dab(edit self) {
 
 // One dab of a brush. People who have coconuts stuck on their porches are the keenest to make
 // friends, so they get half of the chances.
-pub fn World.befriend(edit self, patch: Patch, reach: Reach) {
+pub fn World.befriend(edit self, swath: [Patch], reach: Reach) {
   // It ends no tie, and makes only friendships of its own reach.
   claim only_adds(old @post.network, @post.network)
   claim keeps_neighbors(old @post.network, @post.network)
@@ -228,9 +228,9 @@ pub fn World.befriend(edit self, patch: Patch, reach: Reach) {
   claim continues_stroke(old self, self)
 
   @note_dab()
-  residents = @huts.within(patch)
+  residents = @huts.under(swath)
   stuck =
-    @post.stranded.map(coconut => coconut.holder()).filter(holder => patch.covers(holder.home))
+    @post.stranded.map(coconut => coconut.holder()).filter(holder => covers(swath, holder.home))
   @post.rewire((edit network) => {
     spec before = network
     for tries in 0..min(friendships_per_dab, @notebook.race.limit - @mixture.total()) {
@@ -260,7 +260,7 @@ pub fn World.befriend(edit self, patch: Patch, reach: Reach) {
   take_stock(@post, edit @mixture, edit @followed)
 }
 
-pub fn World.erase(edit self, patch: Patch) {
+pub fn World.erase(edit self, swath: [Patch]) {
   // It parts no neighbors, and makes no tie.
   claim keeps_neighbors(old @post.network, @post.network)
   claim every id: IslanderId {
@@ -276,7 +276,7 @@ pub fn World.erase(edit self, patch: Patch) {
   claim continues_stroke(old self, self)
 
   @note_dab()
-  @post.rewire((edit network) => network.end_friendships(patch))
+  @post.rewire((edit network) => network.end_friendships(swath))
 
   // So the limit on friendships still holds.
   prove @post.network.friendship_count() <= (old @post).network.friendship_count()
@@ -519,7 +519,7 @@ fn World.plan_for(self, race: Race, recipe: Recipe) -> Network {
   claim if recipe.fits(race) { result.friendship_count() <= race.limit }
 
   var plan = copy @post.network, rng = random.stream(@seed, Int(recipe))
-  plan.end_friendships(everywhere)
+  plan.end_friendships([everywhere])
   sprinkle(edit plan, @huts, recipe.mixture(race), edit rng)
   plan
 }

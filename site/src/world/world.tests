@@ -36,7 +36,7 @@ test "painting stops at 20,000 stranded coconuts, and starts again when some are
   expect world.are_porches_full()
   painted = world.post.painted
   for _ in 0..20 {
-    world.befriend(Patch { center: stuck.holder().home, radius: 0 }, :middling)
+    world.befriend([Patch { center: stuck.holder().home, radius: 0 }], :middling)
   }
 
   run(edit world, 30)
@@ -47,7 +47,7 @@ test "a brush makes friendships of its own reach, each with an end under it" {
   var world = World(1)
   (reach, before) = (each(Reach.short, Reach.middling, Reach.enormous), world.post.network.edition)
   patch = Patch { center: world.post.network.homes[0], radius: 400 }
-  world.befriend(patch, reach)
+  world.befriend([patch], reach)
   made = world.post.network.friendships().filter(tie => tie.since > before)
   expect made.size == 5 and world.mixture.count(reach) == 55 and world.mixture.total() == 155
   expect made.all(tie => patch.covers(tie.from.home) or patch.covers(tie.to.home))
@@ -60,21 +60,21 @@ test "brushes fill the map to exactly 12,000 friendships, and the eraser makes r
 
   // The last dab has room for only some of its five.
   patch = Patch { center: world.post.network.homes[0], radius: 400 }
-  world.erase(patch)
+  world.erase([patch])
   expect world.mixture.total() % 5 != 0
 
-  for _ in 0..1_850 { world.befriend(everywhere, :short) }
+  for _ in 0..1_850 { world.befriend([everywhere], :short) }
   expect world.post.network.friendships().size == 12_000 and world.is_web_full()
 
-  world.erase(patch)
+  world.erase([patch])
   expect not world.is_web_full()
-  world.befriend(patch, :middling)
+  world.befriend([patch], :middling)
   expect world.mixture.middling == 5
 }
 
 test "a brush does nothing at sea" {
   var world = World(1)
-  world.befriend(Patch { center: islanders.Place { x: 0, y: 0 }, radius: 400 }, :enormous)
+  world.befriend([Patch { center: islanders.Place { x: 0, y: 0 }, radius: 400 }], :enormous)
   expect world.mixture == Recipe.a_few.mixture(:open)
 }
 
@@ -82,7 +82,7 @@ test "brushing a heap sets its coconuts moving" {
   var world = World(1)
   coconut = copy world.post.stranded[0]
   for _ in 0..20 {
-    world.befriend(Patch { center: coconut.holder().home, radius: 500 }, :middling)
+    world.befriend([Patch { center: coconut.holder().home, radius: 500 }], :middling)
   }
 
   expect world.post.traveling.any(parcel => parcel.coconut == coconut)
@@ -94,7 +94,7 @@ test "about half of a brush's friendships go to people with stranded coconuts" {
     (stuck, before) =
       (world.post.stranded.map(coconut => coconut.holder()), world.post.network.edition)
     expect not stuck.is_empty()
-    world.befriend(everywhere, :short)
+    world.befriend([everywhere], :short)
     to_the_stuck += world.post.network.friendships()
       .count(tie => tie.since > before and (stuck.has(tie.from) or stuck.has(tie.to)))
   }
@@ -124,7 +124,7 @@ test "a recipe scores the same each time" {
 
 test "a mix is ranked even if a recipe replaces it before it has been measured" {
   var world = World(1)
-  world.befriend(everywhere, :middling)
+  world.befriend([everywhere], :middling)
   world.try_recipe(:neighbors_only)
   mix = world.notebook.entries.first_where(entry => entry.source is :brushwork(_))
   expect mix?.mixture == Mixture { short: 50, middling: 55, enormous: 50 }
@@ -135,11 +135,11 @@ test "there's work to lose from the first dab that changes a friendship, whateve
   (sea, is_erased) =
     (Patch { center: islanders.Place { x: 0, y: 0 }, radius: 400 }, each(true, false))
   world.try_recipe(:all_short)
-  world.befriend(sea, :short)
-  world.erase(sea)
+  world.befriend([sea], :short)
+  world.erase([sea])
   expect not world.has_brushwork()
 
-  if is_erased { world.erase(everywhere) } else { world.befriend(everywhere, :short) }
+  if is_erased { world.erase([everywhere]) } else { world.befriend([everywhere], :short) }
   expect world.has_brushwork()
   if each(true, false) { world.measure_brushwork() }
   expect world.has_brushwork()
@@ -161,8 +161,8 @@ test "no recipe, brush or eraser makes or parts neighbors" {
   for recipe in Recipe.all {
     world.try_recipe(recipe)
     expect neighbors_in(world) == settled
-    for reach in mixtures.friendship_reaches { world.befriend(everywhere, reach) }
-    world.erase(Patch { center: world.post.network.homes[0], radius: 2_000 })
+    for reach in mixtures.friendship_reaches { world.befriend([everywhere], reach) }
+    world.erase([Patch { center: world.post.network.homes[0], radius: 2_000 }])
     expect neighbors_in(world) == settled
   }
 }
@@ -214,8 +214,8 @@ test "a story's chain is the shortest over the ties that have never left the map
       :race(race) => world.choose_race(race)
       :row(k) => choose_row(edit world, k)
       :brush(k) =>
-        world.befriend(Patch { center: stops[k % stops.size].home, radius: 300 }, :middling)
-      :erase(k) => world.erase(Patch { center: stops[k % stops.size].home, radius: 300 })
+        world.befriend([Patch { center: stops[k % stops.size].home, radius: 300 }], :middling)
+      :erase(k) => world.erase([Patch { center: stops[k % stops.size].home, radius: 300 }])
       :undo => world.undo()
     }
 
@@ -259,8 +259,8 @@ test "the notebook scores the map as the real post would, after any change of ti
       :race(race) => world.choose_race(race)
       :row(k) => choose_row(edit world, k)
       :brush(k) =>
-        world.befriend(Patch { center: world.post.network.homes[k], radius: 300 }, :middling)
-      :erase(k) => world.erase(Patch { center: world.post.network.homes[k], radius: 300 })
+        world.befriend([Patch { center: world.post.network.homes[k], radius: 300 }], :middling)
+      :erase(k) => world.erase([Patch { center: world.post.network.homes[k], radius: 300 }])
       :undo => world.undo()
     }
 
@@ -300,7 +300,7 @@ test "each of a student's mixes stays in the ranking, as it was when a recipe re
   var world = World(1), made = List<(Mixture, Trial)>()
   for dabs in stints {
     for (hut, is_measured) in dabs {
-      world.befriend(Patch { center: world.post.network.homes[hut], radius: 300 }, :middling)
+      world.befriend([Patch { center: world.post.network.homes[hut], radius: 300 }], :middling)
       if is_measured { world.measure_brushwork() }
     }
 
@@ -319,9 +319,9 @@ test "each of a student's mixes stays in the ranking, as it was when a recipe re
 test "a row brings back the very same friendships, and the next dab starts a new mix" {
   var world = World(1)
   patch = Patch { center: world.post.network.homes[0], radius: 400 }
-  world.befriend(patch, :short)
+  world.befriend([patch], :short)
   if each(true, false) { world.measure_brushwork() }
-  world.befriend(patch, :middling)
+  world.befriend([patch], :middling)
   (ties, score) = (ties_of(world), Trial.run(world.post.network, world.notebook.errands))
 
   // Choosing its own row finishes a mix too, even before the row has caught up.
@@ -330,7 +330,7 @@ test "a row brings back the very same friendships, and the next dab starts a new
   expect ties_of(world) == ties and world.notebook.current() == :brushwork(1)
   expect not world.has_unmeasured_brushwork()
 
-  world.befriend(patch, :enormous)
+  world.befriend([patch], :enormous)
   world.bring_back(:brushwork(1))
   expect ties_of(world) == ties
   expect world.notebook.find(:open, :brushwork(1))?.trial == score
