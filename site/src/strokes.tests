@@ -217,3 +217,20 @@ test "any quick slip of a brush makes five friendships if it passes over a hut, 
 
   expect outcomes.keys().sorted() == [0, 5]
 }
+
+test "a pinch only zooms, even if its first finger sets off before the second lands" {
+  set_time_limit(10m)
+  (tab, canvas) = (visit(World(first_seed), width: 360, height: 740).tab, css("canvas"))
+  tab.tap("Short")
+  for head_start in [0.0, 25.0] {
+    tab.finger_down(canvas, 150.0, 247.0)
+    tab.finger_move(canvas, 150.0 - head_start, 247.0)
+    wait(100ms)
+    tab.finger_down(canvas, 210.0, 247.0, finger: 2)
+    tab.finger_move(canvas, 100.0, 247.0)
+    tab.finger_move(canvas, 260.0, 247.0, finger: 2)
+    for finger in [1, 2] { tab.finger_up(finger: finger) }
+    expect friendships(tab) == 150 and tab.is_disabled("Undo") and tab.is_enabled("Zoom out")
+    tab.tap("Show all")
+  }
+}
