@@ -234,3 +234,27 @@ test "a pinch only zooms, even if its first finger sets off before the second la
     tab.tap("Show all")
   }
 }
+
+test "no pinch makes or ends a friendship, however its fingers move and lift" {
+  set_time_limit(10m)
+  (tab, canvas) = (open_with_eraser(World(first_seed)), css("canvas"))
+  var rng = random.new(1)
+  for round in 0..16 {
+    tab.press("{3 + round % 4}")
+    press(tab, :finger, kala)
+    move(tab, :finger, kala + draw_hop(edit rng, [8, 16, 100][rng.below(3)]))
+    wait(Duration.from_ms(rng.between(0, 250)))
+    tab.finger_down(canvas, 420.0, 300.0, finger: 2)
+
+    // One finger may leave well before the other, which goes on moving.
+    for finger in if rng.chance(0.5) { [1, 2] } else { [2, 1] } {
+      pixel = kala + draw_hop(edit rng, 100)
+      tab.finger_move(canvas, F64(pixel.x), F64(pixel.y), finger: finger)
+      wait([0ms, 400ms][rng.below(2)])
+      tab.finger_up(finger: finger)
+    }
+
+    expect friendships(tab) == 3_000 and tab.is_disabled("Undo")
+    tab.press_in(canvas, "0")
+  }
+}
