@@ -63,8 +63,8 @@ fn Track.sweep_to(edit self, point: Vec2) {
   @tip = point
 }
 
-// Whether it has passed over anything since its last dab.
-pub fn Track.has_moved(self) -> Bool { @swath.size > 1 }
+// Whether it has passed over anything that isn't in a dab that has been taken.
+pub fn Track.has_moved(self) -> Bool { @swath.size > 1 or not @dabs.is_empty() }
 
 pub fn Track.dab(edit self) {
   @dabs.push(replace(edit @swath, [patch_at(@tip, @meters_per_pixel)]))

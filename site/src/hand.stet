@@ -26,8 +26,9 @@ var pointers = gestures.Pointers()
 // This is on the canvas.
 var pointer: Vec2? = none
 
-// A brush that's held down, and the pointer that holds it. Nothing else can move it meanwhile.
-data Held { track: Track, pointer_id: Int }
+// A brush that's held down, and the pointer that holds it. Nothing else can move it meanwhile. Its
+// dabs wait for as long as it may be the first finger of a pinch.
+data Held { track: Track, pointer_id: Int, may_be_pinch: Bool }
 
 var held: Held? = none
 
@@ -86,12 +87,12 @@ fn islander_under(pixel: Vec2) -> Islander? {
 
 // A second finger, or any button but the main one, moves the view whatever the tool.
 pub fn press(event: PointerEvent) {
-  put_down()
+  if @held is some(held) and held.may_be_pinch { @held = none } else { put_down() }
   @pointers.press(event)
   point_at(event)
   is_brushing = @tool.is_brush and event.button == 0 and @pointers.count() == 1
   if is_brushing {
-    @held = Held { track: track_from(pixel_of(event)), pointer_id: event.id }
+    @held = Held { track: track_from(pixel_of(event)), pointer_id: event.id, may_be_pinch: event.touch }
   }
 
   if @pointers.count() == 1 {
@@ -187,7 +188,7 @@ fn pick_hut(pixel: Vec2) {
 task spray {
   run while @held is not none
 
-  // A finger may be the first of a pinch.
+  // This gives the second finger of a pinch time to land.
   if @driver == :finger { await sleep(200ms) }
   loop {
     await sleep(80ms)
@@ -218,7 +219,11 @@ fn drag() {
 }
 
 fn dab() {
-  if edit @held is some(held) { held.track.dab() }
+  if edit @held is some(held) {
+    held.track.dab()
+    held.may_be_pinch = false
+  }
+
   work()
 }
 
@@ -229,7 +234,7 @@ fn put_down() {
 }
 
 fn work() {
-  swaths = if edit @held is some(held) { held.track.take_dabs() } else { [] }
+  swaths = if edit @held is some(held) and not held.may_be_pinch { held.track.take_dabs() } else { [] }
   for swath in swaths { work_on(swath) }
 }
 
