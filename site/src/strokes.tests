@@ -16,6 +16,11 @@ const kala_on_phone = vec2(182, 247)
 
 type Way = mouse | finger
 
+fn cross_of(tab: BrowserTab) -> Vec2 {
+  box = tab.bounding_box(css(".cross"))
+  vec2(F32(box.x + box.width / 2.0), F32(box.y + box.height / 2.0))
+}
+
 fn press(tab: BrowserTab, way: Way, pixel: Vec2) {
   (x, y) = (F64(pixel.x), F64(pixel.y))
   match way {
@@ -105,6 +110,25 @@ test "a quick drag of the eraser leaves nothing for a click at either of its end
 
   for end in [kala, kala + vec2(50, 0)] { slip(tab, :mouse, end, 0, 0ms) }
   expect friendships(tab) == left
+}
+
+test "the cross erases what it's moved over while Enter is down, in one stroke" {
+  set_time_limit(10m)
+  tab = open_with_eraser(World(first_seed))
+  for _ in 0..9 { tab.press("shift+tab") }
+  expect tab.is_focused(css("canvas")) and cross_of(tab) == vec2(370, 350)
+
+  tab.key_down("enter")
+  for _ in 0..20 { tab.press("shift+right") }
+  tab.key_up("enter")
+  left = friendships(tab)
+  expect 2_445 <= left <= 2_480
+
+  for _ in 0..20 { tab.press("shift+up") }
+  wait(400ms)
+  expect friendships(tab) == left
+  tab.click("Undo")
+  expect friendships(tab) == 3_000
 }
 
 // The pointer goes straight from each of a gesture's stops to the next, and rests at each.
