@@ -14,7 +14,7 @@ with test_tabs
 const kala = vec2(374, 341)
 const kala_on_phone = vec2(182, 247)
 
-type Way = mouse | finger
+type Way = mouse | finger | enter
 
 fn cross_of(tab: BrowserTab) -> Vec2 {
   box = tab.bounding_box(css(".cross"))
@@ -29,6 +29,12 @@ fn press(tab: BrowserTab, way: Way, pixel: Vec2) {
       tab.pointer_down()
     }
     :finger => tab.finger_down(css("canvas"), x, y)
+    :enter => {
+      tab.focus(css("canvas"))
+      for key in ["shift+left", "shift+right"] { tab.press(key) }
+      move(tab, way, pixel)
+      tab.key_down("enter")
+    }
   }
 }
 
@@ -37,6 +43,14 @@ fn move(tab: BrowserTab, way: Way, pixel: Vec2) {
   match way {
     :mouse => tab.point_at(css("canvas"), x, y)
     :finger => tab.finger_move(css("canvas"), x, y)
+    :enter => {
+      steps = (pixel - cross_of(tab)) / 8
+      for (count, back, on) in [(steps.x, "left", "right"), (steps.y, "up", "down")] {
+        for _ in 0..count.abs().to_int_clamped() {
+          tab.press("shift+{if count < 0 { back } else { on }}")
+        }
+      }
+    }
   }
 }
 
@@ -44,6 +58,7 @@ fn let_go(tab: BrowserTab, way: Way) {
   match way {
     :mouse => tab.pointer_up()
     :finger => tab.finger_up()
+    :enter => tab.key_up("enter")
   }
 }
 
@@ -148,13 +163,23 @@ fn draw_hop(edit rng: Rng, longest: Int) -> Vec2 {
   (direction(turn * tau) * stretch * F32(longest)).map(pixels => pixels.trunc())
 }
 
+// The cross goes along one axis at a time, in steps of 8 pixels.
+fn draw_steps(edit rng: Rng) -> Vec2 {
+  (if rng.chance(0.5) { vec2(8, 0) } else { vec2(0, 8) }) * F32(rng.between(-5, 5))
+}
+
 // Up to three hops, from slips to sweeps, with or without rests.
-fn draw_stops(edit rng: Rng, from: Vec2) -> List<Stop> {
+fn draw_stops(edit rng: Rng, way: Way, from: Vec2) -> List<Stop> {
   var stops = List<Stop>(), pixel = from
   for _ in 0..=rng.below(4) {
     stops.push(Stop { pixel, rest: [0ms, 0ms, 0ms, 50ms, 300ms][rng.below(5)] })
-    longest = [16, 30, 100][rng.below(3)]
-    pixel = (pixel + draw_hop(edit rng, longest)).max(vec2(1, 1)).min(vec2(739, 699))
+    hop = if way == :enter {
+      draw_steps(edit rng)
+    } else {
+      draw_hop(edit rng, [16, 30, 100][rng.below(3)])
+    }
+
+    pixel = (pixel + hop).max(vec2(1, 1)).min(vec2(739, 699))
   }
 
   stops
@@ -193,12 +218,13 @@ test "any stroke of the eraser ends the friendships on its track, and no others"
   (huts, ties) = (huts_of(Visit.of(tab, world), world), world.post.network.friendships())
   for _ in 0..12 {
     for way in Way.all {
-      from = huts[rng.below(huts.size)].map(pixels => pixels.round())
-      stops = draw_stops(edit rng, from)
+      hut = huts[rng.below(huts.size)].map(pixels => pixels.round())
+      from = if way == :enter { vec2(370, 350) + draw_steps(edit rng) } else { hut }
+      stops = draw_stops(edit rng, way, from)
       perform(tab, way, stops)
       ends = ties.map(tie => [huts[tie.from.id], huts[tie.to.id]])
-      least = ends.count(pair => pair.any(hut => must_touch(stops, hut)))
-      most = ends.count(pair => pair.any(hut => may_touch(stops, hut)))
+      least = ends.count(pair => pair.any(end => must_touch(stops, end)))
+      most = ends.count(pair => pair.any(end => may_touch(stops, end)))
       expect least <= 3_000 - friendships(tab) <= most
 
       tab.press("ctrl+z")
