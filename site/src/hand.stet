@@ -26,9 +26,9 @@ var pointers = gestures.Pointers()
 // This is on the canvas.
 var pointer: Vec2? = none
 
-// A brush that's held down, and the pointer that holds it. Nothing else can move it meanwhile. Its
+// A brush that's held down by a pointer, or else by Enter. Nothing else can move it meanwhile. Its
 // dabs wait for as long as it may be the first finger of a pinch.
-data Held { track: Track, pointer_id: Int, may_be_pinch: Bool }
+data Held { track: Track, pointer_id: Int? = none, may_be_pinch: Bool = false }
 
 var held: Held? = none
 
@@ -92,7 +92,11 @@ pub fn press(event: PointerEvent) {
   point_at(event)
   is_brushing = @tool.is_brush and event.button == 0 and @pointers.count() == 1
   if is_brushing {
-    @held = Held { track: track_from(pixel_of(event)), pointer_id: event.id, may_be_pinch: event.touch }
+    @held = Held {
+      track: track_from(pixel_of(event)),
+      pointer_id: event.id,
+      may_be_pinch: event.touch,
+    }
   }
 
   if @pointers.count() == 1 {
@@ -111,8 +115,8 @@ pub fn move(event: PointerEvent) {
 }
 
 pub fn lift(event: PointerEvent) {
-  if is_bystander(event) { return }
   is_tap = @pointers.lift(event) and event.button == 0
+  if is_bystander(event) { return }
   if @held is not none {
     point_at(event)
     drag()
@@ -126,8 +130,8 @@ pub fn lift(event: PointerEvent) {
 }
 
 pub fn cancel(event: PointerEvent) {
-  if is_bystander(event) { return }
   @pointers.cancel(event)
+  if is_bystander(event) { return }
   put_down()
   release_pointer()
 }
@@ -142,24 +146,36 @@ pub fn leave() {
 
 // Moves the cross by some steps. If it isn't showing, it starts from the middle of the canvas.
 pub fn move_cross(steps: Vec2) {
-  if @held is not none { return }
+  if @is_pointer_in_stroke { return }
   size = session.viewport.size
   from = @cross else size / 2
   (@pointer, @driver) = ((from + steps * step_pixels).max(Vec2.zero()).min(size), :keys)
+  drag()
 }
 
 // Nothing is done at a spot that the student can't see, so the first press may only show the cross.
 // A key that's held keeps a brush going, as a button does.
 pub fn press_at_cross(is_repeat: Bool) {
-  if not is_repeat and not @is_pointer_in_stroke { session.begin_stroke() }
+  if @is_pointer_in_stroke { return }
+  if not is_repeat {
+    put_down()
+    session.begin_stroke()
+  }
+
   @is_enter_in_stroke = @tool.is_brush
 
   was_showing = @cross is not none
   move_cross(Vec2.zero())
-  if was_showing and (@tool.is_brush or not is_repeat) and @cross is some(pixel) { tap(pixel) }
+  pixel = @cross else return
+  if @tool.is_brush and @held is none { @held = Held { track: track_from(pixel) } }
+  if not was_showing { return }
+  if @tool.is_brush { dab() } else if not is_repeat { tap(pixel) }
 }
 
-pub fn release_enter() { @is_enter_in_stroke = false }
+pub fn release_enter() {
+  if @is_enter_in_stroke { put_down() }
+  @is_enter_in_stroke = false
+}
 
 fn tap(pixel: Vec2) {
   match @tool {
@@ -184,15 +200,16 @@ fn pick_hut(pixel: Vec2) {
   }
 }
 
-// A brush that's held still goes on working, like a spray can.
+// A brush that's held still goes on working, like a spray can. Enter has its repeats for that.
 task spray {
   run while @held is not none
+  restart on @driver
 
   // This gives the second finger of a pinch time to land.
   if @driver == :finger { await sleep(200ms) }
   loop {
     await sleep(80ms)
-    dab()
+    if @driver == :keys { catch_up() } else { dab() }
   }
 }
 
@@ -227,14 +244,23 @@ fn dab() {
   work()
 }
 
-// Stops a held brush, once it has worked on all that it has passed over.
-fn put_down() {
+// Dabs if there's anything that a held brush has passed over and not yet worked on.
+fn catch_up() {
   if @held is some(held) and held.track.has_moved() { dab() }
+}
+
+fn put_down() {
+  catch_up()
   @held = none
 }
 
 fn work() {
-  swaths = if edit @held is some(held) and not held.may_be_pinch { held.track.take_dabs() } else { [] }
+  swaths = if edit @held is some(held) and not held.may_be_pinch {
+    held.track.take_dabs()
+  } else {
+    []
+  }
+
   for swath in swaths { work_on(swath) }
 }
 

@@ -146,6 +146,35 @@ test "the cross erases what it's moved over while Enter is down, in one stroke" 
   expect friendships(tab) == 3_000
 }
 
+test "Enter drags a brush too, and a nudge of the mouse doesn't take it away" {
+  set_time_limit(10m)
+  tab = visit(World(first_seed)).tab
+  tab.click("Middling")
+  press(tab, :enter, vec2(370, 350))
+  tab.point_at(css("canvas"), 200.0, 200.0)
+  move(tab, :enter, vec2(410, 350))
+  let_go(tab, :enter)
+
+  // It dabs where Enter goes down, after 17 and 34 pixels, and where it's let go.
+  expect cross_of(tab) == vec2(410, 350) and friendships(tab) == 170
+  tab.click("Undo")
+  expect friendships(tab) == 150
+}
+
+test "the eraser also touches what the arrow keys move under it" {
+  set_time_limit(10m)
+  tab = open_with_eraser(World(first_seed))
+  tab.click("Zoom in")
+  press(tab, :enter, vec2(370, 350))
+  for key in ["right", "down"] { tab.press(key) }
+  let_go(tab, :enter)
+  left = friendships(tab)
+
+  // The view has moved by a tenth of its width and height, so this was the corner of the track.
+  slip(tab, :mouse, vec2(370, 281), 0, 0ms)
+  expect friendships(tab) == left < 2_900
+}
+
 // The pointer goes straight from each of a gesture's stops to the next, and rests at each.
 data Stop { pixel: Vec2, rest: Duration }
 
