@@ -21,7 +21,7 @@ pub fn patch_at(point: Vec2, meters_per_pixel: F32) -> Patch {
 // swath that it has passed over since the one before, so nothing is missed, however seldom it dabs.
 pub type Track {
   tip: Vec2,
-  last_dab: Vec2,
+  since_dab: Vec2 = Vec2.zero(),
   meters_per_pixel: F32,
   swath: List<Patch>,
   dabs: List<List<Patch>> = [],
@@ -29,28 +29,33 @@ pub type Track {
 
 pub fn Track.new(point: Vec2, meters_per_pixel: F32) -> Track {
   swath: List<Patch> = [patch_at(point, meters_per_pixel)]
-  Track { tip: point, last_dab: point, meters_per_pixel, swath }
+  Track { tip: point, meters_per_pixel, swath }
 }
 
-// Moves the brush straight to a point, dabbing on the way. A slow page hears of the pointer seldom,
-// so that may be far off.
-pub fn Track.extend(edit self, point: Vec2, meters_per_pixel: F32) {
-  // A zoom may put the brush somewhere else, but it doesn't pass over what's between.
-  if meters_per_pixel != @meters_per_pixel {
-    (@tip, @last_dab, @meters_per_pixel) = (point, point, meters_per_pixel)
-    @swath.push(patch_at(point, meters_per_pixel))
-  }
-
-  spacing_squared = (dab_pixels * meters_per_pixel).powi(2)
-  while (point - @last_dab).length_squared() > spacing_squared {
-    // The next dab is where the brush leaves the circle round the last one.
-    (heading, offset) = ((point - @tip).normalize_or_zero(), @tip - @last_dab)
-    (ahead, room) = (offset.dot(heading), spacing_squared - offset.length_squared())
+// The pointer moves straight to a point, and the brush dabs on the way. A slow page hears of the
+// pointer seldom, so that may be far off.
+pub fn Track.extend(edit self, point: Vec2) {
+  spacing_squared = (dab_pixels * @meters_per_pixel).powi(2)
+  while (@since_dab + (point - @tip)).length_squared() > spacing_squared {
+    // The next dab is where the pointer leaves the circle round the last one.
+    heading = (point - @tip).normalize_or_zero()
+    (ahead, room) = (@since_dab.dot(heading), spacing_squared - @since_dab.length_squared())
     @sweep_to(@tip + heading * ((ahead * ahead + room).sqrt() - ahead))
     @dab()
   }
 
+  @since_dab += point - @tip
   @sweep_to(point)
+}
+
+// The view moves, and leaves this point under the pointer. That brings the next dab no nearer, so
+// a click is still one dab while the view drifts after a coconut.
+pub fn Track.follow_view(edit self, point: Vec2, meters_per_pixel: F32) {
+  if meters_per_pixel == @meters_per_pixel { return @sweep_to(point) }
+
+  // A zoom may put the brush somewhere else, but it doesn't pass over what's between.
+  (@tip, @since_dab, @meters_per_pixel) = (point, Vec2.zero(), meters_per_pixel)
+  @swath.push(patch_at(point, meters_per_pixel))
 }
 
 fn Track.sweep_to(edit self, point: Vec2) {
@@ -68,7 +73,7 @@ pub fn Track.has_moved(self) -> Bool { @swath.size > 1 or not @dabs.is_empty() }
 
 pub fn Track.dab(edit self) {
   @dabs.push(replace(edit @swath, [patch_at(@tip, @meters_per_pixel)]))
-  @last_dab = @tip
+  @since_dab = Vec2.zero()
 }
 
 // The swath of each dab since the last call.

@@ -10,7 +10,7 @@ type Hops = List<(Hop, Hop)> where it.size <= 20
 // The dabs of a stroke through these pixels. A pixel is 10 m.
 fn dabs_through(pixels: [Vec2]) -> List<List<Patch>> {
   var track = Track(pixels[0] * 10, 10)
-  for pixel in pixels { track.extend(pixel * 10, 10) }
+  for pixel in pixels { track.extend(pixel * 10) }
   track.dab()
   track.take_dabs()
 }
@@ -51,9 +51,19 @@ test "a pointer that trembles within 16 pixels of where it was pressed dabs once
   expect dabs_through([Vec2.zero()] + List.filled_by(50, k => direction(F32(k * k)) * 16)).size == 1
 }
 
+test "a click is one dab, on all that the view has moved under it" {
+  var track = Track(Vec2.zero(), 10)
+  track.follow_view(vec2(5_000, 0), 10)
+  track.extend(vec2(5_160, 0))
+  track.dab()
+  dabs = track.take_dabs()
+  expect dabs.size == 1
+  for x in 0..=5_160 { expect covers(dabs[0], place_at(vec2(F32(x), 330))) }
+}
+
 test "a zoom that moves the brush touches nothing on the way" {
   var track = Track(Vec2.zero(), 10)
-  track.extend(vec2(5_000, 0), 20)
+  track.follow_view(vec2(5_000, 0), 20)
   track.dab()
   expect track.take_dabs() == [[patch_at(Vec2.zero(), 10), patch_at(vec2(5_000, 0), 20)]]
 }

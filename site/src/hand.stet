@@ -218,7 +218,9 @@ task follow_view {
   run while @held is not none
   restart on session.viewport
 
-  drag()
+  if edit @held is some(held) and @pointer is some(pixel) {
+    held.track.follow_view(session.viewport.on_map(pixel), session.viewport.meters_per_pixel())
+  }
 }
 
 fn track_from(pixel: Vec2) -> Track {
@@ -227,9 +229,8 @@ fn track_from(pixel: Vec2) -> Track {
 
 // Brings a held brush to the pointer.
 fn drag() {
-  pixel = @pointer else return
-  if edit @held is some(held) {
-    held.track.extend(session.viewport.on_map(pixel), session.viewport.meters_per_pixel())
+  if edit @held is some(held) and @pointer is some(pixel) {
+    held.track.extend(session.viewport.on_map(pixel))
   }
 
   work()
