@@ -1,6 +1,8 @@
 // The page.
+import browser
 import extra/zoomable/buttons
 import widgets/tooltips { Tooltips }
+import ./double_presses
 import ./keys
 import ./panels/ledger { Ledger }
 import ./panels/pace_buttons { PaceButtons }
@@ -11,7 +13,7 @@ import ./stage { Stage }
 import ./viewport { closest_zoom }
 
 view Page() {
-  <main class="dark" on.keydown={keys.press(event)}>
+  <main class="dark" on.mount={double_presses.watch(element)} on.keydown={keys.press(event)}>
     <div id="stage" class="stage">
       <Stage/>
       <Ledger/>

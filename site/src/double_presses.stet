@@ -1,0 +1,55 @@
+// A dialog goes at the first half of a double click or tap, so the second half would land on
+// whatever was behind it. This drops that half before the map or any control hears of it.
+import browser
+import page
+import shading { Vec2, vec2 }
+
+// The two halves land within this many pixels of each other.
+const double_pixels: F32 = 48
+
+// Where a pointer has just been let go while a dialog was open.
+var first_half: Vec2? = none
+
+// Whether the latest press is being dropped. A second finger shares the first's fate.
+var is_dropping = false
+
+pub fn watch(root: HTMLElement) {
+  root.on_pointerup(event => if page.exists("dialog") { remember(pixel_of(event)) }, capture: true)
+  root.on_pointerdown(event => hear_press(event, event.is_primary), capture: true)
+
+  // These would move the focus and press a button.
+  root.on_mousedown(event => if @is_dropping { drop(event) }, capture: true)
+  root.on_click(event => hear_click(event), capture: true)
+}
+
+action remember(pixel: Vec2) {
+  restart if running
+
+  // The half second starts once the answer has been carried out, which for sailing takes as long.
+  @first_half = pixel
+  await sleep(100ms)
+  await sleep(500ms)
+  @first_half = none
+}
+
+fn pixel_of(event: MouseEvent) -> Vec2 { vec2(F32(event.client_x), F32(event.client_y)) }
+
+fn hear_press(event: MouseEvent, is_first_finger: Bool) {
+  if is_first_finger {
+    is_near = @first_half is some(first) and (pixel_of(event) - first).length() <= double_pixels
+    @is_dropping = is_near and not page.exists("dialog")
+  }
+
+  if @is_dropping { drop(event) }
+}
+
+fn hear_click(event: MouseEvent) {
+  // A click that comes from a key has no count.
+  if @is_dropping and event.detail > 0 { drop(event) }
+  @is_dropping = false
+}
+
+fn drop(event: Event) {
+  event.prevent_default()
+  event.stop_propagation()
+}
