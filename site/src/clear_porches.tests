@@ -2,7 +2,7 @@
 import shading { Vec2, vec2 }
 import test_tabs { BoundingBox, BrowserTab, css, role, wait }
 import extra/gestures { Motion }
-import ./rules/islanders { IslanderId }
+import ./rules/islanders { IslanderId, population }
 import ./session { first_seed }
 import ./visits { Visit, visit }
 import ./world/land { point_of }
@@ -41,4 +41,90 @@ test "on a phone that's held sideways, coconut 168 shows on Pivepe's porch" {
   page.look()
   rim = List.filled_by(8, k => page.color_at(point_of(holder.home) + vec2(F32(k + 5) * 62, 0)))
   expect rim.any(color => color.r > 220 and color.g < 120)
+}
+
+fn resized(tab: BrowserTab, world: World, width: Int, height: Int) -> Visit {
+  tab.resize(width, height)
+  wait(35ms)
+  Visit.of(tab, world)
+}
+
+// Chooses a coconut from its porch's list, looks for it, and goes back to the list.
+fn seek_out(edit page: Visit, world: World, owner: IslanderId, number: Int) {
+  page.tab.press_in(role(:button, "{number}"), "enter")
+  page.viewport.look_at(point_of(world.post.network.homes[owner]))
+  expect_clear(page, world, owner)
+  page.tab.press_in("See all on {name_of(owner)}'s porch", "enter")
+}
+
+test "on any phone that's held sideways, each stranded coconut is left clear when it's chosen" {
+  set_time_limit(40m)
+  (world, (width, height)) = (World(first_seed), each((740, 360), (844, 390), (667, 375)))
+  var page = visit(world, width: width, height: height)
+  page.tab.tap("One coconut")
+  for porch in porches_of(world.post) {
+    page.tab.press_in(role(:button, porch.name), "enter")
+    for label in waiting_on(world.post, porch.owner) {
+      seek_out(edit page, world, porch.owner, label.number)
+    }
+
+    page.tab.press_in("All porches", "enter")
+  }
+
+  expect page.tab.is_disabled("Zoom out")
+}
+
+const windows: List<(Int, Int)> = [(740, 360), (568, 320), (740, 260), (320, 568), (1_280, 400)]
+
+// Of these islanders, the farthest north and the farthest south.
+fn farthest(world: World, ids: [IslanderId]) -> List<IslanderId> {
+  sorted = ids.sorted_by(id => world.post.network.homes[id].y)
+  [sorted[0], sorted[sorted.size - 1]]
+}
+
+test "in any small window and at any zoom, the farthest porches are left clear when they're chosen" {
+  set_time_limit(40m)
+  world = World(first_seed)
+  tab = visit(world).tab
+  tab.click("One coconut")
+  for (width, height) in windows {
+    var page = resized(tab, world, width, height)
+    for _ in 0..3 {
+      for owner in farthest(world, porches_of(world.post).map(porch => porch.owner)) {
+        tab.press_in(role(:button, name_of(owner)), "enter")
+        seek_out(edit page, world, owner, waiting_on(world.post, owner)[0].number)
+        tab.press_in("All porches", "enter")
+      }
+
+      tab.click("Zoom in")
+      page.viewport.follow(Motion { x: 0.0, y: 0.0, scale: 2.0 })
+    }
+
+    tab.click("Show all")
+  }
+}
+
+test "in any small window, with the whole map in view, the farthest huts can be dragged clear" {
+  set_time_limit(10m)
+  world = World(first_seed)
+  tab = visit(world).tab
+  for (width, height) in windows {
+    for owner in farthest(world, List.filled_by(population, id => id)) {
+      tab.press_in(css("canvas"), "0")
+      tab.hover("Follow")
+      var page = resized(tab, world, width, height)
+
+      // This row of the canvas is just below the buttons at the top, in every window.
+      (x, y) = (F64(page.viewport.size.x / 2), 125.0)
+      (_, hut_y) = page.pixel_of(point_of(world.post.network.homes[owner]))
+      dy = (y - hut_y).round()
+      tab.point_at(css("canvas"), x, y)
+      tab.pointer_down()
+      tab.point_at(css("canvas"), x, y + dy)
+      tab.pointer_up()
+      page.viewport.follow(Motion { x, y: y + dy, dy })
+      expect_clear(page, world, owner)
+      expect tab.is_disabled("Zoom out")
+    }
+  }
 }
