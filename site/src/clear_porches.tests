@@ -2,7 +2,7 @@
 import shading { Vec2, vec2 }
 import test_tabs { BoundingBox, BrowserTab, css, role, wait }
 import extra/gestures { Motion }
-import ./rules/islanders { IslanderId, population }
+import ./rules/islanders { Islander, IslanderId, population }
 import ./session { first_seed }
 import ./visits { Visit, visit }
 import ./world/land { point_of }
@@ -26,21 +26,25 @@ fn expect_clear(page: Visit, world: World, owner: IslanderId) {
   expect tab.has_text(css(".hint"), "{name_of(owner)} knows")
 }
 
+fn pivepe(world: World) -> Islander {
+  world.post.stranded.first_where(coconut => coconut.number == 168)?.holder()
+    else panic("168 is stranded")
+}
+
 test "on a phone that's held sideways, coconut 168 shows on Pivepe's porch" {
   set_time_limit(10m)
   world = World(first_seed)
   var page = visit(world, width: 740, height: 360)
   for target in ["One coconut", "Pivepe", "168"] { page.tab.tap(target) }
-  holder = (world.post.stranded.first_where(coconut => coconut.number == 168)
-    else panic("it's stranded")).holder()
-  page.viewport.look_at(point_of(holder.home))
+  holder = pivepe(world)
+  page.viewport.bring_into_view(point_of(holder.home))
+
+  // Its red rim is looked for first, since pointing at the hut draws a white ring there.
+  page.look()
+  rim = List.filled_by(8, k => page.color_at(point_of(holder.home) + vec2(F32(k + 1) * 62, 0)))
+  expect rim.any(color => color.r > 220 and color.g < 120)
   expect_clear(page, world, holder.id)
   expect page.tab.is_disabled("Zoom out")
-
-  // It's drawn large, with a red rim.
-  page.look()
-  rim = List.filled_by(8, k => page.color_at(point_of(holder.home) + vec2(F32(k + 5) * 62, 0)))
-  expect rim.any(color => color.r > 220 and color.g < 120)
 }
 
 fn resized(tab: BrowserTab, world: World, width: Int, height: Int) -> Visit {
@@ -52,7 +56,7 @@ fn resized(tab: BrowserTab, world: World, width: Int, height: Int) -> Visit {
 // Chooses a coconut from its porch's list, looks for it, and goes back to the list.
 fn seek_out(edit page: Visit, world: World, owner: IslanderId, number: Int) {
   page.tab.press_in(role(:button, "{number}"), "enter")
-  page.viewport.look_at(point_of(world.post.network.homes[owner]))
+  page.viewport.bring_into_view(point_of(world.post.network.homes[owner]))
   expect_clear(page, world, owner)
   page.tab.press_in("See all on {name_of(owner)}'s porch", "enter")
 }
@@ -72,6 +76,29 @@ test "on any phone that's held sideways, each stranded coconut is left clear whe
   }
 
   expect page.tab.is_disabled("Zoom out")
+}
+
+test "a chosen coconut stays clear when the phone is turned on its side" {
+  set_time_limit(10m)
+  world = World(first_seed)
+  tab = visit(world, width: 360, height: 740).tab
+  for target in ["One coconut", "Pivepe", "168"] { tab.tap(target) }
+  var page = resized(tab, world, 740, 360)
+  page.viewport.uncover(point_of(pivepe(world).home))
+  expect_clear(page, world, pivepe(world).id)
+}
+
+test "the first view is as it was, and choosing a coconut that's already clear doesn't move it" {
+  set_time_limit(10m)
+  world = World(first_seed)
+  (width, height, x, y) = each((1_100, 700, 374.0, 341.0), (360, 740, 182.0, 247.0))
+  page = visit(world, width: width, height: height)
+  tab = page.tab
+  (kalas_x, kalas_y) = page.pixel_of(point_of(world.post.network.homes[0]))
+  expect (kalas_x.round(), kalas_y.round()) == (x, y)
+
+  for target in ["One coconut", "Pivepe", "168"] { tab.tap(target) }
+  expect_clear(page, world, 0)
 }
 
 const windows: List<(Int, Int)> = [(740, 360), (568, 320), (740, 260), (320, 568), (1_280, 400)]
@@ -117,7 +144,7 @@ test "in any small window, with the whole map in view, the farthest huts can be 
       // This row of the canvas is just below the buttons at the top, in every window.
       (x, y) = (F64(page.viewport.size.x / 2), 125.0)
       (_, hut_y) = page.pixel_of(point_of(world.post.network.homes[owner]))
-      dy = (y - hut_y).round()
+      dy = max((y - hut_y).round(), -y)
       tab.point_at(css("canvas"), x, y)
       tab.pointer_down()
       tab.point_at(css("canvas"), x, y + dy)

@@ -5,7 +5,7 @@ import extra/gestures { Motion }
 import ./rules/friends { Reach }
 import ./rules/islanders { IslanderId }
 import ./rules/network { Patch }
-import ./viewport { Viewport }
+import ./viewport { Clearing, Viewport }
 import ./world/mixtures { Race, Recipe }
 import ./world/notebook { Source }
 import ./world/porches { porches_of }
@@ -63,7 +63,9 @@ pub fn follow(number: Int?) {
 // Follows a coconut that may be out of view.
 pub fn seek_out(number: Int) {
   follow(number)
-  if @world.followed is some(journey) { @viewport.look_at(journey.position(@world.post.now)) }
+  if @world.followed is some(journey) {
+    @viewport.bring_into_view(journey.position(@world.post.now))
+  }
 }
 
 // Lists the coconuts on one porch, or else the porches.
@@ -117,7 +119,17 @@ pub fn undo() { @world.undo() }
 
 pub fn set_pace(chosen: Pace) { @pace = chosen }
 
-pub fn resize(size: Vec2) { @viewport.resize(size) }
+// Turning a phone on its side mustn't hide a stranded coconut that was being looked at.
+pub fn resize(size: Vec2, clearing: Clearing?) {
+  before = copy @viewport
+  @viewport.resize(size, clearing: clearing)
+  if @viewport.size != before.size
+      and @world.followed is some(journey)
+      and journey.standing == :stranded {
+    porch = journey.position(@world.post.now)
+    if before.shows(porch) { @viewport.uncover(porch) }
+  }
+}
 
 pub fn move_view(motion: Motion) {
   @viewport.follow(motion)

@@ -3,6 +3,7 @@ import browser
 import gpu
 import graphics
 import icons { Icon }
+import page
 import shading { Vec2, vec2 }
 import extra/gestures
 import ./hand
@@ -10,6 +11,7 @@ import ./panels/heap_counts { HeapCounts }
 import ./picture/overlay { Overlay }
 import ./picture/picture { Picture }
 import ./session
+import ./viewport { Clearing }
 
 const tick_ms = 1000.0 / 60.0
 
@@ -48,7 +50,7 @@ task play {
     }
 
     graphics.resize_to_display(canvas)
-    session.resize(vec2(F32(canvas.client_width), F32(canvas.client_height)))
+    session.resize(vec2(F32(canvas.client_width), F32(canvas.client_height)), measure_clearing())
     picture.catch_up(session.world.post, F32(elapsed / 1000.0))
     overlay = Overlay {
       brush: hand.brushed,
@@ -59,6 +61,20 @@ task play {
 
     picture.draw(canvas, session.world, session.viewport, overlay)
   }
+}
+
+// The controls' sizes depend on the window, the fonts and the hints, so they're measured.
+fn measure_clearing() -> Clearing? {
+  (stage, hints, tools) =
+    (try page.rect(".stage"), try page.rect(".toolbar"), try page.rect(".toolbar .plate"))
+
+  // On a wide stage, the zoom buttons are down beside the tools.
+  upper = [".ledger", ".pace", ".zoom > *"]
+    .filter_map(control => page.rect(control))
+    .filter(box => box.y < tools.y)
+  var buttons = stage.y
+  for box in upper { buttons = max(buttons, box.y + box.height) }
+  Clearing.between(F32(buttons - stage.y), F32(hints.y - stage.y), F32(tools.y - stage.y))
 }
 
 fn steer(event: KeyEvent) {

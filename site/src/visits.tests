@@ -4,7 +4,7 @@ import test_tabs { BrowserTab, TestColor, css, open_blank_tab, wait }
 import extra/gestures { Motion }
 import ./rules/coconut { Coconut }
 import ./rules/friends { Reach }
-import ./viewport { Viewport }
+import ./viewport { Clearing, Viewport }
 import ./world/flights
 import ./world/land { point_of }
 import ./world/world { World }
@@ -28,7 +28,15 @@ pub fn visit(world: World, width: Int = 1_100, height: Int = 700) -> Visit {
 pub fn Visit.of(tab: BrowserTab, world: World) -> Visit {
   box = tab.bounding_box(css("canvas"))
   var viewport = Viewport.around(world.post.network.homes)
-  viewport.resize(vec2(F32(box.width), F32(box.height)))
+  hints = tab.bounding_box(css(".toolbar")).y - box.y
+  tools = tab.bounding_box(css(".toolbar .plate")).y - box.y
+  var buttons = 0.0
+  for control in tab.bounding_boxes(css(".ledger, .pace, .zoom button")) {
+    if control.y - box.y < tools { buttons = max(buttons, control.y + control.height - box.y) }
+  }
+
+  clearing = Clearing.between(F32(buttons), F32(hints), F32(tools))
+  viewport.resize(vec2(F32(box.width), F32(box.height)), clearing: clearing)
   Visit { tab, viewport }
 }
 
