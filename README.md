@@ -20,7 +20,8 @@ Ten thousand islanders pass painted coconuts across an archipelago, and nobody h
 
 - **Every stranded coconut can be reached,** even where heaps cover each other.
   - Zoomed in 16 times or more, each heap of two or more shows its count, which takes no clicks.
-  - While no coconut is followed, "One coconut" lists the porches that have any, fullest first and then by name. A porch lists its coconuts, lowest number first. Choosing one follows it and brings its porch into view, and a stranded coconut's story leads back to its porch's list.
+  - While no coconut is followed, "One coconut" lists the porches that have any, fullest first and then by name. A porch lists its coconuts, lowest number first. Choosing one follows it and leaves its porch clear of the toolbar, the count and the buttons, at any zoom and without zooming. A stranded coconut's story leads back to its porch's list.
+  - With the whole map in view, every hut is either clear of those controls or can be dragged clear.
   - The counts and lists keep up with the post, and newcomers don't cost a student their place.
 - **A race is Open, or has a size** of 100, 300, 1,000, 3,000 or 10,000 friendships. A visit starts in Open, and so do new islands, with all races and mixes forgotten.
   - In a sized race, neither the map nor any row ever has more friendships than the size. Brushes stop there, even partway through a dab, and the page says why. How much is used shows beside the brushes.
@@ -30,6 +31,11 @@ Ten thousand islanders pass painted coconuts across an archipelago, and nobody h
 - **A recipe, a row or a change of race finishes the mix that's being brushed.** It's ranked as it last stood, in the race where it was brushed, and is never changed or lost until it's removed or the islands are left. The next brushing or erasing that changes a friendship starts a new mix. Mixes are numbered in one series across the races, and no number is used twice.
 - **A student's mix can be removed,** after a question that names it, unless it's the current row. A recipe's row can't be. Removing changes nothing on the map.
 - **Choosing a row or a race is one change of friendships, as a recipe is.** One that's on the map both before and after has never ended, and any other is new. Coconuts are freed or stranded at once, and none is cleared away.
+- **A stroke touches all that it passes over,** however short or quick, by mouse, finger or Enter.
+  - It covers where it's pressed, where it's let go and the whole track between. It may miss the outermost pixel along the sides of its track, and touches nothing outside it.
+  - A quick click or tap with a brush makes five friendships, even if it slips by up to 16 pixels.
+  - While Enter is down, moving the cross brushes or erases as dragging the mouse does.
+- **No friendship is made or ended by a press that was meant for a dialog, or by a pinch.** A double click or tap that closes a dialog does just what a single one does, whatever the tool.
 - **Undo takes back the latest stroke,** and doesn't ask first. A stroke is all that a brush or the eraser does from pressing to letting go, by mouse, finger or Enter, and one that changes no friendship doesn't count.
   - The map then has exactly the friendships that it had just before the stroke.
   - The stroke's mix has the amounts and figures that it had before. If the stroke began that mix, its row goes, and the row that it began from is current again. If that row has since been removed, the mix stays, with the friendships that it began from.
@@ -40,6 +46,17 @@ Ten thousand islanders pass painted coconuts across an archipelago, and nobody h
 - **The browser asks before a reload, or before the page is left,** once a brush or the eraser has changed a friendship on the present islands, in any race, even if that mix has since been replaced or removed. Nothing is saved, and every visit starts on the same islands.
 - **"Fastest" is the fewest handovers among the coconuts that arrive,** and their share is shown beside it.
 - **The neighbors never change on one set of islands,** or else the race wouldn't be fair.
+
+## Limits
+
+The owner has settled these as they are.
+
+- Friendships that Undo brings back are new to a shortest chain.
+- Choosing any row loses the Undo, even if it's the current row.
+- A brush that's held goes on dabbing, so a slow click is two dabs.
+- A stroke goes on under the sidebar.
+- "Follow a new coconut" doesn't move the view while paused.
+- One heap's count can lie over a followed coconut on the next porch.
 
 ## The rules, and what's proved
 
@@ -70,7 +87,7 @@ The proofs don't cover the page itself, or a call that panics or never ends. Ran
 
 - That the ranking's figures, "Handovers" and "Arrive", are worked out rightly. What's proved is which friendships and addresses they're measured on. After generated changes, they're compared with what the real post delivers.
 - That a row, a race or an Undo brings back the very same figures. "Exactly the friendships" proves who knows whom, but not each address book's order, which decides between friends who are equally close.
-- That the page keeps the clock ticking and passes on the right huts, patch, recipe, race or row, and that the panels print the right figures and words. Each closing sentence's wording has a test.
+- That the page keeps the clock ticking and passes on the right huts, patches, recipe, race or row, and that the panels print the right figures and words. Each closing sentence's wording has a test.
 - That the heaps, the web of friendships and the ranking catch up after a change of ties.
 - That the page draws the lists and follows the coconut that's chosen. That the lists keep up with the post, keep a student's place, fit a phone and work by mouse, touch and keys, and that the heaps' counts show close up, take no clicks and never cover each other.
 - That a recipe's friendships are the same whatever came before, and are Open's at 3,000. That the ranking is in order, and that mixes count up from 1 with no gaps. Generated runs of races, rows, brushes, removals and Undo are compared with a plain model.
@@ -78,7 +95,9 @@ The proofs don't cover the page itself, or a call that panics or never ends. Ran
 - That a stroke runs from pressing to letting go, by mouse, finger or Enter, and that Undo does nothing meanwhile or while a dialog is open. That its button and keys work and fit a phone.
 - That the browser asks before a reload just when there has been brushwork. A phone's browser may not ask at all.
 - That each tool does the same from the keyboard as with a mouse.
-- That a stroke touches all that it passes over, however quick it is. The tests miss two cases where it doesn't, which are in REVIEWS.md: a very short stroke, and the two ends of a quick one.
+- That a stroke touches all that it passes over, and nothing else. Drawn strokes of the eraser by mouse, finger and Enter, and drawn slips of a brush, are compared with each hut's distance from the track.
+- That a pinch changes no friendship, and that the second half of a double press on a dialog changes nothing.
+- That a chosen coconut's porch is left clear of the controls, and that any hut can be dragged clear, in windows down to 260 pixels high.
 - That brushes can fill the map to its limit, and that painting stops at 20,000 stranded coconuts, says so and starts again.
 - That a click picks the right coconut or hut, and that a brush touches the hut that it's on. These are compared with what's drawn, at any zoom.
 - The islands, the neighbors, the lengths of each reach, whom a brush or the eraser touches, the recipes and the ranking. On three archipelagos, 3,000 middling friendships beat as many short or enormous ones.
@@ -94,20 +113,23 @@ The proofs don't cover the page itself, or a call that panics or never ends. Ran
 - A friendship that's on the map just before and just after a recipe, a row or a change of race doesn't flash as a new one does. A press that changes no friendship leaves every coconut's story as it was.
 - A click follows the coconut that's drawn on top at that spot, or else the one whose middle is drawn nearest, within 26 pixels. In a heap, earlier arrivals lie on top, and traveling coconuts pass over them. The followed coconut is drawn large, over all the rest, at the end of its trail, and a click on it keeps it, even once it's delivered.
 - A heap's count stands on a stalk above its porch, and the stalk grows if another count is in the way.
-- Choosing a coconut from a list moves the view but doesn't zoom it, and on a phone it scrolls back up to the map. "Let it go" still returns to the mixtures, and "One coconut" then opens at the porches.
+- Choosing a coconut from a list moves the view but doesn't zoom it, and on a phone it scrolls back up to the map. Its porch is kept clear of the hints too, if there's room, and stays clear when the phone is turned. Zooming out by a button, a key or the wheel brings the whole map back to the middle. "Let it go" still returns to the mixtures, and "One coconut" then opens at the porches.
 - A hut is picked in the same way, by its roof or its porch. A brush touches the huts whose porches it covers, and close up it grows, so that it reaches a porch from the roof.
-- A finger that's held still waits a little over a quarter of a second before it brushes, in case it's the start of a pinch.
+- A brush dabs every 17 pixels, every 80 ms, and when it's let go. Each dab's five friendships are drawn from all the huts that it has passed over since the last. Enter dabs as it goes down and as it repeats, and otherwise only if the cross has moved over the map.
+- A track runs straight between the places that the browser reports. It includes what the view moves under the brush, but not a jump that comes from zooming. Only the pointer or key that began a stroke can move it.
+- A finger waits a little over a quarter of a second before it brushes, in case it's the start of a pinch, and then its track catches up. Lifting it ends the wait. A second finger that lands later than that ends a real stroke, which Undo can take back.
+- The second half of a double press on a dialog is one that comes within 0.6 seconds and 48 pixels of the first. It doesn't reach any control either.
 - Half of a brush's friendships go to people with stranded coconuts, if it covers any.
 - The ranking scrolls once it's longer than its room, which is six rows at 1,100 by 700, and the current row is scrolled into view whenever it changes. Removing a mix doesn't finish the one that's being brushed.
 - A recipe, a row or a change of race leaves no stroke to undo, since it finishes the mix, and a finished mix is never changed. If one is chosen in the middle of a stroke, the rest of that stroke is a new one. Removing a mix, or choosing the present race, keeps the stroke.
 - The Undo button is also disabled in the middle of a stroke. A stroke by Enter ends if the map loses the focus. On a phone the button is above the tools, so that they keep their size.
-- Undo is one change of friendships, as a row is, so those that it brings back are new to a coconut's shortest chain. A mix that it takes away has used up its number, even if its row hadn't shown yet, and the browser still asks before a reload. A mix that it leaves is still being brushed.
+- Undo is one change of friendships, as a row is. A mix that it takes away has used up its number, even if its row hadn't shown yet, and the browser still asks before a reload. A mix that it leaves is still being brushed.
 - Open has room for 12,000 friendships, and shows how many are used as a sized race does.
 - There's no limit on mixes. Each keeps its friendships in about 1 MB of the browser's memory.
 - Stranded coconuts are never cleared away, so islanders stop painting while 20,000 are waiting.
 
 ## The code
 
-In site/src, rules/ has the rules of the post, in whole numbers. world/ builds the islands, runs the experiment and tells the stories, picture/ has the shaders, and panels/ the markup. session.stet holds the page's state, hand.stet takes the pointer and the keys that move it, and stage.stet runs the frames.
+In site/src, rules/ has the rules of the post, in whole numbers. world/ builds the islands, runs the experiment and tells the stories, picture/ has the shaders, and panels/ the markup. session.stet holds the page's state, hand.stet takes the pointer and the keys that move it, brush.stet keeps a stroke's track, and stage.stet runs the frames.
 
 The page uses Stet's look, icons, tabs, dialogs, tooltips, shortcuts, data table and gestures. Of extra/zoomable it uses only the buttons, since the canvas has to be drawn afresh at each zoom and a drag is often a brush stroke. It leaves out extra/panes, since the sidebar has one good width and goes below the map on a phone, and toasts, since its notices last as long as their causes do. The races are plain buttons, and not tabs or radio buttons, since an arrow key that passed over a race would end friendships on its way. The ranking and the lists of porches and coconuts are data tables, with widgets/list_keys for the keys. They scroll and don't use the table's pages, since a newcomer could push a row onto another page. They aren't an extra/tree_view, since they have columns, and typing in a tree would compete with the page's shortcuts.

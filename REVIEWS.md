@@ -1,5 +1,7 @@
 # Reviews
 
+Bugs 1 to 4 below have been fixed, and so has the double click on a dialog. The owner settled the other questions as they are, and README.md gives them as limits.
+
 ## 2027-01-08, at 61ca0a8
 
 Tried on the built page in Chromium, mostly with the GPU's drawing turned off, and in throwaway tests:
