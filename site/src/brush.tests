@@ -15,10 +15,12 @@ fn dabs_through(pixels: [Vec2]) -> List<List<Patch>> {
   track.take_dabs()
 }
 
-test "a stroke touches all that it passes over, however seldom the pointer is reported" (
-  hops: Hops,
-) {
-  set_time_limit(2m)
+// How many pixels a patch's middle is from a pixel. All that's past the horizon counts as on it.
+fn pixels_between(patch: Patch, pixel: Vec2) -> F32 {
+  (point_of(patch.center) - point_of(place_at(pixel * 10))).length() / 10
+}
+
+fn expect_track_covered(hops: [(Hop, Hop)]) {
   var stops: List<Vec2> = [Vec2.zero()], path: List<Vec2> = [Vec2.zero()]
   for (dx, dy) in hops {
     (from, hop) = (stops[stops.size - 1], vec2(F32(dx), F32(dy)))
@@ -28,7 +30,7 @@ test "a stroke touches all that it passes over, however seldom the pointer is re
 
   patches = dabs_through(stops).flat_map(swath => swath)
   for pixel in path {
-    nearby = patches.filter(patch => (point_of(patch.center) / 10 - pixel).length() < 68)
+    nearby = patches.filter(patch => pixels_between(patch, pixel) < 68)
     for k in 0..12 {
       expect covers(nearby, place_at((pixel + direction(F32(k) / 12 * tau) * 33) * 10))
     }
@@ -36,11 +38,19 @@ test "a stroke touches all that it passes over, however seldom the pointer is re
 
   for pixel in stops { expect patches.has(patch_at(pixel * 10, 10)) }
   for patch in patches {
-    center = point_of(patch.center) / 10
     expect patch.radius == 343
-    expect path.any(pixel => (pixel - center).length() < 15)
+    expect path.any(pixel => pixels_between(patch, pixel) < 15)
   }
 }
+
+test "a stroke touches all that it passes over, however seldom the pointer is reported" (
+  hops: Hops,
+) {
+  set_time_limit(2m)
+  expect_track_covered(hops)
+}
+
+test "a stroke can run on past the horizon" { expect_track_covered(List.filled(20, (-521, 0))) }
 
 test "a brush dabs every 17 pixels, however often the pointer is reported, and where it's let go" {
   step = each(1, 5, 8, 40, 160)
