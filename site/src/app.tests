@@ -6,6 +6,7 @@ import ./picture/coconuts { Nut }
 import ./picture/heaps
 import ./picture/scene { Scene }
 import ./picture/spotlight
+import ./presses { click, drag }
 import ./rules/chains { shortest_chain }
 import ./rules/friends { Reach }
 import ./session { first_seed }
@@ -147,10 +148,7 @@ test "brushing a heap shows the brush and frees its coconuts" {
   page = visit(world)
   heap = flights.porch_of(world.post.stranded[0])
   page.tab.click("Middling")
-  page.point_at(heap)
-  page.tab.pointer_down()
-  wait(1s)
-  page.tab.pointer_up()
+  page.hold(heap, 1s)
   freed = world.post.stranded.size - number_in(page.tab, ".stranded b")
   expect freed > 0 and number_in(page.tab, ".traveling b") == world.post.traveling.size + freed
 
@@ -218,10 +216,7 @@ test "a student who fills the map is told so, and the notebook shows 12,000" {
   page.tab.click(role(:button, "All short"))
   page.tab.click("Short")
   page.tab.set_frame_rate(1)
-  page.point_at(quiet_porch(world))
-  page.tab.pointer_down()
-  wait(160s)
-  page.tab.pointer_up()
+  page.hold(quiet_porch(world), 160s)
   expect page.tab.texts(css(".hint")) == ["There's no room for more friendships. Erase some first."]
   expect number_in(page.tab, ".current .legend .short") == 12_000
 }
@@ -291,9 +286,7 @@ test "each of the five coconuts on Kinimu's porch opens its own story" {
   expect opened == [13, 226, 196, 301, 261]
 
   // A finger does the same. The followed coconut is then drawn large, over coconut 13.
-  (x, y) = page.pixel_of(porch + place_in_heap(1) * heaped_radius(page))
-  page.tab.finger_down(css("canvas"), x, y)
-  page.tab.finger_up()
+  page.click(porch + place_in_heap(1) * heaped_radius(page), way: :finger)
   expect followed(page.tab) == 226
   page.click(porch)
   expect followed(page.tab) == 226
@@ -310,9 +303,7 @@ test "close up, a heap shows its count, which takes no clicks and keeps up with 
   (x, y) = page.pixel_of(porch)
   expect (box.x + box.width / 2.0 - x).abs() < 1.0 and (box.y + box.height + 20.0 - y).abs() < 1.0
 
-  tab.point_at(css("canvas"), x, y - 25.0)
-  tab.pointer_down()
-  tab.pointer_up()
+  click(tab, :mouse, vec2(F32(x), F32(y - 25.0)))
   expect followed(tab) is not none and tab.has_text(css(".standing"), "Kinimu's porch")
 
   visits.play(tab, 20s)
@@ -595,9 +586,7 @@ test "with a brush in hand, the wheel and a pinch zoom, and one finger brushes" 
   wait(400ms)
   expect tab.is_enabled("Zoom out") and tab.texts(css(".current b")) == ["A few of each"]
 
-  tab.finger_down(canvas, 340.0, 340.0)
-  tab.finger_move(canvas, 460.0, 340.0)
-  tab.finger_up()
+  drag(tab, :finger, vec2(340, 340), vec2(460, 340))
   wait(400ms)
   expect tab.texts(css(".current b")) == ["Your mix 1"]
   expect number_in(tab, ".current .legend .short") > 60
@@ -611,10 +600,7 @@ test "a quick stroke of the eraser ends the friendships that it passes over" {
     else panic("there's none")
   (porch, sweep) = (land.point_of(tie.from.home), vec2(90, 0) * page.viewport.meters_per_pixel())
   page.tab.click("Erase")
-  page.point_at(porch - sweep)
-  page.tab.pointer_down()
-  page.point_at(porch + sweep)
-  page.tab.pointer_up()
+  drag(page.tab, :mouse, page.pixel_near(porch - sweep), page.pixel_near(porch + sweep))
 
   page.tab.click("Follow")
   page.point_at(porch)

@@ -2,6 +2,7 @@
 import shading { Vec2, vec2 }
 import test_tabs { BoundingBox, BrowserTab, css, role, wait }
 import extra/gestures { Motion }
+import ./presses { drag }
 import ./rules/islanders { Islander, IslanderId, population }
 import ./session { first_seed }
 import ./visits { Visit, visit }
@@ -145,10 +146,7 @@ test "in any small window, with the whole map in view, the farthest huts can be 
       (x, y) = (F64(page.viewport.size.x / 2), 125.0)
       (_, hut_y) = page.pixel_of(point_of(world.post.network.homes[owner]))
       dy = max((y - hut_y).round(), -y)
-      tab.point_at(css("canvas"), x, y)
-      tab.pointer_down()
-      tab.point_at(css("canvas"), x, y + dy)
-      tab.pointer_up()
+      drag(tab, :mouse, vec2(F32(x), F32(y)), vec2(F32(x), F32(y + dy)))
       page.viewport.follow(Motion { x, y: y + dy, dy })
       expect_clear(page, world, owner)
       expect tab.is_disabled("Zoom out")

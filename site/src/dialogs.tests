@@ -1,6 +1,8 @@
 // A double click that closes a dialog does just what a single one does.
 import random
+import shading { vec2 }
 import test_tabs { BrowserTab, css, role, wait }
+import ./presses { Way, hold }
 import ./session { first_seed }
 import ./tools { Tool }
 import ./visits { current, dab, friendships, visit }
@@ -40,20 +42,11 @@ test "a double click on Cancel or Remove leaves the map and Undo alone" {
   expect friendships(tab) == 2_782
 }
 
-// `x` and `y` are in the window.
-fn press(tab: BrowserTab, is_finger: Bool, x: F64, y: F64, time: Duration) {
-  target = css(if tab.count(css("dialog")) > 0 { "dialog" } else { "html" })
-  box = tab.bounding_box(target)
-  if is_finger {
-    tab.finger_down(target, x - box.x, y - box.y)
-    wait(time)
-    tab.finger_up()
-  } else {
-    tab.point_at(target, x - box.x, y - box.y)
-    tab.pointer_down()
-    wait(time)
-    tab.pointer_up()
-  }
+// Presses a pixel of the window, whether or not a dialog is open.
+fn press_window(tab: BrowserTab, way: Way, x: F64, y: F64, time: Duration) {
+  within = if tab.count(css("dialog")) > 0 { "dialog" } else { "html" }
+  box = tab.bounding_box(css(within))
+  hold(tab, way, vec2(F32(x - box.x), F32(y - box.y)), time, within: within)
 }
 
 // All that a press could change, but for the hint that names whoever lives under the pointer.
@@ -76,7 +69,7 @@ const closings: List<(Text, Text)> = [
 
 test "however a dialog is closed, and with any tool, the rest of a double press changes nothing" {
   set_time_limit(10m)
-  (tab, is_finger) = (visit(World(first_seed)).tab, each(false, true))
+  (tab, way) = (visit(World(first_seed)).tab, each(Way.mouse, Way.finger))
   tab.set_frame_rate(4)
   var rng = random.new(1)
   for (opener, closer) in closings {
@@ -85,14 +78,14 @@ test "however a dialog is closed, and with any tool, the rest of a double press 
       if closer == "Close" { tab.focus(closer) }
       box = tab.bounding_box(css("button, small", text: closer))
       (x, y) = (box.x + box.width / 2.0, box.y + box.height / 2.0)
-      press(tab, is_finger, x, y, 50ms)
+      press_window(tab, way, x, y, 50ms)
       expect tab.count(css("dialog")) == 0
       after_one = readings(tab)
 
       // The second press may come late, land a little way off, and linger.
       wait([0ms, 150ms, 500ms][rng.below(3)])
       (dx, dy) = (F64(rng.between(-10, 10)), F64(rng.between(-10, 10)))
-      press(tab, is_finger, x + dx, y + dy, [0ms, 400ms][rng.below(2)])
+      press_window(tab, way, x + dx, y + dy, [0ms, 400ms][rng.below(2)])
       wait(1s)
       expect readings(tab) == after_one
     }
@@ -101,17 +94,17 @@ test "however a dialog is closed, and with any tool, the rest of a double press 
 
 test "a press elsewhere counts at once, and one on the same spot counts a second later" {
   set_time_limit(10m)
-  (tab, is_finger) = (visit(World(first_seed)).tab, each(false, true))
+  (tab, way) = (visit(World(first_seed)).tab, each(Way.mouse, Way.finger))
   tab.set_frame_rate(4)
   for target in ["Middling", "New islands"] { tab.click(target) }
   box = tab.bounding_box("Cancel")
-  press(tab, is_finger, box.x + 20.0, box.y + 10.0, 0ms)
-  press(tab, is_finger, 374.0, 341.0, 0ms)
+  press_window(tab, way, box.x + 20.0, box.y + 10.0, 0ms)
+  press_window(tab, way, 374.0, 341.0, 0ms)
   expect friendships(tab) == 155
 
   tab.click("New islands")
-  for _ in 0..2 { press(tab, is_finger, box.x + 20.0, box.y + 10.0, 0ms) }
+  for _ in 0..2 { press_window(tab, way, box.x + 20.0, box.y + 10.0, 0ms) }
   wait(1s)
-  press(tab, is_finger, box.x + 20.0, box.y + 10.0, 0ms)
+  press_window(tab, way, box.x + 20.0, box.y + 10.0, 0ms)
   expect friendships(tab) == 160
 }

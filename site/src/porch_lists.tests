@@ -130,10 +130,7 @@ test "the first porches are listed, and a story leads back to the same five coco
 
 fn spray(page: Visit, tool: Str, porch: Vec2) {
   page.tab.click(tool)
-  page.point_at(porch)
-  page.tab.pointer_down()
-  wait(1s)
-  page.tab.pointer_up()
+  page.hold(porch, 1s)
 }
 
 test "a freed coconut leaves its list at once, and an empty list says so" {

@@ -1,5 +1,6 @@
 // Bringing rows of the ranking back and removing them, as the page shows it.
 import test_tabs { BrowserTab, css, role, wait }
+import ./presses { Way, use }
 import ./session { first_seed }
 import ./visits { Visit, current, dab, rows, story_of_196, visit }
 import ./world/land { point_of }
@@ -116,90 +117,43 @@ test "on a phone, a short ranking doesn't pull the page away from the map" {
   expect tab.texts(css(".current b")) == ["Your mix 1"] and tab.bounding_box(css("canvas")).y == 0.0
 }
 
-type Means = mouse | finger | keys
-
-// Presses a control. The keys get to it by Tab alone, from wherever the focus is.
-fn use(tab: BrowserTab, means: Means, target: Str) {
-  match means {
-    :mouse => tab.click(target)
-    :finger => tab.tap(target)
-    :keys => {
-      tab_to(tab, target)
-      tab.press("enter")
-    }
-  }
-}
-
-// Tab may lead out of the page at its end, so this also looks backward.
-fn tab_to(tab: BrowserTab, target: Str) {
-  for key in ["tab", "shift+tab"] {
-    for _ in 0..45 {
-      if tab.is_focused(target) { return }
-      if key == "tab" and tab.is_focused("New islands") { break }
-      tab.press(key)
-    }
-  }
-
-  panic("Tab doesn't reach {target}")
-}
-
-fn dab_by(page: Visit, world: World, means: Means) {
-  (tab, (x, y)) = (page.tab, page.pixel_of(point_of(world.post.network.homes[0])))
-  match means {
-    :mouse => dab(page, world, "Short")
-    :finger => {
-      tab.tap("Short")
-      tab.finger_down(css("canvas"), x, y)
-      tab.finger_up()
-    }
-    :keys => {
-      tab.press("3")
-      tab_to(tab, css("canvas"))
-      cross = tab.bounding_box(css(".cross"))
-      (dx, dy) = (x - cross.x - cross.width / 2.0, y - cross.y - cross.height / 2.0)
-      for (pixels, back, on) in [(dx, "left", "right"), (dy, "up", "down")] {
-        for _ in 0..(pixels.abs() / 8.0).round().to_int_clamped() {
-          tab.press("shift+{if pixels < 0.0 { back } else { on }}")
-        }
-      }
-
-      tab.press("enter")
-    }
-  }
-
+// The keys pick up the brush by its shortcut.
+fn dab_short(page: Visit, world: World, way: Way) {
+  if way == :keys { page.tab.press("3") } else { use(page.tab, way, "Short") }
+  page.click(point_of(world.post.network.homes[0]), way: way)
   wait(400ms)
 }
 
 test "a mix is removed only after a question, by mouse, finger or keys" {
   set_time_limit(20m)
-  (world, means) = (World(first_seed), each(Means.mouse, Means.finger, Means.keys))
+  (world, way) = (World(first_seed), each(Way.mouse, Way.finger, Way.keys))
   page = visit(world)
   tab = page.tab
   tab.set_frame_rate(4)
-  dab_by(page, world, means)
-  use(tab, means, role(:button, "All short"))
+  dab_short(page, world, way)
+  use(tab, way, role(:button, "All short"))
   for mix in ["Your mix 1", "Your mix 2"] {
-    use(tab, means, "Bring back {mix}")
-    dab_by(page, world, means)
+    use(tab, way, "Bring back {mix}")
+    dab_short(page, world, way)
   }
 
   expect mixtures(tab) == three_mixes and tab.count(css(".remove")) == 2
   expect tab.is_visible("Remove Your mix 1") and tab.is_visible("Remove Your mix 2")
 
   before = tab.texts(css(".ledger, .current"))
-  use(tab, means, "Remove Your mix 1")
+  use(tab, way, "Remove Your mix 1")
   expect tab.has_text(css("dialog"), "Remove “Your mix 1”?")
-  use(tab, means, "Cancel")
+  use(tab, way, "Cancel")
   expect mixtures(tab) == three_mixes
 
-  for target in ["Remove Your mix 1", css("dialog .danger")] { use(tab, means, target) }
+  for target in ["Remove Your mix 1", css("dialog .danger")] { use(tab, way, target) }
   expect mixtures(tab) == three_mixes[..3] + three_mixes[4..]
   expect tab.texts(css(".ledger, .current")) == before and tab.count(css(".row-link:focus")) == 1
 
   for target in ["Bring back Your mix 2", "Remove Your mix 3", css("dialog .danger")] {
-    use(tab, means, target)
+    use(tab, way, target)
   }
 
-  dab_by(page, world, means)
+  dab_short(page, world, way)
   expect mixtures(tab) == three_mixes[..3] + ["Your mix 2 60 50 50", "Your mix 4 65 50 50"]
 }

@@ -3,6 +3,7 @@ import math { tau }
 import random { Rng }
 import shading { Vec2, direction, vec2 }
 import test_tabs { BrowserTab, css, role, wait }
+import ./presses { Way, cross_of, let_go, move, press }
 import ./session { first_seed }
 import ./visits { Visit, friendships, rows, visit }
 import ./world/land { point_of }
@@ -13,54 +14,6 @@ with test_tabs
 // Kala's hut, on the canvas of a wide window and of a phone.
 const kala = vec2(374, 341)
 const kala_on_phone = vec2(182, 247)
-
-type Way = mouse | finger | enter
-
-fn cross_of(tab: BrowserTab) -> Vec2 {
-  box = tab.bounding_box(css(".cross"))
-  vec2(F32(box.x + box.width / 2.0), F32(box.y + box.height / 2.0))
-}
-
-fn press(tab: BrowserTab, way: Way, pixel: Vec2) {
-  (x, y) = (F64(pixel.x), F64(pixel.y))
-  match way {
-    :mouse => {
-      tab.point_at(css("canvas"), x, y)
-      tab.pointer_down()
-    }
-    :finger => tab.finger_down(css("canvas"), x, y)
-    :enter => {
-      tab.focus(css("canvas"))
-      for key in ["shift+left", "shift+right"] { tab.press(key) }
-      move(tab, way, pixel)
-      tab.key_down("enter")
-    }
-  }
-}
-
-fn move(tab: BrowserTab, way: Way, pixel: Vec2) {
-  (x, y) = (F64(pixel.x), F64(pixel.y))
-  match way {
-    :mouse => tab.point_at(css("canvas"), x, y)
-    :finger => tab.finger_move(css("canvas"), x, y)
-    :enter => {
-      steps = (pixel - cross_of(tab)) / 8
-      for (count, back, on) in [(steps.x, "left", "right"), (steps.y, "up", "down")] {
-        for _ in 0..count.abs().to_int_clamped() {
-          tab.press("shift+{if count < 0 { back } else { on }}")
-        }
-      }
-    }
-  }
-}
-
-fn let_go(tab: BrowserTab, way: Way) {
-  match way {
-    :mouse => tab.pointer_up()
-    :finger => tab.finger_up()
-    :enter => tab.key_up("enter")
-  }
-}
 
 // Presses, moves right in one go, and lets go after a while.
 fn slip(tab: BrowserTab, way: Way, from: Vec2, pixels: Int, time: Duration) {
@@ -150,10 +103,10 @@ test "Enter drags a brush too, and a nudge of the mouse doesn't take it away" {
   set_time_limit(10m)
   tab = visit(World(first_seed)).tab
   tab.click("Middling")
-  press(tab, :enter, vec2(370, 350))
+  press(tab, :keys, vec2(370, 350))
   tab.point_at(css("canvas"), 200.0, 200.0)
-  move(tab, :enter, vec2(410, 350))
-  let_go(tab, :enter)
+  move(tab, :keys, vec2(410, 350))
+  let_go(tab, :keys)
 
   // It dabs where Enter goes down, after 17 and 34 pixels, and where it's let go.
   expect cross_of(tab) == vec2(410, 350) and friendships(tab) == 170
@@ -165,9 +118,9 @@ test "the eraser also touches what the arrow keys move under it" {
   set_time_limit(10m)
   tab = open_with_eraser(World(first_seed))
   tab.click("Zoom in")
-  press(tab, :enter, vec2(370, 350))
+  press(tab, :keys, vec2(370, 350))
   for key in ["right", "down"] { tab.press(key) }
-  let_go(tab, :enter)
+  let_go(tab, :keys)
   left = friendships(tab)
 
   // The view has moved by a tenth of its width and height, so this was the corner of the track.
@@ -202,7 +155,7 @@ fn draw_stops(edit rng: Rng, way: Way, from: Vec2) -> List<Stop> {
   var stops = List<Stop>(), pixel = from
   for _ in 0..=rng.below(4) {
     stops.push(Stop { pixel, rest: [0ms, 0ms, 0ms, 50ms, 300ms][rng.below(5)] })
-    hop = if way == :enter {
+    hop = if way == :keys {
       draw_steps(edit rng)
     } else {
       draw_hop(edit rng, [16, 30, 100][rng.below(3)])
@@ -248,7 +201,7 @@ test "any stroke of the eraser ends the friendships on its track, and no others"
   for _ in 0..12 {
     for way in Way.all {
       hut = huts[rng.below(huts.size)].map(pixels => pixels.round())
-      from = if way == :enter { vec2(370, 350) + draw_steps(edit rng) } else { hut }
+      from = if way == :keys { vec2(370, 350) + draw_steps(edit rng) } else { hut }
       stops = draw_stops(edit rng, way, from)
       perform(tab, way, stops)
       ends = ties.map(tie => [huts[tie.from.id], huts[tie.to.id]])

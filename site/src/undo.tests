@@ -1,5 +1,7 @@
 // Undo, as the page shows it. That the friendships are the very same is tested in world/.
+import shading { vec2 }
 import test_tabs { BrowserTab, css, role, wait }
+import ./presses { let_go, move, press }
 import ./session { first_seed }
 import ./visits { Visit, asks_at_reload, current, dab, rows, visit }
 import ./world/land { point_of }
@@ -102,10 +104,7 @@ test "a held brush is one stroke, and neither a dab that changes nothing nor a z
   tab.click("100")
   dab(page, world, "Short")
   tab.click("Enormous")
-  page.point_at(point_of(world.post.network.homes[0]))
-  tab.pointer_down()
-  wait(2s)
-  tab.pointer_up()
+  page.hold(point_of(world.post.network.homes[0]), 2s)
   expect room(tab) == "100 of 100 friendships"
 
   dab(page, world, "Middling")
@@ -120,13 +119,12 @@ test "Undo does nothing in the middle of a stroke, or while a dialog is open" {
   page = visit(world)
   tab = page.tab
   tab.click("Erase")
-  tab.point_at(css("canvas"), 10.0, 330.0)
-  tab.pointer_down()
-  tab.point_at(css("canvas"), 730.0, 330.0)
+  press(tab, :mouse, vec2(10, 330))
+  move(tab, :mouse, vec2(730, 330))
   erased = room(tab)
   tab.press("ctrl+z")
   expect room(tab) == erased and erased != "150 of 12,000 friendships" and tab.is_disabled("Undo")
-  tab.pointer_up()
+  let_go(tab, :mouse)
 
   for (opener, closer) in [("How it works", "Close"), ("New islands", "Cancel")] {
     tab.click(opener)
@@ -138,10 +136,9 @@ test "Undo does nothing in the middle of a stroke, or while a dialog is open" {
   }
 
   // A press is the middle of a stroke even before its first dab.
-  tab.point_at(css("canvas"), 10.0, 100.0)
-  tab.pointer_down()
+  press(tab, :mouse, vec2(10, 100))
   tab.press("ctrl+z")
-  tab.pointer_up()
+  let_go(tab, :mouse)
   expect room(tab) == erased
 
   tab.click("Undo")
@@ -153,9 +150,9 @@ test "on a phone, a finger's drag is taken back whole, even if it's interrupted"
   tab = visit(World(first_seed), width: 360, height: 740).tab
   tab.tap("Erase")
   for is_lifted in [true, false] {
-    tab.finger_down(css("canvas"), 20.0, 240.0)
-    tab.finger_move(css("canvas"), 340.0, 240.0)
-    if is_lifted { tab.finger_up() } else { tab.cancel_touch() }
+    press(tab, :finger, vec2(20, 240))
+    move(tab, :finger, vec2(340, 240))
+    if is_lifted { let_go(tab, :finger) } else { tab.cancel_touch() }
     expect room(tab) != "150 of 12,000 friendships"
     tab.tap("Undo")
     expect room(tab) == "150 of 12,000 friendships" and rows(tab) == first_rows

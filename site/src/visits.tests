@@ -2,6 +2,7 @@
 import shading { Vec2, vec2 }
 import test_tabs { BrowserTab, TestColor, css, open_blank_tab, wait }
 import extra/gestures { Motion }
+import ./presses { Way }
 import ./rules/coconut { Coconut }
 import ./rules/friends { Reach }
 import ./viewport { Clearing, Viewport }
@@ -56,15 +57,21 @@ pub fn Visit.color_at(self, point: Vec2) -> TestColor {
   @tab.color_at(css("canvas"), x, y)
 }
 
-pub fn Visit.point_at(self, point: Vec2) {
+// The whole pixel that's nearest to a point of the map.
+pub fn Visit.pixel_near(self, point: Vec2) -> Vec2 {
   (x, y) = @pixel_of(point)
-  @tab.point_at(css("canvas"), x.round(), y.round())
+  vec2(F32(x.round()), F32(y.round()))
 }
 
-pub fn Visit.click(self, point: Vec2) {
-  @point_at(point)
-  @tab.pointer_down()
-  @tab.pointer_up()
+pub fn Visit.point_at(self, point: Vec2) { presses.move(@tab, :mouse, @pixel_near(point)) }
+
+pub fn Visit.click(self, point: Vec2, way: Way = :mouse) {
+  presses.click(@tab, way, @pixel_near(point))
+}
+
+// Holds the mouse's button down on a point of the map.
+pub fn Visit.hold(self, point: Vec2, time: Duration) {
+  presses.hold(@tab, :mouse, @pixel_near(point), time)
 }
 
 // Zooms in 16 times, dragging a point toward the middle on the way.
@@ -77,10 +84,7 @@ pub fn Visit.zoom_in(edit self, point: Vec2) {
     (now_x, now_y) = @pixel_of(point)
     (dx, dy) = ((x - now_x).round().clamp(-340.0, 340.0), (y - now_y).round().clamp(-340.0, 340.0))
     if dx.abs() + dy.abs() < 50.0 { continue }
-    @tab.point_at(css("canvas"), x, y)
-    @tab.pointer_down()
-    @tab.point_at(css("canvas"), x + dx, y + dy)
-    @tab.pointer_up()
+    presses.drag(@tab, :mouse, @viewport.size / 2, @viewport.size / 2 + vec2(F32(dx), F32(dy)))
     @viewport.follow(Motion { x: x + dx, y: y + dy, dx, dy })
   }
 }
