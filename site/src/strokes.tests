@@ -2,18 +2,14 @@
 import math { tau }
 import random { Rng }
 import shading { Vec2, direction, vec2 }
-import test_tabs { BrowserTab, css, role, wait }
+import test_tabs { BrowserTab, css, wait }
 import ./presses { Way, cross_of, let_go, move, press }
 import ./session { first_seed }
-import ./visits { Visit, friendships, rows, visit }
+import ./visits { Visit, friendships, kalas_hut, kalas_hut_on_phone, open_with_eraser, rows, visit }
 import ./world/land { point_of }
 import ./world/world { World }
 
 with test_tabs
-
-// Kala's hut, on the canvas of a wide window and of a phone.
-const kala = vec2(374, 341)
-const kala_on_phone = vec2(182, 247)
 
 // Presses, moves right in one go, and lets go after a while.
 fn slip(tab: BrowserTab, way: Way, from: Vec2, pixels: Int, time: Duration) {
@@ -23,18 +19,11 @@ fn slip(tab: BrowserTab, way: Way, from: Vec2, pixels: Int, time: Duration) {
   let_go(tab, way)
 }
 
-fn open_with_eraser(world: World) -> BrowserTab {
-  tab = visit(world).tab
-  tab.set_frame_rate(4)
-  for target in [role(:button, "All middling"), "Erase"] { tab.click(target) }
-  tab
-}
-
 test "a click of the eraser that slips ends the friendships that it passes over" {
   set_time_limit(10m)
   tab = open_with_eraser(World(first_seed))
   for (pixels, least, most) in [(6, 2_760, 2_782), (16, 2_725, 2_755), (0, 2_782, 2_782)] {
-    slip(tab, :mouse, kala, pixels, 60ms)
+    slip(tab, :mouse, kalas_hut, pixels, 60ms)
     expect least <= friendships(tab) <= most
     tab.click("Undo")
     expect friendships(tab) == 3_000
@@ -45,14 +34,14 @@ test "a click of a brush that slips makes five friendships, and a slow one makes
   set_time_limit(10m)
   tab = visit(World(first_seed)).tab
   tab.click("Short")
-  slip(tab, :mouse, kala, 0, 0ms)
+  slip(tab, :mouse, kalas_hut, 0, 0ms)
   wait(400ms)
   expect rows(tab)[0] == "Your mix 1 55 50 50 43.2 87%"
 
   for pixels in [0, 6, 16] {
     for (time, expected) in [(60ms, 155), (100ms, 160)] {
       tab.click("Undo")
-      slip(tab, :mouse, kala, pixels, time)
+      slip(tab, :mouse, kalas_hut, pixels, time)
       expect friendships(tab) == expected
     }
   }
@@ -63,7 +52,7 @@ test "on a phone, a tap of a brush that slips makes five friendships" {
   tab = visit(World(first_seed), width: 360, height: 740).tab
   tab.tap("Short")
   for pixels in [11, 14, 16] {
-    slip(tab, :finger, kala_on_phone, pixels, 250ms)
+    slip(tab, :finger, kalas_hut_on_phone, pixels, 250ms)
     expect friendships(tab) == 155
     tab.tap("Undo")
   }
@@ -72,11 +61,11 @@ test "on a phone, a tap of a brush that slips makes five friendships" {
 test "a quick drag of the eraser leaves nothing for a click at either of its ends" {
   set_time_limit(10m)
   tab = open_with_eraser(World(first_seed))
-  slip(tab, :mouse, kala, 50, 0ms)
+  slip(tab, :mouse, kalas_hut, 50, 0ms)
   left = friendships(tab)
   expect 2_620 <= left <= 2_655
 
-  for end in [kala, kala + vec2(50, 0)] { slip(tab, :mouse, end, 0, 0ms) }
+  for end in [kalas_hut, kalas_hut + vec2(50, 0)] { slip(tab, :mouse, end, 0, 0ms) }
   expect friendships(tab) == left
 }
 
@@ -273,14 +262,14 @@ test "no pinch makes or ends a friendship, however its fingers move and lift" {
   var rng = random.new(1)
   for round in 0..16 {
     tab.press("{3 + round % 4}")
-    press(tab, :finger, kala)
-    move(tab, :finger, kala + draw_hop(edit rng, [8, 16, 100][rng.below(3)]))
+    press(tab, :finger, kalas_hut)
+    move(tab, :finger, kalas_hut + draw_hop(edit rng, [8, 16, 100][rng.below(3)]))
     wait(Duration.from_ms(rng.between(0, 250)))
     tab.finger_down(canvas, 420.0, 300.0, finger: 2)
 
     // One finger may leave well before the other, which goes on moving.
     for finger in if rng.chance(0.5) { [1, 2] } else { [2, 1] } {
-      pixel = kala + draw_hop(edit rng, 100)
+      pixel = kalas_hut + draw_hop(edit rng, 100)
       tab.finger_move(canvas, F64(pixel.x), F64(pixel.y), finger: finger)
       wait([0ms, 400ms][rng.below(2)])
       tab.finger_up(finger: finger)

@@ -1,6 +1,6 @@
 // Helpers for tests that open the page on a GPU.
 import shading { Vec2, vec2 }
-import test_tabs { BrowserTab, TestColor, css, open_blank_tab, wait }
+import test_tabs { BrowserTab, TestColor, css, open_blank_tab, role, wait }
 import extra/gestures { Motion }
 import ./presses { Way }
 import ./rules/coconut { Coconut }
@@ -9,6 +9,10 @@ import ./viewport { Clearing, Viewport }
 import ./world/flights
 import ./world/land { point_of }
 import ./world/world { World }
+
+// These are on the canvas, in the first view of a wide window and of a phone.
+pub const kalas_hut = vec2(374, 341)
+pub const kalas_hut_on_phone = vec2(182, 247)
 
 // A tab, and the part of the map that its canvas shows.
 pub data Visit { tab: BrowserTab, viewport: Viewport }
@@ -24,6 +28,14 @@ pub fn visit(world: World, width: Int = 1_100, height: Int = 700) -> Visit {
   wait(20ms)
   tab.set_gpu_drawing(false)
   Visit.of(tab, world)
+}
+
+// A visit with "All middling" on the map, so that there's plenty to erase.
+pub fn open_with_eraser(world: World) -> BrowserTab {
+  tab = visit(world).tab
+  tab.set_frame_rate(4)
+  for target in [role(:button, "All middling"), "Erase"] { tab.click(target) }
+  tab
 }
 
 pub fn Visit.of(tab: BrowserTab, world: World) -> Visit {
