@@ -1,30 +1,17 @@
 // What the pointer does on the canvas, with each tool. A mouse, a finger or the keys can move it.
-import shading { Vec2, vec2 }
+import shading { Vec2 }
 import extra/gestures
+import ./aim { pixel_of }
 import ./brush { Track, patch_at }
-import ./picture/picking { coconut_at, islander_at }
-import ./picture/scene { Scene }
+import ./picks { islander_under, pick_coconut, pick_hut }
 import ./rules/islanders { Islander }
 import ./rules/network { Patch }
 import ./session
 import ./tools { Tool }
-import ./world/trial { Errand }
-
-// A tap picks whatever is nearest within this many pixels.
-const finger_pixels: F32 = 26
-
-// The keys move the pointer this far at each press.
-const step_pixels: F32 = 8
 
 pub var tool = Tool.follow
 
-// The first of the two huts that the send tool asks for.
-pub var sender: Islander? = none
-
 var pointers = gestures.Pointers()
-
-// This is on the canvas.
-var pointer: Vec2? = none
 
 // A brush that's held down by a pointer, or else by Enter. Nothing else can move it meanwhile. Its
 // dabs wait for as long as it may be the first finger of a pinch.
@@ -39,23 +26,15 @@ var is_enter_in_stroke = false
 pub live can_undo =
   session.world.can_undo() and not @is_pointer_in_stroke and not @is_enter_in_stroke
 
-type Driver = mouse | finger | keys
-
-// What last moved the pointer.
-var driver = Driver.mouse
-
-// The keys have no cursor of their own, so a cross is drawn for them.
-pub live cross: Vec2? = if @driver == :keys { @pointer } else { none }
-
 // The patch of the map that's under the brush.
 pub live brushed: Patch? = if @tool.is_brush {
-  @pointer.map(pixel => patch_under(pixel))
+  aim.pixel.map(pixel => patch_under(pixel))
 } else {
   none
 }
 
 // Whoever lives under the pointer, unless it holds a brush.
-pub live host: Islander? = if not @tool.is_brush and @pointer is some(pixel) {
+pub live host: Islander? = if not @tool.is_brush and aim.pixel is some(pixel) {
   islander_under(pixel)
 } else {
   none
@@ -63,33 +42,23 @@ pub live host: Islander? = if not @tool.is_brush and @pointer is some(pixel) {
 
 pub fn choose(chosen: Tool) {
   put_down()
-  (@tool, @sender) = (chosen, none)
+  picks.forget_sender()
+  @tool = chosen
 }
 
 pub fn undo() {
   if @can_undo { session.undo() }
 }
 
-fn pixel_of(event: PointerEvent) -> Vec2 { vec2(F32(event.x), F32(event.y)) }
-
-fn point_at(event: PointerEvent) {
-  (@pointer, @driver) = (pixel_of(event), if event.touch { Driver.finger } else { Driver.mouse })
-}
-
 fn patch_under(pixel: Vec2) -> Patch {
   patch_at(session.viewport.on_map(pixel), session.viewport.meters_per_pixel())
-}
-
-fn islander_under(pixel: Vec2) -> Islander? {
-  meters = finger_pixels * session.viewport.meters_per_pixel()
-  islander_at(session.world.huts, session.viewport.on_map(pixel), meters)
 }
 
 // A second finger, or any button but the main one, moves the view whatever the tool.
 pub fn press(event: PointerEvent) {
   if @held is some(held) and held.may_be_pinch { @held = none } else { put_down() }
   @pointers.press(event)
-  point_at(event)
+  aim.point_at(event)
   is_brushing = @tool.is_brush and event.button == 0 and @pointers.count() == 1
   if is_brushing {
     @held = Held {
@@ -109,7 +78,7 @@ fn is_bystander(event: PointerEvent) -> Bool { @held is some(held) and held.poin
 
 pub fn move(event: PointerEvent) {
   if is_bystander(event) { return }
-  point_at(event)
+  aim.point_at(event)
   motion = @pointers.move(event)
   if @held is not none { drag() } else if motion is some(moved) { session.move_view(moved) }
 }
@@ -118,7 +87,7 @@ pub fn lift(event: PointerEvent) {
   is_tap = @pointers.lift(event) and event.button == 0
   if is_bystander(event) { return }
   if @held is not none {
-    point_at(event)
+    aim.point_at(event)
     drag()
     dab()
     @held = none
@@ -141,15 +110,12 @@ fn release_pointer() {
 }
 
 pub fn leave() {
-  if @held is none { @pointer = none }
+  if @held is none { aim.clear() }
 }
 
-// Moves the cross by some steps. If it isn't showing, it starts from the middle of the canvas.
 pub fn move_cross(steps: Vec2) {
   if @is_pointer_in_stroke { return }
-  size = session.viewport.size
-  from = @cross else size / 2
-  (@pointer, @driver) = ((from + steps * step_pixels).max(Vec2.zero()).min(size), :keys)
+  aim.move_cross(steps, session.viewport.size)
   drag()
 }
 
@@ -164,9 +130,9 @@ pub fn press_at_cross(is_repeat: Bool) {
 
   @is_enter_in_stroke = @tool.is_brush
 
-  was_showing = @cross is not none
+  was_showing = aim.cross is not none
   move_cross(Vec2.zero())
-  pixel = @cross else return
+  pixel = aim.cross else return
   if @tool.is_brush and @held is none { @held = Held { track: track_from(pixel) } }
   if not was_showing { return }
   if @tool.is_brush { dab() } else if not is_repeat { tap(pixel) }
@@ -185,31 +151,16 @@ fn tap(pixel: Vec2) {
   }
 }
 
-fn pick_coconut(pixel: Vec2) {
-  (scene, point) = (Scene(session.viewport, session.world.post.now), session.viewport.on_map(pixel))
-  picked = coconut_at(session.world.post, session.world.followed, scene, point, finger_pixels)
-  session.follow(picked)
-}
-
-// Picking the sender's hut again calls the coconut off.
-fn pick_hut(pixel: Vec2) {
-  picked = islander_under(pixel) else return
-  match @sender.take() {
-    none => @sender = picked
-    some(from) => if from != picked { session.send(Errand { from: from.id, to: picked.id }) }
-  }
-}
-
 // A brush that's held still goes on working, like a spray can. Enter has its repeats for that.
 task spray {
   run while @held is not none
-  restart on @driver
+  restart on aim.driver
 
   // This gives the second finger of a pinch time to land.
-  if @driver == :finger { await sleep(200ms) }
+  if aim.driver == :finger { await sleep(200ms) }
   loop {
     await sleep(80ms)
-    if @driver == :keys { catch_up() } else { dab() }
+    if aim.driver == :keys { catch_up() } else { dab() }
   }
 }
 
@@ -218,7 +169,7 @@ task follow_view {
   run while @held is not none
   restart on session.viewport
 
-  if edit @held is some(held) and @pointer is some(pixel) {
+  if edit @held is some(held) and aim.pixel is some(pixel) {
     held.track.follow_view(session.viewport.on_map(pixel), session.viewport.meters_per_pixel())
   }
 }
@@ -229,7 +180,7 @@ fn track_from(pixel: Vec2) -> Track {
 
 // Brings a held brush to the pointer.
 fn drag() {
-  if edit @held is some(held) and @pointer is some(pixel) {
+  if edit @held is some(held) and aim.pixel is some(pixel) {
     held.track.extend(session.viewport.on_map(pixel))
   }
 

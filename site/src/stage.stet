@@ -6,8 +6,10 @@ import icons { Icon }
 import page
 import shading { Vec2, vec2 }
 import extra/gestures
+import ./aim
 import ./hand
 import ./panels/heap_counts { HeapCounts }
+import ./picks
 import ./picture/overlay { Overlay }
 import ./picture/picture { Picture }
 import ./session
@@ -56,7 +58,7 @@ task play {
       brush: hand.brushed,
       brush_reach: hand.tool.reach,
       host: hand.host,
-      sender: hand.sender,
+      sender: picks.sender,
     }
 
     picture.draw(canvas, session.world, session.viewport, overlay)
@@ -125,7 +127,7 @@ pub view Stage() {
     on.wheel.prevent={session.move_view(gestures.wheel(event, always_zooms: true))}
   ></canvas>
   if @has_gpu == true { <HeapCounts/> }
-  if hand.cross is some(pixel) {
+  if aim.cross is some(pixel) {
     <div class="cross" style.left="{pixel.x}px" style.top="{pixel.y}px">
       <Icon name={icons.crosshair}/>
     </div>

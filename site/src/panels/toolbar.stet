@@ -1,16 +1,18 @@
 // The tools, with a hint about the one that's in hand.
 import icons { Icon }
+import ../aim
 import ../hand
 import ../hints
+import ../picks
 import ../session
 import ../tools { Tool }
 
 pub view Toolbar() {
   <div class="toolbar">
-    for line in hints.lines(session.world, hand.tool, hand.host, hand.sender) {
+    for line in hints.lines(session.world, hand.tool, hand.host, picks.sender) {
       <p class="hint">{line}</p>
     }
-    if hand.cross is not none {
+    if aim.cross is not none {
       <p class="steering">"Shift and the arrows move the cross, and Enter clicks."</p>
     }
     <div class="plate" role="group" aria-label="Tools">
