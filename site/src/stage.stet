@@ -82,7 +82,7 @@ fn measure_clearing() -> Clearing? {
 fn steer(event: KeyEvent) {
   size = session.viewport.size
   if event.key == "Enter" {
-    hand.press_at_cross(event.repeat)
+    hand.press_enter(event.repeat)
   } else if event.shift and heading_of(event.key) is some(heading) {
     event.prevent_default()
     hand.move_cross(heading)
