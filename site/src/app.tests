@@ -7,13 +7,14 @@ import ./picture/heaps
 import ./picture/scene { Scene }
 import ./picture/spotlight
 import ./presses { click, drag }
+import ./readouts { number_in, rows }
 import ./rules/chains { shortest_chain }
 import ./rules/friends { Reach }
 import ./session { first_seed }
 import ./tools { Tool }
 import ./visits {
   Visit, asks_at_reload, brightness, is_clear_of_coconuts, is_tinted, lone_stranded_coconut,
-  number_in, quiet_porch, visit,
+  quiet_porch, resized, visit, wait_for_ranking, wait_for_spray,
 }
 import ./world/flights
 import ./world/land
@@ -183,7 +184,7 @@ test "the notebook ranks the recipes that were tried" {
   tab = open_tab("/")
   tab.click(role(:button, "All short"))
   tab.click(role(:button, "All middling"))
-  expect tab.texts(css("tbody tr")) == [
+  expect rows(tab) == [
     "All middling 3,000 20.7 96%",
     "All short 3,000 29.5 88%",
     "A few of each 50 50 50 43.4 87%",
@@ -199,13 +200,13 @@ test "brushing and erasing are measured as the student's own mix" {
   page.tab.click(role(:button, "Neighbors only"))
   page.tab.click("Enormous")
   page.click(quiet_porch(world))
-  wait(400ms)
+  wait_for_ranking()
   expect page.tab.texts(css(".current b")) == ["Your mix 1"]
   expect page.tab.texts(css(".current .legend .enormous")) == ["5"]
 
   page.tab.click("Erase")
   page.click(quiet_porch(world))
-  wait(400ms)
+  wait_for_ranking()
   expect page.tab.texts(css(".current")) == ["Your mix 1"]
 }
 
@@ -459,9 +460,7 @@ test "close up on a large screen, a hut's roof can be pointed at, sent from and 
   set_time_limit(10m)
   world = World(first_seed)
   tab = visit(world).tab
-  tab.resize(1_920, 1_000)
-  wait(35ms)
-  var page = Visit.of(tab, world)
+  var page = resized(tab, world, 1_920, 1_000)
   porch = quiet_porch(world)
   name = name_of(world.post.network.homes.map(land.point_of).find(porch) else panic("it's a home"))
   page.zoom_in(porch)
@@ -481,7 +480,7 @@ test "close up on a large screen, a hut's roof can be pointed at, sent from and 
   expect tab.has_text(css(".hint"), "{name} has painted a coconut.")
   tab.click("Short")
   page.click(roof)
-  wait(400ms)
+  wait_for_ranking()
   expect tab.texts(css(".current .legend .short")) == ["55"]
 }
 
@@ -583,11 +582,11 @@ test "with a brush in hand, the wheel and a pinch zoom, and one finger brushes" 
   tab.finger_move(canvas, 460.0, 340.0, finger: 2)
   tab.finger_up(finger: 2)
   tab.finger_up()
-  wait(400ms)
+  wait_for_ranking()
   expect tab.is_enabled("Zoom out") and tab.texts(css(".current b")) == ["A few of each"]
 
   drag(tab, :finger, vec2(340, 340), vec2(460, 340))
-  wait(400ms)
+  wait_for_ranking()
   expect tab.texts(css(".current b")) == ["Your mix 1"]
   expect number_in(tab, ".current .legend .short") > 60
 }
@@ -617,10 +616,10 @@ fn pinch(tab: BrowserTab, lag: Duration) {
   wait(lag)
   tab.finger_down(canvas, 400.0, 340.0, finger: 2)
   tab.finger_move(canvas, 420.0, 340.0, finger: 2)
-  wait(400ms)
+  wait_for_spray()
   tab.finger_up(finger: 2)
   tab.finger_up()
-  wait(400ms)
+  wait_for_ranking()
 }
 
 test "with any brush, a pinch whose fingers land within a quarter second only zooms" {
@@ -647,7 +646,7 @@ test "a student with only a keyboard can brush in friendships" {
   tab = visit(World(first_seed)).tab
   tab.focus(css("canvas"))
   for key in ["4", "shift+left", "enter"] { tab.press(key) }
-  wait(400ms)
+  wait_for_ranking()
   expect tab.texts(css(".current")) == ["Your mix 1 50 55 50"]
 }
 
@@ -679,7 +678,7 @@ test "every tool does the same from the keyboard as it does with a mouse" {
       keyed.press("enter")
       moused.pointer_down()
       moused.pointer_up()
-      wait(400ms)
+      wait_for_ranking()
       expect readings(keyed) == readings(moused)
     }
 
@@ -694,7 +693,7 @@ test "the cross shows where Enter will click, stays on the map, and gives way to
   tab.click("Erase")
   tab.focus(css("canvas"))
   tab.press("enter")
-  wait(400ms)
+  wait_for_ranking()
   expect tab.texts(css(".current b")) == ["A few of each"] and tab.is_visible(css(".steering"))
   box = tab.bounding_box(css(".cross"))
   expect (box.x + box.width / 2.0, box.y + box.height / 2.0) == (370.0, 350.0)

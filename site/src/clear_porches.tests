@@ -1,11 +1,11 @@
 // The controls float over the map, and mustn't hide a porch for good.
 import shading { Vec2, vec2 }
-import test_tabs { BoundingBox, BrowserTab, css, role, wait }
+import test_tabs { BoundingBox, css, role }
 import extra/gestures { Motion }
 import ./presses { drag }
 import ./rules/islanders { Islander, IslanderId, population }
 import ./session { first_seed }
-import ./visits { Visit, visit }
+import ./visits { Visit, resized, visit }
 import ./world/land { point_of }
 import ./world/names { name_of }
 import ./world/porches { porches_of, waiting_on }
@@ -46,12 +46,6 @@ test "on a phone that's held sideways, coconut 168 shows on Pivepe's porch" {
   expect rim.any(color => color.r > 220 and color.g < 120)
   expect_clear(page, world, holder.id)
   expect page.tab.is_disabled("Zoom out")
-}
-
-fn resized(tab: BrowserTab, world: World, width: Int, height: Int) -> Visit {
-  tab.resize(width, height)
-  wait(35ms)
-  Visit.of(tab, world)
 }
 
 // Chooses a coconut from its porch's list, looks for it, and goes back to the list.

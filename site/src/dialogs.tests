@@ -3,9 +3,10 @@ import random
 import shading { vec2 }
 import test_tabs { BrowserTab, css, role, wait }
 import ./presses { Way, hold }
+import ./readouts { current, friendships }
 import ./session { first_seed }
 import ./tools { Tool }
-import ./visits { current, dab, friendships, visit }
+import ./visits { dab, visit, wait_for_ranking }
 import ./world/world { World }
 
 with test_tabs
@@ -21,7 +22,7 @@ test "a double click on Cancel or Remove leaves the map and Undo alone" {
   dab(page, world, "Short")
   tab.click(role(:button, "All middling"))
   dab(page, world, "Erase")
-  wait(400ms)
+  wait_for_ranking()
   expect current(tab) == ["Your mix 2 2,782"]
 
   recipes: List<Text> = ["A few of each", "All middling", "Neighbors only"]

@@ -2,8 +2,9 @@
 import shading { vec2 }
 import test_tabs { BrowserTab, css, role, wait }
 import ./presses { Way, click, drag, let_go, move, press }
+import ./readouts { current, friendships, rows }
 import ./session { first_seed }
-import ./visits { current, friendships, kalas_hut, open_with_eraser, rows, visit }
+import ./visits { kalas_hut, open_with_eraser, visit }
 import ./world/world { World }
 
 with test_tabs

@@ -1,9 +1,10 @@
 // The lists of porches and stranded coconuts, as the page shows them.
 import shading { Vec2 }
 import test_tabs { BrowserTab, css, open_tab, role, wait }
+import ./readouts { number_in, rows, shows_whole }
 import ./rules/post { Post }
 import ./session { first_seed }
-import ./visits { Visit, number_in, play, visit }
+import ./visits { Visit, play, resized, visit }
 import ./world/land { point_of }
 import ./world/mixtures { Recipe }
 import ./world/names { name_of }
@@ -38,7 +39,7 @@ test "after 15 minutes, coconut 14,038 can be followed, though others cover it" 
   expect not tab.bounding_box(kinimus).overlaps(tab.bounding_box(anapes))
 
   tab.click("One coconut")
-  expect tab.texts(css("tbody tr"))[..3] == ["Kinimu 348", "Unalo 264", "Kimahi 242"]
+  expect rows(tab)[..3] == ["Kinimu 348", "Unalo 264", "Kimahi 242"]
   choose(tab, "Kinimu")
   choose(tab, "14,038")
   expect tab.texts(css("h2, .comparison .actual"))
@@ -56,14 +57,13 @@ fn reach_every_coconut(tab: BrowserTab, post: Post) {
         .sorted_by(coconut => coconut.number)
     )
     .sorted_by(heap => (-heap.size, name_of(heap[0].holder().id)))
-  expect tab.texts(css("tbody tr"))
-    == heaps.map(heap => "{name_of(heap[0].holder().id)} {heap.size}")
+  expect rows(tab) == heaps.map(heap => "{name_of(heap[0].holder().id)} {heap.size}")
   expect number_in(tab, ".stranded b") == post.stranded.size
 
   tab.focus(name_of(heaps[0][0].holder().id))
   for heap in heaps {
     tab.press("enter")
-    expect tab.texts(css("tbody tr")) == heap.map(
+    expect rows(tab) == heap.map(
       coconut => "{coconut.number} {name_of(coconut.sender.id)} {name_of(coconut.addressee.id)}"
     )
 
@@ -99,7 +99,7 @@ test "the first porches are listed, and a story leads back to the same five coco
   tab = open_tab("/")
   ledger = tab.texts(css(".ledger"))
   tab.click("One coconut")
-  porches = tab.texts(css("tbody tr"))
+  porches = rows(tab)
   expect porches.size == 26
   expect porches[..6] == ["Kinimu 5", "Unalo 5", "Anape 3", "Kimahi 3", "Pivepe 3", "Rusena 3"]
 
@@ -118,14 +118,14 @@ test "the first porches are listed, and a story leads back to the same five coco
   tab.click(role(:button, "All middling"))
   tab.click("One coconut")
   expect tab.count(css("tbody tr")) == 21
-  expect tab.texts(css("tbody tr"))[..3] == ["Unalo 5", "Kinimu 4", "Rusena 3"]
+  expect rows(tab)[..3] == ["Unalo 5", "Kinimu 4", "Rusena 3"]
   tab.click("Kinimu")
   expect tab.texts(css(".row-link")) == ["13", "226", "261", "301"]
 
   tab.click("Mixtures")
   tab.click(role(:button, "A few of each"))
   tab.click("One coconut")
-  expect tab.texts(css("tbody tr")) == porches
+  expect rows(tab) == porches
 }
 
 fn spray(page: Visit, tool: Str, porch: Vec2) {
@@ -141,7 +141,7 @@ test "a freed coconut leaves its list at once, and an empty list says so" {
   tab.set_frame_rate(4)
   tab.click("One coconut")
   tab.click("Fanohi")
-  expect tab.texts(css("tbody tr")) == ["29 Noluvi Lanami"]
+  expect rows(tab) == ["29 Noluvi Lanami"]
   spray(page, "Middling", point_of(world.post.network.homes[9_588]))
   expect tab.is_visible("Nothing is waiting on this porch.") and tab.count(css(".row-link")) == 0
 
@@ -160,22 +160,12 @@ test "a freed coconut leaves its list at once, and an empty list says so" {
   expect number_in(tab, ".stranded b") == 0 and tab.is_visible("No coconut is stranded.")
 }
 
-// Whether the row that has the focus shows whole, below the table's header.
-fn shows_focus(tab: BrowserTab) -> Bool {
-  (row, header, box) = (
-    tab.bounding_box(css(":focus")),
-    tab.bounding_box(css("thead th:first-child")),
-    tab.bounding_box(css(".choices")),
-  )
-  header.y + header.height <= row.y and row.y + row.height <= box.y + box.height
-}
-
 // The two rows at the top of the table's box, each with how far down the page it is.
 fn top_rows(tab: BrowserTab) -> List<(Text, F64)> {
-  (rows, boxes) = (tab.texts(css("tbody tr")), tab.bounding_boxes(css("tbody tr")))
+  (texts, boxes) = (rows(tab), tab.bounding_boxes(css("tbody tr")))
   top = tab.bounding_box(css(".choices")).y
   first = boxes.find_where(box => box.y >= top) else panic("none shows")
-  [first, first + 1].map(at => (rows[at], boxes[at].y))
+  [first, first + 1].map(at => (texts[at], boxes[at].y))
 }
 
 test "the keys alone reach the end of a long list, and newcomers don't cost a student their place" {
@@ -192,7 +182,7 @@ test "the keys alone reach the end of a long list, and newcomers don't cost a st
   tab.press("p")
   for _ in 0..60 {
     wait(1s)
-    expect tab.texts(css(":focus")) == porch and shows_focus(tab)
+    expect tab.texts(css(":focus")) == porch and shows_whole(tab, ":focus")
   }
 
   tab.press("p")
@@ -213,14 +203,15 @@ test "the keys alone reach the end of a long list, and newcomers don't cost a st
     "Coconut {labels[labels.size - 1].number.with_commas()}, from",
   )
   for key in ["tab", "enter", "pageup", "pageup"] { tab.press(key) }
-  expect tab.is_focused(labels[labels.size - 21].number.with_commas()) and shows_focus(tab)
+  expect tab.is_focused(labels[labels.size - 21].number.with_commas())
+    and shows_whole(tab, ":focus")
 
   // A shortcut doesn't pull the list back to a focus that has been scrolled away.
   tab.scroll_by(css(".choices"), 0.0, -1_000.0)
   wait(1s)
   scrolled_to = top_rows(tab)
   tab.press("1")
-  expect top_rows(tab) == scrolled_to and not shows_focus(tab)
+  expect top_rows(tab) == scrolled_to and not shows_whole(tab, ":focus")
   tab.press("end")
 
   // Those that a brush frees come back when it's erased, above and among the rows that are in view.
@@ -242,9 +233,7 @@ test "on a phone, the lists fit, and a tap on a coconut brings its porch into vi
   set_time_limit(10m)
   world = World(first_seed)
   tab = visit(world).tab
-  tab.resize(360, 740)
-  wait(35ms)
-  page = Visit.of(tab, world)
+  page = resized(tab, world, 360, 740)
   for _ in 0..4 { tab.tap("Zoom in") }
   for target in ["One coconut", "Kinimu"] {
     tab.tap(target)

@@ -1,17 +1,18 @@
 // The races, as the page shows them.
-import test_tabs { BrowserTab, css, open_tab, role, wait }
+import test_tabs { BrowserTab, css, open_tab, role }
+import ./readouts { current, friendships, ledger, number_in, room, rows }
 import ./session { first_seed }
-import ./visits { Visit, asks_at_reload, current, dab, number_in, rows, story_of_196, visit }
+import ./visits {
+  Visit, asks_at_reload, dab, story_of_196, visit, wait_for_frames, wait_for_ranking,
+}
 import ./world/land { point_of }
 import ./world/world { World }
 
 with test_tabs
 
-fn room(tab: BrowserTab) -> Text { tab.texts(css(".room"))[0] }
-
 fn race(tab: BrowserTab) -> List<Text> { tab.texts(css(".races [aria-pressed=true]")) }
 
-fn press(tab: BrowserTab, recipes: [Str]) {
+fn try_recipes(tab: BrowserTab, recipes: [Str]) {
   for recipe in recipes { tab.click(role(:button, recipe)) }
 }
 
@@ -23,7 +24,7 @@ test "each race has its own ranking, and comes back as it was left" {
 
   tab.click("3,000")
   expect room(tab) == "0 of 3,000 friendships" and rows(tab) == ["Neighbors only 47.7 86%"]
-  press(tab, ["All short", "Even blend", "All enormous", "All middling"])
+  try_recipes(tab, ["All short", "Even blend", "All enormous", "All middling"])
   expect rows(tab) == [
     "All middling 3,000 20.7 96%",
     "Even blend 1,000 1,000 1,000 21.8 94%",
@@ -31,11 +32,11 @@ test "each race has its own ranking, and comes back as it was left" {
     "All short 3,000 29.5 88%",
     "Neighbors only 47.7 86%",
   ]
-  expect tab.texts(css(".ledger b")) == ["550", "313", "38", "199"]
+  expect ledger(tab) == ["550", "313", "38", "199"]
 
   tab.click("Open")
   expect rows(tab) == open and current(tab) == ["A few of each 50 50 50"]
-  expect tab.texts(css(".ledger b")) == ["550", "300", "51", "199"]
+  expect ledger(tab) == ["550", "300", "51", "199"]
 
   tab.press_in("3,000", "enter")
   expect current(tab) == ["All middling 3,000"] and number_in(tab, ".stranded b") == 38
@@ -47,11 +48,11 @@ test "recipes fill a race exactly, and all six can be read at once, or fit a pho
   set_time_limit(10m)
   tab = visit(World(first_seed)).tab
   tab.click("100")
-  press(tab, ["Even blend"])
+  try_recipes(tab, ["Even blend"])
   expect tab.is_disabled("A few of each") and current(tab) == ["Even blend 34 33 33"]
 
   tab.click("10,000")
-  press(tab, ["A few of each", "All short", "All middling", "All enormous", "Even blend"])
+  try_recipes(tab, ["A few of each", "All short", "All middling", "All enormous", "Even blend"])
   expect current(tab) == ["Even blend 3,334 3,333 3,333"]
   (box, last) =
     (tab.bounding_box(css(".choices")), tab.bounding_box(css("tr", showing: "Neighbors")))
@@ -59,7 +60,7 @@ test "recipes fill a race exactly, and all six can be read at once, or fit a pho
   expect last.y + last.height <= box.y + box.height and footer.y + footer.height <= 700.0
 
   tab.resize(360, 740)
-  wait(35ms)
+  wait_for_frames()
   expect [css("html"), css("aside"), css(".races"), css(".choices"), css(".room")].all(
     part => not tab.overflows_horizontally(part)
   )
@@ -73,9 +74,9 @@ test "a full race refuses the brush and says why, until the eraser makes room" {
   page = visit(world)
   tab = page.tab
   tab.click("100")
-  press(tab, ["All short"])
+  try_recipes(tab, ["All short"])
   dab(page, world, "Middling")
-  wait(400ms)
+  wait_for_ranking()
   expect tab.texts(css(".hint"))
     == ["There's no room for more friendships in a race of 100. Erase some first."]
   expect room(tab) == "100 of 100 friendships" and rows(tab).size == 2
@@ -84,11 +85,11 @@ test "a full race refuses the brush and says why, until the eraser makes room" {
   world.try_recipe(:all_short)
   tab.click("Erase")
   page.click(point_of(world.post.network.friendships().last()?.to.home else panic("there's none")))
-  left = room(tab).cut(' ').0.to_int() else panic("it isn't a number")
+  left = friendships(tab)
   expect 96 <= left <= 99
 
   dab(page, world, "Middling")
-  wait(400ms)
+  wait_for_ranking()
   expect room(tab) == "100 of 100 friendships"
   expect current(tab) == ["Your mix 1 {left} {100 - left}"]
   expect number_in(tab, ".current .legend .middling") == 100 - left
@@ -118,14 +119,14 @@ test "a mix is ranked in the race where it was brushed, however quickly that's l
   dab(page, world, "Short")
   expect room(tab) == "5 of 300 friendships" and rows(tab).size == 1
   tab.click("100")
-  wait(400ms)
+  wait_for_ranking()
   expect room(tab) == "0 of 100 friendships" and rows(tab) == ["Neighbors only 47.7 86%"]
 
   // Choosing the present race doesn't finish the mix.
   dab(page, world, "Short")
   tab.click("100")
   dab(page, world, "Short")
-  wait(400ms)
+  wait_for_ranking()
   expect current(tab) == ["Your mix 2 10"] and rows(tab).size == 2
 
   tab.click("300")
@@ -142,7 +143,7 @@ test "a reload forgets the race, and asks first only after brushwork, even if th
   tab = page.tab
   tab.click("1,000")
   if is_brushed { dab(page, world, "Short") }
-  press(tab, ["All short"])
+  try_recipes(tab, ["All short"])
   if is_brushed {
     for target in ["Remove Your mix 1", css("dialog .danger"), "Open"] { tab.click(target) }
   }
@@ -158,13 +159,13 @@ test "new islands start in Open, with every race and mix forgotten" {
   tab.click("1,000")
   dab(page, world, "Short")
   for target in ["Open", "1,000", "New islands", "Sail"] { tab.click(target) }
-  wait(35ms)
+  wait_for_frames()
   expect race(tab) == ["Open"]
 
   tab.click("1,000")
   expect tab.texts(css(".entry")) == ["Neighbors only"]
   dab(Visit.of(tab, next), next, "Short")
-  wait(400ms)
+  wait_for_ranking()
   expect current(tab) == ["Your mix 1 5"]
 }
 

@@ -1,8 +1,9 @@
 // Bringing rows of the ranking back and removing them, as the page shows it.
-import test_tabs { BrowserTab, css, role, wait }
+import test_tabs { BrowserTab, css, role }
 import ./presses { Way, use }
+import ./readouts { current, rows, shows_whole }
 import ./session { first_seed }
-import ./visits { Visit, current, dab, rows, story_of_196, visit }
+import ./visits { Visit, dab, story_of_196, visit, wait_for_frames, wait_for_ranking }
 import ./world/land { point_of }
 import ./world/world { World }
 
@@ -26,23 +27,23 @@ test "a mix comes back as it was, and brushing it makes a variation" {
   page = visit(world)
   tab = page.tab
   dab(page, world, "Short")
-  wait(400ms)
-  (first, ledger) = ("Your mix 1 55 50 50 43.2 87%", tab.texts(css(".ledger")))
+  wait_for_ranking()
+  (first, counts) = ("Your mix 1 55 50 50 43.2 87%", tab.texts(css(".ledger")))
   expect rows(tab)[0] == first
 
   tab.click(role(:button, "All short"))
-  expect tab.texts(css(".ledger")) != ledger
+  expect tab.texts(css(".ledger")) != counts
   tab.click("Bring back Your mix 1")
-  expect current(tab) == ["Your mix 1 55 50 50"] and tab.texts(css(".ledger")) == ledger
+  expect current(tab) == ["Your mix 1 55 50 50"] and tab.texts(css(".ledger")) == counts
   expect tab.texts(css("[aria-current=true]")) == ["Your mix 1"]
 
   dab(page, world, "Short")
-  wait(400ms)
+  wait_for_ranking()
   expect current(tab) == ["Your mix 2 60 50 50"] and rows(tab).has(first)
 
   tab.click("Bring back Your mix 2")
   dab(page, world, "Short")
-  wait(400ms)
+  wait_for_ranking()
   expect current(tab) == ["Your mix 3 65 50 50"] and mixtures(tab) == three_mixes
 }
 
@@ -61,16 +62,6 @@ test "a row keeps in the shortest chain only the friendships that never left the
   expect story_of_196(tab) == ["14 handovers so far", "28 in the shortest chain"]
 }
 
-// Whether the current row shows whole, below the table's header.
-fn shows_current(tab: BrowserTab) -> Bool {
-  (row, header, box) = (
-    tab.bounding_box(css(".current")),
-    tab.bounding_box(css("thead th:first-child")),
-    tab.bounding_box(css(".choices")),
-  )
-  header.y + header.height <= row.y and row.y + row.height <= box.y + box.height
-}
-
 test "a long ranking keeps the current row in view, and the keys reach every row" {
   set_time_limit(10m)
   world = World(first_seed)
@@ -81,29 +72,29 @@ test "a long ranking keeps the current row in view, and the keys reach every row
     tab.click(role(:button, "A few of each"))
   }
 
-  expect shows_current(tab)
+  expect shows_whole(tab, ".current")
   tab.press_in("Bring back A few of each", "home")
   tab.press("enter")
-  expect tab.texts(css(".current b")) == tab.texts(css(":focus")) and shows_current(tab)
+  expect tab.texts(css(".current b")) == tab.texts(css(":focus")) and shows_whole(tab, ".current")
   expect rows(tab)[0].starts_with(current(tab)[0]) and current(tab)[0].starts_with("Your mix")
   for key in ["end", "space"] { tab.press(key) }
-  expect current(tab) == ["Neighbors only"] and shows_current(tab)
+  expect current(tab) == ["Neighbors only"] and shows_whole(tab, ".current")
 
   // On a phone the ranking is below the map, which stays put while a student brushes.
   tab.resize(360, 740)
-  wait(35ms)
+  wait_for_frames()
   for (recipe, mix) in [("All middling", "Your mix 21"), ("All short", "Your mix 22")] {
     tab.tap(role(:button, recipe))
     tab.press_in(css(".current .row-link"), "end")
     dab(Visit.of(tab, world), world, "Erase")
     top = tab.bounding_box(css("canvas")).y
-    wait(400ms)
-    expect tab.texts(css(".current b")) == [mix] and shows_current(tab)
+    wait_for_ranking()
+    expect tab.texts(css(".current b")) == [mix] and shows_whole(tab, ".current")
     expect tab.bounding_box(css("canvas")).y == top
   }
 
   tab.tap(role(:button, "Neighbors only"))
-  expect shows_current(tab)
+  expect shows_whole(tab, ".current")
 }
 
 test "on a phone, a short ranking doesn't pull the page away from the map" {
@@ -113,7 +104,7 @@ test "on a phone, a short ranking doesn't pull the page away from the map" {
   tab = page.tab
   expect tab.bounding_box(css("canvas")).y == 0.0
   dab(page, world, "Short")
-  wait(400ms)
+  wait_for_ranking()
   expect tab.texts(css(".current b")) == ["Your mix 1"] and tab.bounding_box(css("canvas")).y == 0.0
 }
 
@@ -121,7 +112,7 @@ test "on a phone, a short ranking doesn't pull the page away from the map" {
 fn dab_short(page: Visit, world: World, way: Way) {
   if way == :keys { page.tab.press("3") } else { use(page.tab, way, "Short") }
   page.click(point_of(world.post.network.homes[0]), way: way)
-  wait(400ms)
+  wait_for_ranking()
 }
 
 test "a mix is removed only after a question, by mouse, finger or keys" {

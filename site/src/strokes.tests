@@ -4,8 +4,11 @@ import random { Rng }
 import shading { Vec2, direction, vec2 }
 import test_tabs { BrowserTab, css, wait }
 import ./presses { Way, cross_of, let_go, move, press }
+import ./readouts { friendships, rows }
 import ./session { first_seed }
-import ./visits { Visit, friendships, kalas_hut, kalas_hut_on_phone, open_with_eraser, rows, visit }
+import ./visits {
+  Visit, kalas_hut, kalas_hut_on_phone, open_with_eraser, visit, wait_for_ranking, wait_for_spray,
+}
 import ./world/land { point_of }
 import ./world/world { World }
 
@@ -35,7 +38,7 @@ test "a click of a brush that slips makes five friendships, and a slow one makes
   tab = visit(World(first_seed)).tab
   tab.click("Short")
   slip(tab, :mouse, kalas_hut, 0, 0ms)
-  wait(400ms)
+  wait_for_ranking()
   expect rows(tab)[0] == "Your mix 1 55 50 50 43.2 87%"
 
   for pixels in [0, 6, 16] {
@@ -82,7 +85,7 @@ test "the cross erases what it's moved over while Enter is down, in one stroke" 
   expect 2_445 <= left <= 2_480
 
   for _ in 0..20 { tab.press("shift+up") }
-  wait(400ms)
+  wait_for_spray()
   expect friendships(tab) == left
   tab.click("Undo")
   expect friendships(tab) == 3_000

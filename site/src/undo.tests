@@ -1,19 +1,16 @@
 // Undo, as the page shows it. That the friendships are the very same is tested in world/.
 import shading { vec2 }
-import test_tabs { BrowserTab, css, role, wait }
+import test_tabs { css, role, wait }
 import ./presses { let_go, move, press }
+import ./readouts { current, ledger, number_in, room, rows }
 import ./session { first_seed }
-import ./visits { Visit, asks_at_reload, current, dab, rows, visit }
+import ./visits { Visit, asks_at_reload, dab, visit, wait_for_ranking, wait_for_spray }
 import ./world/land { point_of }
 import ./world/world { World }
 
 with test_tabs
 
 const first_rows: List<Text> = ["A few of each 50 50 50 43.4 87%", "Neighbors only 47.7 86%"]
-
-fn room(tab: BrowserTab) -> Text { tab.texts(css(".room"))[0] }
-
-fn ledger(tab: BrowserTab) -> List<Text> { tab.texts(css(".ledger b")) }
 
 test "Undo takes back one stroke of a mix, and brushing goes on in the same mix" {
   set_time_limit(10m)
@@ -22,7 +19,7 @@ test "Undo takes back one stroke of a mix, and brushing goes on in the same mix"
   tab = page.tab
   expect tab.is_disabled("Undo")
   for _ in 0..2 { dab(page, world, "Short") }
-  wait(400ms)
+  wait_for_ranking()
   expect rows(tab)[0].starts_with("Your mix 1 60 50 50 43.1 ")
 
   tab.click("Undo")
@@ -30,14 +27,14 @@ test "Undo takes back one stroke of a mix, and brushing goes on in the same mix"
   expect rows(tab) == undone and room(tab) == "155 of 12,000 friendships"
   expect tab.is_disabled("Undo")
   tab.press("ctrl+z")
-  wait(400ms)
+  wait_for_ranking()
   expect rows(tab) == undone and room(tab) == "155 of 12,000 friendships"
 
   // The button had the focus when it was disabled, and the keys are still heard.
   tab.press("4")
   expect tab.texts(css(".toolbar [aria-pressed=true]")) == ["Middling"]
   dab(page, world, "Short")
-  wait(400ms)
+  wait_for_ranking()
   expect current(tab) == ["Your mix 1 60 50 50"]
 }
 
@@ -49,7 +46,7 @@ test "Ctrl+Z or ⌘Z takes back the mix that the eraser began, and its recipe is
   tab.click(role(:button, "All middling"))
   for (key, mix) in [("ctrl+z", "Your mix 1"), ("meta+z", "Your mix 2")] {
     dab(page, world, "Erase")
-    wait(400ms)
+    wait_for_ranking()
     tab.press("z")
     tab.press("ctrl+shift+z")
     expect current(tab) == ["{mix} 2,782"] and rows(tab).has("{mix} 2,782 21.9 96%")
@@ -88,7 +85,7 @@ test "time isn't wound back, and a coconut that's followed stays followed" {
   visits.play(tab, 1s)
   story = css("h2, .standing, .actual, .painted b, .delivered b")
   before = tab.texts(story)
-  expect before.size == 5 and visits.number_in(tab, ".actual b") > 0
+  expect before.size == 5 and number_in(tab, ".actual b") > 0
   expect tab.count(css(".standing.traveling")) == 1
 
   tab.click("Undo")
@@ -168,7 +165,7 @@ test "Enter that's held is one stroke, which ends when it's let go or the map lo
     tab.key_down("enter")
     tab.key_repeat("enter")
     tab.press("ctrl+z")
-    wait(400ms)
+    wait_for_spray()
     tab.key_repeat("enter")
     expect room(tab) == "170 of 12,000 friendships"
 
@@ -200,11 +197,11 @@ test "choosing a row leaves no stroke, and a mix stays if the row that it began 
   page = visit(world)
   tab = page.tab
   dab(page, world, "Short")
-  wait(400ms)
+  wait_for_ranking()
   tab.click("Bring back Your mix 1")
   expect tab.is_disabled("Undo")
   dab(page, world, "Short")
-  wait(400ms)
+  wait_for_ranking()
   expect current(tab) == ["Your mix 2 60 50 50"]
 
   for target in ["Remove Your mix 1", css("dialog .danger"), "Undo"] { tab.click(target) }

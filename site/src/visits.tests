@@ -53,9 +53,24 @@ pub fn Visit.of(tab: BrowserTab, world: World) -> Visit {
   Visit { tab, viewport }
 }
 
+pub fn resized(tab: BrowserTab, world: World, width: Int, height: Int) -> Visit {
+  tab.resize(width, height)
+  wait_for_frames()
+  Visit.of(tab, world)
+}
+
+// Two frames, at the usual rate.
+pub fn wait_for_frames() { wait(35ms) }
+
+// The ranking catches up with a brush every 300 ms.
+pub fn wait_for_ranking() { wait(400ms) }
+
+// Any brush that's held would have dabbed by then, even under a finger, which first waits 280 ms.
+pub fn wait_for_spray() { wait(400ms) }
+
 pub fn Visit.look(self) {
   @tab.set_gpu_drawing(true)
-  wait(35ms)
+  wait_for_frames()
   @tab.set_gpu_drawing(false)
 }
 
@@ -128,16 +143,6 @@ pub fn lone_stranded_coconut(world: World) -> Coconut {
   found else panic("none is alone")
 }
 
-pub fn number_in(tab: BrowserTab, selector: Str) -> Int {
-  tab.texts(css(selector))[0].replace(",", "").to_int() else panic("{selector} isn't a number")
-}
-
-// How many friendships the toolbar says are on the map.
-pub fn friendships(tab: BrowserTab) -> Int {
-  (used, _) = tab.texts(css(".room"))[0].cut(' ')
-  used.replace(",", "").to_int() else panic("{used} isn't a number")
-}
-
 // Whether a pixel is tinted as the legend says: cream, mint, amber or orchid.
 pub fn is_tinted(color: TestColor, reach: Reach) -> Bool {
   TestColor { r, g, b, .. } = color
@@ -162,10 +167,6 @@ pub fn dab(page: Visit, world: World, tool: Str) {
   page.tab.click(tool)
   page.click(point_of(world.post.network.homes[0]))
 }
-
-pub fn rows(tab: BrowserTab) -> List<Text> { tab.texts(css("tbody tr")) }
-
-pub fn current(tab: BrowserTab) -> List<Text> { tab.texts(css(".current")) }
 
 // What's said of coconut 196, which is stranded on Kinimu's porch.
 pub fn story_of_196(tab: BrowserTab) -> List<Text> {
