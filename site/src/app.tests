@@ -18,6 +18,7 @@ import ./visits {
 }
 import ./world/flights
 import ./world/land
+import ./world/landmarks { fanohi, home_of, kala, kinimu }
 import ./world/names { name_of }
 import ./world/world { World }
 
@@ -175,7 +176,7 @@ test "after the enormous friendships have come and gone, Kala knows just the sam
   page = visit(world)
   page.tab.click(role(:button, "All enormous"))
   page.tab.click(role(:button, "Neighbors only"))
-  page.point_at(land.point_of(world.post.network.homes[0]))
+  page.point_at(home_of(world, kala))
   expect page.tab.has_text(css(".hint"), "Kala knows 6 neighbors and nobody else.")
 }
 
@@ -246,7 +247,7 @@ test "clicking a stranded coconut shows its story, and clicking the sea lets it 
   }
 
   // The journey covers the chain where the two go the same way.
-  stops = chain.map(id => page.color_at(land.point_of(world.post.network.homes[id])))
+  stops = chain.map(id => page.color_at(home_of(world, id)))
   expect stops.count(color => color.b > 240 and color.r < 120) * 2 > stops.size
   beacon = land.point_of(coconut.addressee.home) + vec2(0, 11) * page.viewport.meters_per_pixel()
   expect page.color_at(beacon).g > 240
@@ -258,8 +259,6 @@ test "clicking a stranded coconut shows its story, and clicking the sea lets it 
   page.click(page.viewport.on_map(vec2(10, 100)))
   expect page.tab.count(css("h2")) == 0
 }
-
-const kinimu = 9_807
 
 // The number in the story's heading, if a coconut is being followed.
 fn followed(tab: BrowserTab) -> Int? {
@@ -275,7 +274,7 @@ fn heaped_radius(page: Visit) -> F32 { (page.viewport.meters_per_pixel() * 3.1 +
 test "each of the five coconuts on Kinimu's porch opens its own story" {
   set_time_limit(10m)
   world = World(first_seed)
-  porch = land.point_of(world.post.network.homes[kinimu])
+  porch = home_of(world, kinimu)
   var page = visit(world), opened = List<Int?>()
   page.zoom_in(porch)
   for k in 0..5 {
@@ -296,7 +295,7 @@ test "each of the five coconuts on Kinimu's porch opens its own story" {
 test "close up, a heap shows its count, which takes no clicks and keeps up with the post" {
   set_time_limit(10m)
   var world = World(first_seed)
-  porch = land.point_of(world.post.network.homes[kinimu])
+  porch = home_of(world, kinimu)
   var page = visit(world)
   tab = page.tab
   page.zoom_in(porch)
@@ -331,7 +330,7 @@ fn hue_of(color: TestColor) -> Vec2 {
 test "a click on a band of paint in a heap follows a coconut in that paint" {
   set_time_limit(10m)
   var world = World(first_seed)
-  porch = land.point_of(world.post.network.homes[kinimu])
+  porch = home_of(world, kinimu)
   var page = visit(world)
   page.zoom_in(porch)
   page.look()
@@ -381,7 +380,7 @@ test "after ten minutes, a click near the rim of Kinimu's heap follows the cocon
 // Clicks Fanohi's porch, reads the story that opens, and clicks the sea to let the coconut go.
 fn story_at_fanohis(page: Visit, world: World) -> List<Text> {
   page.tab.click("Follow")
-  page.click(land.point_of(world.post.network.homes[9_588]))
+  page.click(home_of(world, fanohi))
   story = page.tab.texts(css("h2, .standing, .comparison p, .moral"))
   page.click(page.viewport.on_map(vec2(10, 100)))
   expect followed(page.tab) is none
@@ -402,7 +401,7 @@ test "a recipe keeps in the shortest chain the friendships that never left the m
   expect story_at_fanohis(page, world) == first
 
   page.tab.click("Short")
-  page.click(land.point_of(world.post.network.homes[0]))
+  page.click(home_of(world, kala))
   page.tab.click(role(:button, "A few of each"))
   brushed = story_at_fanohis(page, world)
   expect brushed[..4] == first[..4]

@@ -7,6 +7,7 @@ import ./rules/islanders { Islander, IslanderId, population }
 import ./session { first_seed }
 import ./visits { Visit, resized, visit }
 import ./world/land { point_of }
+import ./world/landmarks { home_of, kala }
 import ./world/names { name_of }
 import ./world/porches { porches_of, waiting_on }
 import ./world/world { World }
@@ -17,7 +18,7 @@ with test_tabs
 // to be room round it for the coconut.
 fn expect_clear(page: Visit, world: World, owner: IslanderId) {
   tab = page.tab
-  (x, y) = page.pixel_of(point_of(world.post.network.homes[owner]))
+  (x, y) = page.pixel_of(home_of(world, owner))
   canvas = tab.bounding_box(css("canvas"))
   spot = BoundingBox { x: canvas.x + x - 12.0, y: canvas.y + y - 12.0, width: 24.0, height: 24.0 }
   expect 12.0 <= x <= canvas.width - 12.0 and 12.0 <= y <= canvas.height - 12.0 and spot.y >= 0.0
@@ -51,7 +52,7 @@ test "on a phone that's held sideways, coconut 168 shows on Pivepe's porch" {
 // Chooses a coconut from its porch's list, looks for it, and goes back to the list.
 fn seek_out(edit page: Visit, world: World, owner: IslanderId, number: Int) {
   page.tab.press_in(role(:button, "{number}"), "enter")
-  page.viewport.bring_into_view(point_of(world.post.network.homes[owner]))
+  page.viewport.bring_into_view(home_of(world, owner))
   expect_clear(page, world, owner)
   page.tab.press_in("See all on {name_of(owner)}'s porch", "enter")
 }
@@ -89,11 +90,11 @@ test "the first view is as it was, and choosing a coconut that's already clear d
   (width, height, x, y) = each((1_100, 700, 374.0, 341.0), (360, 740, 182.0, 247.0))
   page = visit(world, width: width, height: height)
   tab = page.tab
-  (kalas_x, kalas_y) = page.pixel_of(point_of(world.post.network.homes[0]))
+  (kalas_x, kalas_y) = page.pixel_of(home_of(world, kala))
   expect (kalas_x.round(), kalas_y.round()) == (x, y)
 
   for target in ["One coconut", "Pivepe", "168"] { tab.tap(target) }
-  expect_clear(page, world, 0)
+  expect_clear(page, world, kala)
 }
 
 const windows: List<(Int, Int)> = [(740, 360), (568, 320), (740, 260), (320, 568), (1_280, 400)]
@@ -138,7 +139,7 @@ test "in any small window, with the whole map in view, the farthest huts can be 
 
       // This row of the canvas is just below the buttons at the top, in every window.
       (x, y) = (F64(page.viewport.size.x / 2), 125.0)
-      (_, hut_y) = page.pixel_of(point_of(world.post.network.homes[owner]))
+      (_, hut_y) = page.pixel_of(home_of(world, owner))
       dy = max((y - hut_y).round(), -y)
       drag(tab, :mouse, vec2(F32(x), F32(y)), vec2(F32(x), F32(y + dy)))
       page.viewport.follow(Motion { x, y: y + dy, dy })

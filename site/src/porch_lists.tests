@@ -5,15 +5,13 @@ import ./readouts { number_in, rows, shows_whole }
 import ./rules/post { Post }
 import ./session { first_seed }
 import ./visits { Visit, play, resized, visit }
-import ./world/land { point_of }
+import ./world/landmarks { fanohi, home_of, kinimu }
 import ./world/mixtures { Recipe }
 import ./world/names { name_of }
 import ./world/porches { porches_of, waiting_on }
 import ./world/world { World }
 
 with test_tabs
-
-const kinimu = 9_807
 
 // Pages down the list that has the focus, until this row is drawn, and clicks it.
 fn choose(tab: BrowserTab, label: Str) {
@@ -34,7 +32,7 @@ test "after 15 minutes, coconut 14,038 can be followed, though others cover it" 
   expect (number_in(tab, ".painted b"), number_in(tab, ".stranded b")) == (26_418, 3_647)
 
   // Anape's heap has run into Kinimu's.
-  page.zoom_in(point_of(world.post.network.homes[kinimu]))
+  page.zoom_in(home_of(world, kinimu))
   (kinimus, anapes) = (css(".tags b", text: "348"), css(".tags b", text: "199"))
   expect not tab.bounding_box(kinimus).overlaps(tab.bounding_box(anapes))
 
@@ -142,7 +140,7 @@ test "a freed coconut leaves its list at once, and an empty list says so" {
   tab.click("One coconut")
   tab.click("Fanohi")
   expect rows(tab) == ["29 Noluvi Lanami"]
-  spray(page, "Middling", point_of(world.post.network.homes[9_588]))
+  spray(page, "Middling", home_of(world, fanohi))
   expect tab.is_visible("Nothing is waiting on this porch.") and tab.count(css(".row-link")) == 0
 
   tab.click("All porches")
@@ -153,7 +151,7 @@ test "a freed coconut leaves its list at once, and an empty list says so" {
   for porch in porches_of(world.post) {
     for tool in ["Middling", "Short"] {
       if tab.count(role(:button, porch.name)) == 0 { break }
-      spray(page, tool, point_of(world.post.network.homes[porch.owner]))
+      spray(page, tool, home_of(world, porch.owner))
     }
   }
 
@@ -216,13 +214,13 @@ test "the keys alone reach the end of a long list, and newcomers don't cost a st
 
   // Those that a brush frees come back when it's erased, above and among the rows that are in view.
   tab.click("Short")
-  for _ in 0..3 { page.click(point_of(world.post.network.homes[kinimu])) }
+  for _ in 0..3 { page.click(home_of(world, kinimu)) }
   expect tab.texts(css("h2")) == ["44 on Kinimu's porch"]
   tab.scroll_by(css(".choices"), 0.0, -300.0)
   wait(1s)
   top = top_rows(tab)
   tab.click("Erase")
-  page.click(point_of(world.post.network.homes[kinimu]))
+  page.click(home_of(world, kinimu))
   expect tab.texts(css("h2")) == ["108 on Kinimu's porch"]
 
   // A newcomer may land between the two, and then only one of them can stay where it was.

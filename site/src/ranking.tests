@@ -4,7 +4,7 @@ import ./presses { Way, use }
 import ./readouts { current, rows, shows_whole }
 import ./session { first_seed }
 import ./visits { Visit, dab, story_of_196, visit, wait_for_frames, wait_for_ranking }
-import ./world/land { point_of }
+import ./world/landmarks { home_of, kala }
 import ./world/world { World }
 
 with test_tabs
@@ -111,7 +111,7 @@ test "on a phone, a short ranking doesn't pull the page away from the map" {
 // The keys pick up the brush by its shortcut.
 fn dab_short(page: Visit, world: World, way: Way) {
   if way == :keys { page.tab.press("3") } else { use(page.tab, way, "Short") }
-  page.click(point_of(world.post.network.homes[0]), way: way)
+  page.click(home_of(world, kala), way: way)
   wait_for_ranking()
 }
 

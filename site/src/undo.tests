@@ -5,7 +5,7 @@ import ./presses { let_go, move, press }
 import ./readouts { current, ledger, number_in, room, rows }
 import ./session { first_seed }
 import ./visits { Visit, asks_at_reload, dab, visit, wait_for_ranking, wait_for_spray }
-import ./world/land { point_of }
+import ./world/landmarks { home_of, kala, kinimu }
 import ./world/world { World }
 
 with test_tabs
@@ -59,7 +59,7 @@ test "Ctrl+Z or ⌘Z takes back the mix that the eraser began, and its recipe is
 
 fn brush_kinimus_hut(page: Visit, world: World) {
   page.tab.click("Middling")
-  page.click(point_of(world.post.network.homes[9_807]))
+  page.click(home_of(world, kinimu))
 }
 
 test "the coconuts that a stroke freed are stranded again at once, on either tab" {
@@ -101,7 +101,7 @@ test "a held brush is one stroke, and neither a dab that changes nothing nor a z
   tab.click("100")
   dab(page, world, "Short")
   tab.click("Enormous")
-  page.hold(point_of(world.post.network.homes[0]), 2s)
+  page.hold(home_of(world, kala), 2s)
   expect room(tab) == "100 of 100 friendships"
 
   dab(page, world, "Middling")

@@ -8,6 +8,7 @@ import ./rules/friends { Reach }
 import ./viewport { Clearing, Viewport }
 import ./world/flights
 import ./world/land { point_of }
+import ./world/landmarks { home_of, kala }
 import ./world/world { World }
 
 // These are on the canvas, in the first view of a wide window and of a phone.
@@ -165,7 +166,7 @@ pub fn play(tab: BrowserTab, time: Duration) {
 // Picks up a brush or the eraser, and clicks once on Kala's hut.
 pub fn dab(page: Visit, world: World, tool: Str) {
   page.tab.click(tool)
-  page.click(point_of(world.post.network.homes[0]))
+  page.click(home_of(world, kala))
 }
 
 // What's said of coconut 196, which is stranded on Kinimu's porch.

@@ -1,7 +1,6 @@
 import ../rules/villages { street }
+import ./landmarks { kinimu }
 import ./world { World }
-
-const kinimu = 9_807
 
 fn summary(porches: [Porch]) -> Text {
   porches.map(porch => "{porch.name} {porch.count}").join(", ")

@@ -1,5 +1,6 @@
 // Races and their rows, in a world with no page.
 import ../rules/network { Patch }
+import ./landmarks { kala }
 import ./mixtures { Mixture, Race, Recipe }
 import ./notebook { Result }
 import ./world { World }
@@ -32,7 +33,7 @@ test "a recipe has the same friendships whatever came before, and at 3,000 they'
   expect tried.size == 35
   for (race, recipe) in tried.reversed() {
     _ = result_of(edit other, race, recipe)
-    other.befriend([Patch { center: other.post.network.homes[0], radius: 400 }], :short)
+    other.befriend([Patch { center: other.post.network.homes[kala], radius: 400 }], :short)
     other.tick()
   }
 
@@ -49,7 +50,7 @@ fn friendships(world: World) -> List<(Int, Int)> {
 
 test "a brush stops at the race's size, partway through a dab, and the eraser makes room" {
   var world = World(1)
-  kalas = Patch { center: world.post.network.homes[0], radius: 400 }
+  kalas = Patch { center: world.post.network.homes[kala], radius: 400 }
   world.choose_race(:of_100)
   world.try_recipe(:all_short)
   world.try_recipe(:a_few)

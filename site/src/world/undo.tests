@@ -2,6 +2,7 @@
 import ../rules/friends { Reach }
 import ../rules/islanders { IslanderId, Place }
 import ../rules/network { Patch, everywhere }
+import ./landmarks { kala }
 import ./world { World }
 
 const sea = Patch { center: Place { x: 0, y: 0 }, radius: 400 }
@@ -13,7 +14,7 @@ fn around(world: World, id: IslanderId) -> Patch {
 // A stroke of one dab on Kala's hut.
 fn dab(edit world: World, reach: Reach) {
   world.begin_stroke()
-  world.befriend([around(world, 0)], reach)
+  world.befriend([around(world, kala)], reach)
 }
 
 // Each address book in its own order, which decides between friends who are equally close.
@@ -60,7 +61,7 @@ test "a mix that the stroke began goes, but has used up its number and counts as
   world.try_recipe(:all_middling)
   (before, ranking) = (books(world), world.notebook.ranking())
   world.begin_stroke()
-  world.erase([around(world, 0)])
+  world.erase([around(world, kala)])
   maybe_measure(edit world)
   world.erase([everywhere])
   maybe_measure(edit world)
@@ -131,7 +132,7 @@ test "a finished mix has no stroke to take back, even one that was still going o
   expect books(world) == before and world.notebook.ranking() == ranking
 
   // The rest of the stroke is a new one.
-  world.befriend([around(world, 0)], :short)
+  world.befriend([around(world, kala)], :short)
   world.undo()
   expect books(world) == before and world.notebook.ranking() == ranking
 }

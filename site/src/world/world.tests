@@ -1,4 +1,5 @@
 import ../rules/islanders { population }
+import ./landmarks { kala }
 import ./trial { Trial }
 
 fn run(edit world: World, seconds: Int) {
@@ -46,7 +47,7 @@ test "painting stops at 20,000 stranded coconuts, and starts again when some are
 test "a brush makes friendships of its own reach, each with an end under it" {
   var world = World(1)
   (reach, before) = (each(Reach.short, Reach.middling, Reach.enormous), world.post.network.edition)
-  patch = Patch { center: world.post.network.homes[0], radius: 400 }
+  patch = Patch { center: world.post.network.homes[kala], radius: 400 }
   world.befriend([patch], reach)
   made = world.post.network.friendships().filter(tie => tie.since > before)
   expect made.size == 5 and world.mixture.count(reach) == 55 and world.mixture.total() == 155
@@ -59,7 +60,7 @@ test "brushes fill the map to exactly 12,000 friendships, and the eraser makes r
   world.try_recipe(:all_short)
 
   // The last dab has room for only some of its five.
-  patch = Patch { center: world.post.network.homes[0], radius: 400 }
+  patch = Patch { center: world.post.network.homes[kala], radius: 400 }
   world.erase([patch])
   expect world.mixture.total() % 5 != 0
 
@@ -162,7 +163,7 @@ test "no recipe, brush or eraser makes or parts neighbors" {
     world.try_recipe(recipe)
     expect neighbors_in(world) == settled
     for reach in mixtures.friendship_reaches { world.befriend([everywhere], reach) }
-    world.erase([Patch { center: world.post.network.homes[0], radius: 2_000 }])
+    world.erase([Patch { center: world.post.network.homes[kala], radius: 2_000 }])
     expect neighbors_in(world) == settled
   }
 }
@@ -318,7 +319,7 @@ test "each of a student's mixes stays in the ranking, as it was when a recipe re
 
 test "a row brings back the very same friendships, and the next dab starts a new mix" {
   var world = World(1)
-  patch = Patch { center: world.post.network.homes[0], radius: 400 }
+  patch = Patch { center: world.post.network.homes[kala], radius: 400 }
   world.befriend([patch], :short)
   if each(true, false) { world.measure_brushwork() }
   world.befriend([patch], :middling)
