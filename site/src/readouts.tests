@@ -21,6 +21,12 @@ pub fn rows(tab: BrowserTab) -> List<Text> { tab.texts(css("tbody tr")) }
 // The name and amounts of the ranking's current row.
 pub fn current(tab: BrowserTab) -> List<Text> { tab.texts(css(".current")) }
 
+// The number in the story's heading, if a coconut is being followed.
+pub fn followed(tab: BrowserTab) -> Int? {
+  (heading, _) = (try tab.texts(css("h2")).first()).cut_text(", from")
+  heading.replace("Coconut ", "").replace(",", "").to_int()
+}
+
 // Whether a part of a table's row shows whole, below the header.
 pub fn shows_whole(tab: BrowserTab, selector: Str) -> Bool {
   (part, header, box) = (

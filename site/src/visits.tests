@@ -1,4 +1,5 @@
-// Helpers for tests that open the page on a GPU.
+// Helpers for tests that open the page on a GPU. To know where to look, a test keeps a twin of the
+// page's world, and its Visit keeps a twin of the viewport.
 import shading { Vec2, vec2 }
 import test_tabs { BrowserTab, TestColor, css, open_blank_tab, role, wait }
 import extra/gestures { Motion }
@@ -39,6 +40,7 @@ pub fn open_with_eraser(world: World) -> BrowserTab {
   tab
 }
 
+// It measures the controls apart from stage.stet, so that a slip there can't move the twin too.
 pub fn Visit.of(tab: BrowserTab, world: World) -> Visit {
   box = tab.bounding_box(css("canvas"))
   var viewport = Viewport.around(world.post.network.homes)
@@ -118,6 +120,9 @@ pub fn Visit.zoom_in(edit self, point: Vec2) {
 }
 
 pub fn brightness(color: TestColor) -> Int { color.r + color.g + color.b }
+
+// The color of a stranded coconut's rim.
+pub fn is_red(color: TestColor) -> Bool { color.r > 220 and color.g < 120 and color.b < 110 }
 
 pub fn is_clear_of_coconuts(world: World, point: Vec2, meters: F32) -> Bool {
   world.post.traveling.all(
