@@ -1,5 +1,7 @@
 // Helpers for tests that press on the page by mouse, finger or keys.
-import shading { Vec2, vec2 }
+import math { tau }
+import random { Rng }
+import shading { Vec2, direction, vec2 }
 import test_tabs { BrowserTab, css, wait }
 
 pub type Way = mouse | finger | keys
@@ -99,4 +101,10 @@ fn tab_to(tab: BrowserTab, target: Str) {
   }
 
   panic("Tab doesn't reach {target}")
+}
+
+// A move of whole pixels, in any direction.
+pub fn draw_hop(edit rng: Rng, longest: Int) -> Vec2 {
+  (turn, stretch) = rng.float32_pair()
+  (direction(turn * tau) * stretch * F32(longest)).map(pixels => pixels.trunc())
 }

@@ -3,7 +3,7 @@ import test_tabs { BrowserTab, css, open_tab, role }
 import ./readouts { current, friendships, ledger, number_in, room, rows }
 import ./session { first_seed }
 import ./visits {
-  Visit, asks_at_reload, dab, story_of_196, visit, wait_for_frames, wait_for_ranking,
+  Visit, asks_at_reload, dab, quiet_porch, story_of_196, visit, wait_for_frames, wait_for_ranking,
 }
 import ./world/land { point_of }
 import ./world/world { World }
@@ -93,6 +93,18 @@ test "a full race refuses the brush and says why, until the eraser makes room" {
   expect room(tab) == "100 of 100 friendships"
   expect current(tab) == ["Your mix 1 {left} {100 - left}"]
   expect number_in(tab, ".current .legend .middling") == 100 - left
+}
+
+test "a student who fills the map is told so, and the notebook shows 12,000" {
+  set_time_limit(10m)
+  world = World(first_seed)
+  page = visit(world)
+  page.tab.click(role(:button, "All short"))
+  page.tab.click("Short")
+  page.tab.set_frame_rate(1)
+  page.hold(quiet_porch(world), 160s)
+  expect page.tab.texts(css(".hint")) == ["There's no room for more friendships. Erase some first."]
+  expect number_in(page.tab, ".current .legend .short") == 12_000
 }
 
 test "friendships that left with their race are new when it comes back" {

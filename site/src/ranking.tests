@@ -1,9 +1,9 @@
-// Bringing rows of the ranking back and removing them, as the page shows it.
-import test_tabs { BrowserTab, css, role }
+// Trying recipes and mixes, bringing their rows back and removing them, as the page shows it.
+import test_tabs { BrowserTab, css, open_tab, role }
 import ./presses { Way, use }
-import ./readouts { current, rows, shows_whole }
+import ./readouts { current, number_in, rows, shows_whole }
 import ./session { first_seed }
-import ./visits { Visit, dab, story_of_196, visit, wait_for_frames, wait_for_ranking }
+import ./visits { Visit, dab, quiet_porch, story_of_196, visit, wait_for_frames, wait_for_ranking }
 import ./world/landmarks { home_of, kala }
 import ./world/world { World }
 
@@ -20,6 +20,57 @@ const three_mixes: List<Text> = [
   "Your mix 2 60 50 50",
   "Your mix 3 65 50 50",
 ]
+
+test "the notebook ranks the recipes that were tried" {
+  set_time_limit(10m)
+  tab = open_tab("/")
+  tab.click(role(:button, "All short"))
+  tab.click(role(:button, "All middling"))
+  expect rows(tab) == [
+    "All middling 3,000 20.7 96%",
+    "All short 3,000 29.5 88%",
+    "A few of each 50 50 50 43.4 87%",
+    "Neighbors only 47.7 86%",
+  ]
+  expect tab.texts(css(".current b")) == ["All middling"]
+}
+
+test "while it's paused, the heaps that a recipe frees come back with the old friendships" {
+  set_time_limit(10m)
+  tab = visit(World(first_seed)).tab
+  stranded = number_in(tab, ".stranded b")
+  tab.click(role(:button, "All middling"))
+  expect number_in(tab, ".stranded b") < stranded
+  tab.click(role(:button, "A few of each"))
+  expect number_in(tab, ".stranded b") == stranded
+}
+
+test "after the enormous friendships have come and gone, Kala knows just the same six neighbors" {
+  set_time_limit(10m)
+  world = World(first_seed)
+  page = visit(world)
+  page.tab.click(role(:button, "All enormous"))
+  page.tab.click(role(:button, "Neighbors only"))
+  page.point_at(home_of(world, kala))
+  expect page.tab.has_text(css(".hint"), "Kala knows 6 neighbors and nobody else.")
+}
+
+test "brushing and erasing are measured as the student's own mix" {
+  set_time_limit(10m)
+  world = World(first_seed)
+  page = visit(world)
+  page.tab.click(role(:button, "Neighbors only"))
+  page.tab.click("Enormous")
+  page.click(quiet_porch(world))
+  wait_for_ranking()
+  expect page.tab.texts(css(".current b")) == ["Your mix 1"]
+  expect page.tab.texts(css(".current .legend .enormous")) == ["5"]
+
+  page.tab.click("Erase")
+  page.click(quiet_porch(world))
+  wait_for_ranking()
+  expect page.tab.texts(css(".current")) == ["Your mix 1"]
+}
 
 test "a mix comes back as it was, and brushing it makes a variation" {
   set_time_limit(10m)

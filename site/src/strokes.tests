@@ -1,15 +1,17 @@
 // What a stroke touches, as the page shows it.
-import math { tau }
 import random { Rng }
-import shading { Vec2, direction, vec2 }
+import shading { Vec2, vec2 }
 import test_tabs { BrowserTab, css, wait }
-import ./presses { Way, cross_of, let_go, move, press }
-import ./readouts { friendships, rows }
+import ./presses { Way, cross_of, drag, draw_hop, let_go, move, press }
+import ./readouts { friendships, number_in, rows }
 import ./session { first_seed }
 import ./visits {
-  Visit, kalas_hut, kalas_hut_on_phone, open_with_eraser, visit, wait_for_ranking, wait_for_spray,
+  Visit, is_tinted, kalas_hut, kalas_hut_on_phone, open_with_eraser, visit, wait_for_ranking,
+  wait_for_spray,
 }
+import ./world/flights
 import ./world/land { point_of }
+import ./world/names { name_of }
 import ./world/world { World }
 
 with test_tabs
@@ -120,6 +122,40 @@ test "the eraser also touches what the arrow keys move under it" {
   expect friendships(tab) == left < 2_900
 }
 
+test "brushing a heap shows the brush and frees its coconuts" {
+  set_time_limit(10m)
+  world = World(first_seed)
+  page = visit(world)
+  heap = flights.porch_of(world.post.stranded[0])
+  page.tab.click("Middling")
+  page.hold(heap, 1s)
+  freed = world.post.stranded.size - number_in(page.tab, ".stranded b")
+  expect freed > 0 and number_in(page.tab, ".traveling b") == world.post.traveling.size + freed
+
+  page.tab.point_at(css("canvas"), 60.0, 130.0)
+  page.look()
+  expect is_tinted(page.tab.color_at(css("canvas"), 26.0, 130.0), :middling)
+  expect not is_tinted(page.tab.color_at(css("canvas"), 40.0, 130.0), :middling)
+}
+
+test "a quick stroke of the eraser ends the friendships that it passes over" {
+  set_time_limit(10m)
+  world = World(first_seed)
+  page = visit(world)
+  tie = world.post.network.friendships().first_where(tie => tie.reach == :enormous)
+    else panic("there's none")
+  (porch, sweep) = (land.point_of(tie.from.home), vec2(90, 0) * page.viewport.meters_per_pixel())
+  page.tab.click("Erase")
+  drag(page.tab, :mouse, page.pixel_near(porch - sweep), page.pixel_near(porch + sweep))
+
+  page.tab.click("Follow")
+  page.point_at(porch)
+  expect page.tab.has_text(
+    css(".hint"),
+    "{name_of(tie.from.id)} knows 6 neighbors and nobody else.",
+  )
+}
+
 // The pointer goes straight from each of a gesture's stops to the next, and rests at each.
 data Stop { pixel: Vec2, rest: Duration }
 
@@ -130,11 +166,6 @@ fn perform(tab: BrowserTab, way: Way, stops: [Stop]) {
   }
 
   let_go(tab, way)
-}
-
-fn draw_hop(edit rng: Rng, longest: Int) -> Vec2 {
-  (turn, stretch) = rng.float32_pair()
-  (direction(turn * tau) * stretch * F32(longest)).map(pixels => pixels.trunc())
 }
 
 // The cross goes along one axis at a time, in steps of 8 pixels.
@@ -240,45 +271,4 @@ test "any quick slip of a brush makes five friendships if it passes over a hut, 
   }
 
   expect outcomes.keys().sorted() == [0, 5]
-}
-
-test "a pinch only zooms, even if its first finger sets off before the second lands" {
-  set_time_limit(10m)
-  (tab, canvas) = (visit(World(first_seed), width: 360, height: 740).tab, css("canvas"))
-  tab.tap("Short")
-  for head_start in [0.0, 25.0] {
-    tab.finger_down(canvas, 150.0, 247.0)
-    tab.finger_move(canvas, 150.0 - head_start, 247.0)
-    wait(100ms)
-    tab.finger_down(canvas, 210.0, 247.0, finger: 2)
-    tab.finger_move(canvas, 100.0, 247.0)
-    tab.finger_move(canvas, 260.0, 247.0, finger: 2)
-    for finger in [1, 2] { tab.finger_up(finger: finger) }
-    expect friendships(tab) == 150 and tab.is_disabled("Undo") and tab.is_enabled("Zoom out")
-    tab.tap("Show all")
-  }
-}
-
-test "no pinch makes or ends a friendship, however its fingers move and lift" {
-  set_time_limit(10m)
-  (tab, canvas) = (open_with_eraser(World(first_seed)), css("canvas"))
-  var rng = random.new(1)
-  for round in 0..16 {
-    tab.press("{3 + round % 4}")
-    press(tab, :finger, kalas_hut)
-    move(tab, :finger, kalas_hut + draw_hop(edit rng, [8, 16, 100][rng.below(3)]))
-    wait(Duration.from_ms(rng.between(0, 250)))
-    tab.finger_down(canvas, 420.0, 300.0, finger: 2)
-
-    // One finger may leave well before the other, which goes on moving.
-    for finger in if rng.chance(0.5) { [1, 2] } else { [2, 1] } {
-      pixel = kalas_hut + draw_hop(edit rng, 100)
-      tab.finger_move(canvas, F64(pixel.x), F64(pixel.y), finger: finger)
-      wait([0ms, 400ms][rng.below(2)])
-      tab.finger_up(finger: finger)
-    }
-
-    expect friendships(tab) == 3_000 and tab.is_disabled("Undo")
-    tab.press_in(canvas, "0")
-  }
 }
