@@ -19,7 +19,7 @@ pub fn lines(world: World, tool: Tool, host: Islander?, sender: Islander?) -> Li
 
 // How much of the race's room is used.
 pub fn room(world: World) -> Text {
-  "{world.mixture.total().with_commas()} of {world.notebook.race.limit.with_commas()} friendships"
+  "{world.amounts.total().with_commas()} of {world.notebook.race.limit.with_commas()} friendships"
 }
 
 fn hint(world: World, tool: Tool, host: Islander?, sender: Islander?) -> Text {

@@ -148,7 +148,7 @@ test "a mix is ranked in the race where it was brushed, however quickly that's l
   expect rows(tab) == open
 }
 
-test "a reload forgets the race, and asks first only after brushwork, even if that's removed" {
+test "a reload forgets the race, and asks first only after a mix, even if that's removed" {
   set_time_limit(10m)
   (world, is_brushed) = (World(first_seed), each(false, true))
   page = visit(world)

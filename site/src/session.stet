@@ -80,17 +80,17 @@ pub fn follow_new_coconut() { follow(@world.send_at_random()) }
 
 // A trial is too much work for every dab of the brush.
 task measure {
-  run while @world.has_unmeasured_brushwork()
+  run while @world.has_unmeasured_mix()
 
   loop {
     await sleep(300ms)
-    @world.measure_brushwork()
+    @world.measure_mix()
   }
 }
 
 // Nothing is saved, and only a student's own mixes can't be had again at the press of a button.
-task guard_brushwork {
-  run while @world.has_brushwork()
+task guard_mixes {
+  run while @world.has_begun_a_mix()
 
   await router.ask_before_leaving("Leave these islands? Your own mixes will be lost.")
 }

@@ -5,7 +5,7 @@ import extra/data_table
 import widgets/dialog
 import ../rules/friends { Reach }
 import ../session
-import ../world/mixtures { Mixture, friendship_reaches }
+import ../world/mixtures { Amounts, friendship_reaches }
 import ../world/notebook { Result, Source }
 import ../world/trial { Trial }
 import ./choices { Choice, ChoiceTable }
@@ -62,7 +62,7 @@ pub view Ranking(entries: List<Result>) {
             >
               <b>{row.record.title}</b>
             </Choice>
-            <Amounts mixture={entry.mixture}/>
+            <AmountsLine amounts={entry.amounts}/>
             <AverageTrail trial={entry.trial} slowest={@slowest}/>
           </div>
         } else if field == "actions" {
@@ -96,12 +96,12 @@ fn ask_to_remove(source: Source) {
   choices.focus(id_of(rest[min(rank, rest.size - 1)].source.title()))
 }
 
-view Amounts(mixture: Mixture) {
+view AmountsLine(amounts: Amounts) {
   <small class="legend">
     for reach in friendship_reaches {
-      if mixture.count(reach) > 0 {
+      if amounts.count(reach) > 0 {
         <span class={reach.name} title="{reach.name} friendships">
-          " {mixture.count(reach).with_commas()}"
+          " {amounts.count(reach).with_commas()}"
         </span>
       }
     }

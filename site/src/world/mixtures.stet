@@ -13,19 +13,19 @@ import ./land { place_at, point_of }
 pub const friendship_reaches: List<Reach> = [:short, :middling, :enormous]
 
 // How many friendships there are of each reach.
-pub data Mixture { short: Int = 0, middling: Int = 0, enormous: Int = 0 }
+pub data Amounts { short: Int = 0, middling: Int = 0, enormous: Int = 0 }
 
-pub fn Mixture.of(friendships: [Friendship]) -> Mixture {
-  Mixture {
+pub fn Amounts.of(friendships: [Friendship]) -> Amounts {
+  Amounts {
     short: friendships.count(tie => tie.reach == :short),
     middling: friendships.count(tie => tie.reach == :middling),
     enormous: friendships.count(tie => tie.reach == :enormous),
   }
 }
 
-pub fn Mixture.total(self) -> Int { @short + @middling + @enormous }
+pub fn Amounts.total(self) -> Int { @short + @middling + @enormous }
 
-pub fn Mixture.count(self, reach: Reach) -> Int {
+pub fn Amounts.count(self, reach: Reach) -> Int {
   match reach {
     :neighbor => 0
     :short => @short
@@ -35,7 +35,7 @@ pub fn Mixture.count(self, reach: Reach) -> Int {
 }
 
 // Whether the network has just this many friendships of each reach.
-pub spec fn Mixture.describes(self, network: Network) -> Bool {
+pub spec fn Amounts.describes(self, network: Network) -> Bool {
   @short == network.tally(:short)
     and @middling == network.tally(:middling)
     and @enormous == network.tally(:enormous)
@@ -66,7 +66,7 @@ pub table Recipe | title: Str {
 }
 
 // The last four have as many friendships as each other, for a fair race.
-pub fn Recipe.mixture(self, race: Race) -> Mixture {
+pub fn Recipe.amounts(self, race: Race) -> Amounts {
   claim result.short >= 0 and result.middling >= 0 and result.enormous >= 0
   claim if self is not :neighbors_only | :a_few {
     result.total() == if race == :open { 3_000 } else { race.limit }
@@ -74,40 +74,40 @@ pub fn Recipe.mixture(self, race: Race) -> Mixture {
 
   size = if race == :open { 3_000 } else { race.limit }
   match self {
-    :neighbors_only => Mixture {}
-    :a_few => Mixture { short: 50, middling: 50, enormous: 50 }
-    :all_short => Mixture { short: size }
-    :all_middling => Mixture { middling: size }
-    :all_enormous => Mixture { enormous: size }
-    :even_blend => Mixture { short: size - size / 3 * 2, middling: size / 3, enormous: size / 3 }
+    :neighbors_only => Amounts {}
+    :a_few => Amounts { short: 50, middling: 50, enormous: 50 }
+    :all_short => Amounts { short: size }
+    :all_middling => Amounts { middling: size }
+    :all_enormous => Amounts { enormous: size }
+    :even_blend => Amounts { short: size - size / 3 * 2, middling: size / 3, enormous: size / 3 }
   }
 }
 
 pub fn Recipe.fits(self, race: Race) -> Bool {
   claim result == not (self == :a_few and race == :of_100)
 
-  @mixture(race).total() <= race.limit
+  @amounts(race).total() <= race.limit
 }
 
-// Adds the mixture's friendships, among islanders who are picked at random.
-pub fn sprinkle(edit network: Network, huts: HutIndex, mixture: Mixture, edit rng: Rng) {
-  require mixture.short >= 0 and mixture.middling >= 0 and mixture.enormous >= 0
+// Adds this many friendships, among islanders who are picked at random.
+pub fn sprinkle(edit network: Network, huts: HutIndex, amounts: Amounts, edit rng: Rng) {
+  require amounts.short >= 0 and amounts.middling >= 0 and amounts.enormous >= 0
   claim keeps_neighbors(old network, network)
   claim every reach: Reach {
-    network.tally(reach) == (old network).tally(reach) + mixture.count(reach)
+    network.tally(reach) == (old network).tally(reach) + amounts.count(reach)
   }
 
   for done, reach in friendship_reaches {
     invariant every kind: Reach {
       network.tally(kind)
         == (old network).tally(kind)
-          + if friendship_reaches[..done].has(kind) { mixture.count(kind) } else { 0 }
+          + if friendship_reaches[..done].has(kind) { amounts.count(kind) } else { 0 }
     }
 
     spec before = network
-    var missing = mixture.count(reach)
+    var missing = amounts.count(reach)
     while missing > 0 {
-      invariant missing >= 0 and gains(before, network, mixture.count(reach) - missing, reach)
+      invariant missing >= 0 and gains(before, network, amounts.count(reach) - missing, reach)
 
       islander = network.islander(rng.below(population))
       if make_friend(edit network, huts, islander, reach, edit rng) { missing -= 1 }

@@ -6,9 +6,9 @@ test "a recipe makes exactly the friendships that it lists" {
   race = each(Race.open, Race.of_100, Race.of_10000)
   var rng = random.new(1)
   var settled = settle(Land(edit rng), edit rng)
-  sprinkle(edit settled.network, settled.huts, recipe.mixture(race), edit rng)
-  expect Mixture.of(settled.network.friendships()) == recipe.mixture(race)
+  sprinkle(edit settled.network, settled.huts, recipe.amounts(race), edit rng)
+  expect Amounts.of(settled.network.friendships()) == recipe.amounts(race)
 }
 
-expect Race.all.map(race => Recipe.even_blend.mixture(race).short)
+expect Race.all.map(race => Recipe.even_blend.amounts(race).short)
   == [1_000, 34, 100, 334, 1_000, 3_334]

@@ -55,7 +55,7 @@ fn Model.turn_to(edit self, source: Source, world: World) {
 
 fn Model.undo(edit self) {
   was = @before_stroke.take() else return
-  mix = Source.brushwork(@mixes)
+  mix = Source.mix(@mixes)
   @has_stroke_counted = false
   @rows.retain(row => row.source != mix)
   if @ranking().any(row => row.source == was.source) {
@@ -95,7 +95,7 @@ fn take_step(step: Step, edit world: World, edit model: Model) {
     :race(race) => {
       world.choose_race(race)
       if race == model.race { return }
-      if not model.left_on.has(race) { expect world.mixture.total() == 0 }
+      if not model.left_on.has(race) { expect world.amounts.total() == 0 }
       model.race = race
       model.turn_to(model.left_on.get(race) else :recipe(:neighbors_only), world)
     }
@@ -109,10 +109,10 @@ fn take_step(step: Step, edit world: World, edit model: Model) {
     }
     :remove(k) => {
       // A student sees which row is current before they ask.
-      world.measure_brushwork()
+      world.measure_mix()
       source = ranking[k % ranking.size].source
       world.remove_mix(source)
-      if source is :brushwork(_) and model.current()?.source != source {
+      if source is :mix(_) and model.current()?.source != source {
         model.rows.retain(row => row.source != source)
       }
     }
@@ -121,7 +121,7 @@ fn take_step(step: Step, edit world: World, edit model: Model) {
       if is_far { Reach.enormous } else { Reach.short },
     )
     :erase(k) => world.erase([Patch { center: world.post.network.homes[k], radius: 900 }])
-    :measure => world.measure_brushwork()
+    :measure => world.measure_mix()
     :begin_stroke => {
       world.begin_stroke()
       model.has_stroke_counted = false
@@ -137,7 +137,7 @@ fn take_step(step: Step, edit world: World, edit model: Model) {
     model.has_stroke_counted = true
     if model.draft is none { model.mixes += 1 }
     model.draft = model.mixes
-    model.note(:brushwork(model.mixes), world)
+    model.note(:mix(model.mixes), world)
   }
 }
 
@@ -146,7 +146,7 @@ fn expect_same_ranking(world: World, model: Model) {
   expect world.notebook.current() == model.current()?.source and shown.size == rows.size
   for row in rows {
     result = shown.first_where(it => it.source == row.source) else panic("a row is missing")
-    expect result.trial == row.score and result.mixture.total() == row.pairs.size
+    expect result.trial == row.score and result.amounts.total() == row.pairs.size
   }
 
   for k in 1..shown.size {
@@ -165,10 +165,10 @@ fn follow_model(first: Race, steps: List<Step>) {
     take_step(step, edit world, edit model)
     on_map = pairs_of(world.post.network)
     expect world.notebook.race == model.race and model.current()?.pairs == on_map
-    expect on_map.size <= size_of(model.race) and world.has_brushwork() == (model.mixes > 0)
+    expect on_map.size <= size_of(model.race) and world.has_begun_a_mix() == (model.mixes > 0)
     expect world.post.traveling.size + world.post.stranded.size == 351
     expect world.can_undo() == (model.before_stroke is not none)
-    if not world.has_unmeasured_brushwork() { expect_same_ranking(world, model) }
+    if not world.has_unmeasured_mix() { expect_same_ranking(world, model) }
   }
 
   // Every mix that's left still comes back, and does as well as its row says.

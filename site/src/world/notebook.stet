@@ -1,38 +1,38 @@
 // The class's record of how each mixture did, with the friendships that it was measured on.
 import ../rules/network { Network, Snapshot, keeps_neighbors, same_ties }
-import ./mixtures { Mixture, Race, Recipe }
+import ./mixtures { Amounts, Race, Recipe }
 import ./trial { Errand, Trial }
 
-// Where a mixture came from. A student's own mixes are numbered.
-pub type Source = recipe(Recipe) | brushwork(Int)
+// A mixture is either a ready-made recipe or a student's own mix, and the mixes are numbered.
+pub type Source = recipe(Recipe) | mix(Int)
 
 pub fn Source.title(self) -> Text {
   match self {
     :recipe(recipe) => recipe.title
-    :brushwork(number) => "Your mix {number}"
+    :mix(number) => "Your mix {number}"
   }
 }
 
 pub type Entry {
   pub readonly race: Race,
   pub readonly source: Source,
-  pub readonly mixture: Mixture,
+  pub readonly amounts: Amounts,
   pub readonly trial: Trial,
   pub readonly snapshot: Snapshot,
 }
   // Its amounts are those of the friendships that it keeps, and its race has room for them.
-  claim @mixture.describes(@snapshot.original)
+  claim @amounts.describes(@snapshot.original)
   claim @snapshot.original.friendship_count() <= @race.limit
-  claim if @source is :recipe(recipe) { @mixture == recipe.mixture(@race) }
+  claim if @source is :recipe(recipe) { @amounts == recipe.amounts(@race) }
 
 pub spec fn Entry.is_at(self, race: Race, source: Source) -> Bool {
   @race == race and @source == source
 }
 
 // What the ranking shows of an entry. It leaves out the snapshot, which is too large to pass round.
-pub data Result { source: Source, mixture: Mixture, trial: Trial }
+pub data Result { source: Source, amounts: Amounts, trial: Trial }
 
-fn Entry.result(self) -> Result { Result { source: @source, mixture: @mixture, trial: @trial } }
+fn Entry.result(self) -> Result { Result { source: @source, amounts: @amounts, trial: @trial } }
 
 // Every mixture is tried among the neighbors of `islands`, and on the same `errands`. The entries
 // of all the races are in one order, with the fewest handovers first. `marked` has the row that
@@ -43,7 +43,7 @@ pub type Notebook {
   pub readonly entries: List<Entry> = [],
   pub readonly race: Race = :open,
   pub readonly marked: Map<Race, Source> = Map(),
-  pub readonly brushworks: Int = 0,
+  pub readonly mixes_begun: Int = 0,
   pub readonly is_brushing: Bool = false,
 }
   // Each row's figures were measured on the very friendships that it keeps.
@@ -55,13 +55,13 @@ pub type Notebook {
       one == other or not shares_row(one, other.race, other.source)
     }
   }
-  // The next brushwork's number is unused.
+  // The next mix's number is unused.
   claim every entry in @entries {
-    if entry.source is :brushwork(number) { number <= @brushworks }
+    if entry.source is :mix(number) { number <= @mixes_begun }
   }
   // Each race still has the row that it was left on.
   claim every race, source in @marked { @has_row(race, source) }
-  claim if @is_brushing { @current() == :brushwork(@brushworks) }
+  claim if @is_brushing { @current() == :mix(@mixes_begun) }
   // No number is used twice, even once its mix has been removed.
   claim every pub method { numbers_afresh(old self, self) }
   // The addresses never change, and nor does the row that another race was left on.
@@ -72,7 +72,7 @@ pub type Notebook {
   }
 
 spec fn shares_row(entry: Entry, race: Race, source: Source) -> Bool {
-  entry.source == source and (entry.race == race or source is :brushwork(_))
+  entry.source == source and (entry.race == race or source is :mix(_))
 }
 
 pub spec fn Notebook.has_row(self, race: Race, source: Source) -> Bool {
@@ -81,7 +81,7 @@ pub spec fn Notebook.has_row(self, race: Race, source: Source) -> Bool {
 
 // The number of the mix that a dab would be part of.
 pub spec fn Notebook.newest_mix(self) -> Int {
-  @brushworks + if @is_brushing { 0 } else { 1 }
+  @mixes_begun + if @is_brushing { 0 } else { 1 }
 }
 
 // Whether there's such a row, and it was measured on just these friendships.
@@ -99,7 +99,7 @@ pub spec fn was_measured_on(
 
 // Whether the entry is here for good, and isn't the mix that's still being brushed.
 pub spec fn Notebook.has_finished(self, entry: Entry) -> Bool {
-  @entries.has(entry) and not (@is_brushing and entry.source == :brushwork(@brushworks))
+  @entries.has(entry) and not (@is_brushing and entry.source == :mix(@mixes_begun))
 }
 
 // Every finished row is still there, just as it was, and is still finished.
@@ -112,9 +112,9 @@ pub spec fn keeps_finished(before: Notebook, after: Notebook) -> Bool {
 
 // A mix either had its row before, or has a number that's higher than any so far.
 spec fn numbers_afresh(before: Notebook, after: Notebook) -> Bool {
-  before.brushworks <= after.brushworks and every entry in after.entries {
-    if entry.source is :brushwork(number) {
-      number > before.brushworks or before.has_row(entry.race, entry.source)
+  before.mixes_begun <= after.mixes_begun and every entry in after.entries {
+    if entry.source is :mix(number) {
+      number > before.mixes_begun or before.has_row(entry.race, entry.source)
     }
   }
 }
@@ -123,7 +123,7 @@ pub fn Notebook.new(islands: Network, take errands: List<Errand>) -> Notebook {
   Notebook { islands: proof_only(islands), errands }
 }
 
-pub fn Notebook.has_brushwork(self) -> Bool { @brushworks > 0 }
+pub fn Notebook.has_begun_a_mix(self) -> Bool { @mixes_begun > 0 }
 
 // The row that's on the map.
 pub fn Notebook.current(self) -> Source? { @marked.get(@race) }
@@ -146,7 +146,7 @@ pub fn Notebook.find(self, race: Race, source: Source) -> read Entry? {
 
 pub fn Notebook.note_recipe(edit self, race: Race, recipe: Recipe, plan: Network) {
   proved require plan.friendship_count() <= race.limit and keeps_neighbors(@islands, plan)
-  proved require recipe.mixture(race).describes(plan)
+  proved require recipe.amounts(race).describes(plan)
   claim every entry in old @entries { entry.is_at(race, :recipe(recipe)) or @entries.has(entry) }
   claim every entry in @entries {
     entry.is_at(race, :recipe(recipe)) or (old @entries).has(entry)
@@ -161,23 +161,23 @@ pub fn Notebook.note_recipe(edit self, race: Race, recipe: Recipe, plan: Network
   @write(race, :recipe(recipe), plan)
 }
 
-pub fn Notebook.note_brushwork(edit self, network: Network) {
+pub fn Notebook.note_mix(edit self, network: Network) {
   proved require network.friendship_count() <= @race.limit and keeps_neighbors(@islands, network)
 
   // No result is lost, but for an earlier one of the mix that's still being brushed.
   claim every entry in old @entries {
-    @entries.has(entry) or (old @is_brushing and entry.source == :brushwork(@brushworks))
+    @entries.has(entry) or (old @is_brushing and entry.source == :mix(@mixes_begun))
   }
 
   claim keeps_finished(old self, self) and @is_brushing
-  claim was_measured_on(network, @entries, @race, :brushwork(@brushworks))
+  claim was_measured_on(network, @entries, @race, :mix(@mixes_begun))
   claim every race: Race, source: Source {
     if (old self).has_row(race, source) { @has_row(race, source) }
   }
 
-  if not @is_brushing { @brushworks += 1 }
-  @write(@race, :brushwork(@brushworks), network)
-  @marked[@race] = :brushwork(@brushworks)
+  if not @is_brushing { @mixes_begun += 1 }
+  @write(@race, :mix(@mixes_begun), network)
+  @marked[@race] = :mix(@mixes_begun)
   @is_brushing = true
 }
 
@@ -191,7 +191,7 @@ pub fn Notebook.turn_to(edit self, race: Race, source: Source) {
 }
 
 pub fn Notebook.can_remove(self, source: Source) -> Bool {
-  source is :brushwork(_) and @current() != source
+  source is :mix(_) and @current() != source
 }
 
 // Takes a row out of the present race's ranking.
@@ -203,9 +203,9 @@ pub fn Notebook.remove(edit self, source: Source) {
 
 fn Notebook.write(edit self, race: Race, source: Source, network: Network) {
   proved require network.friendship_count() <= race.limit and keeps_neighbors(@islands, network)
-  proved require if source is :recipe(recipe) { recipe.mixture(race).describes(network) }
-  proved require if source is :brushwork(number) {
-    number <= @brushworks
+  proved require if source is :recipe(recipe) { recipe.amounts(race).describes(network) }
+  proved require if source is :mix(number) {
+    number <= @mixes_begun
       and every entry in @entries { entry.source != source or entry.race == race }
   }
 
@@ -222,7 +222,7 @@ fn Notebook.write(edit self, race: Race, source: Source, network: Network) {
   entry = Entry {
     race,
     source,
-    mixture: Mixture.of(network.friendships()),
+    amounts: Amounts.of(network.friendships()),
     trial: Trial.run(network, @errands),
     snapshot: Snapshot.of(network),
   }

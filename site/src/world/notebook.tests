@@ -19,8 +19,8 @@ test "each mixture is listed once, with the fastest first" {
   notebook.note_recipe(:open, :all_short, taking(9))
   notebook.note_recipe(:open, :all_middling, taking(5))
   notebook.note_recipe(:open, :all_short, taking(9))
-  notebook.note_brushwork(taking(2))
-  notebook.note_brushwork(taking(7))
+  notebook.note_mix(taking(2))
+  notebook.note_mix(taking(7))
   expect titles(notebook) == "All middling, Your mix 1, All short"
 }
 
@@ -29,7 +29,7 @@ test "the class's fastest mix stays on top, however many come after it" {
   for handovers in 1..=4 {
     notebook.note_recipe(:open, :all_short, taking(9))
     notebook.turn_to(:open, :recipe(:all_short))
-    notebook.note_brushwork(taking(handovers))
+    notebook.note_mix(taking(handovers))
   }
 
   expect titles(notebook) == "Your mix 1, Your mix 2, Your mix 3, Your mix 4, All short"
@@ -37,9 +37,9 @@ test "the class's fastest mix stays on top, however many come after it" {
 
 test "turning to the mix that's being brushed finishes it" {
   var notebook = blank()
-  notebook.note_brushwork(taking(7))
-  notebook.turn_to(:open, :brushwork(1))
-  notebook.note_brushwork(taking(2))
+  notebook.note_mix(taking(7))
+  notebook.turn_to(:open, :mix(1))
+  notebook.note_mix(taking(2))
   expect titles(notebook) == "Your mix 2, Your mix 1"
   expect notebook.entries.map(entry => entry.trial.average()) == [2.0, 7.0]
 }
@@ -49,27 +49,27 @@ test "only a mix that isn't current can be removed, and its number isn't used ag
   notebook.note_recipe(:open, :all_short, taking(9))
   for handovers in 1..=2 {
     notebook.turn_to(:open, :recipe(:all_short))
-    notebook.note_brushwork(taking(handovers))
+    notebook.note_mix(taking(handovers))
   }
 
-  notebook.remove(:brushwork(2))
+  notebook.remove(:mix(2))
   notebook.remove(:recipe(:all_short))
   expect titles(notebook) == "Your mix 1, Your mix 2, All short"
 
   notebook.turn_to(:open, :recipe(:all_short))
-  for number in 1..=2 { notebook.remove(:brushwork(number)) }
-  expect titles(notebook) == "All short" and notebook.has_brushwork()
-  notebook.note_brushwork(taking(3))
+  for number in 1..=2 { notebook.remove(:mix(number)) }
+  expect titles(notebook) == "All short" and notebook.has_begun_a_mix()
+  notebook.note_mix(taking(3))
   expect titles(notebook) == "Your mix 3, All short"
 }
 
 test "removing one mix doesn't finish the one that's being brushed" {
   var notebook = blank()
-  notebook.note_brushwork(taking(7))
-  notebook.turn_to(:open, :brushwork(1))
-  notebook.note_brushwork(taking(2))
-  notebook.remove(:brushwork(1))
-  notebook.note_brushwork(taking(3))
+  notebook.note_mix(taking(7))
+  notebook.turn_to(:open, :mix(1))
+  notebook.note_mix(taking(2))
+  notebook.remove(:mix(1))
+  notebook.note_mix(taking(3))
   expect titles(notebook) == "Your mix 2"
 }
 
@@ -78,12 +78,12 @@ test "each race ranks just what was tried in it, and the mixes share one series 
   for (race, handovers) in [(Race.of_300, 7), (Race.of_100, 3)] {
     notebook.note_recipe(race, :all_short, taking(12 - handovers))
     notebook.turn_to(race, :recipe(:all_short))
-    notebook.note_brushwork(taking(handovers))
+    notebook.note_mix(taking(handovers))
   }
 
   // The mix that another race was left on is out of reach.
-  notebook.remove(:brushwork(1))
+  notebook.remove(:mix(1))
   expect titles(notebook) == "Your mix 2, All short"
-  notebook.turn_to(:of_300, :brushwork(1))
+  notebook.turn_to(:of_300, :mix(1))
   expect titles(notebook) == "All short, Your mix 1"
 }

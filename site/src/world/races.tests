@@ -1,7 +1,7 @@
 // Races and their rows, in a world with no page.
 import ../rules/network { Patch }
 import ./landmarks { kala }
-import ./mixtures { Mixture, Race, Recipe }
+import ./mixtures { Amounts, Race, Recipe }
 import ./notebook { Result }
 import ./world { World }
 
@@ -40,7 +40,7 @@ test "a recipe has the same friendships whatever came before, and at 3,000 they'
   for (race, recipe) in tried {
     twin = if race == :open { Race.of_3000 } else { race }
     expect result_of(edit one, race, recipe) == result_of(edit other, twin, recipe)
-    expect friendships(one) == friendships(other) and one.mixture == recipe.mixture(race)
+    expect friendships(one) == friendships(other) and one.amounts == recipe.amounts(race)
   }
 }
 
@@ -55,8 +55,8 @@ test "a brush stops at the race's size, partway through a dab, and the eraser ma
   world.try_recipe(:all_short)
   world.try_recipe(:a_few)
   world.befriend([kalas], :middling)
-  expect world.mixture == Mixture { short: 100 } and world.is_web_full()
-  expect not world.has_brushwork()
+  expect world.amounts == Amounts { short: 100 } and world.is_web_full()
+  expect not world.has_begun_a_mix()
 
   erased = each(1..=4)
   for tie in world.post.network.friendships()[..erased] {
@@ -65,5 +65,5 @@ test "a brush stops at the race's size, partway through a dab, and the eraser ma
 
   expect not world.is_web_full()
   world.befriend([kalas], :middling)
-  expect world.mixture == Mixture { short: 100 - erased, middling: erased } and world.is_web_full()
+  expect world.amounts == Amounts { short: 100 - erased, middling: erased } and world.is_web_full()
 }

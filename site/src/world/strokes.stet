@@ -22,7 +22,7 @@ pub spec fn Stroke.agrees_with(self, notebook: Notebook) -> Bool {
 pub spec fn is_finished(row: Source, notebook: Notebook) -> Bool {
   match row {
     :recipe(_) => notebook.has_row(notebook.race, row)
-    :brushwork(number) => number < notebook.newest_mix()
+    :mix(number) => number < notebook.newest_mix()
   }
 }
 

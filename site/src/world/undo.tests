@@ -26,7 +26,7 @@ fn titles(world: World) -> List<Text> { world.notebook.ranking().map(row => row.
 
 // The page measures a few times a second, so at any moment it may or may not have.
 fn maybe_measure(edit world: World) {
-  if each(true, false) { world.measure_brushwork() }
+  if each(true, false) { world.measure_mix() }
 }
 
 test "a mix goes back to what it was before its latest stroke, and is still being brushed" {
@@ -35,7 +35,7 @@ test "a mix goes back to what it was before its latest stroke, and is still bein
   expect not world.can_undo()
   dab(edit world, :short)
   var twin = copy world
-  twin.measure_brushwork()
+  twin.measure_mix()
 
   maybe_measure(edit world)
   dab(edit world, :middling)
@@ -43,7 +43,7 @@ test "a mix goes back to what it was before its latest stroke, and is still bein
   maybe_measure(edit world)
   world.undo()
   expect books(world) == books(twin) and world.notebook.ranking() == twin.notebook.ranking()
-  expect world.mixture == twin.mixture and not world.has_unmeasured_brushwork()
+  expect world.amounts == twin.amounts and not world.has_unmeasured_mix()
 
   // There's only one step.
   expect not world.can_undo()
@@ -51,11 +51,11 @@ test "a mix goes back to what it was before its latest stroke, and is still bein
   expect books(world) == books(twin)
 
   dab(edit world, :short)
-  world.measure_brushwork()
-  expect world.notebook.current() == :brushwork(1) and titles(world).size == 3
+  world.measure_mix()
+  expect world.notebook.current() == :mix(1) and titles(world).size == 3
 }
 
-test "a mix that the stroke began goes, but has used up its number and counts as brushwork" {
+test "a mix that the stroke began goes, but has used up its number and counts as begun" {
   set_time_limit(10m)
   var world = World(1)
   world.try_recipe(:all_middling)
@@ -66,29 +66,29 @@ test "a mix that the stroke began goes, but has used up its number and counts as
   world.erase([everywhere])
   maybe_measure(edit world)
   world.undo()
-  world.measure_brushwork()
+  world.measure_mix()
   expect books(world) == before and world.notebook.ranking() == ranking
   expect world.notebook.current() == :recipe(:all_middling)
-  expect world.has_brushwork() and not world.can_undo()
+  expect world.has_begun_a_mix() and not world.can_undo()
 
   dab(edit world, :short)
-  world.measure_brushwork()
-  expect world.notebook.current() == :brushwork(2)
+  world.measure_mix()
+  expect world.notebook.current() == :mix(2)
 }
 
 test "a mix stays if the row that it began from has been removed" {
   set_time_limit(10m)
   var world = World(1)
   dab(edit world, :short)
-  world.bring_back(:brushwork(1))
-  (before, score) = (books(world), copy world.notebook.find(:open, :brushwork(1))?.trial)
+  world.bring_back(:mix(1))
+  (before, score) = (books(world), copy world.notebook.find(:open, :mix(1))?.trial)
   dab(edit world, :enormous)
-  world.measure_brushwork()
-  world.remove_mix(:brushwork(1))
+  world.measure_mix()
+  world.remove_mix(:mix(1))
   world.undo()
-  expect books(world) == before and world.notebook.current() == :brushwork(2)
+  expect books(world) == before and world.notebook.current() == :mix(2)
   expect titles(world).sorted() == ["A few of each", "Neighbors only", "Your mix 2"]
-  expect world.notebook.find(:open, :brushwork(2))?.trial == score
+  expect world.notebook.find(:open, :mix(2))?.trial == score
 }
 
 test "a stroke that changes no friendship doesn't count, and nor does the present race" {
@@ -118,7 +118,7 @@ test "a finished mix has no stroke to take back, even one that was still going o
   dab(edit world, :short)
   match each(Finish.recipe, Finish.own_row, Finish.other_row, Finish.race_and_back) {
     :recipe => world.try_recipe(:all_short)
-    :own_row => world.bring_back(:brushwork(1))
+    :own_row => world.bring_back(:mix(1))
     :other_row => world.bring_back(:recipe(:a_few))
     :race_and_back => {
       world.choose_race(:of_100)
@@ -144,6 +144,6 @@ test "friendships that the eraser ended are new when they come back" {
   world.begin_stroke()
   world.erase([everywhere])
   world.undo()
-  expect world.mixture.total() == 150
+  expect world.amounts.total() == 150
   expect world.followed?.shortest.map(chain => chain.size - 1) == 28
 }

@@ -11,7 +11,7 @@ import ../rules/post { Post, numbers_are_unique }
 import ./hut_index { HutIndex }
 import ./journey { Journey }
 import ./land { Land }
-import ./mixtures { Mixture, Race, Recipe, make_friend, sprinkle }
+import ./mixtures { Amounts, Race, Recipe, make_friend, sprinkle }
 import ./notebook { Notebook, Source, keeps_finished, was_measured_on }
 import ./settlement { Settlement, settle }
 import ./strokes { Stroke, Strokes, is_finished, outlasts_new_recipe }
@@ -34,7 +34,7 @@ pub type World {
   pub readonly huts: HutIndex,
   pub readonly post: Post,
   pub readonly traces: Traces = Traces(),
-  pub readonly mixture: Mixture = Mixture {},
+  pub readonly amounts: Amounts = Amounts {},
   pub readonly notebook: Notebook,
   pub readonly followed: Journey? = none,
   strokes: Strokes = Strokes(),
@@ -42,9 +42,9 @@ pub type World {
   porch_limit: Int,
   rng: Rng,
 }
-  // The mixture is the one that's on the map.
+  // The amounts are those of the friendships on the map.
   claim every reach: Reach {
-    reach == :neighbor or @mixture.count(reach) == @post.network.tally(reach)
+    reach == :neighbor or @amounts.count(reach) == @post.network.tally(reach)
   }
   // The number is spelled out, so that a slip in the constant can't go unnoticed.
   claim @post.network.friendship_count() <= 12_000
@@ -83,7 +83,7 @@ pub type World {
 spec fn World.shows(self, race: Race, source: Source) -> Bool {
   @notebook.race == race
     and @notebook.current() == source
-    and not @has_unmeasured_brushwork()
+    and not @has_unmeasured_mix()
     and was_measured_on(@post.network, @notebook.entries, race, source)
 }
 
@@ -100,8 +100,8 @@ spec fn carries_on(before: Post, after: Post) -> Bool {
 
 // Whether any mix that was being brushed is now finished, as it last stood and in its own race.
 spec fn finishes_mix(before: World, after: World) -> Bool {
-  was_brushing = before.has_unmeasured_brushwork() or before.notebook.is_brushing
-  mix = Source.brushwork(after.notebook.brushworks)
+  was_brushing = before.has_unmeasured_mix() or before.notebook.is_brushing
+  mix = Source.mix(after.notebook.mixes_begun)
   not after.notebook.is_brushing
     and (not was_brushing
       or was_measured_on(before.post.network, after.notebook.entries, before.notebook.race, mix))
@@ -194,7 +194,7 @@ pub fn World.follow(edit self, number: Int?) {
 pub fn World.is_web_full(self) -> Bool {
   claim result == (@post.network.friendship_count() == @notebook.race.limit)
 
-  @mixture.total() >= @notebook.race.limit
+  @amounts.total() >= @notebook.race.limit
 }
 
 // The dabs from now until the next call are one stroke.
@@ -206,7 +206,7 @@ pub fn World.begin_stroke(edit self) {
 }
 
 // Whether a mix is being brushed, though the ranking may not have caught up with it.
-fn World.is_in_mix(self) -> Bool { @notebook.is_brushing or @has_unmeasured_brushwork() }
+fn World.is_in_mix(self) -> Bool { @notebook.is_brushing or @has_unmeasured_mix() }
 
 fn World.note_dab(edit self) {
   claim identical(self, World { ..old self, strokes: @strokes })
@@ -233,7 +233,7 @@ pub fn World.befriend(edit self, swath: [Patch], reach: Reach) {
     @post.stranded.map(coconut => coconut.holder()).filter(holder => covers(swath, holder.home))
   @post.rewire((edit network) => {
     spec before = network
-    for tries in 0..min(friendships_per_dab, @notebook.race.limit - @mixture.total()) {
+    for tries in 0..min(friendships_per_dab, @notebook.race.limit - @amounts.total()) {
       invariant only_adds(before, network) and keeps_neighbors(before, network)
       invariant network.friendship_count() <= before.friendship_count() + tries
       invariant every other: Reach {
@@ -257,7 +257,7 @@ pub fn World.befriend(edit self, swath: [Patch], reach: Reach) {
     @post.holds(journey.coconut)
   }
 
-  take_stock(@post, edit @mixture, edit @followed)
+  take_stock(@post, edit @amounts, edit @followed)
 }
 
 pub fn World.erase(edit self, swath: [Patch]) {
@@ -280,7 +280,7 @@ pub fn World.erase(edit self, swath: [Patch]) {
 
   // So the limit on friendships still holds.
   prove @post.network.friendship_count() <= (old @post).network.friendship_count()
-  take_stock(@post, edit @mixture, edit @followed)
+  take_stock(@post, edit @amounts, edit @followed)
 }
 
 pub fn World.can_undo(self) -> Bool { @strokes.latest(@post.network) is not none }
@@ -298,8 +298,8 @@ pub fn World.undo(edit self) {
   // The current row has their figures, whether or not the ranking had caught up.
   spec race = old @notebook.race
   claim if latest is some(stroke) {
-    mix = Source.brushwork(@notebook.brushworks)
-    @notebook.brushworks == (old @notebook).newest_mix()
+    mix = Source.mix(@notebook.mixes_begun)
+    @notebook.mixes_begun == (old @notebook).newest_mix()
       and if stroke.began_from is some(row) and (old @notebook).has_row(race, row) {
         @shows(race, row) and not @notebook.is_brushing and not @notebook.has_row(race, mix)
       } else {
@@ -324,7 +324,7 @@ fn World.drop_mix(edit self, row: Source) {
     and @notebook.has_row(@notebook.race, row)
     and is_finished(row, @notebook)
   claim takes_back(old self, self) and @shows(old @notebook.race, row) and not @notebook.is_brushing
-  claim not @notebook.has_row(@notebook.race, :brushwork(@notebook.brushworks))
+  claim not @notebook.has_row(@notebook.race, :mix(@notebook.mixes_begun))
   claim every entry in old @notebook.entries {
     if entry.is_at(old @notebook.race, row) { same_ties(entry.snapshot.original, @post.network) }
   }
@@ -335,11 +335,11 @@ fn World.drop_mix(edit self, row: Source) {
   // The finished rows are as they were, and none of them is the mix.
   prove every entry in old @notebook.entries {
     if (old @notebook).has_finished(entry) {
-      @notebook.entries.has(entry) and entry.source != :brushwork(@notebook.brushworks)
+      @notebook.entries.has(entry) and entry.source != :mix(@notebook.mixes_begun)
     }
   }
 
-  @notebook.remove(:brushwork(@notebook.brushworks))
+  @notebook.remove(:mix(@notebook.mixes_begun))
 }
 
 // Gives the mix that's being brushed these ties, and ranks it again.
@@ -347,12 +347,12 @@ fn World.rewind_mix(edit self, ties: Snapshot) {
   proved require @is_in_mix() and keeps_neighbors(@notebook.islands, ties.original)
   proved require ties.original.friendship_count() <= @notebook.race.limit
   claim takes_back(old self, self) and same_ties(ties.original, @post.network)
-  claim @shows(old @notebook.race, :brushwork(@notebook.brushworks)) and @notebook.is_brushing
+  claim @shows(old @notebook.race, :mix(@notebook.mixes_begun)) and @notebook.is_brushing
 
   @strokes = Strokes()
   proof neighbors_carry_over(@notebook.islands, @post.network, ties.original)
-  restore(ties, edit @post, edit @mixture, edit @followed)
-  @measure_brushwork()
+  restore(ties, edit @post, edit @amounts, edit @followed)
+  @measure_mix()
 }
 
 // What's true after either way of taking a stroke back.
@@ -361,22 +361,22 @@ spec fn takes_back(before: World, after: World) -> Bool {
     and carries_on(before.post, after.post)
     and number_of(after.followed) == number_of(before.followed)
     and keeps_finished(before.notebook, after.notebook)
-    and after.notebook.brushworks == before.notebook.newest_mix()
+    and after.notebook.mixes_begun == before.notebook.newest_mix()
     and after.strokes.is_empty()
 }
 
 spec fn number_of(followed: Journey?) -> Int? { followed?.coconut.number }
 
 // Call this after each change to the ties.
-fn take_stock(post: Post, edit mixture: Mixture, edit followed: Journey?) {
+fn take_stock(post: Post, edit amounts: Amounts, edit followed: Journey?) {
   proved require if followed is some(journey) { journey.can_catch_up(post, []) }
   claim if followed is some(journey) { journey.agrees_with(post) }
   claim number_of(followed) == number_of(old followed)
   claim every reach: Reach {
-    reach == :neighbor or mixture.count(reach) == post.network.tally(reach)
+    reach == :neighbor or amounts.count(reach) == post.network.tally(reach)
   }
 
-  mixture = Mixture.of(post.network.friendships())
+  amounts = Amounts.of(post.network.friendships())
   if edit followed is some(journey) { journey.catch_up(post, []) }
 }
 
@@ -427,7 +427,7 @@ pub fn World.remove_mix(edit self, source: Source) {
   claim @notebook.is_brushing == old @notebook.is_brushing
 
   // That one row goes, if it's a mix of this race that isn't current, and every other stays.
-  spec is_allowed = source is :brushwork(_) and (old @notebook).current() != source
+  spec is_allowed = source is :mix(_) and (old @notebook).current() != source
   claim every entry in old @notebook.entries {
     @notebook.entries.has(entry) == not (is_allowed and entry.is_at(@notebook.race, source))
   }
@@ -445,10 +445,10 @@ fn World.put_on_map(edit self, race: Race, source: Source) {
   }
 
   claim number_of(@followed) == number_of(old @followed)
-  claim if (old self).is_in_mix() { @notebook.brushworks == (old @notebook).newest_mix() }
+  claim if (old self).is_in_mix() { @notebook.mixes_begun == (old @notebook).newest_mix() }
 
   // The row may be the mix that's being brushed, so that's measured first.
-  @measure_brushwork()
+  @measure_mix()
   spec measured = @notebook
   prove if measured.current() is some(left) {
     was_measured_on((old @post).network, measured.entries, old @notebook.race, left)
@@ -457,7 +457,7 @@ fn World.put_on_map(edit self, race: Race, source: Source) {
   entry = @notebook.find(race, source) else return
   proof neighbors_carry_over(@notebook.islands, @post.network, entry.snapshot.original)
   prove entry.snapshot.original.friendship_count() <= race.limit <= 12_000
-  restore(entry.snapshot, edit @post, edit @mixture, edit @followed)
+  restore(entry.snapshot, edit @post, edit @amounts, edit @followed)
 
   prove was_measured_on(@post.network, @notebook.entries, race, source)
   @notebook.turn_to(race, source)
@@ -467,7 +467,7 @@ fn World.put_on_map(edit self, race: Race, source: Source) {
 }
 
 // It's one change, so the friendships that are on the map already never leave it.
-fn restore(snapshot: Snapshot, edit post: Post, edit mixture: Mixture, edit followed: Journey?) {
+fn restore(snapshot: Snapshot, edit post: Post, edit amounts: Amounts, edit followed: Journey?) {
   proved require keeps_neighbors(post.network, snapshot.original)
   proved require if followed is some(journey) { journey.agrees_with(post) }
   claim keeps_neighbors(old post.network, post.network)
@@ -477,14 +477,14 @@ fn restore(snapshot: Snapshot, edit post: Post, edit mixture: Mixture, edit foll
   claim post.network.friendship_count() == snapshot.original.friendship_count()
   claim if followed is some(journey) { journey.agrees_with(post) }
   claim every reach: Reach {
-    reach == :neighbor or mixture.count(reach) == post.network.tally(reach)
+    reach == :neighbor or amounts.count(reach) == post.network.tally(reach)
   }
 
   plan = snapshot.unpack(post.network.homes)
   proof neighbors_carry_over(post.network, snapshot.original, plan)
   post.rewire((edit network) => network.adopt_ties(plan))
 
-  take_stock(post, edit mixture, edit followed)
+  take_stock(post, edit amounts, edit followed)
 }
 
 // Gives a recipe its row in a race, unless it has one.
@@ -512,34 +512,32 @@ fn World.plan_for(self, race: Race, recipe: Recipe) -> Network {
   // The recipe is scored on this plan, so it has to have the map's neighbors.
   claim keeps_neighbors(@post.network, result)
   claim every reach: Reach {
-    reach == :neighbor or result.tally(reach) == recipe.mixture(race).count(reach)
+    reach == :neighbor or result.tally(reach) == recipe.amounts(race).count(reach)
   }
 
-  claim result.friendship_count() == recipe.mixture(race).total()
+  claim result.friendship_count() == recipe.amounts(race).total()
   claim if recipe.fits(race) { result.friendship_count() <= race.limit }
 
   var plan = copy @post.network, rng = random.stream(@seed, Int(recipe))
   plan.end_friendships([everywhere])
-  sprinkle(edit plan, @huts, recipe.mixture(race), edit rng)
+  sprinkle(edit plan, @huts, recipe.amounts(race), edit rng)
   plan
 }
 
 // Whether a brush or the eraser has ever changed a friendship on these islands.
-pub fn World.has_brushwork(self) -> Bool {
-  @has_unmeasured_brushwork() or @notebook.has_brushwork()
-}
+pub fn World.has_begun_a_mix(self) -> Bool { @has_unmeasured_mix() or @notebook.has_begun_a_mix() }
 
-pub fn World.has_unmeasured_brushwork(self) -> Bool { @measured_edition != @post.network.edition }
+pub fn World.has_unmeasured_mix(self) -> Bool { @measured_edition != @post.network.edition }
 
-pub fn World.measure_brushwork(edit self) {
+pub fn World.measure_mix(edit self) {
   claim identical(self, World {
     ..old self,
     notebook: @notebook,
     measured_edition: @post.network.edition,
   })
 
-  claim if (old self).has_unmeasured_brushwork() {
-    @notebook.is_brushing and @notebook.brushworks == (old @notebook).newest_mix()
+  claim if (old self).has_unmeasured_mix() {
+    @notebook.is_brushing and @notebook.mixes_begun == (old @notebook).newest_mix()
   } else {
     identical(self, old self)
   }
@@ -549,7 +547,7 @@ pub fn World.measure_brushwork(edit self) {
     if (old @notebook).has_row(race, source) { @notebook.has_row(race, source) }
   }
 
-  if not @has_unmeasured_brushwork() { return }
-  @notebook.note_brushwork(@post.network)
+  if not @has_unmeasured_mix() { return }
+  @notebook.note_mix(@post.network)
   @measured_edition = @post.network.edition
 }

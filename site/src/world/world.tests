@@ -50,7 +50,7 @@ test "a brush makes friendships of its own reach, each with an end under it" {
   patch = Patch { center: world.post.network.homes[kala], radius: 400 }
   world.befriend([patch], reach)
   made = world.post.network.friendships().filter(tie => tie.since > before)
-  expect made.size == 5 and world.mixture.count(reach) == 55 and world.mixture.total() == 155
+  expect made.size == 5 and world.amounts.count(reach) == 55 and world.amounts.total() == 155
   expect made.all(tie => patch.covers(tie.from.home) or patch.covers(tie.to.home))
 }
 
@@ -62,7 +62,7 @@ test "brushes fill the map to exactly 12,000 friendships, and the eraser makes r
   // The last dab has room for only some of its five.
   patch = Patch { center: world.post.network.homes[kala], radius: 400 }
   world.erase([patch])
-  expect world.mixture.total() % 5 != 0
+  expect world.amounts.total() % 5 != 0
 
   for _ in 0..1_850 { world.befriend([everywhere], :short) }
   expect world.post.network.friendships().size == 12_000 and world.is_web_full()
@@ -70,13 +70,13 @@ test "brushes fill the map to exactly 12,000 friendships, and the eraser makes r
   world.erase([patch])
   expect not world.is_web_full()
   world.befriend([patch], :middling)
-  expect world.mixture.middling == 5
+  expect world.amounts.middling == 5
 }
 
 test "a brush does nothing at sea" {
   var world = World(1)
   world.befriend([Patch { center: islanders.Place { x: 0, y: 0 }, radius: 400 }], :enormous)
-  expect world.mixture == Recipe.a_few.mixture(:open)
+  expect world.amounts == Recipe.a_few.amounts(:open)
 }
 
 test "brushing a heap sets its coconuts moving" {
@@ -127,8 +127,8 @@ test "a mix is ranked even if a recipe replaces it before it has been measured" 
   var world = World(1)
   world.befriend([everywhere], :middling)
   world.try_recipe(:neighbors_only)
-  mix = world.notebook.entries.first_where(entry => entry.source is :brushwork(_))
-  expect mix?.mixture == Mixture { short: 50, middling: 55, enormous: 50 }
+  mix = world.notebook.entries.first_where(entry => entry.source is :mix(_))
+  expect mix?.amounts == Amounts { short: 50, middling: 55, enormous: 50 }
 }
 
 test "there's work to lose from the first dab that changes a friendship, whatever comes after" {
@@ -138,14 +138,14 @@ test "there's work to lose from the first dab that changes a friendship, whateve
   world.try_recipe(:all_short)
   world.befriend([sea], :short)
   world.erase([sea])
-  expect not world.has_brushwork()
+  expect not world.has_begun_a_mix()
 
   if is_erased { world.erase([everywhere]) } else { world.befriend([everywhere], :short) }
-  expect world.has_brushwork()
-  if each(true, false) { world.measure_brushwork() }
-  expect world.has_brushwork()
+  expect world.has_begun_a_mix()
+  if each(true, false) { world.measure_mix() }
+  expect world.has_begun_a_mix()
   world.try_recipe(:all_short)
-  expect world.has_brushwork()
+  expect world.has_begun_a_mix()
 }
 
 fn neighbors_in(world: World) -> List<List<IslanderId>> {
@@ -266,14 +266,14 @@ test "the notebook scores the map as the real post would, after any change of ti
     }
 
     is_dab = change is :brush(_) | :erase(_)
-    expect world.has_unmeasured_brushwork() == (is_dab and ties_of(world) != before)
+    expect world.has_unmeasured_mix() == (is_dab and ties_of(world) != before)
     if change is :press(_) | :press_again and lit.fits(world.notebook.race) { is_own_mix = false }
     if change is :race(_) | :row(_) | :undo {
-      is_own_mix = world.notebook.current() is some(:brushwork(_))
+      is_own_mix = world.notebook.current() is some(:mix(_))
     }
 
-    if world.has_unmeasured_brushwork() {
-      world.measure_brushwork()
+    if world.has_unmeasured_mix() {
+      world.measure_mix()
       is_own_mix = true
     }
   }
@@ -281,9 +281,9 @@ test "the notebook scores the map as the real post would, after any change of ti
   entries = world.notebook.ranking()
   entry = entries.first_where(noted => noted.source == world.notebook.current())
     else panic("none is current")
-  expect (entry.source is :brushwork(_)) == is_own_mix and entry.mixture == world.mixture
+  expect (entry.source is :mix(_)) == is_own_mix and entry.amounts == world.amounts
   expect (entry.trial.percent_arrived(), entry.trial.average()) == score_by_post(world)
-  expect world.notebook.errands == errands and not world.has_unmeasured_brushwork()
+  expect world.notebook.errands == errands and not world.has_unmeasured_mix()
   for k in 1..entries.size {
     expect entries[k - 1].trial.average() <= entries[k].trial.average()
   }
@@ -298,20 +298,20 @@ test "each of a student's mixes stays in the ranking, as it was when a recipe re
   stints: Stints,
 ) {
   set_time_limit(10m)
-  var world = World(1), made = List<(Mixture, Trial)>()
+  var world = World(1), made = List<(Amounts, Trial)>()
   for dabs in stints {
     for (hut, is_measured) in dabs {
       world.befriend([Patch { center: world.post.network.homes[hut], radius: 300 }], :middling)
-      if is_measured { world.measure_brushwork() }
+      if is_measured { world.measure_mix() }
     }
 
-    made.push((world.mixture, Trial.run(world.post.network, world.notebook.errands)))
+    made.push((world.amounts, Trial.run(world.post.network, world.notebook.errands)))
     world.try_recipe(:a_few)
   }
 
   for k, mix in made {
-    entry = world.notebook.entries.first_where(noted => noted.source == :brushwork(k + 1))
-    expect entry.map(found => (found.mixture, found.trial)) == mix
+    entry = world.notebook.entries.first_where(noted => noted.source == :mix(k + 1))
+    expect entry.map(found => (found.amounts, found.trial)) == mix
   }
 
   expect world.notebook.entries.size == 2 + made.size
@@ -321,20 +321,20 @@ test "a row brings back the very same friendships, and the next dab starts a new
   var world = World(1)
   patch = Patch { center: world.post.network.homes[kala], radius: 400 }
   world.befriend([patch], :short)
-  if each(true, false) { world.measure_brushwork() }
+  if each(true, false) { world.measure_mix() }
   world.befriend([patch], :middling)
   (ties, score) = (ties_of(world), Trial.run(world.post.network, world.notebook.errands))
 
   // Choosing its own row finishes a mix too, even before the row has caught up.
   if each(true, false) { world.try_recipe(:all_short) }
-  world.bring_back(:brushwork(1))
-  expect ties_of(world) == ties and world.notebook.current() == :brushwork(1)
-  expect not world.has_unmeasured_brushwork()
+  world.bring_back(:mix(1))
+  expect ties_of(world) == ties and world.notebook.current() == :mix(1)
+  expect not world.has_unmeasured_mix()
 
   world.befriend([patch], :enormous)
-  world.bring_back(:brushwork(1))
+  world.bring_back(:mix(1))
   expect ties_of(world) == ties
-  expect world.notebook.find(:open, :brushwork(1))?.trial == score
-  expect world.notebook.find(:open, :brushwork(2))?.mixture
-    == Mixture { short: 55, middling: 55, enormous: 55 }
+  expect world.notebook.find(:open, :mix(1))?.trial == score
+  expect world.notebook.find(:open, :mix(2))?.amounts
+    == Amounts { short: 55, middling: 55, enormous: 55 }
 }
