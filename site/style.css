@@ -84,9 +84,9 @@ dialog { background: #0d2638; }
 .ranking tr:has(.current) { --row-background: #1b3040; }
 .ranking .remove { position: relative; z-index: 1; color: var(--muted-foreground); }
 
-/* The heading "Handovers" is wider than its figures, so an entry borrows the room beside them. */
-.entry { display: flex; flex-wrap: wrap; align-items: baseline; gap: 2px 8px; margin-right: -30px; }
-.entry b { font-weight: 600; }
+/* The heading "Handovers" is wider than its figures, so a mixture borrows the room beside them. */
+.mixture { display: flex; flex-wrap: wrap; align-items: baseline; gap: 2px 8px; margin-right: -30px; }
+.mixture b { font-weight: 600; }
 .bar { display: flex; width: 100%; height: 6px; }
 .bar span { background: var(--reach); transition: width 0.3s; }
 

@@ -11,7 +11,7 @@ import ./world/world { World }
 
 with test_tabs
 
-fn titles(tab: BrowserTab) -> List<Text> { tab.texts(css(".entry b")).sorted() }
+fn titles(tab: BrowserTab) -> List<Text> { tab.texts(css(".mixture b")).sorted() }
 
 test "a double click on Cancel or Remove leaves the map and Undo alone" {
   set_time_limit(10m)

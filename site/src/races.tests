@@ -143,7 +143,7 @@ test "a mix is ranked in the race where it was brushed, however quickly that's l
 
   tab.click("300")
   expect current(tab) == ["Your mix 1 5"] and room(tab) == "5 of 300 friendships"
-  expect tab.texts(css(".entry b")).sorted() == ["Neighbors only", "Your mix 1"]
+  expect tab.texts(css(".mixture b")).sorted() == ["Neighbors only", "Your mix 1"]
   tab.click("Open")
   expect rows(tab) == open
 }
@@ -175,7 +175,7 @@ test "new islands start in Open, with every race and mix forgotten" {
   expect race(tab) == ["Open"]
 
   tab.click("1,000")
-  expect tab.texts(css(".entry")) == ["Neighbors only"]
+  expect tab.texts(css(".mixture")) == ["Neighbors only"]
   dab(Visit.of(tab, next), next, "Short")
   wait_for_ranking()
   expect current(tab) == ["Your mix 1 5"]

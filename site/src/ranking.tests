@@ -10,7 +10,7 @@ import ./world/world { World }
 with test_tabs
 
 // Each row's name and amounts, in the order of the names.
-fn mixtures(tab: BrowserTab) -> List<Text> { tab.texts(css(".entry")).sorted() }
+fn mixtures(tab: BrowserTab) -> List<Text> { tab.texts(css(".mixture")).sorted() }
 
 const three_mixes: List<Text> = [
   "A few of each 50 50 50",

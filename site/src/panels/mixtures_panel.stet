@@ -31,7 +31,7 @@ pub view MixturesPanel() {
       </button>
     }
   </div>
-  <Ranking entries={session.world.notebook.ranking()}/>
+  <Ranking summaries={session.world.notebook.ranking()}/>
   <Legend/>
   <small class="muted">
     "Choose a row to bring it back. All are tried on the same {trial_size.with_commas()} addresses. "

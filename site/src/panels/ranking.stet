@@ -6,71 +6,71 @@ import widgets/dialog
 import ../rules/friends { Reach }
 import ../session
 import ../world/mixtures { Amounts, friendship_reaches }
-import ../world/notebook { Result, Source }
+import ../world/notebook { RowSummary, Source }
 import ../world/trial { Trial }
 import ./choices { Choice, ChoiceTable }
 
-// `rank` is the entry's position in the ranking.
-data Row { rank: Int, title: Text, handovers: Text, arrived: Text }
-Row is fields.Fields
+// A row as the table words it. `rank` is its position in the ranking.
+data RowText { rank: Int, title: Text, handovers: Text, arrived: Text }
+RowText is fields.Fields
 
-fn Row.of(rank: Int, entry: Result) -> Row {
-  Row {
+fn RowText.of(rank: Int, summary: RowSummary) -> RowText {
+  RowText {
     rank,
-    title: entry.source.title(),
-    handovers: entry.trial.average().to_fixed(1),
-    arrived: "{entry.trial.percent_arrived()}%",
+    title: summary.source.title(),
+    handovers: summary.trial.average().to_fixed(1),
+    arrived: "{summary.trial.percent_arrived()}%",
   }
 }
 
 // A row's id is part of its button's, which can't have spaces.
 fn id_of(title: Str) -> Text { title.replace(" ", "-") }
 
-pub view Ranking(entries: List<Result>) {
+pub view Ranking(summaries: List<RowSummary>) {
   live columns = [
     data_table.column("title", "Mixture", sortable: false),
     data_table.column("handovers", "Handovers", sortable: false, numeric: true),
     data_table.column("arrived", "Arrive", sortable: false, numeric: true),
     data_table.actions_column("Remove"),
   ]
-  live rows = List.filled_by(entries.size, rank => Row.of(rank, entries[rank]))
-  live table = data_table.table(@rows, row => id_of(row.title), @columns, is_paged: false)
-  live slowest = entries.last()?.trial.average() else 0.0
-  live current = entries
-    .find_where(entry => session.world.notebook.current() == entry.source)
-    .map(rank => @rows[rank])
+  live texts = List.filled_by(summaries.size, rank => RowText.of(rank, summaries[rank]))
+  live table = data_table.table(@texts, text => id_of(text.title), @columns, is_paged: false)
+  live slowest = summaries.last()?.trial.average() else 0.0
+  live current = summaries
+    .find_where(summary => session.world.notebook.current() == summary.source)
+    .map(rank => @texts[rank])
 
   // A student sees how the mixture on the map is doing, however long the ranking is.
   task show_current {
     restart on @current
 
-    if @current is some(row) { await choices.scroll_to(id_of(row.title)) }
+    if @current is some(text) { await choices.scroll_to(id_of(text.title)) }
   }
 
   <div class="ranking">
     <ChoiceTable table={@table} label="Mixtures, fastest first">
       view cell(row, field) {
-        entry = entries.get(row.record.rank) else return
-        is_current = session.world.notebook.current() == entry.source
+        summary = summaries.get(row.record.rank) else return
+        is_current = session.world.notebook.current() == summary.source
         if field == "title" {
-          <div class="entry" class.current={is_current}>
+          <div class="mixture" class.current={is_current}>
             <Choice
               row={row.id}
               aria-label="Bring back {row.record.title}"
               aria-current={is_current}
-              on.click={session.bring_back(entry.source)}
+              on.click={session.bring_back(summary.source)}
             >
               <b>{row.record.title}</b>
             </Choice>
-            <AmountsLine amounts={entry.amounts}/>
-            <AverageTrail trial={entry.trial} slowest={@slowest}/>
+            <AmountsLine amounts={summary.amounts}/>
+            <AverageTrail trial={summary.trial} slowest={@slowest}/>
           </div>
         } else if field == "actions" {
-          if session.world.notebook.can_remove(entry.source) {
+          if session.world.notebook.can_remove(summary.source) {
             <button
               class="ghost icon small remove"
               aria-label="Remove {row.record.title}"
-              on.click={await ask_to_remove(entry.source)}
+              on.click={await ask_to_remove(summary.source)}
             >
               <Icon name={icons.x}/>
             </button>
@@ -90,7 +90,8 @@ fn ask_to_remove(source: Source) {
   }
 
   // The button goes with its row, so the focus moves to the row that takes its place.
-  rank = session.world.notebook.ranking().find_where(entry => entry.source == source) else return
+  rank =
+    session.world.notebook.ranking().find_where(summary => summary.source == source) else return
   session.remove_mix(source)
   rest = session.world.notebook.ranking()
   choices.focus(id_of(rest[min(rank, rest.size - 1)].source.title()))

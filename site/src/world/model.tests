@@ -13,7 +13,7 @@ fn pairs_of(network: Network) -> Pairs {
   network.friendships().map(tie => (tie.from.id, tie.to.id)).sorted()
 }
 
-data Row { race: Race, source: Source, pairs: Pairs, score: Trial }
+data Row { race: Race, source: Source, pairs: Pairs, trial: Trial }
 
 // It ranks every dab at once. `draft` is the number of the mix that's being brushed, and
 // `before_stroke` is the row that was current before the latest stroke that counts.
@@ -41,7 +41,7 @@ fn Model.note(edit self, source: Source, world: World) {
     race: @race,
     source,
     pairs: pairs_of(network),
-    score: Trial.run(network, world.notebook.errands),
+    trial: Trial.run(network, world.notebook.errands),
   })
 
   @left_on[@race] = source
@@ -145,8 +145,8 @@ fn expect_same_ranking(world: World, model: Model) {
   (shown, rows) = (world.notebook.ranking(), model.ranking())
   expect world.notebook.current() == model.current()?.source and shown.size == rows.size
   for row in rows {
-    result = shown.first_where(it => it.source == row.source) else panic("a row is missing")
-    expect result.trial == row.score and result.amounts.total() == row.pairs.size
+    summary = shown.first_where(it => it.source == row.source) else panic("a row is missing")
+    expect summary.trial == row.trial and summary.amounts.total() == row.pairs.size
   }
 
   for k in 1..shown.size {
@@ -177,8 +177,8 @@ fn follow_model(first: Race, steps: List<Step>) {
     world.choose_race(row.race)
     world.bring_back(row.source)
     expect pairs_of(world.post.network) == row.pairs
-    expect Trial.run(world.post.network, world.notebook.errands) == row.score
-    expect world.notebook.find(row.race, row.source)?.trial == row.score
+    expect Trial.run(world.post.network, world.notebook.errands) == row.trial
+    expect world.notebook.find(row.race, row.source)?.trial == row.trial
   }
 }
 

@@ -13,7 +13,8 @@ pub fn Source.title(self) -> Text {
   }
 }
 
-pub type Entry {
+// A row of one race's ranking. Within that race, its source names it.
+pub type Row {
   pub readonly race: Race,
   pub readonly source: Source,
   pub readonly amounts: Amounts,
@@ -25,39 +26,41 @@ pub type Entry {
   claim @snapshot.original.friendship_count() <= @race.limit
   claim if @source is :recipe(recipe) { @amounts == recipe.amounts(@race) }
 
-pub spec fn Entry.is_at(self, race: Race, source: Source) -> Bool {
+pub spec fn Row.is_at(self, race: Race, source: Source) -> Bool {
   @race == race and @source == source
 }
 
-// What the ranking shows of an entry. It leaves out the snapshot, which is too large to pass round.
-pub data Result { source: Source, amounts: Amounts, trial: Trial }
+// What the ranking shows of a row. It leaves out the snapshot, which is too large to pass round.
+pub data RowSummary { source: Source, amounts: Amounts, trial: Trial }
 
-fn Entry.result(self) -> Result { Result { source: @source, amounts: @amounts, trial: @trial } }
+fn Row.summary(self) -> RowSummary {
+  RowSummary { source: @source, amounts: @amounts, trial: @trial }
+}
 
-// Every mixture is tried among the neighbors of `islands`, and on the same `errands`. The entries
+// Every mixture is tried among the neighbors of `islands`, and on the same `errands`. The rows
 // of all the races are in one order, with the fewest handovers first. `marked` has the row that
 // each race last had on the map, and while `is_brushing` the present race's is the newest mix.
 pub type Notebook {
   pub readonly islands: ProofOnly<Network>,
   pub readonly errands: List<Errand>,
-  pub readonly entries: List<Entry> = [],
+  pub readonly rows: List<Row> = [],
   pub readonly race: Race = :open,
   pub readonly marked: Map<Race, Source> = Map(),
   pub readonly mixes_begun: Int = 0,
   pub readonly is_brushing: Bool = false,
 }
   // Each row's figures were measured on the very friendships that it keeps.
-  claim every entry in @entries { entry.trial == Trial.run(entry.snapshot.original, @errands) }
-  claim every entry in @entries { keeps_neighbors(@islands, entry.snapshot.original) }
+  claim every row in @rows { row.trial == Trial.run(row.snapshot.original, @errands) }
+  claim every row in @rows { keeps_neighbors(@islands, row.snapshot.original) }
   // A recipe has at most one row in a race, and a mix has at most one in all.
-  claim every one in @entries {
-    every other in @entries {
+  claim every one in @rows {
+    every other in @rows {
       one == other or not shares_row(one, other.race, other.source)
     }
   }
   // The next mix's number is unused.
-  claim every entry in @entries {
-    if entry.source is :mix(number) { number <= @mixes_begun }
+  claim every row in @rows {
+    if row.source is :mix(number) { number <= @mixes_begun }
   }
   // Each race still has the row that it was left on.
   claim every race, source in @marked { @has_row(race, source) }
@@ -71,12 +74,12 @@ pub type Notebook {
     }
   }
 
-spec fn shares_row(entry: Entry, race: Race, source: Source) -> Bool {
-  entry.source == source and (entry.race == race or source is :mix(_))
+spec fn shares_row(row: Row, race: Race, source: Source) -> Bool {
+  row.source == source and (row.race == race or source is :mix(_))
 }
 
 pub spec fn Notebook.has_row(self, race: Race, source: Source) -> Bool {
-  any entry in @entries { entry.is_at(race, source) }
+  any row in @rows { row.is_at(race, source) }
 }
 
 // The number of the mix that a dab would be part of.
@@ -85,36 +88,31 @@ pub spec fn Notebook.newest_mix(self) -> Int {
 }
 
 // Whether there's such a row, and it was measured on just these friendships.
-pub spec fn was_measured_on(
-  network: Network,
-  entries: [Entry],
-  race: Race,
-  source: Source,
-) -> Bool {
+pub spec fn was_measured_on(network: Network, rows: [Row], race: Race, source: Source) -> Bool {
   opaque
-  any entry in entries {
-    entry.is_at(race, source) and same_ties(entry.snapshot.original, network)
+  any row in rows {
+    row.is_at(race, source) and same_ties(row.snapshot.original, network)
   }
 }
 
-// Whether the entry is here for good, and isn't the mix that's still being brushed.
-pub spec fn Notebook.has_finished(self, entry: Entry) -> Bool {
-  @entries.has(entry) and not (@is_brushing and entry.source == :mix(@mixes_begun))
+// Whether the row is here for good, and isn't the mix that's still being brushed.
+pub spec fn Notebook.has_finished(self, row: Row) -> Bool {
+  @rows.has(row) and not (@is_brushing and row.source == :mix(@mixes_begun))
 }
 
 // Every finished row is still there, just as it was, and is still finished.
 pub spec fn keeps_finished(before: Notebook, after: Notebook) -> Bool {
   opaque
-  every entry in before.entries {
-    if before.has_finished(entry) { after.has_finished(entry) }
+  every row in before.rows {
+    if before.has_finished(row) { after.has_finished(row) }
   }
 }
 
 // A mix either had its row before, or has a number that's higher than any so far.
 spec fn numbers_afresh(before: Notebook, after: Notebook) -> Bool {
-  before.mixes_begun <= after.mixes_begun and every entry in after.entries {
-    if entry.source is :mix(number) {
-      number > before.mixes_begun or before.has_row(entry.race, entry.source)
+  before.mixes_begun <= after.mixes_begun and every row in after.rows {
+    if row.source is :mix(number) {
+      number > before.mixes_begun or before.has_row(row.race, row.source)
     }
   }
 }
@@ -129,33 +127,31 @@ pub fn Notebook.has_begun_a_mix(self) -> Bool { @mixes_begun > 0 }
 pub fn Notebook.current(self) -> Source? { @marked.get(@race) }
 
 // The present race's rows, fastest first.
-pub fn Notebook.ranking(self) -> List<Result> {
-  claim every shown: Result {
-    result.has(shown) == any entry in @entries { entry.race == @race and entry.result() == shown }
+pub fn Notebook.ranking(self) -> List<RowSummary> {
+  claim every shown: RowSummary {
+    result.has(shown) == any row in @rows { row.race == @race and row.summary() == shown }
   }
 
-  @entries.filter_map(entry => if entry.race == @race { entry.result() } else { none })
+  @rows.filter_map(row => if row.race == @race { row.summary() } else { none })
 }
 
-pub fn Notebook.find(self, race: Race, source: Source) -> read Entry? {
+pub fn Notebook.find(self, race: Race, source: Source) -> read Row? {
   claim (result is none) == not @has_row(race, source)
-  claim if result is some(entry) { entry.is_at(race, source) and @entries.has(entry) }
+  claim if result is some(row) { row.is_at(race, source) and @rows.has(row) }
 
-  @entries.first_where(entry => entry.race == race and entry.source == source)
+  @rows.first_where(row => row.race == race and row.source == source)
 }
 
 pub fn Notebook.note_recipe(edit self, race: Race, recipe: Recipe, plan: Network) {
   proved require plan.friendship_count() <= race.limit and keeps_neighbors(@islands, plan)
   proved require recipe.amounts(race).describes(plan)
-  claim every entry in old @entries { entry.is_at(race, :recipe(recipe)) or @entries.has(entry) }
-  claim every entry in @entries {
-    entry.is_at(race, :recipe(recipe)) or (old @entries).has(entry)
-  }
+  claim every row in old @rows { row.is_at(race, :recipe(recipe)) or @rows.has(row) }
+  claim every row in @rows { row.is_at(race, :recipe(recipe)) or (old @rows).has(row) }
 
-  claim identical(self, Notebook { ..old self, entries: @entries })
+  claim identical(self, Notebook { ..old self, rows: @rows })
   claim @has_row(race, :recipe(recipe))
   claim if not (old self).has_row(race, :recipe(recipe)) {
-    keeps_finished(old self, self) and every entry in old @entries { @entries.has(entry) }
+    keeps_finished(old self, self) and every row in old @rows { @rows.has(row) }
   }
 
   @write(race, :recipe(recipe), plan)
@@ -164,13 +160,13 @@ pub fn Notebook.note_recipe(edit self, race: Race, recipe: Recipe, plan: Network
 pub fn Notebook.note_mix(edit self, network: Network) {
   proved require network.friendship_count() <= @race.limit and keeps_neighbors(@islands, network)
 
-  // No result is lost, but for an earlier one of the mix that's still being brushed.
-  claim every entry in old @entries {
-    @entries.has(entry) or (old @is_brushing and entry.source == :mix(@mixes_begun))
+  // No row is lost, but for an earlier measure of the mix that's still being brushed.
+  claim every row in old @rows {
+    @rows.has(row) or (old @is_brushing and row.source == :mix(@mixes_begun))
   }
 
   claim keeps_finished(old self, self) and @is_brushing
-  claim was_measured_on(network, @entries, @race, :mix(@mixes_begun))
+  claim was_measured_on(network, @rows, @race, :mix(@mixes_begun))
   claim every race: Race, source: Source {
     if (old self).has_row(race, source) { @has_row(race, source) }
   }
@@ -181,7 +177,7 @@ pub fn Notebook.note_mix(edit self, network: Network) {
   @is_brushing = true
 }
 
-// Marks an entry as the one on the map, which finishes any mix that was being brushed.
+// Marks a row as the one on the map, which finishes any mix that was being brushed.
 pub fn Notebook.turn_to(edit self, race: Race, source: Source) {
   proved require @has_row(race, source)
   claim keeps_finished(old self, self)
@@ -197,7 +193,7 @@ pub fn Notebook.can_remove(self, source: Source) -> Bool {
 // Takes a row out of the present race's ranking.
 pub fn Notebook.remove(edit self, source: Source) {
   if @can_remove(source) {
-    @entries.retain(entry => entry.race != @race or entry.source != source)
+    @rows.retain(row => row.race != @race or row.source != source)
   }
 }
 
@@ -205,21 +201,20 @@ fn Notebook.write(edit self, race: Race, source: Source, network: Network) {
   proved require network.friendship_count() <= race.limit and keeps_neighbors(@islands, network)
   proved require if source is :recipe(recipe) { recipe.amounts(race).describes(network) }
   proved require if source is :mix(number) {
-    number <= @mixes_begun
-      and every entry in @entries { entry.source != source or entry.race == race }
+    number <= @mixes_begun and every row in @rows { row.source != source or row.race == race }
   }
 
-  claim identical(self, Notebook { ..old self, entries: @entries })
-  claim every entry in old @entries { entry.is_at(race, source) or @entries.has(entry) }
-  claim @has_row(race, source) and every entry in @entries {
-    if entry.is_at(race, source) {
-      identical(entry.snapshot.original, network)
+  claim identical(self, Notebook { ..old self, rows: @rows })
+  claim every row in old @rows { row.is_at(race, source) or @rows.has(row) }
+  claim @has_row(race, source) and every row in @rows {
+    if row.is_at(race, source) {
+      identical(row.snapshot.original, network)
     } else {
-      (old @entries).has(entry)
+      (old @rows).has(row)
     }
   }
 
-  entry = Entry {
+  row = Row {
     race,
     source,
     amounts: Amounts.of(network.friendships()),
@@ -227,23 +222,22 @@ fn Notebook.write(edit self, race: Race, source: Source, network: Network) {
     snapshot: Snapshot.of(network),
   }
 
-  prove entry.trial == Trial.run(entry.snapshot.original, @errands)
-  prove keeps_neighbors(@islands, entry.snapshot.original)
-  rank(edit @entries, entry)
+  prove row.trial == Trial.run(row.snapshot.original, @errands)
+  prove keeps_neighbors(@islands, row.snapshot.original)
+  rank(edit @rows, row)
 }
 
-// Puts an entry in its place, and takes out any older one of the same row.
-fn rank(edit entries: List<Entry>, take entry: Entry) {
-  claim every other: Entry {
-    entries.has(other)
-      == (other == entry
-        or ((old entries).has(other) and not other.is_at(entry.race, entry.source)))
+// Puts a row in its place, and takes out any older one of the same race and source.
+fn rank(edit rows: List<Row>, take row: Row) {
+  claim every other: Row {
+    rows.has(other)
+      == (other == row or ((old rows).has(other) and not other.is_at(row.race, row.source)))
   }
 
-  claim entries.has(entry)
-  claim every other in entries { other == entry or (old entries).has(other) }
+  claim rows.has(row)
+  claim every other in rows { other == row or (old rows).has(other) }
 
-  entries.retain(other => other.race != entry.race or other.source != entry.source)
-  entries.push(entry)
-  entries.sort_with((a, b) => a.trial.average() < b.trial.average())
+  rows.retain(other => other.race != row.race or other.source != row.source)
+  rows.push(row)
+  rows.sort_with((a, b) => a.trial.average() < b.trial.average())
 }

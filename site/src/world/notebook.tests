@@ -11,7 +11,7 @@ fn taking(handovers: IslanderId) -> Network {
 }
 
 fn titles(notebook: Notebook) -> Text {
-  notebook.ranking().map(entry => entry.source.title()).join(", ")
+  notebook.ranking().map(row => row.source.title()).join(", ")
 }
 
 test "each mixture is listed once, with the fastest first" {
@@ -41,7 +41,7 @@ test "turning to the mix that's being brushed finishes it" {
   notebook.turn_to(:open, :mix(1))
   notebook.note_mix(taking(2))
   expect titles(notebook) == "Your mix 2, Your mix 1"
-  expect notebook.entries.map(entry => entry.trial.average()) == [2.0, 7.0]
+  expect notebook.rows.map(row => row.trial.average()) == [2.0, 7.0]
 }
 
 test "only a mix that isn't current can be removed, and its number isn't used again" {

@@ -2,10 +2,10 @@
 import ../rules/network { Patch }
 import ./landmarks { kala }
 import ./mixtures { Amounts, Race, Recipe }
-import ./notebook { Result }
+import ./notebook { RowSummary }
 import ./world { World }
 
-fn result_of(edit world: World, race: Race, recipe: Recipe) -> Result {
+fn summary_of(edit world: World, race: Race, recipe: Recipe) -> RowSummary {
   world.choose_race(race)
   world.try_recipe(recipe)
   world.notebook.ranking().first_where(row => row.source == :recipe(recipe))
@@ -18,8 +18,8 @@ test "enormous reach wins a race of 300, and middling one of 10,000" {
   recipes = [Recipe.all_short, Recipe.all_middling, Recipe.all_enormous]
   var few = List<F64>(), many = List<F64>()
   for recipe in recipes {
-    few.push(result_of(edit world, :of_300, recipe).trial.average())
-    many.push(result_of(edit world, :of_10000, recipe).trial.average())
+    few.push(summary_of(edit world, :of_300, recipe).trial.average())
+    many.push(summary_of(edit world, :of_10000, recipe).trial.average())
   }
 
   expect 43.0 < few[0] < 46.0 and 36.0 < few[2] < 40.0 and few[2] < few[1]
@@ -32,14 +32,14 @@ test "a recipe has the same friendships whatever came before, and at 3,000 they'
   tried = Race.all.flat_map(race => Recipe.all.filter(it => it.fits(race)).map(it => (race, it)))
   expect tried.size == 35
   for (race, recipe) in tried.reversed() {
-    _ = result_of(edit other, race, recipe)
+    _ = summary_of(edit other, race, recipe)
     other.befriend([Patch { center: other.post.network.homes[kala], radius: 400 }], :short)
     other.tick()
   }
 
   for (race, recipe) in tried {
     twin = if race == :open { Race.of_3000 } else { race }
-    expect result_of(edit one, race, recipe) == result_of(edit other, twin, recipe)
+    expect summary_of(edit one, race, recipe) == summary_of(edit other, twin, recipe)
     expect friendships(one) == friendships(other) and one.amounts == recipe.amounts(race)
   }
 }

@@ -12,16 +12,16 @@ pub data Stroke { before: Snapshot, edition: Int, began_from: Source? }
 pub spec fn Stroke.agrees_with(self, notebook: Notebook) -> Bool {
   keeps_neighbors(notebook.islands, @before.original)
     and @before.original.friendship_count() <= notebook.race.limit
-    and if @began_from is some(row) {
-      is_finished(row, notebook) and every entry in notebook.entries {
-        if entry.is_at(notebook.race, row) { same_ties(entry.snapshot.original, @before.original) }
+    and if @began_from is some(source) {
+      is_finished(source, notebook) and every row in notebook.rows {
+        if row.is_at(notebook.race, source) { same_ties(row.snapshot.original, @before.original) }
       }
     }
 }
 
-pub spec fn is_finished(row: Source, notebook: Notebook) -> Bool {
-  match row {
-    :recipe(_) => notebook.has_row(notebook.race, row)
+pub spec fn is_finished(source: Source, notebook: Notebook) -> Bool {
+  match source {
+    :recipe(_) => notebook.has_row(notebook.race, source)
     :mix(number) => number < notebook.newest_mix()
   }
 }
@@ -35,10 +35,8 @@ pub proof fn outlasts_new_recipe(
 ) {
   require not before.has_row(race, :recipe(recipe)) and identical(after.islands, before.islands)
   require after.race == before.race and after.newest_mix() == before.newest_mix()
-  require every entry in before.entries { after.entries.has(entry) }
-  require every entry in after.entries {
-    entry.is_at(race, :recipe(recipe)) or before.entries.has(entry)
-  }
+  require every row in before.rows { after.rows.has(row) }
+  require every row in after.rows { row.is_at(race, :recipe(recipe)) or before.rows.has(row) }
 
   claim if stroke.agrees_with(before) { stroke.agrees_with(after) }
 }

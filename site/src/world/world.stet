@@ -56,7 +56,7 @@ pub type World {
   // Until a brush changes the map, it has just the friendships of the current row.
   claim @measured_edition <= @post.network.edition
   claim if @measured_edition == @post.network.edition and @notebook.current() is some(source) {
-    was_measured_on(@post.network, @notebook.entries, @notebook.race, source)
+    was_measured_on(@post.network, @notebook.rows, @notebook.race, source)
   }
   // Only its removal can change or lose a finished mix. This covers methods that are added later.
   claim every pub method except [remove_mix] { keeps_finished(old @notebook, @notebook) }
@@ -84,7 +84,7 @@ spec fn World.shows(self, race: Race, source: Source) -> Bool {
   @notebook.race == race
     and @notebook.current() == source
     and not @has_unmeasured_mix()
-    and was_measured_on(@post.network, @notebook.entries, race, source)
+    and was_measured_on(@post.network, @notebook.rows, race, source)
 }
 
 // A friendship that's on the map both before and after has never ended, any other is new, no
@@ -104,14 +104,14 @@ spec fn finishes_mix(before: World, after: World) -> Bool {
   mix = Source.mix(after.notebook.mixes_begun)
   not after.notebook.is_brushing
     and (not was_brushing
-      or was_measured_on(before.post.network, after.notebook.entries, before.notebook.race, mix))
+      or was_measured_on(before.post.network, after.notebook.rows, before.notebook.race, mix))
 }
 
 // Whether a race that has been left is marked with the friendships that were on the map.
 spec fn remembers_race(before: World, after: World) -> Bool {
   race = before.notebook.race
   if race != after.notebook.race and after.notebook.marked.get(race) is some(source) {
-    was_measured_on(before.post.network, after.notebook.entries, race, source)
+    was_measured_on(before.post.network, after.notebook.rows, race, source)
   }
 }
 
@@ -300,18 +300,18 @@ pub fn World.undo(edit self) {
   claim if latest is some(stroke) {
     mix = Source.mix(@notebook.mixes_begun)
     @notebook.mixes_begun == (old @notebook).newest_mix()
-      and if stroke.began_from is some(row) and (old @notebook).has_row(race, row) {
-        @shows(race, row) and not @notebook.is_brushing and not @notebook.has_row(race, mix)
+      and if stroke.began_from is some(source) and (old @notebook).has_row(race, source) {
+        @shows(race, source) and not @notebook.is_brushing and not @notebook.has_row(race, mix)
       } else {
         @shows(race, mix) and @notebook.is_brushing
       }
   }
 
   stroke = copy (@strokes.latest(@post.network) else return)
-  if stroke.began_from is some(row) and @notebook.find(@notebook.race, row) is not none {
-    @drop_mix(row)
-    proof if latest is some(undone) and (old @notebook).find(race, row) is some(entry) {
-      ties_carry_over(entry.snapshot.original, undone.before.original, @post.network)
+  if stroke.began_from is some(source) and @notebook.find(@notebook.race, source) is not none {
+    @drop_mix(source)
+    proof if latest is some(undone) and (old @notebook).find(race, source) is some(row) {
+      ties_carry_over(row.snapshot.original, undone.before.original, @post.network)
     }
   } else {
     @rewind_mix(stroke.before)
@@ -319,23 +319,25 @@ pub fn World.undo(edit self) {
 }
 
 // Returns to a finished row, and takes away the mix that's being brushed.
-fn World.drop_mix(edit self, row: Source) {
+fn World.drop_mix(edit self, source: Source) {
   proved require @is_in_mix()
-    and @notebook.has_row(@notebook.race, row)
-    and is_finished(row, @notebook)
-  claim takes_back(old self, self) and @shows(old @notebook.race, row) and not @notebook.is_brushing
+    and @notebook.has_row(@notebook.race, source)
+    and is_finished(source, @notebook)
+  claim takes_back(old self, self)
+    and @shows(old @notebook.race, source)
+    and not @notebook.is_brushing
   claim not @notebook.has_row(@notebook.race, :mix(@notebook.mixes_begun))
-  claim every entry in old @notebook.entries {
-    if entry.is_at(old @notebook.race, row) { same_ties(entry.snapshot.original, @post.network) }
+  claim every row in old @notebook.rows {
+    if row.is_at(old @notebook.race, source) { same_ties(row.snapshot.original, @post.network) }
   }
 
   // This ranks the mix first, so it uses up its number whether or not its row had shown.
-  @put_on_map(@notebook.race, row)
+  @put_on_map(@notebook.race, source)
 
   // The finished rows are as they were, and none of them is the mix.
-  prove every entry in old @notebook.entries {
-    if (old @notebook).has_finished(entry) {
-      @notebook.entries.has(entry) and entry.source != :mix(@notebook.mixes_begun)
+  prove every row in old @notebook.rows {
+    if (old @notebook).has_finished(row) {
+      @notebook.rows.has(row) and row.source != :mix(@notebook.mixes_begun)
     }
   }
 
@@ -428,8 +430,8 @@ pub fn World.remove_mix(edit self, source: Source) {
 
   // That one row goes, if it's a mix of this race that isn't current, and every other stays.
   spec is_allowed = source is :mix(_) and (old @notebook).current() != source
-  claim every entry in old @notebook.entries {
-    @notebook.entries.has(entry) == not (is_allowed and entry.is_at(@notebook.race, source))
+  claim every row in old @notebook.rows {
+    @notebook.rows.has(row) == not (is_allowed and row.is_at(@notebook.race, source))
   }
 
   @notebook.remove(source)
@@ -451,15 +453,15 @@ fn World.put_on_map(edit self, race: Race, source: Source) {
   @measure_mix()
   spec measured = @notebook
   prove if measured.current() is some(left) {
-    was_measured_on((old @post).network, measured.entries, old @notebook.race, left)
+    was_measured_on((old @post).network, measured.rows, old @notebook.race, left)
   }
 
-  entry = @notebook.find(race, source) else return
-  proof neighbors_carry_over(@notebook.islands, @post.network, entry.snapshot.original)
-  prove entry.snapshot.original.friendship_count() <= race.limit <= 12_000
-  restore(entry.snapshot, edit @post, edit @amounts, edit @followed)
+  row = @notebook.find(race, source) else return
+  proof neighbors_carry_over(@notebook.islands, @post.network, row.snapshot.original)
+  prove row.snapshot.original.friendship_count() <= race.limit <= 12_000
+  restore(row.snapshot, edit @post, edit @amounts, edit @followed)
 
-  prove was_measured_on(@post.network, @notebook.entries, race, source)
+  prove was_measured_on(@post.network, @notebook.rows, race, source)
   @notebook.turn_to(race, source)
   @strokes = Strokes()
   @measured_edition = @post.network.edition
@@ -493,7 +495,7 @@ fn World.rank_recipe(edit self, race: Race, recipe: Recipe) {
   claim identical(self, World { ..old self, notebook: @notebook })
   claim @notebook.race == old @notebook.race and identical(@notebook.marked, old @notebook.marked)
   claim @notebook.is_brushing == old @notebook.is_brushing
-  claim every entry in old @notebook.entries { @notebook.entries.has(entry) }
+  claim every row in old @notebook.rows { @notebook.rows.has(row) }
   claim @notebook.has_row(race, :recipe(recipe)) and keeps_finished(old @notebook, @notebook)
 
   if @notebook.find(race, :recipe(recipe)) is not none { return }

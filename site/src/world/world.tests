@@ -111,7 +111,7 @@ test "middling friendships beat as many short or enormous ones, and any beat non
     world.try_recipe(recipe)
   }
 
-  expect world.notebook.entries.map(entry => entry.source.title())
+  expect world.notebook.rows.map(row => row.source.title())
     == ["All middling", "All enormous", "All short", "A few of each", "Neighbors only"]
 }
 
@@ -127,7 +127,7 @@ test "a mix is ranked even if a recipe replaces it before it has been measured" 
   var world = World(1)
   world.befriend([everywhere], :middling)
   world.try_recipe(:neighbors_only)
-  mix = world.notebook.entries.first_where(entry => entry.source is :mix(_))
+  mix = world.notebook.rows.first_where(row => row.source is :mix(_))
   expect mix?.amounts == Amounts { short: 50, middling: 55, enormous: 50 }
 }
 
@@ -278,14 +278,14 @@ test "the notebook scores the map as the real post would, after any change of ti
     }
   }
 
-  entries = world.notebook.ranking()
-  entry = entries.first_where(noted => noted.source == world.notebook.current())
+  rows = world.notebook.ranking()
+  row = rows.first_where(noted => noted.source == world.notebook.current())
     else panic("none is current")
-  expect (entry.source is :mix(_)) == is_own_mix and entry.amounts == world.amounts
-  expect (entry.trial.percent_arrived(), entry.trial.average()) == score_by_post(world)
+  expect (row.source is :mix(_)) == is_own_mix and row.amounts == world.amounts
+  expect (row.trial.percent_arrived(), row.trial.average()) == score_by_post(world)
   expect world.notebook.errands == errands and not world.has_unmeasured_mix()
-  for k in 1..entries.size {
-    expect entries[k - 1].trial.average() <= entries[k].trial.average()
+  for k in 1..rows.size {
+    expect rows[k - 1].trial.average() <= rows[k].trial.average()
   }
 }
 
@@ -310,11 +310,11 @@ test "each of a student's mixes stays in the ranking, as it was when a recipe re
   }
 
   for k, mix in made {
-    entry = world.notebook.entries.first_where(noted => noted.source == :mix(k + 1))
-    expect entry.map(found => (found.amounts, found.trial)) == mix
+    row = world.notebook.rows.first_where(noted => noted.source == :mix(k + 1))
+    expect row.map(found => (found.amounts, found.trial)) == mix
   }
 
-  expect world.notebook.entries.size == 2 + made.size
+  expect world.notebook.rows.size == 2 + made.size
 }
 
 test "a row brings back the very same friendships, and the next dab starts a new mix" {
