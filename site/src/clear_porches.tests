@@ -84,7 +84,7 @@ test "a chosen coconut stays clear when the phone is turned on its side" {
   expect_clear(page, world, pivepe(world).id)
 }
 
-test "the first view is as it was, and choosing a coconut that's already clear doesn't move it" {
+test "Kala's hut starts at a known pixel, and stays there if a chosen coconut is already clear" {
   set_time_limit(10m)
   world = World(first_seed)
   (width, height, x, y) = each((1_100, 700, 374.0, 341.0), (360, 740, 182.0, 247.0))

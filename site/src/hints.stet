@@ -23,7 +23,7 @@ pub fn room(world: World) -> Text {
 }
 
 fn hint(world: World, tool: Tool, host: Islander?, sender: Islander?) -> Text {
-  if tool.reach is not none and world.is_web_full() {
+  if tool.reach is not none and world.is_race_full() {
     race = world.notebook.race
     place = if race == :open { "" } else { " in a race of {race.label()}" }
     return "There's no room for more friendships{place}. Erase some first."

@@ -16,7 +16,7 @@ pub view Toolbar() {
       <p class="steering">"Shift and the arrows move the cross, and Enter clicks."</p>
     }
     <div class="plate" role="group" aria-label="Tools">
-      <small class="room" class.full={session.world.is_web_full()}>
+      <small class="room" class.full={session.world.is_race_full()}>
         {hints.room(session.world)}
       </small>
       for tool in Tool.all {

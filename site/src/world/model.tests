@@ -1,4 +1,4 @@
-// Compares the world with a plain model of the ticket's rules for races, mixes and Undo.
+// Compares the world with a plain model of README.md's rules for races, mixes and Undo.
 import ../rules/friends { Reach }
 import ../rules/islanders { IslanderId }
 import ../rules/network { Network, Patch }

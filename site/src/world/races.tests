@@ -55,7 +55,7 @@ test "a brush stops at the race's size, partway through a dab, and the eraser ma
   world.try_recipe(:all_short)
   world.try_recipe(:a_few)
   world.befriend([kalas], :middling)
-  expect world.amounts == Amounts { short: 100 } and world.is_web_full()
+  expect world.amounts == Amounts { short: 100 } and world.is_race_full()
   expect not world.has_begun_a_mix()
 
   erased = each(1..=4)
@@ -63,7 +63,7 @@ test "a brush stops at the race's size, partway through a dab, and the eraser ma
     world.erase([Patch { center: tie.from.home, radius: 0 }])
   }
 
-  expect not world.is_web_full()
+  expect not world.is_race_full()
   world.befriend([kalas], :middling)
-  expect world.amounts == Amounts { short: 100 - erased, middling: erased } and world.is_web_full()
+  expect world.amounts == Amounts { short: 100 - erased, middling: erased } and world.is_race_full()
 }

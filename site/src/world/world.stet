@@ -191,7 +191,7 @@ pub fn World.follow(edit self, number: Int?) {
   @followed = if number is some(chosen) { Journey.of(@post, chosen) } else { none }
 }
 
-pub fn World.is_web_full(self) -> Bool {
+pub fn World.is_race_full(self) -> Bool {
   claim result == (@post.network.friendship_count() == @notebook.race.limit)
 
   @amounts.total() >= @notebook.race.limit

@@ -65,10 +65,10 @@ test "brushes fill the map to exactly 12,000 friendships, and the eraser makes r
   expect world.amounts.total() % 5 != 0
 
   for _ in 0..1_850 { world.befriend([everywhere], :short) }
-  expect world.post.network.friendships().size == 12_000 and world.is_web_full()
+  expect world.post.network.friendships().size == 12_000 and world.is_race_full()
 
   world.erase([patch])
-  expect not world.is_web_full()
+  expect not world.is_race_full()
   world.befriend([patch], :middling)
   expect world.amounts.middling == 5
 }
