@@ -18,13 +18,13 @@ import ./strokes { Stroke, Strokes, is_finished, outlasts_new_recipe }
 import ./traces { Traces }
 import ./trial { Errand, trial_size }
 
+part dabs, races
+
 // Islanders paint new coconuts until this many are on the way.
 const traffic = 300
 
 // The post has been running for this long when the class arrives.
 const head_start_ticks = 900
-
-const friendships_per_dab = 5
 
 // The notebook has caught up with the map as far as `measured_edition`.
 pub type World {
@@ -79,14 +79,6 @@ pub type World {
     identical(@strokes, old @strokes) and identical(@post.network, old @post.network)
   }
 
-// Whether this row is current, and the map has just the friendships that it was measured on.
-spec fn World.shows(self, race: Race, source: Source) -> Bool {
-  @notebook.race == race
-    and @notebook.current() == source
-    and not @has_unmeasured_mix()
-    and was_measured_on(@post.network, @notebook.rows, race, source)
-}
-
 // A friendship that's on the map both before and after has never ended, any other is new, no
 // coconut is cleared away, and time stands still.
 spec fn carries_on(before: Post, after: Post) -> Bool {
@@ -96,23 +88,6 @@ spec fn carries_on(before: Post, after: Post) -> Bool {
     and every coconut: Coconut {
       if before.holds(coconut) { after.holds(coconut) }
     }
-}
-
-// Whether any mix that was being brushed is now finished, as it last stood and in its own race.
-spec fn finishes_mix(before: World, after: World) -> Bool {
-  was_brushing = before.has_unmeasured_mix() or before.notebook.is_brushing
-  mix = Source.mix(after.notebook.mixes_begun)
-  not after.notebook.is_brushing
-    and (not was_brushing
-      or was_measured_on(before.post.network, after.notebook.rows, before.notebook.race, mix))
-}
-
-// Whether a race that has been left is marked with the friendships that were on the map.
-spec fn remembers_race(before: World, after: World) -> Bool {
-  race = before.notebook.race
-  if race != after.notebook.race and after.notebook.marked.get(race) is some(source) {
-    was_measured_on(before.post.network, after.notebook.rows, race, source)
-  }
 }
 
 // A stroke keeps the map as it was before its first dab. It's the one to take back from when it
@@ -191,12 +166,6 @@ pub fn World.follow(edit self, number: Int?) {
   @followed = if number is some(chosen) { Journey.of(@post, chosen) } else { none }
 }
 
-pub fn World.is_race_full(self) -> Bool {
-  claim result == (@post.network.friendship_count() == @notebook.race.limit)
-
-  @amounts.total() >= @notebook.race.limit
-}
-
 // The dabs from now until the next call are one stroke.
 pub fn World.begin_stroke(edit self) {
   claim identical(self, World { ..old self, strokes: @strokes }) and @strokes.present is none
@@ -205,82 +174,11 @@ pub fn World.begin_stroke(edit self) {
   @strokes.begin(@post.network)
 }
 
-// Whether a mix is being brushed, though the ranking may not have caught up with it.
-fn World.is_in_mix(self) -> Bool { @notebook.is_brushing or @has_unmeasured_mix() }
-
 fn World.note_dab(edit self) {
   claim identical(self, World { ..old self, strokes: @strokes })
     and continues_stroke(old self, self)
 
   @strokes.note_dab(@post.network, if @is_in_mix() { none } else { @notebook.current() })
-}
-
-// One dab of a brush. People who have coconuts stuck on their porches are the keenest to make
-// friends, so they get half of the chances.
-pub fn World.befriend(edit self, swath: [Patch], reach: Reach) {
-  // It ends no tie, and makes only friendships of its own reach.
-  claim only_adds(old @post.network, @post.network)
-  claim keeps_neighbors(old @post.network, @post.network)
-  claim every other: Reach {
-    other == reach or @post.network.tally(other) == (old @post.network).tally(other)
-  }
-
-  claim continues_stroke(old self, self)
-
-  @note_dab()
-  residents = @huts.under(swath)
-  stuck =
-    @post.stranded.map(coconut => coconut.holder()).filter(holder => covers(swath, holder.home))
-  @post.rewire((edit network) => {
-    spec before = network
-    for tries in 0..min(friendships_per_dab, @notebook.race.limit - @amounts.total()) {
-      invariant only_adds(before, network) and keeps_neighbors(before, network)
-      invariant network.friendship_count() <= before.friendship_count() + tries
-      invariant every other: Reach {
-        other == reach or network.tally(other) == before.tally(other)
-      }
-
-      invariant marks_change(before, network) and network.homes == before.homes
-
-      is_for_stuck = not stuck.is_empty() and @rng.chance(0.5)
-      islander = @rng.choice(if is_for_stuck { stuck } else { residents }) else return
-      _ = make_friend(edit network, @huts, islander, reach, edit @rng)
-    }
-  })
-
-  // The followed coconut is still out, so its story can catch up.
-  prove if @followed is some(journey) and journey.standing != :delivered {
-    (old @post).holds(journey.coconut)
-  }
-
-  prove if @followed is some(journey) and journey.standing != :delivered {
-    @post.holds(journey.coconut)
-  }
-
-  take_stock(@post, edit @amounts, edit @followed)
-}
-
-pub fn World.erase(edit self, swath: [Patch]) {
-  // It parts no neighbors, and makes no tie.
-  claim keeps_neighbors(old @post.network, @post.network)
-  claim every id: IslanderId {
-    every friend in (old @post).network.books[id] {
-      friend.reach != :neighbor or @post.network.books[id].has(friend)
-    }
-  }
-
-  claim every id: IslanderId {
-    every friend in @post.network.books[id] { (old @post).network.books[id].has(friend) }
-  }
-
-  claim continues_stroke(old self, self)
-
-  @note_dab()
-  @post.rewire((edit network) => network.end_friendships(swath))
-
-  // So the limit on friendships still holds.
-  prove @post.network.friendship_count() <= (old @post).network.friendship_count()
-  take_stock(@post, edit @amounts, edit @followed)
 }
 
 pub fn World.can_undo(self) -> Bool { @strokes.latest(@post.network) is not none }
@@ -369,7 +267,8 @@ spec fn takes_back(before: World, after: World) -> Bool {
 
 spec fn number_of(followed: Journey?) -> Int? { followed?.coconut.number }
 
-// Call this after each change to the ties.
+// Call this after each change to the ties. It can't be a method, since World's claims have to hold
+// whenever `self` is passed on, and they don't until this has recounted the amounts.
 fn take_stock(post: Post, edit amounts: Amounts, edit followed: Journey?) {
   proved require if followed is some(journey) { journey.can_catch_up(post, []) }
   claim if followed is some(journey) { journey.agrees_with(post) }
@@ -382,93 +281,9 @@ fn take_stock(post: Post, edit amounts: Amounts, edit followed: Journey?) {
   if edit followed is some(journey) { journey.catch_up(post, []) }
 }
 
-// Leaves just the recipe's friendships, unless the race has no room for them.
-pub fn World.try_recipe(edit self, recipe: Recipe) {
-  claim keeps_neighbors(old @post.network, @post.network) and carries_on(old @post, @post)
-  claim if recipe.fits(old @notebook.race) {
-    @shows(old @notebook.race, :recipe(recipe)) and finishes_mix(old self, self)
-  } else {
-    identical(self, old self)
-  }
-
-  if not recipe.fits(@notebook.race) { return }
-  @rank_recipe(@notebook.race, recipe)
-  @put_on_map(@notebook.race, :recipe(recipe))
-}
-
-// Leaves just the friendships that a row of the ranking was measured on.
-pub fn World.bring_back(edit self, source: Source) {
-  claim keeps_neighbors(old @post.network, @post.network) and carries_on(old @post, @post)
-  claim if (old @notebook).has_row(old @notebook.race, source) {
-    @shows(old @notebook.race, source) and finishes_mix(old self, self)
-  }
-
-  @put_on_map(@notebook.race, source)
-}
-
-// A race begins with neighbors only, and after that it comes back as it was left.
-pub fn World.choose_race(edit self, race: Race) {
-  claim keeps_neighbors(old @post.network, @post.network) and carries_on(old @post, @post)
-  claim if race == old @notebook.race {
-    identical(self, old self)
-  } else {
-    @shows(race, (old @notebook.marked).get(race) else :recipe(:neighbors_only))
-      and finishes_mix(old self, self)
-  }
-
-  claim remembers_race(old self, self)
-
-  if race == @notebook.race { return }
-  @rank_recipe(race, :neighbors_only)
-  @put_on_map(race, @notebook.marked.get(race) else :recipe(:neighbors_only))
-}
-
-pub fn World.remove_mix(edit self, source: Source) {
-  claim identical(self, World { ..old self, notebook: @notebook })
-  claim identical(@notebook.marked, old @notebook.marked) and @notebook.race == old @notebook.race
-  claim @notebook.is_brushing == old @notebook.is_brushing
-
-  // That one row goes, if it's a mix of this race that isn't current, and every other stays.
-  spec is_allowed = source is :mix(_) and (old @notebook).current() != source
-  claim every row in old @notebook.rows {
-    @notebook.rows.has(row) == not (is_allowed and row.is_at(@notebook.race, source))
-  }
-
-  @notebook.remove(source)
-}
-
-// Makes a row current, in place of whatever is on the map. That finishes the mix, so no stroke of
-// it can be taken back.
-fn World.put_on_map(edit self, race: Race, source: Source) {
-  claim keeps_neighbors(old @post.network, @post.network) and carries_on(old @post, @post)
-  claim keeps_finished(old @notebook, @notebook) and remembers_race(old self, self)
-  claim if (old @notebook).has_row(race, source) {
-    @shows(race, source) and finishes_mix(old self, self) and @strokes.is_empty()
-  }
-
-  claim number_of(@followed) == number_of(old @followed)
-  claim if (old self).is_in_mix() { @notebook.mixes_begun == (old @notebook).newest_mix() }
-
-  // The row may be the mix that's being brushed, so that's measured first.
-  @measure_mix()
-  spec measured = @notebook
-  prove if measured.current() is some(left) {
-    was_measured_on((old @post).network, measured.rows, old @notebook.race, left)
-  }
-
-  row = @notebook.find(race, source) else return
-  proof neighbors_carry_over(@notebook.islands, @post.network, row.snapshot.original)
-  prove row.snapshot.original.friendship_count() <= race.limit <= 12_000
-  restore(row.snapshot, edit @post, edit @amounts, edit @followed)
-
-  prove was_measured_on(@post.network, @notebook.rows, race, source)
-  @notebook.turn_to(race, source)
-  @strokes = Strokes()
-  @measured_edition = @post.network.edition
-  prove @notebook.current() == source and @notebook.race == race
-}
-
-// It's one change, so the friendships that are on the map already never leave it.
+// Puts a snapshot's friendships on the map. It's one change, so those that are there already never
+// leave it. This can't be a method either, since World's claims don't hold again until the caller
+// has brought the notebook and the strokes into line.
 fn restore(snapshot: Snapshot, edit post: Post, edit amounts: Amounts, edit followed: Journey?) {
   proved require keeps_neighbors(post.network, snapshot.original)
   proved require if followed is some(journey) { journey.agrees_with(post) }
@@ -487,69 +302,4 @@ fn restore(snapshot: Snapshot, edit post: Post, edit amounts: Amounts, edit foll
   post.rewire((edit network) => network.adopt_ties(plan))
 
   take_stock(post, edit amounts, edit followed)
-}
-
-// Gives a recipe its row in a race, unless it has one.
-fn World.rank_recipe(edit self, race: Race, recipe: Recipe) {
-  proved require recipe.fits(race)
-  claim identical(self, World { ..old self, notebook: @notebook })
-  claim @notebook.race == old @notebook.race and identical(@notebook.marked, old @notebook.marked)
-  claim @notebook.is_brushing == old @notebook.is_brushing
-  claim every row in old @notebook.rows { @notebook.rows.has(row) }
-  claim @notebook.has_row(race, :recipe(recipe)) and keeps_finished(old @notebook, @notebook)
-
-  if @notebook.find(race, :recipe(recipe)) is not none { return }
-  @notebook.note_recipe(race, recipe, @plan_for(race, recipe))
-
-  // The new row isn't one that a stroke began from.
-  prove every stroke: Stroke {
-    if stroke.agrees_with(old @notebook) { stroke.agrees_with(@notebook) }
-  } by {
-    outlasts_new_recipe(stroke, old @notebook, @notebook, race, recipe)
-  }
-}
-
-// A recipe's friendships are always the same on the same islands and in the same race.
-fn World.plan_for(self, race: Race, recipe: Recipe) -> Network {
-  // The recipe is scored on this plan, so it has to have the map's neighbors.
-  claim keeps_neighbors(@post.network, result)
-  claim every reach: Reach {
-    reach == :neighbor or result.tally(reach) == recipe.amounts(race).count(reach)
-  }
-
-  claim result.friendship_count() == recipe.amounts(race).total()
-  claim if recipe.fits(race) { result.friendship_count() <= race.limit }
-
-  var plan = copy @post.network, rng = random.stream(@seed, Int(recipe))
-  plan.end_friendships([everywhere])
-  sprinkle(edit plan, @huts, recipe.amounts(race), edit rng)
-  plan
-}
-
-// Whether a brush or the eraser has ever changed a friendship on these islands.
-pub fn World.has_begun_a_mix(self) -> Bool { @has_unmeasured_mix() or @notebook.has_begun_a_mix() }
-
-pub fn World.has_unmeasured_mix(self) -> Bool { @measured_edition != @post.network.edition }
-
-pub fn World.measure_mix(edit self) {
-  claim identical(self, World {
-    ..old self,
-    notebook: @notebook,
-    measured_edition: @post.network.edition,
-  })
-
-  claim if (old self).has_unmeasured_mix() {
-    @notebook.is_brushing and @notebook.mixes_begun == (old @notebook).newest_mix()
-  } else {
-    identical(self, old self)
-  }
-
-  claim @notebook.race == old @notebook.race
-  claim every race: Race, source: Source {
-    if (old @notebook).has_row(race, source) { @notebook.has_row(race, source) }
-  }
-
-  if not @has_unmeasured_mix() { return }
-  @notebook.note_mix(@post.network)
-  @measured_edition = @post.network.edition
 }
