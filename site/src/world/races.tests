@@ -3,7 +3,6 @@ import ../rules/network { Patch }
 import ./landmarks { kala }
 import ./mixtures { Amounts, Race, Recipe }
 import ./notebook { RowSummary }
-import ./world { World }
 
 fn summary_of(edit world: World, race: Race, recipe: Recipe) -> RowSummary {
   world.choose_race(race)

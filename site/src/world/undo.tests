@@ -3,7 +3,6 @@ import ../rules/friends { Reach }
 import ../rules/islanders { IslanderId, Place }
 import ../rules/network { Patch, everywhere }
 import ./landmarks { kala }
-import ./world { World }
 
 const sea = Patch { center: Place { x: 0, y: 0 }, radius: 400 }
 

@@ -1,4 +1,5 @@
-// An archipelago, its people and their post. Nothing here needs a page or a GPU.
+// An archipelago, its people and their post. Nothing here needs a page or a GPU. This file runs the
+// post, and its parts have the ways in which a student changes the friendships.
 import random { Rng }
 import ../rules/coconut { Coconut }
 import ../rules/friends { Reach }
@@ -14,11 +15,10 @@ import ./land { Land }
 import ./mixtures { Amounts, Race, Recipe, make_friend, sprinkle }
 import ./notebook { Notebook, Source, keeps_finished, was_measured_on }
 import ./settlement { Settlement, settle }
-import ./strokes { Stroke, Strokes, is_finished, outlasts_new_recipe }
 import ./traces { Traces }
 import ./trial { Errand, trial_size }
 
-part dabs, races
+part dabs, races, undo
 
 // Islanders paint new coconuts until this many are on the way.
 const traffic = 300
@@ -90,29 +90,6 @@ spec fn carries_on(before: Post, after: Post) -> Bool {
     }
 }
 
-// A stroke keeps the map as it was before its first dab. It's the one to take back from when it
-// first changes a friendship, and until then the one before it still is.
-spec fn continues_stroke(before: World, after: World) -> Bool {
-  (was, now) = (before.post.network, after.post.network)
-  after.strokes.present is some(stroke)
-    and (if before.strokes.present is some(begun) {
-      identical(stroke, begun)
-    } else {
-      starts_at(stroke, before)
-    })
-    and marks_change(was, now)
-    and identical(
-      after.strokes.latest(now),
-      if now.edition == was.edition { before.strokes.latest(was) } else { some(stroke) },
-    )
-}
-
-spec fn starts_at(stroke: Stroke, world: World) -> Bool {
-  identical(stroke.before.original, world.post.network)
-    and stroke.edition == world.post.network.edition
-    and stroke.began_from == if world.is_in_mix() { none } else { world.notebook.current() }
-}
-
 pub fn World.new(seed: Int, porch_limit: Int = 20_000) -> World {
   var rng = random.new(seed)
   land = Land(edit rng)
@@ -164,105 +141,6 @@ pub fn World.follow(edit self, number: Int?) {
   // A delivered coconut has left the post, so its journey couldn't be found again.
   if number == @followed?.coconut.number { return }
   @followed = if number is some(chosen) { Journey.of(@post, chosen) } else { none }
-}
-
-// The dabs from now until the next call are one stroke.
-pub fn World.begin_stroke(edit self) {
-  claim identical(self, World { ..old self, strokes: @strokes }) and @strokes.present is none
-  claim identical(@strokes.latest(@post.network), (old @strokes).latest(@post.network))
-
-  @strokes.begin(@post.network)
-}
-
-fn World.note_dab(edit self) {
-  claim identical(self, World { ..old self, strokes: @strokes })
-    and continues_stroke(old self, self)
-
-  @strokes.note_dab(@post.network, if @is_in_mix() { none } else { @notebook.current() })
-}
-
-pub fn World.can_undo(self) -> Bool { @strokes.latest(@post.network) is not none }
-
-// Takes back the latest stroke that changed a friendship.
-pub fn World.undo(edit self) {
-  claim keeps_neighbors(old @post.network, @post.network) and carries_on(old @post, @post)
-  claim number_of(@followed) == number_of(old @followed)
-  claim not @can_undo() and ((old self).can_undo() or identical(self, old self))
-
-  // The map has just the friendships that it had before the stroke.
-  spec latest = (old @strokes).latest(old @post.network)
-  claim if latest is some(stroke) { same_ties(stroke.before.original, @post.network) }
-
-  // The current row has their figures, whether or not the ranking had caught up.
-  spec race = old @notebook.race
-  claim if latest is some(stroke) {
-    mix = Source.mix(@notebook.mixes_begun)
-    @notebook.mixes_begun == (old @notebook).newest_mix()
-      and if stroke.began_from is some(source) and (old @notebook).has_row(race, source) {
-        @shows(race, source) and not @notebook.is_brushing and not @notebook.has_row(race, mix)
-      } else {
-        @shows(race, mix) and @notebook.is_brushing
-      }
-  }
-
-  stroke = copy (@strokes.latest(@post.network) else return)
-  if stroke.began_from is some(source) and @notebook.find(@notebook.race, source) is not none {
-    @drop_mix(source)
-    proof if latest is some(undone) and (old @notebook).find(race, source) is some(row) {
-      ties_carry_over(row.snapshot.original, undone.before.original, @post.network)
-    }
-  } else {
-    @rewind_mix(stroke.before)
-  }
-}
-
-// Returns to a finished row, and takes away the mix that's being brushed.
-fn World.drop_mix(edit self, source: Source) {
-  proved require @is_in_mix()
-    and @notebook.has_row(@notebook.race, source)
-    and is_finished(source, @notebook)
-  claim takes_back(old self, self)
-    and @shows(old @notebook.race, source)
-    and not @notebook.is_brushing
-  claim not @notebook.has_row(@notebook.race, :mix(@notebook.mixes_begun))
-  claim every row in old @notebook.rows {
-    if row.is_at(old @notebook.race, source) { same_ties(row.snapshot.original, @post.network) }
-  }
-
-  // This ranks the mix first, so it uses up its number whether or not its row had shown.
-  @put_on_map(@notebook.race, source)
-
-  // The finished rows are as they were, and none of them is the mix.
-  prove every row in old @notebook.rows {
-    if (old @notebook).has_finished(row) {
-      @notebook.rows.has(row) and row.source != :mix(@notebook.mixes_begun)
-    }
-  }
-
-  @notebook.remove(:mix(@notebook.mixes_begun))
-}
-
-// Gives the mix that's being brushed these ties, and ranks it again.
-fn World.rewind_mix(edit self, ties: Snapshot) {
-  proved require @is_in_mix() and keeps_neighbors(@notebook.islands, ties.original)
-  proved require ties.original.friendship_count() <= @notebook.race.limit
-  claim takes_back(old self, self) and same_ties(ties.original, @post.network)
-  claim @shows(old @notebook.race, :mix(@notebook.mixes_begun)) and @notebook.is_brushing
-
-  @strokes = Strokes()
-  proof neighbors_carry_over(@notebook.islands, @post.network, ties.original)
-  restore(ties, edit @post, edit @amounts, edit @followed)
-  @measure_mix()
-}
-
-// What's true after either way of taking a stroke back.
-spec fn takes_back(before: World, after: World) -> Bool {
-  keeps_neighbors(before.post.network, after.post.network)
-    and carries_on(before.post, after.post)
-    and number_of(after.followed) == number_of(before.followed)
-    and keeps_finished(before.notebook, after.notebook)
-    and after.notebook.mixes_begun == before.notebook.newest_mix()
-    and after.strokes.is_empty()
 }
 
 spec fn number_of(followed: Journey?) -> Int? { followed?.coconut.number }
