@@ -2,7 +2,7 @@
 import ./friends { Friend, Reach, closest_friend, reach_between }
 import ./islanders { Homes, Islander, IslanderId, Place, gap, horizon, population }
 
-part snapshot
+part changes, snapshot, tallies
 
 // Each islander has an address book. `edition` goes up at every change to them.
 pub type Network {
@@ -67,91 +67,6 @@ pub fn Network.knows(self, a: IslanderId, b: IslanderId) -> Bool {
   @books[a].any(friend => friend.who.id == b)
 }
 
-// Whether `a` knows `b`, and has done ever since this edition of the network.
-pub spec fn has_known(network: Network, edition: Int, a: IslanderId, b: IslanderId) -> Bool {
-  any friend in network.books[a] { friend.who.id == b and friend.since <= edition }
-}
-
-// Whether the ties' ages are still right after a change. However long ago a coconut set out, a tie
-// has been there all along just if it had been before the change, and is still there after it.
-pub spec fn keeps_ages(before: Network, after: Network) -> Bool {
-  before.edition <= after.edition and every edition: Int, a: IslanderId, b: IslanderId {
-    if edition <= before.edition {
-      has_known(after, edition, a, b) == (has_known(before, edition, a, b) and after.knows(a, b))
-    }
-  }
-}
-
-// The edition moves whenever a tie is made or ended, and otherwise nothing changes at all.
-pub spec fn marks_change(before: Network, after: Network) -> Bool {
-  is_same = every a: IslanderId, b: IslanderId { before.knows(a, b) == after.knows(a, b) }
-  if is_same { identical(after, before) } else { after.edition > before.edition }
-}
-
-// No tie has ended, and any others are new.
-pub spec fn only_adds(before: Network, after: Network) -> Bool {
-  keeps_ages(before, after) and every a: IslanderId, b: IslanderId {
-    if before.knows(a, b) { after.knows(a, b) }
-  }
-}
-
-spec fn lists_neighbor(book: [Friend], id: IslanderId) -> Bool {
-  opaque
-  any friend in book { friend.who.id == id and friend.reach == :neighbor }
-}
-
-// No neighbors are made or parted.
-pub spec fn keeps_neighbors(before: Network, after: Network) -> Bool {
-  opaque
-  every a: IslanderId, b: IslanderId {
-    lists_neighbor(after.books[a], b) == lists_neighbor(before.books[a], b)
-  }
-}
-
-// The two have the same neighbors, and the same friendships.
-pub spec fn same_ties(one: Network, other: Network) -> Bool {
-  opaque
-  keeps_neighbors(one, other)
-    and every a: IslanderId, b: IslanderId { one.knows(a, b) == other.knows(a, b) }
-}
-
-pub proof fn neighbors_carry_over(first: Network, second: Network, third: Network) {
-  require keeps_neighbors(first, second)
-  claim keeps_neighbors(first, third) == keeps_neighbors(second, third)
-}
-
-pub proof fn ties_carry_over(first: Network, second: Network, third: Network) {
-  require same_ties(first, second)
-  claim same_ties(first, third) == same_ties(second, third)
-}
-
-// How many ties there are of this reach. Each is counted at the end that has the lower id.
-pub spec fn Network.tally(self, reach: Reach) -> Int { tally_of(@books, reach) }
-
-spec fn tally_of(books: [List<Friend>], reach: Reach) -> Int {
-  opaque
-  range_list(0, population).sum(id => tally_in(books[id], id, reach))
-}
-
-spec fn tally_in(book: [Friend], owner: Int, reach: Reach) -> Int {
-  book.count(friend => friend.reach == reach and friend.who.id >= owner)
-}
-
-pub spec fn Network.friendship_count(self) -> Int {
-  @tally(:short) + @tally(:middling) + @tally(:enormous)
-}
-
-pub spec fn Network.has_only_neighbors(self) -> Bool {
-  every reach: Reach { reach == :neighbor or @tally(reach) == 0 }
-}
-
-// There are `count` more ties of this reach, and as many as before of each other.
-pub spec fn gains(before: Network, after: Network, count: Int, reach: Reach) -> Bool {
-  every kind: Reach {
-    after.tally(kind) == before.tally(kind) + if kind == reach { count } else { 0 }
-  }
-}
-
 // Whom the holder of a coconut gives it to, if anyone.
 pub fn Network.next_holder(self, holder: Islander, address: Place) -> Friend? {
   closest_friend(holder.home, @books[holder.id], address)
@@ -191,22 +106,6 @@ fn Network.introduce(edit self, a: IslanderId, b: IslanderId, reach: Reach) -> B
   }
 
   true
-}
-
-proof fn one_book_counts(before: Network, after: Network, owner: IslanderId, reach: Reach) {
-  require every id: IslanderId {
-    id == owner or tally_in(after.books[id], id, reach) == tally_in(before.books[id], id, reach)
-  }
-
-  claim after.tally(reach) - before.tally(reach)
-    == tally_in(after.books[owner], owner, reach) - tally_in(before.books[owner], owner, reach)
-
-  sum_differs_at(
-    range_list(0, population),
-    owner,
-    id => tally_in(after.books[id], id, reach),
-    id => tally_in(before.books[id], id, reach),
-  )
 }
 
 // What's left of an islander's book once a swath has been erased.
@@ -265,12 +164,6 @@ pub fn Network.end_friendships(edit self, swath: [Patch]) {
   }
 }
 
-proof fn erasing_lowers_tally(before: Network, after: Network, swath: [Patch], reach: Reach) {
-  require every id: IslanderId { after.books[id] == spared(before, id, swath) }
-  claim after.tally(reach) <= before.tally(reach)
-  claim if swath.has(everywhere) and reach != :neighbor { after.tally(reach) == 0 }
-}
-
 // Takes on another network's ties in one step, so a tie that's in both never ends. Each book takes
 // the plan's order, which decides between friends who are equally close to an address.
 pub fn Network.adopt_ties(edit self, plan: Network) {
@@ -302,70 +195,6 @@ pub fn Network.adopt_ties(edit self, plan: Network) {
   (@books, @edition) = (books, edition)
   prove every a: IslanderId, b: IslanderId {
     lists_neighbor(@books[a], b) == lists_neighbor(plan.books[a], b)
-  }
-}
-
-spec fn are_alike(one: [Friend], other: [Friend]) -> Bool {
-  one.size == other.size and every k in 0..one.size {
-    one[k].who.id == other[k].who.id and one[k].reach == other[k].reach
-  }
-}
-
-proof fn like_books_tally_alike(ones: [List<Friend>], others: [List<Friend>]) {
-  require ones.size == population and others.size == population
-  require every id: IslanderId { are_alike(ones[id], others[id]) }
-  claim every reach: Reach { tally_of(ones, reach) == tally_of(others, reach) }
-
-  prove every id: IslanderId, reach: Reach {
-    tally_in(ones[id], id, reach) == tally_in(others[id], id, reach)
-  }
-}
-
-// The friendships that are counted in an islander's book.
-spec fn counted_in(book: [Friend], owner: Int) -> [Friend] {
-  book.filter(friend => friend.reach != :neighbor and friend.who.id >= owner)
-}
-
-proof fn same_ties_count_alike(one: Network, other: Network) {
-  require same_ties(one, other)
-  claim one.friendship_count() == other.friendship_count()
-
-  prove every id: IslanderId {
-    counted_in(one.books[id], id).size == counted_in(other.books[id], id).size
-  } by {
-    // Neither book has more than the other.
-    counts_no_more(one, other, id)
-    counts_no_more(other, one, id)
-  }
-
-  adds_up(one)
-  adds_up(other)
-}
-
-proof fn counts_no_more(one: Network, other: Network, id: IslanderId) {
-  require same_ties(one, other)
-  claim counted_in(one.books[id], id).size <= counted_in(other.books[id], id).size
-
-  prove every friend in counted_in(one.books[id], id) {
-    not lists_neighbor(one.books[id], friend.who.id) and other.knows(id, friend.who.id)
-  }
-
-  pigeonhole(
-    counted_in(one.books[id], id),
-    friend => friend.who.id,
-    counted_in(other.books[id], id).map(friend => friend.who.id),
-  )
-}
-
-proof fn adds_up(network: Network) {
-  claim network.friendship_count()
-    == range_list(0, population).sum(id => counted_in(network.books[id], id).size)
-
-  prove every id: IslanderId {
-    counted_in(network.books[id], id).size
-      == tally_in(network.books[id], id, :short)
-        + tally_in(network.books[id], id, :middling)
-        + tally_in(network.books[id], id, :enormous)
   }
 }
 
