@@ -25,20 +25,8 @@ pub type Network {
       any back in @books[friend.who.id] { back.who.id == id and back.reach == friend.reach }
     }
   }
-  // Nobody is in a book twice.
+  // Nobody is in a book twice, so a tie has just one reach and one age.
   claim every id: IslanderId { @books[id].all_distinct(friend => friend.who.id) }
-  // A tie has just one age.
-  claim every id: IslanderId {
-    every one in @books[id] {
-      every other in @books[id] { one.who.id != other.who.id or one.since == other.since }
-    }
-  }
-  // And it has just one reach.
-  claim every id: IslanderId {
-    every one in @books[id] {
-      every other in @books[id] { one.who.id != other.who.id or one.reach == other.reach }
-    }
-  }
 
 // One friendship, seen from outside.
 pub data Friendship { from: Islander, to: Islander, reach: Reach, since: Int }
@@ -190,6 +178,13 @@ pub fn Network.adopt_ties(edit self, plan: Network) {
     reach: friend.reach,
     since: @known_since(id, friend.who.id) else edition,
   }))
+
+  // A tie is older than this change just if it was on the map already, and then it keeps its age.
+  prove every id: IslanderId, earlier: Int {
+    every friend in books[id] {
+      earlier >= edition or (friend.since <= earlier) == has_known(self, earlier, id, friend.who.id)
+    }
+  }
 
   proof like_books_tally_alike(books, plan.books)
   (@books, @edition) = (books, edition)

@@ -234,6 +234,7 @@ fn rank(edit rows: List<Row>, take row: Row) {
       == (other == row or ((old rows).has(other) and not other.is_at(row.race, row.source)))
   }
 
+  // These two follow from that. Without them, the prover needs its longest search for `write`.
   claim rows.has(row)
   claim every other in rows { other == row or (old rows).has(other) }
 
