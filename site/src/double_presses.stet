@@ -7,6 +7,12 @@ import shading { Vec2, vec2 }
 // The two halves land within this many pixels of each other.
 const double_pixels: F32 = 48
 
+// The dialog's answer has begun to be carried out within this long of the first half.
+const answer_delay = 100ms
+
+// The second half comes within this long after that.
+const double_time = 500ms
+
 // Where a pointer has just been let go while a dialog was open.
 var first_half: Vec2? = none
 
@@ -25,10 +31,13 @@ pub fn watch(root: HTMLElement) {
 action remember(pixel: Vec2) {
   restart if running
 
-  // The half second starts once the answer has been carried out, which for sailing takes as long.
   @first_half = pixel
-  await sleep(100ms)
-  await sleep(500ms)
+
+  // Sailing keeps the page busy for about half a second, so one long sleep could run out before the
+  // second half was heard. No sleep ends while the page is busy, so the first of these outlasts
+  // that work, and the second gets its full time.
+  await sleep(answer_delay)
+  await sleep(double_time)
   @first_half = none
 }
 

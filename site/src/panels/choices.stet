@@ -4,6 +4,10 @@ import fields
 import extra/data_table
 import widgets/list_keys
 
+// The header sticks to the top of the table's box, and would cover a row that was scrolled there.
+// This many pixels down, a row is clear of it, and still shows whole in the shortest box, of 13rem.
+const below_header = 120.0
+
 // Each row is a button, whose words are in the column named "label".
 pub view Choices<T: fields.Fields + Owned + Copy + Equal>(
   table: data_table.table<T>,
@@ -97,9 +101,10 @@ pub fn scroll_to(row: Str) {
   box = document.get_element_by_id("choices") else return
   header = box.query_selector("th") else return
 
-  // A row that isn't drawn is far down a long table, and then only the table scrolls.
+  // A row that isn't drawn can't be measured, so it's sent to a set place. The offset is added to
+  // how far the table is scrolled, so a negative one leaves the row lower.
   drawn = document.get_element_by_id("choice-{row}")?.closest("tr")
-    else return Window.scroll_to_row("choices", row, -120.0)
+    else return Window.scroll_to_row("choices", row, -below_header)
 
   place = drawn.get_bounding_client_rect()
   above = header.get_bounding_client_rect().bottom - place.top
