@@ -20,7 +20,7 @@ data Brush { tool: Tool, holder: Holder, track: Track }
 
 // A stroke goes through these in order, and may skip any. Only a repeat of Enter can resume one
 // that was cut short.
-type Stage =
+type Phase =
   | idle
   // A finger has just landed, and may be the first of a pinch, so its track saves up its dabs.
   | waiting(Brush)
@@ -28,17 +28,17 @@ type Stage =
   // Another pointer or tool has taken the brush off the map, but its holder hasn't let go.
   | cut_short(Holder)
 
-var stage = Stage.idle
+var phase = Phase.idle
 
 // This is none between strokes.
-pub live holder: Holder? = match @stage {
+pub live holder: Holder? = match @phase {
   :idle => none
   :waiting(brush) | :dabbing(brush) => brush.holder
   :cut_short(by) => by
 }
 
 // Whether a brush is on the map.
-pub live is_down = @stage is :waiting(_) | :dabbing(_)
+pub live is_down = @phase is :waiting(_) | :dabbing(_)
 
 // Ends any stroke, so that the dabs from now on are a new one for Undo.
 pub fn start_afresh() {
@@ -50,13 +50,13 @@ pub fn start_afresh() {
 pub fn touch_down(tool: Tool, by: Holder, pixel: Vec2) {
   track = Track(session.viewport.on_map(pixel), session.viewport.meters_per_pixel())
   brush = Brush { tool, holder: by, track }
-  @stage = if aim.driver == :finger { :waiting(brush) } else { :dabbing(brush) }
+  @phase = if aim.driver == :finger { :waiting(brush) } else { :dabbing(brush) }
 }
 
-// Moves the brush to where the student is pointing. Its track adds a dab every so far on the way.
+// Moves the brush to where the student is pointing. Its track adds dabs along the way.
 pub fn follow_aim() {
   pixel = aim.pixel else return
-  if edit @stage is :waiting(brush) | :dabbing(brush) {
+  if edit @phase is :waiting(brush) | :dabbing(brush) {
     brush.track.extend(session.viewport.on_map(pixel))
   }
 
@@ -65,35 +65,35 @@ pub fn follow_aim() {
 
 // Adds a dab where the brush is now. That ends a finger's wait.
 pub fn dab() {
-  if @stage is :waiting(brush) { @stage = :dabbing(brush) }
-  if edit @stage is :dabbing(brush) { brush.track.dab() }
+  if @phase is :waiting(brush) { @phase = :dabbing(brush) }
+  if edit @phase is :dabbing(brush) { brush.track.dab() }
   apply_dabs()
 }
 
 // Dabs only if the brush has passed over something that hasn't been brushed yet.
 fn dab_if_moved() {
-  if @stage is :waiting(brush) | :dabbing(brush) and brush.track.has_moved() { dab() }
+  if @phase is :waiting(brush) | :dabbing(brush) and brush.track.has_moved() { dab() }
 }
 
 // Takes the brush off the map, though the stroke lasts until its holder lets go.
 pub fn cut_short() {
   dab_if_moved()
-  if @holder is some(by) { @stage = :cut_short(by) }
+  if @holder is some(by) { @phase = :cut_short(by) }
 }
 
 // Another pointer has landed. If a finger was waiting, it's a pinch, and its dabs are dropped.
 pub fn give_way() {
-  if @stage is :waiting(brush) { @stage = :cut_short(brush.holder) } else { cut_short() }
+  if @phase is :waiting(brush) { @phase = :cut_short(brush.holder) } else { cut_short() }
 }
 
 pub fn end() {
   dab_if_moved()
-  @stage = :idle
+  @phase = :idle
 }
 
 // Changes the map by each dab that the track has ready.
 fn apply_dabs() {
-  if edit @stage is :dabbing(brush) {
+  if edit @phase is :dabbing(brush) {
     for swath in brush.track.take_dabs() { apply(brush.tool, swath) }
   }
 }
@@ -123,7 +123,7 @@ task follow_view {
   run while @is_down
   restart on session.viewport
 
-  if edit @stage is :waiting(brush) | :dabbing(brush) and aim.pixel is some(pixel) {
+  if edit @phase is :waiting(brush) | :dabbing(brush) and aim.pixel is some(pixel) {
     brush.track.follow_view(session.viewport.on_map(pixel), session.viewport.meters_per_pixel())
   }
 }
