@@ -30,7 +30,7 @@ From there, press Play, pick up a brush, and brush a red heap to see its coconut
 
     stet prove              # proves the claims
     stet test               # runs the tests, many of them in Chromium
-    slow/full_porches.sh    # tries the lists with 20,000 stranded, in about five minutes
+    slow/full_porches.sh    # tries the lists with 20,000 stranded, in a few minutes
 
 It's proved that coconuts are passed by the rules and are all accounted for, that a story and its shortest chain are true, and that races, rows and Undo put the right friendships on the map. Each rule below that's proved begins with *Proved*. The proofs are in site/src/rules and site/src/world, and hold for any order of events on one set of islands. They don't cover the page itself, or a call that panics or never ends. Ranges, such as those of ids and places, are checked at run time wherever they aren't proved.
 
